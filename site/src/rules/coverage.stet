@@ -80,6 +80,9 @@ pub fn possible_points(requirements: [Requirement]) -> Int {
 // The share of the possible points, out of 100. It rounds down, so 100 means that nothing is left.
 pub fn score(requirements: [Requirement], findings: [Finding]) -> Int {
   claim 0 <= result <= 100
+  claim (result == 100)
+    == (requirements.size > 0
+      and every requirement in requirements { level_of(requirement.need, findings) == :evidenced })
 
   possible = possible_points(requirements)
   if possible == 0 { 0 } else { points(requirements, findings) * 100 / possible }
