@@ -1,0 +1,34 @@
+import ./word_lists { phrase_list }
+
+fn texts(text: Str) -> Text { tokenize(text).map(word => word.text).join(" ") }
+
+fn stems_in(text: Str) -> Text { tokenize(text).map(word => word.stem).join(" ") }
+
+expect texts("C++, C#, .NET and Node.js.") == "c++ , c# , .net and node.js"
+expect texts("A/B tests, CI/CD, R&D and Java/Kotlin") == "a/b tests , ci/cd , r&d and java / kotlin"
+
+expect texts("I don’t, I can't, I havent, I'm Ana's")
+  == "i do not , i can not , i have not , i am ana"
+
+expect texts("Saved €1,200.50 (40%) 🎉 at the café") == "saved €1,200.50 ( 40% ) at the café"
+expect tokenize("$5 3x S3 .NET").map(word => word.kind) == [:number, :number, :word, :word]
+
+test "a compound's parts have their own stems, and its whole text" {
+  expect stems_in("problem-solving") == stems_in("problem solving")
+  expect texts("no-code") == "no-code no-code"
+}
+
+test "a tool's name isn't confused with the plain word" {
+  expect stems_in("I excel at Excel") == "i excel at EXCEL"
+  expect stems_in("Go, going, to go, go-to") == "GO , going , to go , go to"
+  expect stems_in("i know react") == "i know REACT"
+}
+
+expect find_phrase(tokenize("It's nice to have"), phrase_list("a plus, nice to have")) == 1
+expect not has_phrase(tokenize("It's nice to"), phrase_list("nice to have"))
+
+test "every token is a piece of the text" (pieces: List<u8>, other: Text) {
+  odd = ["a", "n't", "'s", "’", "-", ".", "$", "5", " ", "é", "/", "+", "net", "—", ","]
+  text = pieces.map(n => "{odd[Int(n) % odd.size]}").join("") + other
+  for word in tokenize(text) { expect not word.span.text_in(text).is_empty() }
+}
