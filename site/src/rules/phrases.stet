@@ -1,0 +1,111 @@
+// Picks the skills out of one requirement's words, and notes what joins each to the one before.
+import ../text/spans { Span }
+import ../text/tokens { Token, has_phrase, phrase_at, text_at }
+import ./needs { Skill }
+import ./posting_words
+
+pub type Conjunction = all | any
+
+pub type Joint =
+  | comma
+  | word(Conjunction)
+  // A conjunction that follows a comma, or that starts a phrase such as "or 4 years of".
+  | pause(Conjunction)
+  // Any other words, such as the "in" of "dashboards in Tableau".
+  | link
+  // Words such as "like" or "e.g.".
+  | examples
+
+pub data Phrase { joint: Joint, skill: Skill, span: Span }
+
+// `words` are tokens of `text`.
+pub fn find_phrases(words: [Token], text: Str) -> List<Phrase> {
+  is_content = mark_content(words)
+  var phrases = List<Phrase>(), gap_start = 0, at = 0
+  while at < words.size {
+    size = is_content[at..].find(false) else (words.size - at)
+    start = at + leading_verbs(words[at..at + size])
+    end = at + size
+    if start < end {
+      span = Span { start: words[start].span.start, end: words[end - 1].span.end }
+      skill = Skill { id: skill_id(words[start..end]), label: span.text_in(text) }
+      phrases.push(Phrase { joint: joint_of(words[gap_start..start]), skill, span })
+      gap_start = end
+    }
+
+    at = end + 1
+  }
+
+  phrases
+}
+
+// Little words are left out, so that "attention to detail" is found in "attention to every detail".
+pub fn skill_id(words: [Token]) -> Text {
+  words
+    .filter(word => word.kind != :mark and not posting_words.little.has(word.text))
+    .map(word => word.stem)
+    .join(" ")
+}
+
+// Which words could be part of a skill's name.
+fn mark_content(words: [Token]) -> List<Bool> {
+  var marks = List<Bool>()
+  while marks.size < words.size {
+    at = marks.size
+    if phrase_at(words, at, posting_words.fixed_names) is some(size) {
+      marks.grow_by(size, true)
+    } else if phrase_at(words, at, posting_words.padding_phrases) is some(size) {
+      marks.grow_by(size, false)
+    } else {
+      marks.push(is_content(words, at))
+    }
+  }
+
+  marks
+}
+
+fn is_content(words: [Token], at: Int) -> Bool {
+  word = words[at]
+  match word.kind {
+    :mark => false
+    :number =>
+      word.text is "2d" | "3d" | "5g" | "5s" or posting_words.numbered.has(text_at(words, at - 1))
+    :word => not posting_words.little.has(word.text) and not posting_words.padding.has(word.text)
+  }
+}
+
+// "Building dashboards" asks for dashboards, though "writing" by itself is a skill.
+fn leading_verbs(run: [Token]) -> Int {
+  first = run.first() else return 0
+  is_empty_verb = posting_words.empty_verbs.has(first.text)
+  if is_empty_verb or (run.size > 1 and posting_words.making_verbs.has(first.text)) { 1 } else { 0 }
+}
+
+fn joint_of(gap: [Token]) -> Joint {
+  if has_phrase(gap, posting_words.example_cues) { return :examples }
+  at = gap.find_where(word => conjunction_of(word) is not none) else {
+    if gap.last()?.text == "(" { return :examples }
+    return if gap.first()?.text == "," and not gap.any(word => word.text == "including") {
+      :comma
+    } else {
+      :link
+    }
+  }
+
+  // The "or" of "or a related field" offers nothing to match, so it joins nothing.
+  if has_phrase(gap[at..], posting_words.open_ends) and conjunction_of(gap[at]) == :any {
+    return if gap[at + 1..].any(word => word.text == "or") { :pause(:any) } else { :link }
+  }
+
+  conjunction = conjunction_of(gap[at]) else panic("it was just found")
+  is_pause = gap.any(word => word.text is "," | "years" | ")")
+  if is_pause { :pause(conjunction) } else { :word(conjunction) }
+}
+
+fn conjunction_of(word: Token) -> Conjunction? {
+  match word.text {
+    "or" | "and/or" | "/" => :any
+    "and" | "&" | "plus" | "well" => :all
+    else => none
+  }
+}

@@ -1,0 +1,123 @@
+// Finds the passages of a text, and the sentences in them.
+import ./spans { Span }
+import ./word_lists { word_set }
+
+// In prose, a long line runs on into the next. In a list, a capital letter starts a new item.
+pub type Layout = prose | list
+
+const bullets = "-*•·▪◦‣●○■–—>#✓✔"
+
+const no_break_space: Char = '\u{a0}'
+
+// Text that was wrapped by a PDF or by mail has lines of at least this many bytes.
+const wrapped_width = 50
+
+const unfinished_words = word_set(
+  "a an and any as at by for from in know never no not of on or the to used using with without"
+)
+
+const sentence_openers = word_set("I I'm I’m I've I’ve My We")
+const abbreviations = word_set("""
+  approx b.a b.s b.sc co corp dr e.g eg etc i.e inc jr ltd m.a m.b.a m.s m.sc mr mrs ms mx ph.d prof
+  sr st u.k u.s vs
+  """)
+const closers: List<Text> = ["\"", "'", ")", "”", "’"]
+
+// Each paragraph or list item, without its bullet. Lines that were wrapped are one passage.
+pub fn passages(text: Str, layout: Layout) -> List<Span> {
+  var found = List<Span>(), line_start = 0, previous = ""
+  for line in text.split('\n') {
+    content = without_bullet(line.trim())
+    end = line_start + line.trim_end().size
+    line_start += line.size + 1
+    if content == line.trim()
+        and runs_on(previous, content, layout)
+        and found.pop() is some(begun) {
+      found.push(Span { start: begun.start, end })
+    } else if not content.is_empty() {
+      found.push(Span { start: end - content.size, end })
+    }
+
+    previous = content
+  }
+
+  found
+}
+
+fn without_bullet(line: Str) -> Str {
+  var rest = line
+  if rest.next_char() is some(first) and is_bullet(first) { return line[bullet_size(line)..] }
+  (number, after) = line.cut(' ')
+  is_numbered = number.size <= 3
+    and number.trim_suffix(")").trim_suffix(".").parse_digits(10) is not none
+    and number.parse_digits(10) is none
+  if is_numbered { (after else "").trim_start() } else { line }
+}
+
+// A word processor's bullets are often private characters from a symbol font.
+fn is_bullet(c: Char) -> Bool { bullets.contains("{c}") or c is '\u{e000}'..='\u{f8ff}' }
+
+fn is_gap(c: Char) -> Bool { c.is_space() or c == no_break_space }
+
+fn bullet_size(line: Str) -> Int {
+  var size = 0
+  for c in line.chars {
+    if not is_bullet(c) and not is_gap(c) { break }
+    size += c.utf8_size()
+  }
+
+  size
+}
+
+fn runs_on(line: Str, next: Str, layout: Layout) -> Bool {
+  if line.is_empty() or next.is_empty() or is_finished(line) { return false }
+  if sentence_openers.has(next.cut(' ').0) { return false }
+  if unfinished_words.has(last_word(line)) { return true }
+  line.size >= wrapped_width and (layout == :prose or line.ends_with(",") or next[0] is 'a'..='z')
+}
+
+fn last_word(text: Str) -> Str { text.cut_last(' ').1 else text }
+
+// Whether it ends as a sentence does.
+pub fn is_finished(text: Str) -> Bool {
+  var rest = text
+  for closer in closers { rest = rest.trim_suffix(closer) }
+  rest.bytes.last() is some('.' | '!' | '?')
+}
+
+pub fn sentences(text: Str, layout: Layout) -> List<Span> {
+  passages(text, layout).flat_map(passage => sentences_in(text, passage))
+}
+
+pub fn sentences_in(text: Str, passage: Span) -> List<Span> {
+  words = word_spans(text, passage)
+  var found = List<Span>(), first = 0
+  for i, word in words {
+    if i == words.size - 1 or ends_sentence(word.text_in(text), words[i + 1].text_in(text)) {
+      found.push(Span { start: words[first].start, end: word.end })
+      first = i + 1
+    }
+  }
+
+  found
+}
+
+fn word_spans(text: Str, within: Span) -> List<Span> {
+  var words = List<Span>(), start: Int = within.start, at: Int = within.start
+  for c in "{within.text_in(text)} ".chars {
+    if is_gap(c) {
+      if start < at { words.push(Span { start, end: at }) }
+      start = at + c.utf8_size()
+    }
+
+    at += c.utf8_size()
+  }
+
+  words
+}
+
+fn ends_sentence(word: Str, next: Str) -> Bool {
+  if not is_finished(word) { return false }
+  sentence_openers.has(next)
+    or not abbreviations.has(word.trim_prefix("(").trim_suffix(".").lower_ascii())
+}

@@ -1,0 +1,38 @@
+fn split(text: Str, layout: Layout = :prose) -> List<Text> {
+  sentences(text, layout).map(span => "{span.text_in(text)}")
+}
+
+expect split(" \n\n").is_empty()
+
+expect split("I use R. It’s “fun!” Why not? Node.js saved $1.5M")
+  == ["I use R.", "It’s “fun!”", "Why not?", "Node.js saved $1.5M"]
+
+expect split("Dear Dr. Wu,\n\nI have a Ph.D. I like tools (e.g. dbt).")
+  == ["Dear Dr. Wu,", "I have a Ph.D.", "I like tools (e.g. dbt)."]
+
+expect split("• SQL\r\n  - R\n2) Go\n3 years of C\n## Perks\n-", layout: :list)
+  == ["SQL", "R", "Go", "3 years of C", "Perks"]
+
+test "the no-break spaces of a pasted web page are spaces" {
+  expect split("1. \u{a0}").is_empty()
+  expect split("I use R.\u{a0}Go too.") == ["I use R.", "Go too."]
+}
+
+test "a wrapped line stays in its sentence, so a denial keeps its object" {
+  expect split("I have never used\nKafka.") == ["I have never used\nKafka."]
+  long = "Not one of the jobs that I have held so far involved"
+  expect split("{long}\nKafka.").size == 1
+  expect split("{long}\nstreaming", layout: :list).size == 1
+  expect split("{long}\nKafka", layout: :list).size == 2
+  expect split("I know SQL\nI don't know R").size == 2
+}
+
+test "sentences are pieces of the text, in order" (pieces: List<u8>, layout: Layout) {
+  odd = ["a", "and", ".", " ", "\n", "\r\n", "•", "1.", "é", "I", "-", "\t", "\u{a0}"]
+  text = pieces.map(n => "{odd[Int(n) % odd.size]}").join("")
+  var end = 0
+  for span in sentences(text, layout) {
+    expect span.start >= end and not span.text_in(text).is_blank()
+    end = span.end
+  }
+}
