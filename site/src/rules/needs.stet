@@ -19,3 +19,38 @@ pub fn Need.skills(self) -> List<Skill> {
     :both(left, right) | :either(left, right) => left.skills() + right.skills()
   }
 }
+
+// One step in writing a need out from left to right.
+pub type Part = skill(Skill) | word_and | word_or | open | close
+
+// Brackets go wherever an "and" and an "or" meet.
+pub fn Need.parts(self) -> List<Part> {
+  match self {
+    :skill(skill) => [:skill(skill)]
+    :both(left, right) =>
+      left.parts_within(:word_and) + [Part.word_and] + right.parts_within(:word_and)
+    :either(left, right) =>
+      left.parts_within(:word_or) + [Part.word_or] + right.parts_within(:word_or)
+  }
+}
+
+fn Need.parts_within(self, word: Part) -> List<Part> {
+  is_mixed =
+    (self is :both(_, _) and word == :word_or) or (self is :either(_, _) and word == :word_and)
+  if is_mixed { [Part.open] + @parts() + [Part.close] } else { @parts() }
+}
+
+pub fn Need.wording(self) -> Text {
+  var text = ""
+  for part in @parts() {
+    match part {
+      :skill(skill) => text.add(skill.label)
+      :word_and => text.add(" and ")
+      :word_or => text.add(" or ")
+      :open => text.add("(")
+      :close => text.add(")")
+    }
+  }
+
+  text
+}

@@ -1,6 +1,6 @@
 // Picks the skills out of one requirement's words, and notes what joins each to the one before.
 import ../text/spans { Span }
-import ../text/tokens { Token, has_phrase, phrase_at, text_at }
+import ../text/tokens { Token, find_phrase, has_phrase, phrase_at, text_at }
 import ./needs { Skill }
 import ./posting_words
 
@@ -8,15 +8,24 @@ pub type Conjunction = all | any
 
 pub type Joint =
   | comma
+  | slash
   | word(Conjunction)
   // A conjunction that follows a comma, or that starts a phrase such as "or 4 years of".
   | pause(Conjunction)
   // Any other words, such as the "in" of "dashboards in Tableau".
   | link
-  // Words such as "like" or "e.g.".
-  | examples
 
-pub data Phrase { joint: Joint, skill: Skill, span: Span }
+// "Such as" opens a list of examples, and "one of" opens a choice.
+pub type Opening = nothing | examples | choice
+
+pub data Phrase {
+  skill: Skill,
+  span: Span,
+  joint: Joint,
+  opens: Opening,
+  // Whether a closing bracket follows, or words such as "or similar".
+  ends_options: Bool,
+}
 
 // `words` are tokens of `text`.
 pub fn find_phrases(words: [Token], text: Str) -> List<Phrase> {
@@ -29,7 +38,16 @@ pub fn find_phrases(words: [Token], text: Str) -> List<Phrase> {
     if start < end {
       span = Span { start: words[start].span.start, end: words[end - 1].span.end }
       skill = Skill { id: skill_id(words[start..end]), label: span.text_in(text) }
-      phrases.push(Phrase { joint: joint_of(words[gap_start..start]), skill, span })
+      gap = words[gap_start..start]
+      ends_options = text_at(words, end) == ")" or open_end_size(words[end..]) > 0
+      phrases.push(Phrase {
+        skill,
+        span,
+        joint: joint_of(gap),
+        opens: opening_of(gap),
+        ends_options,
+      })
+
       gap_start = end
     }
 
@@ -81,25 +99,37 @@ fn leading_verbs(run: [Token]) -> Int {
   if is_empty_verb or (run.size > 1 and posting_words.making_verbs.has(first.text)) { 1 } else { 0 }
 }
 
+fn opening_of(gap: [Token]) -> Opening {
+  if has_phrase(gap, posting_words.choice_cues) { return :choice }
+  if has_phrase(gap, posting_words.example_cues) { :examples } else { :nothing }
+}
+
 fn joint_of(gap: [Token]) -> Joint {
-  if has_phrase(gap, posting_words.example_cues) { return :examples }
-  at = gap.find_where(word => conjunction_of(word) is not none) else {
-    if gap.last()?.text == "(" { return :examples }
-    return if gap.first()?.text == "," and not gap.any(word => word.text == "including") {
-      :comma
-    } else {
-      :link
-    }
+  if gap is [only] and only.text == "/" { return :slash }
+
+  // In "Jira or similar trackers", the open end has a noun that can be matched.
+  if not gap.is_empty() and open_end_size(gap) == gap.size { return :word(:any) }
+
+  cue = find_phrase(gap, posting_words.choice_cues)
+    else find_phrase(gap, posting_words.example_cues)
+    else gap.size
+  words = gap[open_end_size(gap[..cue])..cue]
+  conjunction = words.filter_map(conjunction_of).first() else {
+    is_list = words.first()?.text == ","
+      and cue == gap.size
+      and not words.any(word => word.text == "including")
+    return if is_list { :comma } else { :link }
   }
 
-  // The "or" of "or a related field" offers nothing to match, so it joins nothing.
-  if has_phrase(gap[at..], posting_words.open_ends) and conjunction_of(gap[at]) == :any {
-    return if gap[at + 1..].any(word => word.text == "or") { :pause(:any) } else { :link }
-  }
-
-  conjunction = conjunction_of(gap[at]) else panic("it was just found")
-  is_pause = gap.any(word => word.text is "," | "years" | ")")
+  is_pause = words.any(word => word.text is "," | "years" | ")")
   if is_pause { :pause(conjunction) } else { :word(conjunction) }
+}
+
+// How much of the gap's start is an open end such as "or a related", which offers nothing to match.
+fn open_end_size(gap: [Token]) -> Int {
+  at = gap.find_where(word => word.text is not ("," | "or" | "a" | "an" | "degree")) else return 0
+  is_open = gap[..at].any(word => word.text == "or") and posting_words.open_ends.has(gap[at].text)
+  if is_open { at + 1 } else { 0 }
 }
 
 fn conjunction_of(word: Token) -> Conjunction? {

@@ -16,7 +16,8 @@ expect labels("Writing, attention to detail and ISO 9001")
 expect labels("3 years of relevant experience").is_empty()
 
 expect joints("SQL, R or Go, and C") == [:comma, :word(:any), :pause(:all)]
-expect joints("dashboards in a BI tool such as Looker") == [:link, :examples]
+expect joints("dashboards in Tableau/Looker") == [:link, :slash]
+expect phrases_in("BI such as Looker").map(phrase => phrase.opens) == [:nothing, :examples]
 expect joints("experience with R or experience with Go") == [:word(:any)]
 
 test "two wordings of a skill have one id" {

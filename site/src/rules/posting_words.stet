@@ -2,7 +2,7 @@
 import ../text/word_lists { phrase_list, word_set }
 
 pub const little = word_set("""
-  a about across all also am among an and and/or any are around as at be been being between both but by
+  a about across all also am among an and another and/or any are around as at be been being between both but by
   can could do does each either for from had has have how i if in into is it its may more most must my
   no not of on one or other others our out over per should so some than that the their them then these
   they this those through to two under up us via we well what when where which while who will with
@@ -52,7 +52,6 @@ pub const empty_verbs = word_set("""
   """)
 pub const making_verbs = word_set("deploying designing shipping write writing")
 
-pub const example_cues =
-  phrase_list("such as, like, e.g, eg, for example, one of, any of, one or more of")
-
-pub const open_ends = phrase_list("related, similar, equivalent, comparable")
+pub const example_cues = phrase_list("such as, like, e.g, eg, for example, (")
+pub const choice_cues = phrase_list("one of, any of, one or more, at least one")
+pub const open_ends = word_set("another comparable equivalent other related similar")
