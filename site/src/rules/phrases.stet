@@ -65,6 +65,8 @@ pub fn skill_id(words: [Token]) -> Text {
     .join(" ")
 }
 
+pub fn names_a_skill(words: [Token]) -> Bool { mark_content(words).has(true) }
+
 // Which words could be part of a skill's name.
 fn mark_content(words: [Token]) -> List<Bool> {
   var marks = List<Bool>()

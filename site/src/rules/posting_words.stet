@@ -18,7 +18,7 @@ pub const padding = word_set("""
   environment environments equivalent especially essential etc example excellent exceptional experience
   experienced expert expertise exposure extensive familiar familiarity fast-paced field fields findings
   five fluency fluent following four framework frameworks fundamentals good grasp great hands-on helpful
-  high high-quality highly hold huge i.e ideal ideally including interest knowledge language languages
+  high high-quality highly hold huge i.e ideal ideally including interest know knowledge knows language languages
   large large-scale least level like looking love maintainable mandatory methodologies methodology
   methods minimum modern months multiple necessary need needed needs new nice nice-to-have non-technical
   optional oral outstanding particularly passion passionate platform platforms plus points possess

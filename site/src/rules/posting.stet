@@ -1,0 +1,106 @@
+// Reads a job posting for its requirements.
+import ../text/sentences
+import ../text/spans { Span }
+import ../text/tokens { Token, tokenize }
+import ./headings { Section }
+import ./lists
+import ./needs { Requirement }
+import ./phrases
+import ./priorities { Wish }
+
+// A requirement, and where the posting states it and names each of its skills.
+pub data Ask { requirement: Requirement, sentence: Span, places: List<Place> }
+pub data Place { skill_id: Text, span: Span }
+
+pub fn read_posting(text: Str) -> List<Ask> {
+  var asks = read_from(text, :prose)
+
+  // If nothing reads as required and there are no headings, it's just the list that was pasted.
+  has_heading = text.lines().any(line => heading_of(line, false) is not none)
+  if not has_heading and asks.all(ask => ask.requirement.priority == :preferred) {
+    asks = read_from(text, :wants(:required))
+  }
+
+  without_repeats(asks)
+}
+
+fn read_from(text: Str, first_section: Section) -> List<Ask> {
+  var asks = List<Ask>(), section = first_section, has_heading = false, was_item = false
+  for passage in sentences.passages(text, :list) {
+    is_item = has_bullet(text, passage)
+    if heading_of(passage.text_in(text), is_item) is some(next) {
+      (section, has_heading, was_item) = (next, true, false)
+      continue
+    }
+
+    // A bulleted list ends with its bullets, and one with no heading above it is taken as required.
+    if was_item and not is_item and section != :aside { section = :prose }
+    if is_item and not has_heading { section = :wants(:required) }
+    was_item = is_item
+    asks.append(read_passage(text, passage, section))
+  }
+
+  asks
+}
+
+fn has_bullet(text: Str, passage: Span) -> Bool {
+  (first_line, later_line) = text[..passage.start].cut_last('\n')
+  margin = (later_line else first_line).trim()
+  not (margin.is_empty() or margin.starts_with("#") or margin == "**")
+}
+
+fn heading_of(line: Str, is_item: Bool) -> Section? {
+  words = tokenize(line)
+  if is_item { return none }
+  if headings.section_named(words) is some(section) { return section }
+  if words.last()?.text == ":" { headings.section_hinted(words) } else { none }
+}
+
+fn read_passage(text: Str, passage: Span, outer_section: Section) -> List<Ask> {
+  var asks = List<Ask>(), section = outer_section
+  for sentence in sentences.sentences_in(text, passage) {
+    words = tokenize(sentence.text_in(text))
+    label = words[..label_size(words)]
+
+    // A heading on the same line, as in "Preferred: SQL", holds for just this passage.
+    section = headings.section_named(label) else section
+    for wish in priorities.wishes(words[label.size..], section) {
+      if ask_for(wish, text, sentence) is some(ask) { asks.push(ask) }
+    }
+  }
+
+  asks
+}
+
+// "Databases:" is only a label, but in "SQL: 2 years" the skill comes before the colon.
+fn label_size(words: [Token]) -> Int {
+  size = 1 + (words.find_where(word => word.text == ":") else return 0)
+  if size == words.size { return size }
+  is_label = size <= 3 or headings.section_named(words[..size]) is not none
+  is_label_of_skills = is_label and phrases.names_a_skill(words[size..])
+  if is_label_of_skills and not words[..size].any(word => word.text == "one") { size } else { 0 }
+}
+
+fn ask_for(wish: Wish, text: Str, sentence: Span) -> Ask? {
+  found = phrases.find_phrases(wish.words, sentence.text_in(text))
+  Ask {
+    requirement: Requirement { need: try lists.group(found), priority: wish.priority },
+    sentence,
+    places: found.map(phrase => Place {
+      skill_id: phrase.skill.id,
+      span: phrase.span.shifted(sentence.start),
+    }),
+  }
+}
+
+// What's asked for twice counts once, at its higher priority. Required needs come first.
+fn without_repeats(asks: [Ask]) -> List<Ask> {
+  var kept = List<Ask>(), seen = Set<Text>()
+  for ask in asks.sorted_by(ask => Int(ask.requirement.priority)) {
+    wording = ask.requirement.need.wording().lower_ascii()
+    if not seen.has(wording) { kept.push(ask) }
+    seen.add(wording)
+  }
+
+  kept
+}

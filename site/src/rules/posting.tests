@@ -1,0 +1,91 @@
+// A preferred need is written with a question mark.
+fn asked(text: Str) -> List<Text> {
+  read_posting(text).map(
+    ask => ask.requirement.need.wording()
+      + if ask.requirement.priority == :preferred { "?" } else { "" }
+  )
+}
+
+test "headings separate what's required from what's preferred, and from the rest" {
+  posting = """
+    Backend Engineer
+
+    About Acme
+    We have 20 years of experience in rockets.
+
+    What you'll do
+    - Launch rockets
+
+    **What you'll need**
+    - 3+ years with Python or Go
+    - Terraform is a plus
+
+    ## Nice to have
+    Kubernetes
+    Kafka and Redis
+
+    Benefits
+    - Dental
+    """
+  expect asked(posting) == ["Python or Go", "Terraform?", "Kubernetes?", "Kafka and Redis?"]
+}
+
+test "a posting needn't be for a programmer" {
+  posting = """
+    Minimum Qualifications:
+    • Current RN license
+    • BLS and ACLS
+    • 2 years of ICU or emergency care experience
+    • Excellent communication skills and attention to detail
+    Preferred Qualifications:
+    • Fluency in Spanish
+    St. Mary's is a tobacco-free campus.
+    """
+  expect asked(posting) == [
+    "RN license",
+    "BLS and ACLS",
+    "ICU or emergency care",
+    "communication and attention to detail",
+    "Spanish?",
+  ]
+}
+
+test "prose is read for its cues" {
+  expect asked(
+    "We sell tea. We're looking for an analyst who knows SQL and Excel. Looker is a plus."
+  ) == ["SQL and Excel", "Looker?"]
+  expect asked("Required: SQL and R. Preferred: Go or Rust.") == ["SQL and R", "Go or Rust?"]
+  expect asked("Python and SQL") == ["Python and SQL"]
+  expect asked("Python and SQL\nDocker is a plus") == ["Python and SQL", "Docker?"]
+}
+
+test "one sentence can hold both priorities" {
+  expect asked("SQL is required, and Go or Rust is a plus") == ["SQL", "Go or Rust?"]
+  expect asked("- SQL (Postgres preferred) and Git") == ["SQL", "Git", "Postgres?"]
+  expect asked("- Dashboards, ideally in Looker") == ["Dashboards", "Looker?"]
+  expect asked("- Java, Go, or Rust is a plus") == ["Java or Go or Rust?"]
+  expect asked("SQL: 2 years (Required)\nR: 1 year (Preferred)") == ["SQL", "R?"]
+}
+
+test "what's waived isn't asked for" {
+  expect asked("- SQL\n- No Java experience required\n- You don't need Rust") == ["SQL"]
+  expect asked("- SQL\n- Go is helpful but not required") == ["SQL", "Go?"]
+}
+
+expect asked("- Databases: MySQL or Oracle") == ["MySQL or Oracle"]
+expect asked("- Experience in one of the following: Java, Go, Rust") == ["Java or Go or Rust"]
+expect asked("Preferred\n- sql\nRequired\n- SQL\n- Strong SQL") == ["SQL"]
+expect asked("").is_empty()
+
+test "every skill is in the posting's own words" (picks: List<u8>) {
+  odd = [
+    "SQL", "é", ",", "or", "and", "(", ")", "such as", "one of", "\n-", "preferred", ":", "/",
+    "similar", "we need", "building", ";",
+  ]
+  text = picks.map(n => "{odd[Int(n) % odd.size]}").join(" ")
+  for ask in read_posting(text) {
+    for skill in ask.requirement.need.skills() {
+      expect ask.places.any(place => place.span.text_in(text) == skill.label)
+    }
+  }
+}
