@@ -1,0 +1,36 @@
+// The words of `sentence` that name `skill`.
+fn found(skill: Str, sentence: Str, groups: List<Group> = synonyms.starter_groups()) -> List<Text> {
+  words = tokenize(sentence)
+  hits = Lexicon([Skill { id: term_id(skill), label: skill }], groups).hits(words)
+  hits.map(hit => "{sentence[words[hit.first].span.start..words[hit.last].span.end]}")
+}
+
+test "a skill is found by its stems, in any order" {
+  expect found("mentoring", "I mentored two interns") == ["mentored"]
+  expect found("project management", "I managed three large projects")
+    == ["managed three large projects"]
+  expect found("Python", "Python-based tools, in python") == ["Python", "python"]
+}
+
+test "part of a word or of a phrase isn't the skill" {
+  expect found("Java", "I write JavaScript").is_empty()
+  expect found("C", "I write C++ and C#").is_empty()
+  expect found("R", "I worked in R&D").is_empty()
+  expect found("Go", "I am ready to go").is_empty()
+  expect found("Excel", "I excel at this, and excelled at that").is_empty()
+  expect found("data modeling", "I like data, and models").is_empty()
+  expect found("data modeling", "My data was never any model").is_empty()
+}
+
+test "synonyms work both ways, and inside a longer skill" {
+  expect found("Kubernetes", "I ran K8s") == ["K8s"]
+  expect found("K8s", "I ran Kubernetes") == ["Kubernetes"]
+  expect found("customer research", "I did client research") == ["client research"]
+  expect found("Bachelor's", "I hold a B.Sc. in math") == ["B.Sc"]
+  expect found("Kubernetes", "I ran K8s", groups: []).is_empty()
+}
+
+test "a synonym with no real words matches nothing" {
+  expect found("SQL", "the end, really", groups: [Group { id: 0, terms: ["SQL", "the", ",", ""] }])
+    .is_empty()
+}
