@@ -1,0 +1,76 @@
+import ./helpers { lexicon_of }
+
+// The skills that a sentence names, with a minus sign before each that it denies.
+fn verdicts(sentence: Str) -> Text {
+  words = tokens.tokenize(sentence)
+  hits = lexicon_of(["Kafka", "SQL", "zero trust"]).hits(words)
+  denied = denied_words(words, hits)
+  hits.map(hit => if denied[hit.first] { "-{hit.skill_id}" } else { "{hit.skill_id}" }).join(" ")
+}
+
+test "there are many ways to deny a skill" {
+  sentence = each(
+    "I don’t know Kafka.",
+    "I DO NOT KNOW KAFKA",
+    "i dont know kafka",
+    "I have no experience with Kafka.",
+    "I have never, in 3 jobs, used Kafka.",
+    "I lack Kafka experience.",
+    "I am unfamiliar with Kafka.",
+    "I have yet to use Kafka.",
+    "I have limited experience with Kafka.",
+    "I can't say that I know Kafka.",
+    "I haven't, however, used Kafka.",
+    "I haven't, I admit, used Kafka.",
+    "I haven't used one of your tools — Kafka.",
+    "I cut costs by 30% without Kafka.",
+    "I know everything but Kafka.",
+    "I am eager to learn Kafka.",
+    "I'm currently learning Kafka.",
+    "I wish I knew Kafka.",
+    "Kafka is not my strength.",
+    "Kafka isn't something I've used.",
+    "Kafka is new to me.",
+    "Kafka is a tool that I never needed at Acme.",
+    "Kafka I have never used.",
+    "Kafka: no experience.",
+    "My Kafka experience is limited.",
+    "You ask for Kafka, which I haven't used.",
+    "You ask for Kafka, which I never needed at Acme.",
+    "I have read about Kafka, but I have never used it.",
+    "I admire Kafka, though I'm no expert.",
+    "Many people know Kafka; I don't.",
+    "Although I've never tried it, Kafka interests me.",
+  )
+  expect verdicts(sentence) == "-kafka"
+}
+
+test "not every negative word is a denial" {
+  sentence = each(
+    "I not only ran Kafka but tuned it.",
+    "I am no stranger to Kafka.",
+    "I moved us to Kafka with no downtime.",
+    "Moved 40 services to Kafka without an outage.",
+    "I built Kafka consumers that were never late.",
+    "I built a no-code tool on Kafka.",
+    "Although I don't have a PhD, I ran Kafka for years.",
+    "I can't wait to bring you my Kafka skills.",
+  )
+  expect verdicts(sentence) == "kafka"
+}
+
+test "a denial covers its whole list, and stops at the next clause" {
+  expect verdicts("I haven't used Flink, Kafka, or SQL.") == "-kafka -sql"
+  expect verdicts("I know neither Kafka nor SQL.") == "-kafka -sql"
+  expect verdicts("I haven't used Kafka, but I know SQL.") == "-kafka sql"
+  expect verdicts("While Kafka is new to me, I know SQL.") == "-kafka sql"
+  expect verdicts("I know SQL, not Kafka.") == "sql -kafka"
+  expect verdicts("My strength is SQL, not Kafka.") == "sql -kafka"
+  expect verdicts("I used SQL instead of Kafka.") == "sql -kafka"
+}
+
+test "repeating a skill doesn't carry it out of a denial's reach" {
+  expect verdicts("I don't know{" Kafka,".repeat(30)}") == " -kafka".repeat(30).trim()
+}
+
+expect verdicts("I designed zero trust networks") == "zero trust"
