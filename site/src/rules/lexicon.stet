@@ -47,6 +47,8 @@ fn rewordings(skill_id: Str, synonym_ids: [List<Text>]) -> Set<Text> {
   ids
 }
 
+pub fn Lexicon.has_stem(self, stem: Str) -> Bool { @by_stem.has(stem) }
+
 pub fn Lexicon.hits(self, words: [Token]) -> List<Hit> {
   var hits = List<Hit>(), latest_end = Map<Text, Int>()
   for first, word in words {

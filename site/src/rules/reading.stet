@@ -1,0 +1,114 @@
+// Reads a letter or a résumé, a sentence at a time, for what it says of a posting's skills.
+import ../text/sentences { Layout }
+import ../text/spans { Span }
+import ../text/tokens { Token, phrase_at, tokenize }
+import ../text/word_lists { phrase_list }
+import ./coverage { Finding, Standing }
+import ./denials { denied_words }
+import ./evidence { is_action, is_result }
+import ./lexicon { Hit, Lexicon }
+import ./posting_words
+
+const herself = phrase_list("i, me, my, we, our")
+
+const employer = phrase_list(
+  "you, your, applying for, apply for, application for, interest in, interested in, the posting, this role, the role"
+)
+
+// All of the spans are places in the whole text.
+pub data Mention { finding: Finding, span: Span }
+pub data Sentence { span: Span, mentions: List<Mention>, action: Span?, outcome: Span? }
+
+pub fn read_text(text: Str, layout: Layout, lexicon: Lexicon) -> List<Sentence> {
+  sentences.sentences(text, layout).map(span => read_sentence(text, span, lexicon))
+}
+
+pub fn read_sentence(text: Str, span: Span, lexicon: Lexicon) -> Sentence {
+  var words = tokenize(span.text_in(text))
+  for edit word in words { word.span = word.span.shifted(span.start) }
+  hits = lexicon.hits(words)
+  is_empty_talk = words.last()?.text == "?" or is_only_keywords(words, lexicon)
+  judge(span, words, hits, denied_words(words, hits), is_empty_talk)
+}
+
+fn judge(span: Span, words: [Token], hits: [Hit], denied: [Bool], is_empty_talk: Bool) -> Sentence {
+  claim result.mentions.map(mention => mention.finding.skill_id) == hits.map(hit => hit.skill_id)
+
+  // A skill that's denied anywhere in a sentence earns nothing from any part of that sentence.
+  claim every hit in hits {
+    if any at in hit.first..=hit.last { denied.get(at) == true } {
+      every mention in result.mentions {
+        mention.finding.skill_id != hit.skill_id or mention.finding.standing == :denied
+      }
+    }
+  }
+
+  claim every mention in result.mentions {
+    if mention.finding.standing == :evidenced {
+      result.action is not none and result.outcome is not none
+    }
+  }
+
+  action = first_undenied(words, denied, at => is_action(words, at))
+  outcome =
+    first_undenied(words, denied, at => is_result(words, at) and not is_in_name(at, words, hits))
+  denied_ids =
+    hits.filter(hit => denied[hit.first..hit.last + 1].has(true)).map(hit => hit.skill_id)
+  mentions = hits.map(hit => {
+    standing = standing_for(
+      denied_ids.has(hit.skill_id),
+      is_empty_talk or is_about_employer(words, hit),
+      action is not none and outcome is not none,
+    )
+    Mention { finding: Finding { skill_id: hit.skill_id, standing }, span: span_of(words, hit) }
+  })
+
+  Sentence { span, mentions, action, outcome }
+}
+
+table standing_for(is_denied: Bool, is_only_named: Bool, has_evidence: Bool) -> Standing {
+  true | _    | _    => :denied
+  _    | true | _    => :named
+  _    | _    | true => :evidenced
+  _    | _    | _    => :claimed
+}
+
+fn first_undenied(words: [Token], denied: [Bool], is_wanted: fn(Int) -> Bool) -> Span? {
+  for at, word in words {
+    if not denied[at] and is_wanted(at) { return word.span }
+  }
+
+  none
+}
+
+// The number in "3D modeling" or "ISO 9001" measures nothing.
+fn is_in_name(at: Int, words: [Token], hits: [Hit]) -> Bool {
+  words[at].kind == :number and hits.any(hit => at == hit.first or at == hit.last)
+}
+
+fn span_of(words: [Token], hit: Hit) -> Span {
+  Span { start: words[hit.first].span.start, end: words[hit.last].span.end }
+}
+
+fn is_only_keywords(words: [Token], lexicon: Lexicon) -> Bool {
+  not tokens.has_phrase(words, herself)
+    and words.all(
+      word => word.kind == :mark
+        or posting_words.little.has(word.text)
+        or lexicon.has_stem(word.stem)
+    )
+}
+
+// "Your Kafka platform" claims nothing. It goes by whoever was spoken of last.
+fn is_about_employer(words: [Token], hit: Hit) -> Bool {
+  for at in reverse 0..hit.first {
+    if phrase_at(words, at, herself) is not none { return false }
+    if phrase_at(words, at, employer) is not none { return true }
+  }
+
+  false
+}
+
+pub fn findings_in(read: [Sentence]) -> List<Finding> {
+  read.flat_map(sentence => sentence.mentions.map(mention => mention.finding))
+}

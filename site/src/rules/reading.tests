@@ -1,0 +1,79 @@
+import ./helpers { lexicon_of }
+import ./posting { read_posting }
+
+fn standings(letter: Str) -> List<Standing> {
+  lexicon = lexicon_of(["SQL", "Kafka", "3D modeling", "mentoring"])
+  findings_in(read_text(letter, :prose, lexicon)).map(found => found.standing)
+}
+
+test "evidence takes an action and a result, in the skill's own sentence" {
+  expect standings("I tuned SQL that cut costs by 30%.") == [:evidenced]
+  expect standings("Mentored four analysts") == [:evidenced]
+  expect standings("I tuned SQL that cut costs.") == [:claimed]
+  expect standings("I am 100% fluent in SQL.") == [:claimed]
+  expect standings("I know SQL. I cut costs by 30%.") == [:claimed]
+  expect standings("I studied 3D modeling.") == [:claimed]
+}
+
+test "a result that's denied is no evidence" {
+  expect standings("I used SQL, but I never saved 30%.") == [:claimed]
+}
+
+test "a denial holds against evidence in the same sentence" {
+  expect standings("I cut costs by 30% with SQL, not Kafka.") == [:evidenced, :denied]
+  expect standings("I ran 3 Kafka demos, but I don't know Kafka.") == [:denied, :denied]
+}
+
+test "to name a skill isn't to claim it" {
+  expect standings("SQL, SQL and Kafka.") == [:named, :named, :named]
+  expect standings("Do I know Kafka? No.") == [:named]
+  expect standings("I admire your Kafka platform, and I know SQL.") == [:named, :claimed]
+}
+
+const skills: List<Text> = ["SQL", "Go", "machine learning", "mentoring", "ISO 9001"]
+
+type SkillNumber = Int where 0 <= it < 5
+
+// A sentence, whose X stands for a skill, and what it says of that skill.
+table Form | words: Str                      | standing: Standing {
+  bare     | "X."                            | :named
+  theirs   | "You ask for X."                | :named
+  boast    | "I am great at X."              | :claimed
+  tenure   | "I have used X for 6 years."    | :claimed
+  denial   | "I have never used X."          | :denied
+  hope     | "I hope to learn X in 30 days." | :denied
+  deed     | "I cut costs by 30% through X." | :evidenced
+}
+
+fn score_of(lines: [(Form, SkillNumber)], times: Int = 1) -> Int {
+  asks = read_posting("- SQL and Go\n- machine learning or mentoring\n- ISO 9001 is a plus")
+  letter =
+    lines.map(((form, n)) => form.words.replace("X", " {skills[n]}".repeat(times).trim())).join(" ")
+  read = read_text(letter, :prose, lexicon_of(skills.map(skill => skill[..])))
+  coverage.score(asks.map(ask => ask.requirement), findings_in(read))
+}
+
+test "the score of a written letter matches a plain model" (lines: List<(Form, SkillNumber)>) {
+  credits = List.filled_by(5, n => {
+    said = lines.filter(line => line.1 == n).map(line => line.0.standing)
+    if said.has(:evidenced) {
+      3
+    } else if said.has(:claimed) and not said.has(:denied) {
+      1
+    } else {
+      0
+    }
+  })
+
+  points = 2 * min(credits[0], credits[1]) + 2 * max(credits[2], credits[3]) + credits[4]
+  expect score_of(lines) == points * 100 / 15
+}
+
+test "no way of repeating a keyword changes the score" (lines: List<(Form, SkillNumber)>) {
+  score = score_of(lines)
+  expect score_of(lines, times: 4) == score
+  expect score_of(lines + lines) == score
+  expect score_of(lines + lines.map(line => (Form.bare, line.1))) == score
+}
+
+test "any text can be read" (letter: Text) { _ = standings("{letter} SQL {letter}") }
