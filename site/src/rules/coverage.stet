@@ -61,7 +61,7 @@ fn weaker(a: Level, b: Level) -> Level {
   if a.credit <= b.credit { a } else { b }
 }
 
-fn stronger(a: Level, b: Level) -> Level {
+pub fn stronger(a: Level, b: Level) -> Level {
   if a.credit >= b.credit { a } else { b }
 }
 

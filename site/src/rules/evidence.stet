@@ -29,9 +29,10 @@ const amounts = word_set("""
   doubled doubling tripled tripling quadrupled halved halving tenfold
   """)
 
-const honors = word_set(
-  "award awards certificate certification degree diploma licence license patent prize promotion"
-)
+const honors = word_set("""
+  award awards b.a b.s b.sc ba bachelor bs bsc bsn certificate certification degree diploma doctorate
+  licence license m.sc mba msc patent ph.d phd prize
+  """)
 
 const dates = word_set(
   "since version january february march april june july august september october november december"

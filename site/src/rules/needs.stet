@@ -54,3 +54,8 @@ pub fn Need.wording(self) -> Text {
 
   text
 }
+
+// The first of each skill.
+pub fn distinct(skills: [Skill]) -> List<Skill> {
+  skills.group_by(skill => skill.id).values().map(same => same[0])
+}

@@ -1,0 +1,46 @@
+import ./posting { read_posting }
+
+const sample_resume = """
+  Analyst, Acme, 2019-2024
+  • Wrote SQL that saved $5k
+  • Mentored 3 people
+  • Cut costs 20% with Python, Docker and Kafka
+  • Ran 9 R scripts, without Git
+  Skills: SQL, Python, R, Git, Docker, Kafka
+  """
+
+fn offers_for(posting_text: Str, letter: Str) -> List<Suggestion> {
+  requirements = read_posting(posting_text).map(ask => ask.requirement)
+  lexicon = Lexicon(requirements.flat_map(wanted => wanted.need.skills()), [])
+  said = reading.findings_in(reading.read_text(letter, :prose, lexicon))
+  suggest(sample_resume, quotable_lines(sample_resume, lexicon), requirements, said)
+}
+
+fn quotes(posting_text: Str, letter: Str) -> List<Text> {
+  offers_for(posting_text, letter).map(offer => offer.quote)
+}
+
+test "the line that covers the most remaining needs comes first" {
+  wanted = "- SQL\n- Docker is a plus\n- Kafka is a plus"
+  expect offers_for(wanted, "").map(offer => (offer.gain.needs, offer.gain.points))
+    == [(2, 6), (1, 6)]
+  expect quotes(wanted, "")
+    == ["Cut costs 20% with Python, Docker and Kafka", "Wrote SQL that saved $5k"]
+
+  // With one need each, the required one wins.
+  expect quotes(wanted, "I ran 4 Kafka clusters.")[0] == "Wrote SQL that saved $5k"
+}
+
+test "half of an and is worth offering, but the other half of an or isn't" {
+  expect offers_for("- SQL and Rust", "").map(offer => (offer.gain.needs, offer.gain.skills.size))
+    == [(0, 1)]
+  expect quotes("- Python or R", "I wrote 40 Python scripts.").is_empty()
+}
+
+test "a claim can still use evidence" {
+  expect quotes("- SQL", "I know SQL.") == ["Wrote SQL that saved $5k"]
+}
+
+test "neither a denial nor a list of keywords is offered as evidence" {
+  expect quotes("- Git", "").is_empty()
+}
