@@ -31,16 +31,15 @@ pub data Suggestion { quote: Text, line: Line, gain: Gain }
 pub fn gain_from(line: Line, requirements: [Requirement], said: [Finding]) -> Gain {
   after = said + line.findings
   Gain {
-    needs: covered_count(requirements, after) - covered_count(requirements, said),
+    needs: requirements.count(
+      wanted => level_of(wanted.need, said) != :evidenced
+        and level_of(wanted.need, after) == :evidenced
+    ),
     points: points(requirements, after) - points(requirements, said),
     skills: needs.distinct(
       requirements.flat_map(wanted => helped_skills(wanted.need, said, after, :left_out))
     ),
   }
-}
-
-fn covered_count(requirements: [Requirement], findings: [Finding]) -> Int {
-  requirements.count(wanted => level_of(wanted.need, findings) == :evidenced)
 }
 
 // A skill is no help unless it beats `floor`, which is what the other side of its "or" already has.
@@ -53,6 +52,11 @@ fn helped_skills(need: Need, before: [Finding], after: [Finding], floor: Level) 
   }
 }
 
+// What it means for a line to cover a remaining need. Only the claims below use this.
+fn is_newly_covered(need: Need, said: [Finding], line: Line) -> Bool {
+  level_of(need, said + line.findings) == :evidenced and level_of(need, said) != :evidenced
+}
+
 // The lines that would help, best first.
 pub fn suggest(
   resume: Str,
@@ -61,7 +65,7 @@ pub fn suggest(
   said: [Finding],
 ) -> List<Suggestion> {
   // Every suggestion is word for word from the résumé.
-  claim every offer in result { resume.contains(offer.quote) }
+  claim every offer in result { appears_at(resume, offer.quote, offer.line.span.start) }
   claim every offer in result {
     lines.has(offer.line) and offer.quote == offer.line.span.text_in(resume)
   }
@@ -69,7 +73,7 @@ pub fn suggest(
   // What it's said to cover is what it would cover.
   claim every offer in result {
     offer.gain.needs
-      == covered_count(requirements, said + offer.line.findings) - covered_count(requirements, said)
+      == requirements.count(wanted => is_newly_covered(wanted.need, said, offer.line))
   }
 
   // No line that would help is left out, and none covers more needs than the first.
