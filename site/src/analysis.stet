@@ -1,0 +1,17 @@
+// All that follows from the texts. Each value is worked out again only when its own inputs change,
+// so a keystroke in the letter doesn't reread the posting or the résumé.
+import ./desk
+import ./rules/coverage
+import ./rules/lexicon { Lexicon }
+import ./rules/posting { read_posting }
+import ./rules/reading
+import ./rules/report
+
+pub live asks = read_posting(desk.posting)
+live requirements = @asks.map(ask => ask.requirement)
+live lexicon = Lexicon(@requirements.flat_map(wanted => wanted.need.skills()), desk.groups)
+
+pub live sentences = reading.read_text(desk.letter, :prose, @lexicon)
+pub live findings = reading.findings_in(@sentences)
+pub live rows = report.rows(desk.posting, @asks, @findings)
+pub live score = coverage.score(@requirements, @findings)

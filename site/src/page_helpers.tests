@@ -1,0 +1,14 @@
+import test_tabs { BrowserTab, css, open_tab }
+
+pub fn open_with(posting: Str, letter: Str) -> BrowserTab {
+  tab = open_tab("/")
+  tab.type("Your letter", letter)
+  tab.click("Posting")
+  tab.type("Job posting", posting)
+  tab.click("Coverage")
+  tab
+}
+
+pub fn score(tab: BrowserTab) -> Text { tab.texts(css("#score"))[0] }
+
+pub fn levels(tab: BrowserTab) -> List<Text> { tab.texts(css(".need .level")) }
