@@ -14,6 +14,8 @@
 .claimed { --tone-ink: var(--warning); --tone-mark: light-dark(#e5a526, #e9b44c); --tone-soft: light-dark(#fdeebf, #4a3a14) }
 .denied { --tone-ink: var(--destructive); --tone-mark: light-dark(#dc5a50, #f0857d); --tone-soft: light-dark(#fde3df, #4d2522) }
 .left_out, .absent, .named { --tone-ink: var(--muted-foreground); --tone-mark: light-dark(#d6d1c7, #4d4944); --tone-soft: light-dark(#efece6, #33302d) }
+.required { --tone-soft: light-dark(#dbe7fb, #22344f); --tone-mark: light-dark(#5b8ad6, #6f9de6) }
+.preferred { --tone-soft: light-dark(#eee2fa, #3a2b4d); --tone-mark: transparent }
 
 .skill {
   padding: 0.15rem 0.45rem;
@@ -26,6 +28,8 @@
 }
 .skill.absent, .skill.named { border: 1px dashed var(--input); background: none; color: var(--foreground) }
 .skill.denied { text-decoration: line-through }
+
+.hint { margin: 0 0 0.75rem; font-size: 0.82rem; color: var(--muted-foreground) }
 
 .app { display: grid; grid-template: auto minmax(0, 1fr) / clamp(20rem, 31vw, 29rem) minmax(0, 1fr); height: 100dvh }
 

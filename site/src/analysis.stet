@@ -15,3 +15,5 @@ pub live sentences = reading.read_text(desk.letter, :prose, @lexicon)
 pub live findings = reading.findings_in(@sentences)
 pub live rows = report.rows(desk.posting, @asks, @findings)
 pub live score = coverage.score(@requirements, @findings)
+
+pub live resume_sentences = reading.read_text(desk.resume, :list, @lexicon)

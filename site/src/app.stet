@@ -1,6 +1,6 @@
 import icons { Icon }
 import site
-import ./desk
+import ./views/editor { Editor }
 import ./views/sidebar { Sidebar }
 
 const config = site.Config { base: "./" }
@@ -10,11 +10,7 @@ view Page() {
     <header class="bar"><h1><Icon name={icons.highlighter}/>"Cover Letter Coverage"</h1></header>
     <Sidebar/>
     <main class="desk">
-      <textarea
-        aria-label="Your letter"
-        value={desk.letter}
-        on.input={desk.write(:letter, value)}
-      ></textarea>
+      <Editor/>
     </main>
   </div>
 }

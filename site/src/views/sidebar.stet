@@ -1,11 +1,13 @@
 import widgets/tabs
-import ../desk
+
 import ./checklist { Checklist }
 import ./score { Score }
+import ./sources { PostingPanel, ResumePanel }
 
 pub table Tab | label: Str {
   coverage    | "Coverage"
   posting     | "Posting"
+  resume      | "Résumé"
 }
 
 var selected = Tab.coverage
@@ -27,11 +29,8 @@ pub view Sidebar() {
     <tabs.Panel id="side">
       match @selected {
         :coverage => <Checklist/>
-        :posting => <textarea
-          aria-label="Job posting"
-          value={desk.posting}
-          on.input={desk.write(:posting, value)}
-        ></textarea>
+        :posting => <PostingPanel/>
+        :resume => <ResumePanel/>
       }
     </tabs.Panel>
   </aside>
