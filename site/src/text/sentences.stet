@@ -76,7 +76,9 @@ fn runs_on(line: Str, next: Str, layout: Layout) -> Bool {
   line.size >= wrapped_width and (layout == :prose or line.ends_with(",") or next[0] is 'a'..='z')
 }
 
-fn last_word(text: Str) -> Str { text.cut_last(' ').1 else text }
+fn last_word(text: Str) -> Str {
+  text[1 + (text.bytes.find_last_where(c => c.is_space()) else -1)..]
+}
 
 // Whether it ends as a sentence does.
 pub fn is_finished(text: Str) -> Bool {
@@ -117,7 +119,11 @@ fn word_spans(text: Str, within: Span) -> List<Span> {
 }
 
 fn ends_sentence(word: Str, next: Str) -> Bool {
-  if not is_finished(word) { return false }
-  sentence_openers.has(next)
-    or not abbreviations.has(word.trim_prefix("(").trim_suffix(".").lower_ascii())
+  is_closed(word) or (is_finished(word) and sentence_openers.has(next))
+}
+
+// Whether a sentence ends here whatever follows, which it doesn't at an abbreviation.
+pub fn is_closed(text: Str) -> Bool {
+  is_finished(text)
+    and not abbreviations.has(last_word(text).trim_prefix("(").trim_suffix(".").lower_ascii())
 }
