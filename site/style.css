@@ -31,6 +31,20 @@
 
 .hint { margin: 0 0 0.75rem; font-size: 0.82rem; color: var(--muted-foreground) }
 
+.note {
+  display: grid;
+  justify-items: start;
+  gap: 0.55rem;
+  padding: 0.8rem 0.9rem;
+  border: 1px solid var(--border);
+  border-radius: 0.7rem;
+  background: var(--paper);
+  box-shadow: var(--lift);
+  font: 0.82rem/1.45 var(--font-sans);
+}
+.note h2 { display: flex; align-items: center; gap: 0.4rem; margin: 0; font: 600 0.82rem var(--font-sans) }
+.note p { margin: 0; color: var(--muted-foreground) }
+
 .app { display: grid; grid-template: auto minmax(0, 1fr) / clamp(20rem, 31vw, 29rem) minmax(0, 1fr); height: 100dvh }
 
 .bar { grid-column: 1 / -1; display: flex; align-items: center; gap: 0.5rem; padding: 0.6rem 1.25rem; border-bottom: 1px solid var(--border) }

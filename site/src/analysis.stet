@@ -6,6 +6,7 @@ import ./rules/lexicon { Lexicon }
 import ./rules/posting { read_posting }
 import ./rules/reading
 import ./rules/report
+import ./rules/suggestions { Suggestion }
 
 pub live asks = read_posting(desk.posting)
 live requirements = @asks.map(ask => ask.requirement)
@@ -17,3 +18,9 @@ pub live rows = report.rows(desk.posting, @asks, @findings)
 pub live score = coverage.score(@requirements, @findings)
 
 pub live resume_sentences = reading.read_text(desk.resume, :list, @lexicon)
+live resume_lines = suggestions.quotable_lines(desk.resume, @lexicon)
+pub live offers = suggestions.suggest(desk.resume, @resume_lines, @requirements, @findings)
+
+pub fn score_with(offer: Suggestion) -> Int {
+  coverage.score(@requirements, @findings + offer.line.findings)
+}

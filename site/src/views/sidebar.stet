@@ -14,6 +14,12 @@ var selected = Tab.coverage
 
 pub fn show(tab: Tab) { @selected = tab }
 
+// The field in each tab has the tab's name as its id.
+pub fn write_in(tab: Tab) {
+  show(tab)
+  Window.focus(tab.name)
+}
+
 pub view Sidebar() {
   <aside class="sidebar">
     <Score/>
