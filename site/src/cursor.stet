@@ -3,11 +3,12 @@ import browser
 import ./analysis
 import ./desk
 import ./rules/insertion
+import ./rules/reading { Sentence }
 
 var placed: Int? = none
 
 // Until she has put it somewhere, it waits after the last sentence that names a skill.
-live resting = analysis.sentences.last_where(sentence => not sentence.mentions.is_empty())?.span.end
+live resting = analysis.sentences.last_where(read => not read.mentions.is_empty())?.span.end
   else desk.letter.size
 
 // The letter may have been changed in another tab, so the position is cut to fit it.
@@ -15,6 +16,9 @@ pub live text_before: Text = desk.letter.first_bytes(@placed else @resting)
 
 // A word wraps as a whole, so this decides which line the cursor is on.
 pub live rest_of_word: Text = desk.letter[@text_before.size..].cut('\n').0.cut(' ').0
+
+pub live sentence: Sentence? =
+  analysis.sentences.first_where(near => near.span.touches(@text_before.size))
 
 fn letter_field() -> HTMLTextAreaElement? {
   (try document.get_element_by_id("letter")).as<HTMLTextAreaElement>()

@@ -60,13 +60,14 @@ pub fn is_action(words: [Token], at: Int) -> Bool {
 // isn't.
 pub fn is_result(words: [Token], at: Int) -> Bool {
   word = words[at]
-  if honors.has(word.text) { return true }
+  if honors.has(word.text) or is_percent_or_money(word) { return true }
   if word.kind != :number and not amounts.has(word.text) { return false }
-  if word.kind == :number and (word.text.ends_with("%") or not word.text[0].is_digit()) {
-    return true
-  }
 
   not (is_date(words, at) or is_version(words, at) or is_length_of_service(words, at))
+}
+
+pub fn is_percent_or_money(word: Token) -> Bool {
+  word.kind == :number and (word.text.ends_with("%") or not word.stem[0].is_digit())
 }
 
 fn is_date(words: [Token], at: Int) -> Bool {

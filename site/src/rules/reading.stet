@@ -50,8 +50,12 @@ fn judge(span: Span, words: [Token], hits: [Hit], denied: [Bool], is_empty_talk:
   }
 
   action = first_undenied(words, denied, at => is_action(words, at))
-  outcome =
-    first_undenied(words, denied, at => is_result(words, at) and not is_in_name(at, words, hits))
+  outcome = first_undenied(words, denied, at => evidence.is_percent_or_money(words[at]))
+    else first_undenied(
+      words,
+      denied,
+      at => is_result(words, at) and not is_in_name(at, words, hits),
+    )
   denied_ids =
     hits.filter(hit => denied[hit.first..hit.last + 1].has(true)).map(hit => hit.skill_id)
   mentions = hits.map(hit => {
@@ -107,6 +111,12 @@ fn is_about_employer(words: [Token], hit: Hit) -> Bool {
   }
 
   false
+}
+
+// It's none if the sentence names no skill.
+pub fn Sentence.best_standing(self) -> Standing? {
+  standings = @mentions.map(mention => mention.finding.standing)
+  try standings.max_by(standing => (standing.level.credit, Int(standing)))
 }
 
 pub fn findings_in(read: [Sentence]) -> List<Finding> {

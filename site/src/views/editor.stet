@@ -6,6 +6,7 @@ import ../cursor
 import ../desk
 import ../rules/highlights
 import ./marked_field { MarkedField }
+import ./sentence_note { SentenceNote }
 import ./suggestion { SuggestionCard }
 
 pub view Editor() {
@@ -52,6 +53,7 @@ view MarginNotes() {
         if @is_folded { "Show notes" } else { "Hide notes" }
       </button>
       <SuggestionCard/>
+      <SentenceNote/>
     </aside>
   </div>
 }

@@ -6,7 +6,7 @@ with test_tabs
 test "the letter's words are colored by what they earn" {
   tab = open_tab("/")
   expect tab.texts(css(".paper mark.evidenced")) == ["SQL", "Python"]
-  expect tab.texts(css(".paper mark.support")) == ["used", "14"]
+  expect tab.texts(css(".paper mark.support")) == ["used", "18%"]
   expect tab.texts(css(".paper mark.claimed")) == ["communicator", "mentoring"]
   expect tab.texts(css(".paper mark.denied")) == ["Spark"]
 }

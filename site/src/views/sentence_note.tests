@@ -1,0 +1,19 @@
+import test_tabs { css }
+import ../page_helpers { open_with }
+
+test "the note coaches a claim into evidence" with test_tabs {
+  tab = open_with("SQL and Go", "I know SQL.")
+  expect tab.is_visible("This sentence is only a claim")
+  expect tab.texts(css(".verdict li")) == ["Action: say what you did", "Result: give a number"]
+  tab.type("Your letter", "Olé. I tuned SQL.")
+  expect tab.texts(css(".verdict li")) == ["Action: “tuned”", "Result: give a number"]
+  tab.type("Your letter", "I tuned 4 SQL jobs by 30%, without Go.")
+  expect tab.is_visible("This sentence is evidence")
+  expect tab.texts(css(".verdict li")) == ["Action: “tuned”", "Result: “30%”"]
+  tab.type("Your letter", "I lack SQL.")
+  expect tab.is_visible("This sentence denies a skill")
+  tab.type("Your letter", "SQL SQL")
+  expect tab.is_visible("This sentence only names a skill")
+  tab.type("Your letter", "I know SQL. Goodbye.")
+  expect tab.count(css(".verdict")) == 0
+}
