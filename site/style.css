@@ -47,9 +47,6 @@
 
 .app { display: grid; grid-template: auto minmax(0, 1fr) / clamp(20rem, 31vw, 29rem) minmax(0, 1fr); height: 100dvh }
 
-.bar { grid-column: 1 / -1; display: flex; align-items: center; gap: 0.5rem; padding: 0.6rem 1.25rem; border-bottom: 1px solid var(--border) }
-.bar h1 { display: flex; align-items: center; gap: 0.5rem; margin: 0 0.75rem 0 0; font-size: 1.25rem; white-space: nowrap }
-.bar h1 svg { color: var(--primary-text) }
 
 .sidebar { display: flex; flex-direction: column; border-right: 1px solid var(--border) }
 .sidebar [role="tablist"] { flex: none; padding-inline: 1.25rem }

@@ -1,16 +1,19 @@
-import icons { Icon }
 import site
+import widgets/toasts
+import ./desk
 import ./views/editor { Editor }
 import ./views/sidebar { Sidebar }
+import ./views/top_bar { TopBar }
 
 const config = site.Config { base: "./" }
 
 view Page() {
   <div class="app">
-    <header class="bar"><h1><Icon name={icons.highlighter}/>"Cover Letter Coverage"</h1></header>
+    <TopBar/>
     <Sidebar/>
     <main class="desk">
-      <Editor/>
+      <Editor key={desk.id}/>
     </main>
+    <toasts.ToastList/>
   </div>
 }

@@ -24,7 +24,11 @@ fn letter_field() -> HTMLTextAreaElement? {
   (try document.get_element_by_id("letter")).as<HTMLTextAreaElement>()
 }
 
-pub fn watch() { document.on_selectionchange(_ => follow()) }
+// This is called for each letter that's opened.
+pub fn watch() {
+  @placed = none
+  document.on_selectionchange(_ => follow())
+}
 
 pub fn follow() {
   field = letter_field() else return

@@ -1,5 +1,6 @@
 import widgets/tabs
 
+import ../desk
 import ./checklist { Checklist }
 import ./score { Score }
 import ./sources { PostingPanel, ResumePanel }
@@ -32,7 +33,7 @@ pub view Sidebar() {
     >
       view label(tab) { {tab.label} }
     </tabs.Tabs>
-    <tabs.Panel id="side">
+    <tabs.Panel id="side" key={desk.id}>
       match @selected {
         :coverage => <Checklist/>
         :posting => <PostingPanel/>

@@ -1,0 +1,80 @@
+import test_tabs { BrowserTab, css, open_tab, role }
+import ./example
+import ./page_helpers { score }
+
+with test_tabs
+
+fn start_own(tab: BrowserTab) {
+  tab.click("Start your own")
+  tab.type("Job posting", "Baker\n- Baking")
+  tab.type("Your letter", "I love baking.")
+}
+
+fn titles(tab: BrowserTab) -> List<Text> {
+  tab.click("Your letters")
+  listed = tab.texts(role(:menuitemradio))
+  tab.press("escape")
+  listed
+}
+
+test "her work outlasts a reload, and each letter keeps its own score" {
+  tab = open_tab("/")
+  start_own(tab)
+  tab.reload()
+  expect tab.value("Your letter") == "I love baking." and score(tab) == "33"
+  tab.click("Your letters")
+  tab.click("Senior Product Analyst, Fernway")
+  tab.reload()
+  expect tab.value("Your letter") == example.letter and score(tab) == "25"
+}
+
+test "a new letter starts with her résumé, and never with the example's" {
+  tab = open_tab("/")
+  start_own(tab)
+  tab.click("Résumé")
+  expect tab.value("Your résumé") == ""
+  tab.type("Your résumé", "Baked 200 loaves")
+  tab.click("New letter")
+  tab.click("New letter")
+  expect titles(tab) == ["Senior Product Analyst, Fernway", "Baker", "Untitled letter"]
+  tab.click("Résumé")
+  expect tab.value("Your résumé") == "Baked 200 loaves" and tab.value("Your letter") == ""
+}
+
+test "even the only letter can be deleted, and brought back" {
+  tab = open_tab("/")
+  tab.click("Your letters")
+  tab.click("Delete this letter")
+  expect tab.value("Your letter") == "" and titles(tab) == ["Untitled letter"]
+  tab.click("Undo")
+  expect tab.value("Your letter") == example.letter
+}
+
+test "two tabs can work on different letters at once" {
+  first = open_tab("/")
+  second = open_tab("/")
+  first.type("Your letter", "I know SQL.")
+  start_own(second)
+  first.type("Your letter", "I know R.")
+  second.type("Your letter", "I bake.")
+  first.reload()
+  second.reload()
+  expect first.value("Your letter") == "I know R." and second.value("Your letter") == "I bake."
+}
+
+test "a letter that another tab shortens can still take a suggestion" {
+  first = open_tab("/")
+  second = open_tab("/")
+  first.type("Your letter", "A rather long opening.")
+  second.type("Your letter", "Olé.")
+  first.click("Insert this line")
+  expect second.value("Your letter").starts_with("Olé. Ran 45")
+}
+
+test "she can go on writing when nothing can be saved, and is told" {
+  tab = open_tab("/")
+  tab.set_storage_full(true)
+  tab.type("Your letter", "I love mentoring.")
+  expect tab.value("Your letter") == "I love mentoring." and score(tab) == "5"
+  expect tab.has_text(role(:alert), "save")
+}

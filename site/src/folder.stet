@@ -1,0 +1,78 @@
+// Her applications, as they're saved.
+import json { Json }
+import ./example
+
+pub data Application { key id: Int, posting: Text = "", resume: Text = "", letter: Text = "" }
+pub Application is Json
+
+pub data Folder { applications: List<Application>, next_id: Int } where applications.size > 0
+pub Folder is Json
+
+const longest_title = 48
+
+pub fn Application.title(self) -> Text {
+  line = @posting.lines().first_where(line => not line.is_blank()) else return "Untitled letter"
+  title = line.trim()
+  if title.char_count() > longest_title { "{title.first_chars(longest_title)}…" } else { title }
+}
+
+pub fn Application.is_example(self) -> Bool { @posting == example.posting }
+
+pub fn Folder.with_example() -> Folder {
+  sample = Application {
+    id: 0,
+    posting: example.posting,
+    resume: example.resume,
+    letter: example.letter,
+  }
+
+  Folder { applications: [sample], next_id: 1 }
+}
+
+// The application with this id, or the newest if there's none.
+pub fn Folder.find(self, id: Int) -> Application {
+  @applications.first_where(application => application.id == id)
+    else @applications[@applications.size - 1]
+}
+
+pub fn Folder.change(edit self, id: Int, make_change: fn(edit Application)) {
+  for edit application in @applications {
+    if application.id == id { make_change(edit application) }
+  }
+}
+
+// Returns the id of a blank application, which is a new one unless there's one already.
+pub fn Folder.start(edit self) -> Int {
+  if @applications.first_where(
+    it => it.posting.is_blank() and it.letter.is_blank() and not has_made_up_lines(it.resume)
+  ) is some(blank) {
+    return blank.id
+  }
+
+  latest =
+    @applications.last_where(it => not it.resume.is_blank() and not has_made_up_lines(it.resume))
+  fresh = Application { id: @next_id, resume: latest?.resume else "" }
+  @applications.push(fresh)
+  @next_id += 1
+  @next_id - 1
+}
+
+// The example's achievements must never be offered as hers.
+fn has_made_up_lines(resume: Str) -> Bool {
+  example.resume.lines().any(line => line.starts_with("•") and resume.contains(line))
+}
+
+// Removing the only application leaves a blank one.
+pub fn Folder.remove(edit self, id: Int) {
+  if @applications.all(application => application.id == id) {
+    @applications = [Application { id: @next_id }]
+    @next_id += 1
+  } else {
+    @applications = @applications.filter(application => application.id != id)
+  }
+}
+
+pub fn Folder.restore(edit self, removed: Application) {
+  if @applications.any(application => application.id == removed.id) { return }
+  @applications = (@applications + [removed]).sorted_by(application => application.id)
+}
