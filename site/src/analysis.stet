@@ -7,10 +7,11 @@ import ./rules/posting { read_posting }
 import ./rules/reading
 import ./rules/report
 import ./rules/suggestions { Suggestion }
+import ./thesaurus
 
 pub live asks = read_posting(desk.posting)
 live requirements = @asks.map(ask => ask.requirement)
-live lexicon = Lexicon(@requirements.flat_map(wanted => wanted.need.skills()), desk.groups)
+live lexicon = Lexicon(@requirements.flat_map(wanted => wanted.need.skills()), thesaurus.groups)
 
 pub live sentences = reading.read_text(desk.letter, :prose, @lexicon)
 pub live findings = reading.findings_in(@sentences)

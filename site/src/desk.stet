@@ -1,7 +1,6 @@
 // The applications that are saved in this browser, and the one that's open in this tab.
 import storage
 import ./folder { Application, Folder }
-import ./rules/synonyms
 
 pub type Document = posting | resume | letter
 
@@ -15,7 +14,6 @@ pub live id = @current.id
 pub live posting = @current.posting
 pub live resume = @current.resume
 pub live letter = @current.letter
-pub var groups = synonyms.starter_groups()
 
 pub fn open(wanted: Int) { @chosen_id.set(wanted) }
 

@@ -38,3 +38,17 @@ pub fn starter_groups() -> List<Group> {
     terms: lines[id].split_text(", ").map(term => "{term}"),
   })
 }
+
+// The new group goes first, where she'll see it. Returns its id.
+pub fn add_group(edit groups: List<Group>, terms: [Text]) -> Int {
+  id = 1 + (groups.map(group => group.id).max() else 0)
+  groups.retain(group => not group.terms.is_empty())
+  groups.insert(0, Group { id, terms })
+  id
+}
+
+// A group goes when its last term does.
+pub fn set_terms(edit groups: List<Group>, id: Int, terms: [Text]) {
+  at = groups.find_where(group => group.id == id) else return
+  if terms.is_empty() { _ = groups.remove(at) } else { groups[at].terms = terms }
+}

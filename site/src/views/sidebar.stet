@@ -4,11 +4,13 @@ import ../desk
 import ./checklist { Checklist }
 import ./score { Score }
 import ./sources { PostingPanel, ResumePanel }
+import ./synonyms_panel { SynonymsPanel }
 
 pub table Tab | label: Str {
   coverage    | "Coverage"
   posting     | "Posting"
   resume      | "Résumé"
+  synonyms    | "Synonyms"
 }
 
 var selected = Tab.coverage
@@ -38,6 +40,7 @@ pub view Sidebar() {
         :coverage => <Checklist/>
         :posting => <PostingPanel/>
         :resume => <ResumePanel/>
+        :synonyms => <SynonymsPanel/>
       }
     </tabs.Panel>
   </aside>
