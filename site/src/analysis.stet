@@ -9,7 +9,7 @@ import ./rules/report
 import ./rules/suggestions { Suggestion }
 import ./thesaurus
 
-pub live asks = read_posting(desk.posting)
+pub live asks = read_posting(desk.posting).filter_map(ask => ask.without(desk.skills_set_aside))
 live requirements = @asks.map(ask => ask.requirement)
 live lexicon = Lexicon(@requirements.flat_map(wanted => wanted.need.skills()), thesaurus.groups)
 

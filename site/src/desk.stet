@@ -1,8 +1,6 @@
 // The applications that are saved in this browser, and the one that's open in this tab.
 import storage
-import ./folder { Application, Folder }
-
-pub type Document = posting | resume | letter
+import ./folder { Application, Document, Folder }
 
 // The area `:unsent` outlasts a crash of the browser.
 live saved = storage.slot("applications", Folder.with_example(), area: :unsent)
@@ -14,19 +12,34 @@ pub live id = @current.id
 pub live posting = @current.posting
 pub live resume = @current.resume
 pub live letter = @current.letter
+pub live skills_set_aside = @current.skills_set_aside
 
 pub fn open(wanted: Int) { @chosen_id.set(wanted) }
 
-pub fn write(document: Document, text: Str) {
-  open_id = @id
+// Returns the open letter's id, and keeps this tab on it even if another tab starts a newer one.
+fn pinned_id() -> Int {
+  if @chosen_id.value != @id { open(@id) }
+  @id
+}
 
-  // This keeps the tab on its letter if another tab starts a newer one.
-  if @chosen_id.value != open_id { open(open_id) }
-  @saved.change(it => it.change(open_id, application => match document {
-    :posting => application.posting = text
-    :resume => application.resume = text
-    :letter => application.letter = text
-  }))
+pub fn write(document: Document, text: Str) {
+  open_id = pinned_id()
+  @saved.change(it => it.change(open_id, application => application.write(document, text)))
+}
+
+pub fn set_aside(label: Str) {
+  open_id = pinned_id()
+  @saved.change(it => it.change(open_id, application => application.skills_set_aside.push(label)))
+}
+
+pub fn bring_back(label: Str) {
+  open_id = pinned_id()
+  @saved.change(
+    it => it.change(
+      open_id,
+      application => application.skills_set_aside.retain(other => other != label),
+    )
+  )
 }
 
 pub fn start() { open(@saved.change(it => it.start())) }

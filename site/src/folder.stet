@@ -2,13 +2,30 @@
 import json { Json }
 import ./example
 
-pub data Application { key id: Int, posting: Text = "", resume: Text = "", letter: Text = "" }
+pub data Application {
+  key id: Int,
+  posting: Text = "",
+  resume: Text = "",
+  letter: Text = "",
+  skills_set_aside: List<Text> = [],
+}
+
 pub Application is Json
 
 pub data Folder { applications: List<Application>, next_id: Int } where applications.size > 0
 pub Folder is Json
 
+pub type Document = posting | resume | letter
+
 const longest_title = 48
+
+pub fn Application.write(edit self, document: Document, text: Str) {
+  match document {
+    :posting => @posting = text
+    :resume => @resume = text
+    :letter => @letter = text
+  }
+}
 
 pub fn Application.title(self) -> Text {
   line = @posting.lines().first_where(line => not line.is_blank()) else return "Untitled letter"

@@ -59,3 +59,19 @@ pub fn Need.wording(self) -> Text {
 pub fn distinct(skills: [Skill]) -> List<Skill> {
   skills.group_by(skill => skill.id).values().map(same => same[0])
 }
+
+// The need that's left once these skills are set aside, if there's any.
+pub fn Need.without(self, labels: [Text]) -> Need? {
+  match self {
+    :skill(skill) => if labels.has(skill.label) { none } else { self }
+    :both(left, right) | :either(left, right) => {
+      kept_left = left.without(labels) else return right.without(labels)
+      kept_right = right.without(labels) else return kept_left
+      if self is :both(_, _) {
+        :both(kept_left, kept_right)
+      } else {
+        :either(kept_left, kept_right)
+      }
+    }
+  }
+}

@@ -104,3 +104,10 @@ fn without_repeats(asks: [Ask]) -> List<Ask> {
 
   kept
 }
+
+pub fn Ask.without(self, labels: [Text]) -> Ask? {
+  Ask {
+    ..self,
+    requirement: Requirement { ..@requirement, need: try @requirement.need.without(labels) },
+  }
+}

@@ -1,9 +1,11 @@
 // The posting's needs, each with how well the letter covers it.
 import icons { Icon }
 import ../analysis
-import ../rules/coverage { Level, standing_of }
+import ../desk
+import ../rules/coverage { Level }
 import ../rules/needs { Priority }
 import ../rules/report { Row }
+import ./skill_chip { SkillChip }
 
 pub view Checklist() {
   if analysis.rows.is_empty() {
@@ -12,6 +14,20 @@ pub view Checklist() {
     </p>
   }
   for priority in Priority.all { <Group priority={priority}/> }
+  if not desk.skills_set_aside.is_empty() { <SetAside/> }
+}
+
+view SetAside() {
+  <section class="group">
+    <h2>"Set aside "<small>"not scored"</small></h2>
+    <div class="row">
+      for label in desk.skills_set_aside {
+        <button class="small" aria-label="Bring back {label}" on.click={desk.bring_back(label)}>
+          <Icon name={icons.undo_2}/>{label}
+        </button>
+      }
+    </div>
+  </section>
 }
 
 view Group(priority: Priority) {
@@ -36,9 +52,7 @@ view NeedRow(row: Row) {
     <div class="wording">
       for i, part in row.need.parts() key i {
         match part {
-          :skill(skill) => <span class="skill {standing_of(skill.id, analysis.findings).name}">
-            {skill.label}
-          </span>
+          :skill(skill) => <SkillChip key={skill.id} skill={skill} source={row.source}/>
           :word_and => <i>" and "</i>
           :word_or => <i>" or "</i>
           :open => <span class="bracket">"("</span>

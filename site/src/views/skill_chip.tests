@@ -1,0 +1,34 @@
+import test_tabs { css }
+import ../page_helpers { open_with, score }
+
+with test_tabs
+
+test "a skill shows the sentence that decided it, and leads there" {
+  tab = open_with("- Strong SQL", "I like SQL. I tuned 9 SQL jobs. Bye.")
+  tab.click("SQL: Evidenced")
+  expect tab.texts(css("q")) == ["Strong SQL", "I tuned 9 SQL jobs."]
+  tab.click("Go there")
+  tab.press("x")
+  expect tab.value("Your letter") == "I like SQL. I tuned 9 SQL jobs.x Bye."
+}
+
+test "a synonym can be added from the skill itself" {
+  tab = open_with("- Phlebotomy", "I do blood draws.")
+  tab.click("Phlebotomy: Left out")
+  tab.type("Also counts", "blood draw")
+  tab.press("enter")
+  expect score(tab) == "33"
+}
+
+test "a misread skill can be set aside, and brought back" {
+  tab = open_with("- Hustle and SQL\n- Grit", "I know SQL.")
+  for label in ["Hustle", "Grit"] {
+    tab.click("{label}: Left out")
+    tab.click("Not a real requirement")
+  }
+
+  tab.reload()
+  expect tab.texts(css(".wording")) == ["SQL"] and score(tab) == "33"
+  tab.click("Bring back Grit")
+  expect tab.texts(css(".wording")) == ["SQL", "Grit"] and score(tab) == "16"
+}
