@@ -1,5 +1,6 @@
 import site
 import widgets/toasts
+import widgets/tooltips
 import ./desk
 import ./views/editor { Editor }
 import ./views/sidebar { Sidebar }
@@ -15,5 +16,6 @@ view Page() {
       <Editor key={desk.id}/>
     </main>
     <toasts.ToastList/>
+    <tooltips.Tooltips/>
   </div>
 }

@@ -3,7 +3,8 @@ h1 { display: flex; align-items: center; gap: 0.5rem; margin: 0 0.75rem 0 0; fon
 h1 :global(svg) { color: var(--primary-text) }
 .letters { min-width: 0; flex: 0 1 auto }
 .title { overflow: hidden; text-overflow: ellipsis; white-space: nowrap }
-.actions { display: flex; flex: none; gap: 0.3rem; margin-left: auto }
+.actions { display: flex; flex: none; align-items: center; gap: 0.3rem; margin-left: auto }
+.count { margin-right: 0.5rem; font-size: 0.8rem }
 
 @media (width < 48rem) {
   .bar { flex-wrap: wrap; gap: 0.3rem; padding-inline: 0.75rem }

@@ -1,0 +1,4 @@
+ul { margin: 0; padding: 0; list-style: none; border-bottom: 1px solid var(--border) }
+li { display: grid; grid-template-columns: 5.8rem 1fr auto; align-items: center; gap: 0.6rem; padding: 0.55rem 0; border-top: 1px solid var(--border) }
+.skill { text-align: center }
+q { font: 1rem/1.3 var(--font-heading) }

@@ -1,0 +1,15 @@
+import test_tabs { css, role }
+import ../page_helpers { open_with }
+
+test "the guide's examples earn what it says that they do" with test_tabs {
+  tab = open_with("SQL", "")
+  tab.click("How it’s scored")
+  (labels, samples) = (tab.texts(css("dialog .skill")), tab.texts(css("dialog q")))
+  expect tab.texts(css("dialog b")) == ["3 points", "1 point", "0 points", "0 points"]
+  tab.click("Got it")
+  expect tab.count(role(:dialog)) == 0
+  for i, written in samples {
+    tab.type("Your letter", written)
+    expect tab.is_visible("SQL: {labels[i]}")
+  }
+}
