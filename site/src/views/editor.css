@@ -15,8 +15,6 @@
 .spacer {
   padding: var(--field-padding) var(--field-padding) 0;
   visibility: hidden;
-  font-kerning: none;
-  font-variant-ligatures: none;
   white-space: pre-wrap;
   overflow-wrap: break-word;
 }
@@ -46,7 +44,8 @@
 .fold { display: none }
 
 @container desk (width < 42rem) {
-  .editor { padding-right: 0 }
+  .editor { padding: 0 0 22rem }
+  .paper { --field-height: 20rem }
   .notes { top: calc(100% + 0.2rem); left: auto; right: 0.5rem; width: min(21rem, 100% - 1rem); gap: 0.3rem }
   .notes::before { content: none }
   .fold { display: inline-flex; justify-self: end; border-radius: 1rem; font-family: var(--font-sans) }

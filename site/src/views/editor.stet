@@ -42,7 +42,7 @@ view MarginNotes() {
 
   // An unseen copy of the text before the cursor pushes the notes down to the cursor's line.
   <div class="follower">
-    <div class="spacer" aria-hidden="true">{cursor.text_before}{cursor.rest_of_word}"\n"</div>
+    <div class="spacer" aria-hidden="true">{cursor.text_before + cursor.rest_of_word + "\n"}</div>
     <aside class="notes" class.folded={@is_folded} aria-label="Notes beside the cursor">
       <button
         class="fold small"

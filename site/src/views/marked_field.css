@@ -1,19 +1,17 @@
 .marked { position: relative }
 
 /* The two layers have to wrap in just the same places. */
-.backdrop, textarea {
+.twin, textarea {
   box-sizing: border-box;
   margin: 0;
   padding: var(--field-padding);
   border: 0;
   font: inherit;
-  font-kerning: none;
-  font-variant-ligatures: none;
   letter-spacing: inherit;
   white-space: pre-wrap;
   overflow-wrap: break-word;
 }
-.backdrop { min-height: var(--field-height); color: transparent; user-select: none }
+.twin { min-height: var(--field-height); visibility: hidden }
 textarea {
   position: absolute;
   inset: 0;
@@ -29,6 +27,10 @@ textarea {
 }
 
 mark {
+  position: absolute;
+  box-sizing: content-box;
+  overflow: hidden;
+  user-select: none;
   padding: 0;
   border-radius: 2px;
   color: transparent;

@@ -1,4 +1,4 @@
-import test_tabs { css, open_tab }
+import test_tabs { css, open_tab, wait }
 import ../page_helpers { open_with }
 
 with test_tabs
@@ -20,4 +20,13 @@ test "the posting shows which of its words were taken as skills" {
   tab.click("Résumé")
   tab.type("Your résumé", "Baked 200 loaves a day")
   expect tab.texts(css(".source mark.evidenced")) == ["Baked"]
+}
+
+test "the colors follow their words when the window changes" {
+  tab = open_with("SQL", "{"Hello there. ".repeat(3)}Hi. I know SQL.")
+  expect tab.bounding_box(css(".paper mark")).y - tab.bounding_box("Your letter").y < 60.0
+  tab.resize(240, 800)
+  wait(100ms)
+  mark = tab.bounding_box(css(".paper mark"))
+  expect mark.x + mark.width < 240.0
 }
