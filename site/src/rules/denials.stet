@@ -1,50 +1,9 @@
 // Finds the words of a sentence that its writer disowns. Where English leaves that unclear, this
 // errs toward denying, since she can reword a sentence but can't unsend a false claim.
 import ../text/tokens { Token, phrase_at, text_at }
-import ../text/word_lists { phrase_list, word_set }
+import ./denial_words
+import ./evidence { is_action }
 import ./lexicon { Hit }
-
-const negations = phrase_list("""
-  not, no, never, none, neither, nor, nothing, without, zero, lack, lacks, lacked, lacking, am missing,
-  barely, hardly, scarcely, rarely, seldom, unfamiliar, inexperienced, inexperience, unable, unqualified,
-  untrained, unskilled, unacquainted, clueless, ignorant, yet to, new to, new at, new for me, foreign to,
-  unknown to, beyond me, outside my, outside of my, little experience, limited experience,
-  minimal experience, little knowledge, limited knowledge, little exposure, limited exposure, know little,
-  very little, is limited, 0 years, bad at, poor at, terrible at, weak, weakness, weakest, a gap, my gap,
-  only gap, i struggle, i avoid, have avoided, failed to, forgotten, a beginner, a novice
-  """)
-
-// To hope for a skill is to say that she hasn't got it.
-const hopes = phrase_list("""
-  to learn, will learn, can learn, would learn, could learn, quickly learn, am learning, still learning,
-  currently learning, to learning, in learning, on learning, about learning, started learning, pick up,
-  to gain, to try, to explore, up to speed, wish i
-  """)
-
-// These deny what follows them, and never what comes before.
-const exceptions = phrase_list("""
-  except, instead of, rather than, other than, apart from, aside from, everything but, anything but,
-  all but
-  """)
-
-const harmless = phrase_list("""
-  not only, not just, not merely, not least, not to mention, no stranger, no doubt, no fewer, no less,
-  no more than, no matter, no problem, no trouble, can not wait, not hesitate, not afraid, second to none,
-  without a doubt, without fail, nothing but, to zero, from zero, not new to
-  """)
-
-const subjects = word_set("i my we")
-const be_verbs = word_set("are has is remains was were")
-const relatives = phrase_list("which i, something i, where i")
-const pronouns = word_set("either it latter them these those")
-
-// A denial that's followed only by these has no object of its own, as in "I have no experience".
-const vague_words = word_set("""
-  a actually all an any area at background been before chance directly done ever expert expertise
-  experience exposure familiar far had hands-on have in job knowledge know learned me much myself of on
-  one opportunity practical prior production professional professionally quickly real really so something
-  soon that the there this though to tool tools touched tried use used with work worked yet
-  """)
 
 data Clause { start: Int, end: Int }
 
@@ -85,9 +44,9 @@ fn starts_clause(words: [Token], at: Int) -> Bool {
     ";" => true
     "but" => before.text is not ("all" | "anything" | "everything" | "nothing")
     "although" | "though" | "whereas" | "while" =>
-      subjects.has(after) or (before.kind == :mark and after != ",")
-    else =>
-      subjects.has(words[at].text) and (before.kind == :mark or before.text is "and" | "so" | "yet")
+      denial_words.subjects.has(after) or (before.kind == :mark and after != ",")
+    else => denial_words.subjects.has(words[at].text)
+      and (before.kind == :mark or before.text is "and" | "so" | "yet")
   }
 }
 
@@ -96,16 +55,12 @@ data Cue { start: Int, end: Int, is_exception: Bool }
 fn cues_in(words: [Token], clause: Clause, hits: [Hit]) -> List<Cue> {
   var cues = List<Cue>(), at = clause.start
   while at < clause.end {
-    if phrase_at(words, at, harmless) is some(size) {
+    if phrase_at(words, at, denial_words.harmless) is some(size) {
       at += size
       continue
     }
 
-    // The "zero" of "zero trust" belongs to the skill.
-    if cue_at(words, at) is some(cue)
-        and not hits.any(hit => hit.first == at and hit.last >= cue.end) {
-      cues.push(cue)
-    }
+    if cue_at(words, at) is some(cue) and not is_false_alarm(cue, words, hits) { cues.push(cue) }
 
     at += 1
   }
@@ -113,9 +68,29 @@ fn cues_in(words: [Token], clause: Clause, hits: [Hit]) -> List<Cue> {
   cues
 }
 
+fn is_false_alarm(cue: Cue, words: [Token], hits: [Hit]) -> Bool {
+  // The "zero" of "zero trust" belongs to the skill.
+  if hits.any(hit => hit.first == cue.start and hit.last >= cue.end) { return true }
+  near = words[cue.end..].first_items(2)
+  may_boast =
+    words[cue.start].text is "without" | "never" or text_at(words, cue.start - 1) == "with"
+  may_boast
+    and near.any(word => denial_words.mishaps.has(word.text))
+    and not hits.any(hit => cue.end <= hit.first <= cue.end + near.size + 1)
+}
+
 fn cue_at(words: [Token], start: Int) -> Cue? {
-  exception = phrase_at(words, start, exceptions)
-  size = exception else phrase_at(words, start, negations) else try phrase_at(words, start, hopes)
+  is_wish = denial_words.wishing_words.has(words[start].text)
+    and phrase_at(words, start + 1, denial_words.wishes) is not none
+  is_afterthought = words[start].text == "either" and start == words.size - 1
+  if is_wish or is_afterthought {
+    return Cue { start, end: min(start + 3, words.size), is_exception: false }
+  }
+
+  exception = phrase_at(words, start, denial_words.exceptions)
+  size = exception
+    else phrase_at(words, start, denial_words.negations)
+    else try phrase_at(words, start, denial_words.hopes)
   Cue { start, end: start + size, is_exception: exception is not none }
 }
 
@@ -125,18 +100,33 @@ fn reaches_back(words: [Token], clause: Clause, cue: Cue) -> Bool {
   if is_dangling(words[cue.end..clause.end]) { return true }
   before = words[clause.start..cue.start]
   if before.last()?.text == "," { return false }
-  if tokens.has_phrase(before, relatives) { return true }
-  verb =
-    before.find_last_where(word => be_verbs.has(word.text) or word.text == ":") else return false
+  if tokens.has_phrase(before, denial_words.relatives) { return true }
+  verb = before.find_last_where(word => denial_words.be_verbs.has(word.text) or word.text == ":")
+    else return not is_statement(before)
   text_at(before, verb - 1) is not ("i" | "that" | "there" | "we" | "who")
+}
+
+// Whether the words already say something of her, as the "Kafka" of "Kafka never came up" doesn't.
+fn is_statement(words: [Token]) -> Bool {
+  for at, word in words {
+    if word.text is "i" | "we" or is_action(words, at) { return true }
+  }
+
+  false
 }
 
 // Whether a denial's object is somewhere else, as in "but I have never used it".
 fn is_dangling(after: [Token]) -> Bool {
   object =
     after[..after.find_where(word => word.kind == :mark or word.text == "and") else after.size]
-  object.all(word => vague_words.has(word.text)) or object.any(word => pronouns.has(word.text))
+  pronoun =
+    object.find_where(word => denial_words.pronouns.has(word.text)) else return object.all(is_vague)
+
+  // The one word that's allowed is the verb, as in "never had the chance to deploy it".
+  object[..pronoun].count(word => not is_vague(word)) <= 1
 }
+
+fn is_vague(word: Token) -> Bool { denial_words.vague_words.has(word.text) }
 
 // The clause that such a denial is about is the nearest earlier one with a skill, or else a later.
 fn referent(all_clauses: [Clause], clause: Clause, hits: [Hit]) -> Clause? {

@@ -28,6 +28,18 @@ test "there are many ways to deny a skill" {
     "I am eager to learn Kafka.",
     "I'm currently learning Kafka.",
     "I wish I knew Kafka.",
+    "I'd be lying if I said I knew Kafka.",
+    "I am far from an expert in Kafka.",
+    "I have only read about Kafka.",
+    "I have little Kafka experience.",
+    "I am keen to gain Kafka skills.",
+    "I like Kafka, and I am keen to try it.",
+    "If I knew Kafka, I would use it.",
+    "I haven`t used Kafka.",
+    "I haven't used Flink; Kafka either.",
+    "I did it without help from Kafka.",
+    "Kafka does not appear on my CV.",
+    "Kafka never came up in my jobs.",
     "Kafka is not my strength.",
     "Kafka isn't something I've used.",
     "Kafka is new to me.",
@@ -49,6 +61,10 @@ test "not every negative word is a denial" {
   sentence = each(
     "I not only ran Kafka but tuned it.",
     "I am no stranger to Kafka.",
+    "Without any help I built a Kafka cluster.",
+    "I never missed a deadline and used Kafka daily.",
+    "I built a Kafka feed so that analysts no longer wait for it.",
+    "I wrote a tool to explore Kafka logs.",
     "I moved us to Kafka with no downtime.",
     "Moved 40 services to Kafka without an outage.",
     "I built Kafka consumers that were never late.",

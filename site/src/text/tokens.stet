@@ -94,7 +94,7 @@ fn word_end(text: Str, start: Int) -> Int {
 fn continues_word(text: Str, at: Int, c: Char) -> Bool {
   is_inside = is_letter_or_digit_at(text, at + c.utf8_size())
   match c {
-    '.' | '\'' | '’' | '-' | '&' => is_inside
+    '.' | '\'' | '’' | '‘' | '`' | '´' | '-' | '&' => is_inside
     '+' | '#' | '%' => not is_inside
     ',' => is_digit_at(text, at - 1) and is_digit_at(text, at + 1)
     else => is_letter_or_digit(c)
@@ -129,7 +129,14 @@ fn token(whole: Str, part: Str, span: Span, written: Str) -> Token {
   }
 }
 
-fn lowered(word: Str) -> Text { word.lower_ascii().replace("’", "'") }
+fn lowered(word: Str) -> Text {
+  var lower = word.lower_ascii()
+  for apostrophe in ["’", "‘", "ʼ", "`", "´"] {
+    if lower.contains(apostrophe) { lower = lower.replace(apostrophe, "'") }
+  }
+
+  lower
+}
 
 // The words that a contraction stands for, or none if `word` isn't one.
 fn spelled_out(word: Str) -> List<Text>? {
