@@ -20,8 +20,14 @@ const present_deeds = word_set("""
   operate oversee own process run sell serve ship supervise support teach train write
   """)
 
+// These are deeds whatever their subject is, as in "my rewrite saved".
+const effects = word_set("""
+  boosted boosting cut cutting delivered doubled earned generated grew halved helped improved improving
+  increased increasing lifted lifting lowered raised reduced reducing saved saving tripled used won
+  """)
+
 const before_verbs = word_set("also and had have i later once that then we which who")
-const wishful = word_set("could if might should will would")
+const wishful = word_set("can could if might should will would")
 
 const amounts = word_set("""
   two three four five six seven eight nine ten eleven twelve fifteen twenty thirty forty fifty sixty
@@ -44,6 +50,7 @@ const long_times = word_set("decade decades month months year years yrs")
 pub fn is_action(words: [Token], at: Int) -> Bool {
   (word, before) = (words[at].text, text_at(words, at - 1))
   if words[..at].last_items(2).any(earlier => wishful.has(earlier.text)) { return false }
+  if effects.has(word) { return before is not ("at" | "in" | "to") }
   if present_deeds.has(word) {
     return before is "" | "i" | "we" | "also" | "currently" | "now"
   }

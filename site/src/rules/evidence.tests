@@ -10,6 +10,8 @@ fn picked(sentence: Str, is_wanted: fn([Token], Int) -> Bool) -> List<Text> {
 
 expect picked("I built it, and quickly shipped it", is_action) == ["built", "shipped"]
 expect picked("Triaged patients", is_action) == ["triaged"]
+expect picked("My rewrite saved a lot", is_action) == ["saved"]
+expect picked("I can cut costs, and hope to cut more", is_action).is_empty()
 expect picked("I manage a ward", is_action) == ["manage"]
 expect picked("Experienced, detail-oriented and highly motivated", is_action).is_empty()
 expect picked("I hope to lead, and would have built it", is_action).is_empty()

@@ -16,6 +16,7 @@ test "part of a word or of a phrase isn't the skill" {
   expect found("Java", "I write JavaScript").is_empty()
   expect found("C", "I write C++ and C#").is_empty()
   expect found("R", "I worked in R&D").is_empty()
+  expect found("presenting", "Analyst, 2022–present, Leeds").is_empty()
   expect found("Go", "I am ready to go").is_empty()
   expect found("Excel", "I excel at this, and excelled at that").is_empty()
   expect found("data modeling", "I like data, and models").is_empty()

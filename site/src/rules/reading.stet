@@ -9,11 +9,12 @@ import ./evidence { is_action, is_result }
 import ./lexicon { Hit, Lexicon }
 import ./posting_words
 
-const herself = phrase_list("i, me, my, we, our")
+const herself = phrase_list("i, me, my, we, our, having")
 
-const employer = phrase_list(
-  "you, your, applying for, apply for, application for, interest in, interested in, the posting, this role, the role"
-)
+const employer = phrase_list("""
+  you, your, applying for, apply for, application for, interest in, interested in, curious about,
+  the posting, this role, the role, this job, the job, this position, the position
+  """)
 
 // All of the spans are places in the whole text.
 pub data Mention { finding: Finding, span: Span }

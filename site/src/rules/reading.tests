@@ -26,6 +26,7 @@ test "a denial holds against evidence in the same sentence" {
 
 test "to name a skill isn't to claim it" {
   expect standings("SQL, SQL and Kafka.") == [:named, :named, :named]
+  expect standings("The job needs Kafka. I have never used it.") == [:named]
   expect standings("Do I know Kafka? No.") == [:named]
   expect standings("I admire your Kafka platform, and I know SQL.") == [:named, :claimed]
 }

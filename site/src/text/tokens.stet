@@ -41,7 +41,10 @@ pub fn tokenize(text: Str) -> List<Token> {
   }
 
   for i in 0..tokens.size {
-    if is_ambiguous_name(tokens, i, text) { tokens[i].stem = tokens[i].stem.upper_ascii() }
+    // Capitals keep such a stem apart from the plain word's.
+    if is_ambiguous_name(tokens, i, text) or means_now(tokens, i) {
+      tokens[i].stem = tokens[i].stem.upper_ascii()
+    }
   }
 
   tokens
@@ -162,6 +165,13 @@ fn is_ambiguous_name(tokens: [Token], at: Int, text: Str) -> Bool {
   if word.is_capitalized and at > 0 { return true }
   not before_plain_words.has(text_at(tokens, at - 1))
     and not after_plain_words.has(text_at(tokens, at + 1))
+}
+
+// The "present" of "2022–present" has nothing to do with presenting.
+fn means_now(tokens: [Token], at: Int) -> Bool {
+  tokens[at].text.ends_with("-present")
+    or (tokens[at].text == "present"
+      and (at == tokens.size - 1 or text_at(tokens, at - 1) is "-" | "–" | "at" | "my" | "the"))
 }
 
 // It's empty past either end, so that a rule can look at a token's neighbors without a check.
