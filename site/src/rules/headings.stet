@@ -25,6 +25,8 @@ const asides = phrase_list(
   "benefits, perks, offer, compensation, salary, pay, to apply, equal opportunity, location"
 )
 
+const aside_openers = phrase_list("about, our, why, life at, working at, meet the, what in it")
+
 const heading_words = word_set("""
   abilities additional apply attributes benefits better certifications compensation competencies credit
   criteria description doing duties education employer equal even essentials extra fit haves job key
@@ -35,7 +37,11 @@ const heading_words = word_set("""
 // It's none unless the words could only be a heading, so "SQL preferred" isn't one.
 pub fn section_named(words: [Token]) -> Section? {
   if words.all(is_heading_word) and section_hinted(words) is some(section) { return section }
-  if words.size <= 5 and words.first()?.text is some("about" | "why") { :aside } else { none }
+  if words.size <= 6 and tokens.phrase_at(words, 0, aside_openers) is not none {
+    :aside
+  } else {
+    none
+  }
 }
 
 // For words that are known to introduce a list, such as "It'd be great if you also know:".

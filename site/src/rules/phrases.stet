@@ -33,7 +33,7 @@ pub fn find_phrases(words: [Token], text: Str) -> List<Phrase> {
   var phrases = List<Phrase>(), gap_start = 0, at = 0
   while at < words.size {
     size = is_content[at..].find(false) else (words.size - at)
-    start = at + leading_verbs(words[at..at + size])
+    start = at + lead_in_size(words[at..at + size])
     end = at + size
     if start < end {
       span = Span { start: words[start].span.start, end: words[end - 1].span.end }
@@ -95,10 +95,18 @@ fn is_content(words: [Token], at: Int) -> Bool {
 }
 
 // "Building dashboards" asks for dashboards, though "writing" by itself is a skill.
-fn leading_verbs(run: [Token]) -> Int {
+fn lead_in_size(run: [Token]) -> Int {
   first = run.first() else return 0
-  is_empty_verb = posting_words.empty_verbs.has(first.text)
-  if is_empty_verb or (run.size > 1 and posting_words.making_verbs.has(first.text)) { 1 } else { 0 }
+  if posting_words.empty_verbs.has(first.text) { return 1 }
+  if run.get(1)?.kind != :word or phrase_at(run, 0, posting_words.fixed_names) is not none {
+    return 0
+  }
+
+  if posting_words.making_verbs.has(first.text) or posting_words.vendors.has(first.text) {
+    1
+  } else {
+    0
+  }
 }
 
 fn opening_of(gap: [Token]) -> Opening {
@@ -131,7 +139,7 @@ fn joint_of(gap: [Token]) -> Joint {
 fn open_end_size(gap: [Token]) -> Int {
   at = gap.find_where(word => word.text is not ("," | "or" | "a" | "an" | "degree")) else return 0
   is_open = gap[..at].any(word => word.text == "or") and posting_words.open_ends.has(gap[at].text)
-  if is_open { at + 1 } else { 0 }
+  if is_open or gap[at].text == "etc" { at + 1 } else { 0 }
 }
 
 fn conjunction_of(word: Token) -> Conjunction? {

@@ -6,6 +6,7 @@ import ./headings { Section }
 import ./lists
 import ./needs { Requirement }
 import ./phrases
+import ./posting_words
 import ./priorities { Wish }
 
 // A requirement, and where the posting states it and names each of its skills.
@@ -25,28 +26,78 @@ pub fn read_posting(text: Str) -> List<Ask> {
 }
 
 fn read_from(text: Str, first_section: Section) -> List<Ask> {
-  var asks = List<Ask>(), section = first_section, has_heading = false, was_item = false
-  for passage in sentences.passages(text, :list) {
+  passages = sentences.passages(text, :list)
+  var asks = List<Ask>(), heading: Section? = none, has_items = false, at = 0
+  while passages.get(at) is some(passage) {
+    options = passages[at + 1..].first_items(option_count(text, passages[at..]))
+    at += 1 + options.size
     is_item = has_bullet(text, passage)
-    if heading_of(passage.text_in(text), is_item) is some(next) {
-      (section, has_heading, was_item) = (next, true, false)
-      continue
+    if options.is_empty() and heading_of(passage.text_in(text), is_item) is some(next) {
+      (heading, has_items) = (some(next), false)
+    } else if is_item or not options.is_empty() {
+      // A list with no heading above it is taken as required.
+      section = heading else :wants(:required)
+      asks.append(
+        if options.is_empty() {
+          read_passage(text, passage, section)
+        } else {
+          read_choice(text, passage, options, section)
+        }
+      )
+      has_items = true
+    } else {
+      // Once a section has had bullets, a line without one is just a remark.
+      asks.append(
+        read_passage(
+          text,
+          passage,
+          if has_items and heading != :aside { :prose } else { heading else first_section },
+        )
+      )
     }
-
-    // A bulleted list ends with its bullets, and one with no heading above it is taken as required.
-    if was_item and not is_item and section != :aside { section = :prose }
-    if is_item and not has_heading { section = :wants(:required) }
-    was_item = is_item
-    asks.append(read_passage(text, passage, section))
   }
 
   asks
 }
 
-fn has_bullet(text: Str, passage: Span) -> Bool {
+// What comes before a passage on its line.
+fn margin(text: Str, passage: Span) -> Str {
   (first_line, later_line) = text[..passage.start].cut_last('\n')
-  margin = (later_line else first_line).trim()
-  not (margin.is_empty() or margin.starts_with("#") or margin == "**")
+  later_line else first_line
+}
+
+fn has_bullet(text: Str, passage: Span) -> Bool {
+  bullet = margin(text, passage).trim()
+  not (bullet.is_empty() or bullet.starts_with("#") or bullet == "**")
+}
+
+// If the first passage says "one of the following:", how many of the rest are its options.
+fn option_count(text: Str, passages: [Span]) -> Int {
+  [lead, first, ..] = passages else return 0
+  words = tokenize(lead.text_in(text))
+  if words.last()?.text != ":" or not tokens.has_phrase(words, posting_words.choice_cues) {
+    return 0
+  }
+
+  if margin(text, first) == margin(text, lead) { return 0 }
+  passages[1..].find_where(next => margin(text, next) != margin(text, first))
+    else (passages.size - 1)
+}
+
+fn read_choice(text: Str, lead: Span, options: [Span], section: Section) -> List<Ask> {
+  lead_words = tokenize(lead.text_in(text))
+  priority = priorities.wishes(lead_words, section).first()?.priority else return []
+  asks = options.flat_map(option => read_passage(text, option, :wants(priority)))
+  var need = (asks.first() else return []).requirement.need
+  for ask in asks[1..] { need = :either(need, ask.requirement.need) }
+  sentence = Span { start: lead.start, end: options[options.size - 1].end }
+  [
+    Ask {
+      requirement: Requirement { need, priority },
+      sentence,
+      places: asks.flat_map(ask => ask.places),
+    },
+  ]
 }
 
 fn heading_of(line: Str, is_item: Bool) -> Section? {

@@ -67,6 +67,30 @@ test "one sentence can hold both priorities" {
   expect asked("SQL: 2 years (Required)\nR: 1 year (Preferred)") == ["SQL", "R?"]
 }
 
+test "the bullets under one of the following are a single choice" {
+  expect asked("- At least one of the following:\n  - Terraform\n  - Pulumi\n- Git")
+    == ["Terraform or Pulumi", "Git"]
+  expect asked("Requirements\n- Git\nIdeally one of these:\n- Go\n- Rust") == ["Git", "Go or Rust?"]
+}
+
+test "a subheading or a wrapped line doesn't end a list" {
+  expect asked("Requirements\n- Python\n  or Go\nPeople\n- Mentoring\nOur Values\n- Kindness")
+    == ["Python or Go", "Mentoring"]
+}
+
+test "company talk and fine print ask for nothing" {
+  posting = """
+    Requirements
+    Microsoft Excel and Apache Kafka
+    Java, Go, etc.
+    Must be legally authorized to work in the U.S.
+    We eat lunch together.
+    Life at Acme
+    Board games
+    """
+  expect asked(posting) == ["Excel and Kafka", "Java or Go"]
+}
+
 test "what's waived isn't asked for" {
   expect asked("- SQL\n- No Java experience required\n- You don't need Rust") == ["SQL"]
   expect asked("- SQL\n- Go is helpful but not required") == ["SQL", "Go?"]

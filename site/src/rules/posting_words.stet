@@ -14,11 +14,11 @@ pub const padding = word_set("""
   ability able active advanced advantage advantageous applicant applicants appreciated area areas asset
   audience audiences background basic beneficial big bonus bring candidate candidates capable clean clear
   clearly closely comfort comfortable command comparable competence complex concepts confident current
-  deep degree demonstrable demonstrated desirable desired discipline e.g effective effectively eg
+  deep deeply degree demonstrable demonstrated desirable desired discipline e.g effective effectively eg
   environment environments equivalent especially essential etc example excellent exceptional experience
   experienced expert expertise exposure extensive familiar familiarity fast-paced field fields findings
   five fluency fluent following four framework frameworks fundamentals good grasp great hands-on helpful
-  high high-quality highly hold huge i.e ideal ideally including interest know knowledge knows language languages
+  high high-quality highly hold huge i.e ideal ideally ideas including junior interest know knowledge knows language languages
   large large-scale least level like looking love maintainable mandatory methodologies methodology
   methods minimum modern months multiple necessary need needed needs new nice nice-to-have non-technical
   optional oral outstanding particularly passion passionate platform platforms plus points possess
@@ -31,7 +31,8 @@ pub const padding = word_set("""
 
 pub const padding_phrases = phrase_list("""
   track record, best practices, at scale, in production, quantitative field, technical field,
-  technical and non-technical, to join, our team, is welcome, are welcome
+  technical and non-technical, to join, our team, is welcome, are welcome, part of, care about,
+  care deeply, junior engineers, other engineers, junior staff, team members
   """)
 
 // These name a skill, although some of their words are little or are padding.
@@ -39,7 +40,8 @@ pub const fixed_names = phrase_list("""
   active directory, active listening, attention to detail, basic life support, big data, social work,
   college degree, university degree, advanced degree, field service, food and beverage,
   health and safety, infrastructure as code, large language models, natural language processing,
-  point of sale, profit and loss, research and development, ruby on rails, sign language
+  point of sale, profit and loss, research and development, ruby on rails, sign language,
+  microsoft office, microsoft teams
   """)
 
 // A number after one of these is part of the name, as in "ISO 9001".
@@ -47,10 +49,13 @@ pub const numbered = word_set("iso microsoft office osha series soc")
 
 pub const empty_verbs = word_set("""
   apply applying build building built conduct conducting create creating deliver delivering develop
-  developing drive ensure ensuring handle handling implement implementing maintain maintaining make
+  designing developing drive ensure ensuring handle handling implement implementing maintain maintaining make
   making operate operating own owning perform performing provide providing run running thrive
   """)
-pub const making_verbs = word_set("deploying designing shipping write writing")
+pub const making_verbs = word_set("deploying shipping write writing")
+
+// People say "Excel", where a posting says "Microsoft Excel".
+pub const vendors = word_set("adobe apache microsoft ms")
 
 pub const example_cues = phrase_list("such as, like, e.g, eg, for example, (")
 pub const choice_cues = phrase_list("one of, any of, one or more, at least one")

@@ -18,16 +18,22 @@ const waivers = phrase_list(
   "not required, not need, not necessary, not needed, not essential, no need, not expect, not require"
 )
 
+// No letter could show evidence for these.
+const fine_print = phrase_list("""
+  authorized to work, authorised to work, eligible to work, right to work, work authorization,
+  visa sponsorship, background check, equal opportunity, salary range, pay range
+  """)
+
 // In prose, what's asked for comes after one of these.
 const lead_ins = phrase_list("""
   must, you have, you will need, you should, you bring, requires, we require, experience in,
   experience with, years of, proficient, proficiency, knowledge of, familiarity, skilled in, fluent in
   """)
-const searches = phrase_list("looking for, seeking, we need, we want")
+const searches = phrase_list("looking for, seeking, we need, we want, we expect, we would like")
 
 pub fn wishes(sentence: [Token], section: Section) -> List<Wish> {
   var found = List<Wish>()
-  if section == :aside { return found }
+  if section == :aside or has_phrase(sentence, fine_print) { return found }
   for part in parts(sentence) {
     if has_phrase(part, preferred_cues) {
       found.push(Wish { words: part, priority: :preferred })
@@ -35,7 +41,7 @@ pub fn wishes(sentence: [Token], section: Section) -> List<Wish> {
       continue
     } else if has_phrase(part, required_cues) {
       found.push(Wish { words: part, priority: :required })
-    } else if section is :wants(priority) {
+    } else if section is :wants(priority) and text_at(part, 0) is not ("we" | "our") {
       found.push(Wish { words: part, priority })
     } else if wish_start(part) is some(start) {
       found.push(Wish { words: part[start..], priority: :required })

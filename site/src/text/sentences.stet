@@ -25,17 +25,20 @@ const closers: List<Text> = ["\"", "'", ")", "”", "’"]
 
 // Each paragraph or list item, without its bullet. Lines that were wrapped are one passage.
 pub fn passages(text: Str, layout: Layout) -> List<Span> {
-  var found = List<Span>(), line_start = 0, previous = ""
+  var found = List<Span>(), line_start = 0, previous = "", is_in_item = false
   for line in text.split('\n') {
     content = without_bullet(line.trim())
     end = line_start + line.trim_end().size
     line_start += line.size + 1
-    if content == line.trim()
-        and runs_on(previous, content, layout)
+    has_bullet = content != line.trim()
+    is_hanging = is_in_item and line.starts_with(" ") and not content.is_empty()
+    if not has_bullet
+        and (is_hanging or runs_on(previous, content, layout))
         and found.pop() is some(begun) {
       found.push(Span { start: begun.start, end })
-    } else if not content.is_empty() {
-      found.push(Span { start: end - content.size, end })
+    } else {
+      is_in_item = has_bullet and layout == :list
+      if not content.is_empty() { found.push(Span { start: end - content.size, end }) }
     }
 
     previous = content
