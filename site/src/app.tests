@@ -1,4 +1,5 @@
 import test_tabs { css, open_tab }
+import ./example
 import ./page_helpers { levels, open_with, score }
 
 with test_tabs
@@ -49,4 +50,30 @@ test "the ring has an arc for each need, by its weight" {
 test "with no posting, the page says what to do" {
   tab = open_with("", "I know SQL.")
   expect score(tab) == "0" and tab.has_text(css(".empty"), "Paste a job posting")
+}
+
+test "it fits a phone, where the notes can be folded away" {
+  tab = open_tab("/")
+  tab.resize(360, 740)
+  for name in ["Posting", "Résumé", "Synonyms", "Coverage"] {
+    tab.click(name)
+    expect not tab.overflows_horizontally(css("html"))
+  }
+
+  tab.click("Hide notes")
+  expect not tab.is_visible("Insert this line")
+  tab.click("Show notes")
+  expect tab.is_visible("Insert this line")
+}
+
+test "a letter that's pasted in fifty times scores as it did once" {
+  set_time_limit(120s)
+  tab = open_tab("/")
+  tab.paste("Your letter", "\n\n{example.letter}\n\n".repeat(50))
+  expect tab.texts(css(".count")) == ["3,570 words"] and score(tab) == "25"
+}
+
+test "no clicking and typing at random breaks the page" {
+  set_time_limit(120s)
+  open_tab("/").run_random_steps(120)
 }

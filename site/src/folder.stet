@@ -75,7 +75,7 @@ pub fn Folder.start(edit self) -> Int {
 }
 
 // The example's achievements must never be offered as hers.
-fn has_made_up_lines(resume: Str) -> Bool {
+pub fn has_made_up_lines(resume: Str) -> Bool {
   example.resume.lines().any(line => line.starts_with("•") and resume.contains(line))
 }
 

@@ -4,6 +4,7 @@ import widgets/shortcuts { KeyCaps }
 import ../analysis
 import ../cursor
 import ../desk
+import ../folder { has_made_up_lines }
 import ../rules/coverage { standing_of }
 import ../rules/suggestions { Suggestion }
 import ./sidebar
@@ -31,7 +32,13 @@ pub view SuggestionCard() {
 }
 
 view Offer(offer: Suggestion) {
-  <h2><Icon name={icons.quote}/>"From your résumé"</h2>
+  <h2>
+    <Icon name={icons.quote}/> if has_made_up_lines(desk.resume) {
+      "From the example résumé"
+    } else {
+      "From your résumé"
+    }
+  </h2>
   <blockquote>{offer.quote}</blockquote>
   <p class="skills">
     for skill in offer.gain.skills key skill.id {
@@ -42,7 +49,7 @@ view Offer(offer: Suggestion) {
     if offer.gain.needs > 0 {
       "Covers {offer.gain.needs.with_noun("more need", "more needs")}"
     } else {
-      "Covers part of a need"
+      "Goes part of the way"
     }
     if analysis.score_with(offer) != analysis.score {
       " · "<b>"{analysis.score} → {analysis.score_with(offer)}"</b>

@@ -68,3 +68,12 @@ test "with nothing to go on, the note leads to the posting and then to the résu
   tab.click("Add your résumé")
   expect tab.is_focused("Your résumé")
 }
+
+test "a line is called hers only when it is, and half of an and isn't called covered" {
+  tab = open_with("- SQL and Rust", "")
+  expect tab.is_visible("From the example résumé")
+  tab.click("Résumé")
+  tab.type("Your résumé", "- Tuned 9 SQL jobs")
+  expect tab.is_visible("From your résumé") and quote(tab) == "Tuned 9 SQL jobs"
+  expect tab.texts(css(".gain")) == ["Goes part of the way"]
+}
