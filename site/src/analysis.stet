@@ -23,5 +23,7 @@ live resume_lines = suggestions.quotable_lines(desk.resume, @lexicon)
 pub live offers = suggestions.suggest(desk.resume, @resume_lines, @requirements, @findings)
 
 pub fn score_with(offer: Suggestion) -> Int {
-  coverage.score(@requirements, @findings + offer.line.findings)
+  var after = copy @findings
+  after.extend(offer.line.findings)
+  coverage.score(@requirements, after)
 }

@@ -66,7 +66,7 @@ pub fn Folder.start(edit self) -> Int {
     return blank.id
   }
 
-  latest =
+  latest: read Application? =
     @applications.last_where(it => not it.resume.is_blank() and not has_made_up_lines(it.resume))
   fresh = Application { id: @next_id, resume: latest?.resume else "" }
   @applications.push(fresh)

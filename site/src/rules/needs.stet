@@ -57,7 +57,14 @@ pub fn Need.wording(self) -> Text {
 
 // The first of each skill.
 pub fn distinct(skills: [Skill]) -> List<Skill> {
-  skills.group_by(skill => skill.id).values().map(same => same[0])
+  claim result.is_empty() == skills.is_empty()
+
+  var kept = List<Skill>()
+  for skill in skills {
+    if not kept.any(other => other.id == skill.id) { kept.push(skill) }
+  }
+
+  kept
 }
 
 // The need that's left once these skills are set aside, if there's any.

@@ -29,6 +29,9 @@ pub data Gain { needs: Int, points: Int, skills: List<Skill> }
 pub data Suggestion { quote: Text, line: Line, gain: Gain }
 
 pub fn gain_from(line: Line, requirements: [Requirement], said: [Finding]) -> Gain {
+  claim result.needs == requirements.count(wanted => is_newly_covered(wanted.need, said, line))
+  claim result.needs == 0 or not result.skills.is_empty()
+
   after = said + line.findings
   Gain {
     needs: requirements.count(
@@ -44,6 +47,11 @@ pub fn gain_from(line: Line, requirements: [Requirement], said: [Finding]) -> Ga
 
 // A skill is no help unless it beats `floor`, which is what the other side of its "or" already has.
 fn helped_skills(need: Need, before: [Finding], after: [Finding], floor: Level) -> List<Skill> {
+  // A need can't get better unless one of its skills does.
+  claim if level_of(need, after).credit > max(floor.credit, level_of(need, before).credit) {
+    not result.is_empty()
+  }
+
   bar = coverage.stronger(floor, level_of(need, before))
   match need {
     :skill(skill) => if level_of(need, after).credit > bar.credit { [skill] } else { [] }
@@ -52,7 +60,7 @@ fn helped_skills(need: Need, before: [Finding], after: [Finding], floor: Level) 
   }
 }
 
-// What it means for a line to cover a remaining need. Only the claims below use this.
+// What it means for a line to cover a remaining need. Only claims use this.
 fn is_newly_covered(need: Need, said: [Finding], line: Line) -> Bool {
   level_of(need, said + line.findings) == :evidenced and level_of(need, said) != :evidenced
 }
@@ -84,6 +92,11 @@ pub fn suggest(
   }
 
   claim every offer in result { offer.gain.needs <= result[0].gain.needs }
+  claim every line in lines {
+    if gain_from(line, requirements, said) returns gained {
+      gained.needs <= (result.first()?.gain.needs else 0)
+    }
+  }
 
   var offers = List<Suggestion>()
   for line in lines {
