@@ -3,41 +3,42 @@ import ../text/tokens { Token, text_at }
 import ../text/word_lists { word_set }
 
 const irregular_pasts = word_set("""
-  beat began brought built cut drew drove found gave grew grown held kept led made met overseen oversaw put
-  ran rebuilt rewrote set sold sped spoke taught took won written wrote
+  beat began brought built cut drew drove found gave grew grown held kept led made met oversaw
+  overseen put ran rebuilt rewrote set sold sped spoke taught took won written wrote
   """)
 
 // These look like deeds, but describe a feeling or a quality.
 const states = word_set("""
-  admired advanced committed dedicated delighted detailed enjoyed excited experienced fascinated hoped
-  impressed inspired interested liked loved motivated need needed pleased qualified seasoned skilled
-  talented thrilled versed wanted
+  admired advanced committed dedicated delighted detailed enjoyed excited experienced fascinated
+  hoped impressed inspired interested liked loved motivated need needed pleased qualified seasoned
+  skilled talented thrilled versed wanted
   """)
 
 // What people say of the job that they have now.
 const present_deeds = word_set("""
-  analyze automate build care coach coordinate deliver design develop handle lead maintain manage mentor
-  operate oversee own process run sell serve ship supervise support teach train write
+  analyze automate build care coach coordinate deliver design develop handle lead maintain manage
+  mentor operate oversee own process run sell serve ship supervise support teach train write
   """)
 
 // These are deeds whatever their subject is, as in "my rewrite saved".
 const effects = word_set("""
-  boosted boosting cut cutting delivered doubled earned generated grew halved helped improved improving
-  increased increasing lifted lifting lowered raised reduced reducing saved saving tripled used won
+  boosted boosting cut cutting delivered doubled earned generated grew halved helped improved
+  improving increased increasing lifted lifting lowered raised reduced reducing saved saving tripled
+  used won
   """)
 
 const before_verbs = word_set("also and had have i later once that then we which who")
 const wishful = word_set("can could if might should will would")
 
 const amounts = word_set("""
-  two three four five six seven eight nine ten eleven twelve fifteen twenty thirty forty fifty sixty
-  seventy eighty ninety hundred hundreds thousand thousands million millions dozen dozens half twice
-  doubled doubling tripled tripling quadrupled halved halving tenfold
+  doubled doubling dozen dozens eight eighty eleven fifteen fifty five forty four half halved
+  halving hundred hundreds million millions nine ninety quadrupled seven seventy six sixty ten
+  tenfold thirty thousand thousands three tripled tripling twelve twenty twice two
   """)
 
 const honors = word_set("""
-  award awards b.a b.s b.sc ba bachelor bs bsc bsn certificate certification degree diploma doctorate
-  licence license m.sc mba msc patent ph.d phd prize
+  award awards b.a b.s b.sc ba bachelor bs bsc bsn certificate certification degree diploma
+  doctorate licence license m.sc mba msc patent ph.d phd prize
   """)
 
 const dates = word_set(

@@ -8,13 +8,14 @@ import ./posting_words
 pub type Section = wants(Priority) | prose | aside
 
 const preferred = phrase_list("""
-  preferred, nice, nice-to-have, nice-to-haves, bonus, desired, desirable, plus, pluses, extra credit,
-  good to have, great to have, stand out, even better, great if, optional, ideally, additional skills
+  preferred, nice, nice-to-have, nice-to-haves, bonus, desired, desirable, plus, pluses,
+  extra credit, good to have, great to have, stand out, even better, great if, optional, ideally,
+  additional skills
   """)
 const required = phrase_list("""
-  required, requirements, qualifications, must, must-have, must-haves, essential, essentials, skills,
-  experience, education, bring, you have, you will have, need, looking for, look for, about you, you are,
-  profile, candidate, certifications, good fit, great fit
+  required, requirements, qualifications, must, must-have, must-haves, essential, essentials,
+  skills, experience, education, bring, you have, you will have, need, looking for, look for,
+  about you, you are, profile, candidate, certifications, good fit, great fit
   """)
 
 const duties = phrase_list(
@@ -28,10 +29,11 @@ const asides = phrase_list(
 const aside_openers = phrase_list("about, our, why, life at, working at, meet the, what in it")
 
 const heading_words = word_set("""
-  abilities additional apply attributes benefits better certifications compensation competencies credit
-  criteria description doing duties education employer equal even essentials extra fit haves job key
-  location look make makes must-have must-haves nice-to-haves offer opportunity overview pay perks pluses
-  profile qualifications range requirements responsibilities salary stand succeed summary table technical
+  abilities additional apply attributes benefits better certifications compensation competencies
+  credit criteria description doing duties education employer equal essentials even extra fit haves
+  job key location look make makes must-have must-haves nice-to-haves offer opportunity overview pay
+  perks pluses profile qualifications range requirements responsibilities salary stand succeed
+  summary table technical
   """)
 
 // It's none unless the words could only be a heading, so "SQL preferred" isn't one.

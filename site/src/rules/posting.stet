@@ -32,28 +32,22 @@ fn read_from(text: Str, first_section: Section) -> List<Ask> {
     options = passages[at + 1..].first_items(option_count(text, passages[at..]))
     at += 1 + options.size
     is_item = has_bullet(text, passage)
+
+    // A list with no heading above it is taken as required.
+    list_section = heading else :wants(:required)
     if options.is_empty() and heading_of(passage.text_in(text), is_item) is some(next) {
       (heading, has_items) = (some(next), false)
-    } else if is_item or not options.is_empty() {
-      // A list with no heading above it is taken as required.
-      section = heading else :wants(:required)
-      asks.append(
-        if options.is_empty() {
-          read_passage(text, passage, section)
-        } else {
-          read_choice(text, passage, options, section)
-        }
-      )
+    } else if not options.is_empty() {
+      asks.append(read_choice(text, passage, options, list_section))
+      has_items = true
+    } else if is_item {
+      asks.append(read_passage(text, passage, list_section))
       has_items = true
     } else {
       // Once a section has had bullets, a line without one is just a remark.
-      asks.append(
-        read_passage(
-          text,
-          passage,
-          if has_items and heading != :aside { :prose } else { heading else first_section },
-        )
-      )
+      is_remark = has_items and heading != :aside
+      section = if is_remark { Section.prose } else { heading else first_section }
+      asks.append(read_passage(text, passage, section))
     }
   }
 

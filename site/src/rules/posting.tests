@@ -99,6 +99,10 @@ test "what's waived isn't asked for" {
 expect asked("- Databases: MySQL or Oracle") == ["MySQL or Oracle"]
 expect asked("- Experience in one of the following: Java, Go, Rust") == ["Java or Go or Rust"]
 expect asked("Preferred\n- sql\nRequired\n- SQL\n- Strong SQL") == ["SQL"]
+
+expect asked("What we're looking for\nSQL\nGit\nPreferred skills include Go")
+  == ["SQL", "Git", "Go?"]
+
 expect asked("").is_empty()
 
 test "every skill is in the posting's own words" (picks: List<u8>) {

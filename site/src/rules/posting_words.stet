@@ -2,31 +2,33 @@
 import ../text/word_lists { phrase_list, word_set }
 
 pub const little = word_set("""
-  a about across all also am among an and another and/or any are around as at be been being between both but by
-  can could do does each either for from had has have how i if in into is it its may more most must my
-  no not of on one or other others our out over per should so some than that the their them then these
-  they this those through to two under up us via we well what when where which while who will with
-  within without would you your
+  a about across all also am among an and and/or another any are around as at be been being between
+  both but by can could do does each either for from had has have how i if in into is it its may
+  more most must my no not of on one or other others our out over per should so some than that the
+  their them then these they this those through to two under up us via we well what when where which
+  while who will with within without would you your
   """)
 
 // Words that surround a skill without naming one.
 pub const padding = word_set("""
-  ability able active advanced advantage advantageous applicant applicants appreciated area areas asset
-  audience audiences background basic beneficial big bonus bring candidate candidates capable clean clear
-  clearly closely comfort comfortable command comparable competence complex concepts confident current
-  deep deeply degree demonstrable demonstrated desirable desired discipline e.g effective effectively eg
-  environment environments equivalent especially essential etc example excellent exceptional experience
-  experienced expert expertise exposure extensive familiar familiarity fast-paced field fields findings
-  five fluency fluent following four framework frameworks fundamentals good grasp great hands-on helpful
-  high high-quality highly hold huge i.e ideal ideally ideas including junior interest know knowledge knows language languages
-  large large-scale least level like looking love maintainable mandatory methodologies methodology
-  methods minimum modern months multiple necessary need needed needs new nice nice-to-have non-technical
-  optional oral outstanding particularly passion passionate platform platforms plus points possess
-  practical practices prefer preferably preferred previous principles prior professional proficiency
-  proficient proven related relevant reliable require required requirement requires robust role scalable
-  seeking setting settings several significant similar skill skilled skills solid someone strong strongly
-  successful such superb techniques technologies thorough three tool tools understand understanding use
-  used using valid variety various verbal willing willingness work worked working written year years yrs
+  ability able active advanced advantage advantageous applicant applicants appreciated area areas
+  asset audience audiences background basic beneficial big bonus bring candidate candidates capable
+  clean clear clearly closely comfort comfortable command comparable competence complex concepts
+  confident current deep deeply degree demonstrable demonstrated desirable desired discipline e.g
+  effective effectively eg environment environments equivalent especially essential etc example
+  excellent exceptional experience experienced expert expertise exposure extensive familiar
+  familiarity fast-paced field fields findings five fluency fluent following four framework
+  frameworks fundamentals good grasp great hands-on helpful high high-quality highly hold huge i.e
+  ideal ideally ideas include includes including interest junior know knowledge knows language
+  languages large large-scale least level like looking love maintainable mandatory methodologies
+  methodology methods minimum modern months multiple necessary need needed needs new nice
+  nice-to-have non-technical optional oral outstanding particularly passion passionate platform
+  platforms plus points possess practical practices prefer preferably preferred previous principles
+  prior professional proficiency proficient proven related relevant reliable require required
+  requirement requires robust role scalable seeking setting settings several significant similar
+  skill skilled skills solid someone strong strongly successful such superb techniques technologies
+  thorough three tool tools understand understanding use used using valid variety various verbal
+  willing willingness work worked working written year years yrs
   """)
 
 pub const padding_phrases = phrase_list("""
@@ -37,8 +39,8 @@ pub const padding_phrases = phrase_list("""
 
 // These name a skill, although some of their words are little or are padding.
 pub const fixed_names = phrase_list("""
-  active directory, active listening, attention to detail, basic life support, big data, social work,
-  college degree, university degree, advanced degree, field service, food and beverage,
+  active directory, active listening, attention to detail, basic life support, big data,
+  social work, college degree, university degree, advanced degree, field service, food and beverage,
   health and safety, infrastructure as code, large language models, natural language processing,
   point of sale, profit and loss, research and development, ruby on rails, sign language,
   microsoft office, microsoft teams
@@ -48,9 +50,10 @@ pub const fixed_names = phrase_list("""
 pub const numbered = word_set("iso microsoft office osha series soc")
 
 pub const empty_verbs = word_set("""
-  apply applying build building built conduct conducting create creating deliver delivering develop
-  designing developing drive ensure ensuring handle handling implement implementing maintain maintaining make
-  making operate operating own owning perform performing provide providing run running thrive
+  apply applying build building built conduct conducting create creating deliver delivering
+  designing develop developing drive ensure ensuring handle handling implement implementing maintain
+  maintaining make making operate operating own owning perform performing provide providing run
+  running thrive
   """)
 pub const making_verbs = word_set("deploying shipping write writing")
 

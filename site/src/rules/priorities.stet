@@ -27,7 +27,8 @@ const fine_print = phrase_list("""
 // In prose, what's asked for comes after one of these.
 const lead_ins = phrase_list("""
   must, you have, you will need, you should, you bring, requires, we require, experience in,
-  experience with, years of, proficient, proficiency, knowledge of, familiarity, skilled in, fluent in
+  experience with, years of, proficient, proficiency, knowledge of, familiarity, skilled in,
+  fluent in
   """)
 const searches = phrase_list("looking for, seeking, we need, we want, we expect, we would like")
 

@@ -75,6 +75,12 @@ fn bullet_size(line: Str) -> Int {
 fn runs_on(line: Str, next: Str, layout: Layout) -> Bool {
   if line.is_empty() or next.is_empty() or is_finished(line) { return false }
   if sentence_openers.has(next.cut(' ').0) { return false }
+
+  // A posting's headings often end like this, as "What we're looking for" does.
+  if layout == :list and line.size < wrapped_width and last_word(line) is "for" | "know" | "on" {
+    return false
+  }
+
   if unfinished_words.has(last_word(line)) { return true }
   line.size >= wrapped_width and (layout == :prose or line.ends_with(",") or next[0] is 'a'..='z')
 }
