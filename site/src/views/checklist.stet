@@ -56,7 +56,7 @@ view NeedRow(row: Row) {
           :word_and => <i>" and "</i>
           :word_or => <i>" or "</i>
           :open => <span class="bracket">"("</span>
-          :close => <span class="bracket">")"</span>
+          :close => <span class="bracket closing">")"</span>
         }
       }
     </div>
