@@ -77,3 +77,9 @@ test "a line is called hers only when it is, and half of an and isn't called cov
   expect tab.is_visible("From your résumé") and quote(tab) == "Tuned 9 SQL jobs"
   expect tab.texts(css(".gain")) == ["Goes part of the way"]
 }
+
+test "accents and emoji before the cursor don't move a line to an earlier sentence" {
+  tab = open_with("- mentoring", "Voilà 🎉🎉🎉. Hi.")
+  tab.click("Insert this line")
+  expect tab.value("Your letter").starts_with("Voilà 🎉🎉🎉. Hi. Coached")
+}
