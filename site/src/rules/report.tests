@@ -1,0 +1,54 @@
+import ./lexicon { Lexicon }
+import ./reading
+import ./synonyms
+
+// The checklist and the score, for a posting and a letter. A preferred need has a question mark.
+fn shown(posting_text: Str, letter: Str) -> Text {
+  asks = posting.read_posting(posting_text)
+  requirements = asks.map(ask => ask.requirement)
+  skills = requirements.flat_map(wanted => wanted.need.skills())
+  findings = reading.findings_in(
+    reading.read_text(letter, :prose, Lexicon(skills, synonyms.starter_groups()))
+  )
+  lines = rows(posting_text, asks, findings).map(row => {
+    mark = if row.priority == :preferred { "?" } else { "" }
+    standings = row.need.skills().map(skill => coverage.standing_of(skill.id, findings).label)
+    "{row.need.wording()}{mark}: {standings.join(", ")}"
+  })
+
+  "{lines.join(". ")}. Score: {coverage.score(requirements, findings)}"
+}
+
+const sql_and_kafka = "- SQL\n- Kafka"
+
+test "evidence for one skill doesn't spread to another that's denied" {
+  letter = each(
+    "I cut costs by 30% with SQL, but when it comes to Kafka, I have no direct experience.",
+    "I cut costs by 30% with SQL, but I am a complete beginner at Kafka.",
+    "I cut costs by 30% with SQL as opposed to Kafka.",
+  )
+  expect shown(sql_and_kafka, letter) == "SQL: Evidenced. Kafka: Denied. Score: 50"
+}
+
+test "owning up to a gap earns nothing" {
+  letter = each(
+    "Regarding Kafka, I do not have commercial experience.",
+    "When it comes to Kafka, I have no formal training.",
+    "I know Kafka is important to you, but I have no direct experience.",
+    "Kafka is new territory for me.",
+    "Kafka will be a new tool for me.",
+    "I am less familiar with Kafka.",
+    "My experience with Kafka is minimal.",
+    "Kafka is missing from my background.",
+    "I would need training in Kafka.",
+    "I am eager to build experience with Kafka.",
+  )
+  expect shown(sql_and_kafka, letter) == "SQL: Left out. Kafka: Denied. Score: 0"
+}
+
+test "a denial of something else costs nothing" {
+  expect shown(sql_and_kafka, "I know Kafka, but I have no management experience.")
+    == "SQL: Left out. Kafka: Claimed. Score: 16"
+  expect shown(sql_and_kafka, "I moved 40 services to Kafka with no downtime.")
+    == "SQL: Left out. Kafka: Evidenced. Score: 50"
+}
