@@ -90,3 +90,98 @@ test "repeating a skill doesn't carry it out of a denial's reach" {
 }
 
 expect verdicts("I designed zero trust networks") == "zero trust"
+
+// In these, ADJ and ADV mark where an adjective or an adverb can go. A lack has no skill in it.
+const lacks = """
+  I have no ADJ experience
+  I do not have any ADJ background
+  I have had no ADJ training
+  I lack ADJ knowledge
+  I have little ADJ exposure
+  I have ADV limited familiarity
+  I have not used it ADV
+  I have never ADV worked with it
+  I am a ADJ beginner
+  I am ADV less experienced
+  my ADJ experience is ADV minimal
+  I would need ADJ training
+  """
+
+const admissions = """
+  I am a ADJ novice at Kafka
+  Kafka is ADV new territory for me
+  Kafka is ADV uncharted ground
+  Kafka would be a ADV new technology to me
+  I am ADV less comfortable with Kafka
+  I have less ADJ experience with Kafka
+  my ADJ knowledge of Kafka is ADV thin
+  my Kafka experience has been ADV limited
+  Kafka is ADV absent from my ADJ experience
+  Kafka is a ADJ gap for me
+  I will ADV need ADJ training on Kafka
+  I hope to ADV develop ADJ Kafka skills
+  I look forward to gaining ADJ experience with Kafka
+  """
+
+// Each pair is an adjective and an adverb.
+const emphases: List<(Text, Text)> = [
+  ("", ""),
+  ("direct", "directly"),
+  ("formal", "formally"),
+  ("complete", "completely"),
+  ("commercial", "commercially"),
+  ("total", "totally"),
+  ("real", "really"),
+  ("hands-on", "still"),
+  ("first-hand", "somewhat"),
+  ("real-world", "rather"),
+  ("significant", "fairly"),
+  ("meaningful", "admittedly"),
+  ("relevant", "quite"),
+  ("recent", "entirely"),
+  ("direct, hands-on", "still very"),
+  ("formal or professional", ", however,"),
+  ("complete and utter", "completely and utterly"),
+]
+
+fn emphasized(sentence: Str, emphasis: (Text, Text)) -> Text {
+  sentence.replace("ADJ", emphasis.0).replace("ADV", emphasis.1)
+}
+
+test "however it's emphasized, an admission denies its own skill and no other" {
+  gaps = admissions.lines().map(line => "{line}")
+    + lacks.lines().map(lack => "when it comes to Kafka, {lack}")
+    + lacks.lines().map(lack => "I know that Kafka matters to you, but {lack}")
+  frame = each("I cut costs by 30% with SQL, but GAP.", "GAP, but I cut costs by 30% with SQL.")
+  sentences =
+    gaps.flat_map(gap => emphases.map(emphasis => emphasized(frame.replace("GAP", gap), emphasis)))
+  misread = sentences.filter(sentence => verdicts(sentence) is not ("sql -kafka" | "-kafka sql"))
+  expect (misread.size, misread.first()) == (0, none)
+}
+
+test "however it's emphasized, the lack of something else leaves her skill alone" {
+  sentence = each(
+    "I know Kafka, but I have no ADJ management experience.",
+    "I know Kafka, but I have no ADJ training experience.",
+    "I know Kafka, but I have no ADJ reports.",
+    "I know Kafka, but I would need ADJ training in sales.",
+    "I know Kafka, but I am a ADJ beginner at French.",
+    "I know Kafka, but my ADJ experience of retail is ADV minimal.",
+    "I know Kafka, but banking is ADV new territory for me.",
+    "I am ADV less familiar with Flink than with Kafka.",
+    "I built 3 Kafka clusters with no ADJ training.",
+    "Although I have no ADJ training, I built 3 Kafka clusters.",
+    "I moved 40 services to Kafka with no ADJ downtime.",
+    "I have experience with Kafka clusters whose downtime is ADV minimal.",
+    "I closed a ADJ gap in our Kafka alerts.",
+    "I taught a ADJ beginner to run Kafka.",
+    "I am mentoring less experienced engineers in Kafka.",
+    "I support 40 people who need ADJ training in Kafka.",
+    "Kafka opened ADV new doors for me.",
+    "I found the orders missing from my Kafka topics.",
+    "I am eager to build on my ADJ Kafka experience.",
+    "I am eager to build Kafka pipelines.",
+    "I believe in ADJ learning and in Kafka.",
+  )
+  for emphasis in emphases[1..] { expect verdicts(emphasized(sentence, emphasis)) == "kafka" }
+}
