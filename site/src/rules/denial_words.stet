@@ -1,31 +1,74 @@
 // The English of denying a skill.
+import ../text/patterns { pattern_list }
 import ../text/word_lists { phrase_list, word_set }
 
-pub const negations = phrase_list("""
+// What she has of a skill.
+const know_how = "background/experience/expertise/exposure/familiarity/grasp/knowledge/"
+  + "proficiency/skill/skills/skillset/understanding"
+
+const record = "{know_how}/career/cv/history/profile/repertoire/resume/résumé/toolbox/toolkit"
+
+pub const know_how_words = word_set(know_how.replace("/", " "))
+
+pub const negations = pattern_list("""
   not, no, never, none, neither, nor, nothing, without, zero, lack, lacks, lacked, lacking,
   am missing, barely, hardly, scarcely, rarely, seldom, unfamiliar, inexperienced, inexperience,
-  unable, unqualified, untrained, unskilled, unacquainted, clueless, ignorant, yet to, new to,
-  new at, new for me, foreign to, unknown to, beyond me, outside my, outside of my,
-  little experience, limited experience, minimal experience, little knowledge, limited knowledge,
-  little exposure, limited exposure, know little, very little, is limited, 0 years, bad at, poor at,
-  terrible at, weak, weakness, weakest, a gap, my gap, only gap, i struggle, i avoid, have avoided,
-  failed to, forgotten, a beginner, a novice, far from, have little, have limited, have minimal,
-  read about, heard of, heard about, lying, if i knew, if i had
+  unable, unqualified, untrained, unskilled, unacquainted, clueless, ignorant, yet to,
+  new/newer/brand-new to/at, new/newer/brand-new for me, foreign to, unknown to, beyond me,
+  outside my, outside of my, little/limited/minimal/scant {know_how}, know little, very little,
+  is limited, 0 years, bad at, poor at, terrible at, weak, weakness, weakest, a/an/my/only gap,
+  i struggle, i avoid, have avoided, failed to, forgotten, a/an beginner/novice/newbie,
+  am a/an newcomer, far from, have little/limited/minimal, read about, heard of, heard about, lying,
+  if i knew, if i had, have/had/but less/least {know_how}, and less familiar,
+  thing/skill/tool/what missing from/in/on my … {record},
+  am/feel/but/though/bit/little less/least familiar/comfortable/confident/experienced/proficient,
+  am/feel less/least skilled/knowledgeable/versed/well-versed, am/feel less well versed,
+  i/would/will/may/might/but need/require training/coaching/instruction, need a little training,
+  would benefit from training, i/would/will need to be trained/taught,
+  i/would/will need … to ramp up
   """)
 
-// To hope for a skill is to say that she hasn't got it.
-pub const hopes = phrase_list("""
-  to learn, will learn, can learn, would learn, could learn, quickly learn, am learning,
-  still learning, currently learning, to learning, in learning, on learning, about learning,
-  started learning, pick up, up to speed, wish i, am studying, someday, love to work with,
-  like to work with
+// These deny their subject, which comes before them.
+pub const admissions = pattern_list("""
+  is/are/be/remains/represents new/uncharted/unexplored/unknown ground/territory,
+  is/are/be/represents a/an new/brand-new … for/to me, are new … for/to me, is/be a first for me,
+  is/are missing/absent from/in/on my … {record}
+  """)
+
+// These do too, if they're said of her know-how, and not of downtime.
+pub const shortfalls = pattern_list("""
+  is/are/been/remains minimal/limited/thin/slight/scant/sparse/shallow/superficial/rudimentary,
+  is/are/been/remains basic/light/modest/negligible/nil/nonexistent/non-existent/theoretical
   """)
 
 // "Eager to gain" is a hope, though "used SQL to gain" isn't.
-pub const wishing_words =
-  word_set("chance eager excited hope hoping keen like love opportunity plan ready want")
+const wishing = "chance/eager/excited/hope/hoping/keen/like/love/opportunity/plan/ready/want"
 
-pub const wishes = phrase_list("to acquire, to explore, to gain, to master, to study, to try")
+// To hope for a skill is to say that she hasn't got it.
+pub const hopes = pattern_list("""
+  to learn, will learn, can learn, would learn, could learn, quickly learn, am learning,
+  still learning, currently learning, to learning, in learning, on learning, about learning,
+  started learning, pick up, up to speed, wish i, am studying, someday, love to work with,
+  like to work with, {wishing} to acquire/explore/gain/master/study/try
+  """)
+
+// These are hopes if what she'd build is her know-how, and not a product.
+pub const ambitions = pattern_list("""
+  {wishing}/aim/intend/looking to build/develop/gain/get/grow,
+  forward/interested to/in building/developing/gaining/getting/growing
+  """)
+pub const own_know_how = pattern_list("… {know_how}")
+pub const products = phrase_list("customer experience, user experience, knowledge base")
+
+// To have lacked these takes nothing from a deed, as in "I built it with no formal training".
+pub const advantages = word_set("additional extra industry technical training")
+
+pub const topics = phrase_list("when it comes to, regarding, as for, as regards, in terms of, as far as")
+
+// A gap or a beginner that follows one of these isn't her, as in "to close a gap".
+pub const remedies = word_set("""
+  address addressing bridge bridging close closing coaching fill filling from mentoring teaching
+  """)
 
 // To have had none of these is a boast, as in "with no downtime".
 pub const mishaps = word_set("""
@@ -36,7 +79,7 @@ pub const mishaps = word_set("""
 // These deny what follows them, and never what comes before.
 pub const exceptions = phrase_list("""
   except, instead of, rather than, other than, apart from, aside from, everything but, anything but,
-  all but
+  all but, as opposed to, in place of, in lieu of, with the exception of
   """)
 
 pub const harmless = phrase_list("""
@@ -50,11 +93,11 @@ pub const be_verbs = word_set("are has is remains was were")
 pub const relatives = phrase_list("which i, something i, where i")
 pub const pronouns = word_set("either it latter them these those")
 
-// A denial that's followed only by these has no object of its own, as in "I have no experience".
+// A denial that's followed only by these, by qualifiers and by words for know-how has no object of
+// its own, as in "I have no direct experience yet".
 pub const vague_words = word_set("""
-  a actually all an any area at background been before chance directly done ever experience expert
-  expertise exposure familiar far had hands-on have in job know knowledge learned me much myself of
-  on one opportunity practical prior production professional professionally quickly real really so
-  something soon that the there this though to tool tools touched tried use used with work worked
-  yet
+  a all an any area as at been before chance claim date done ever expert familiar had hands have in
+  job know learned lot me moment myself of on one opportunity or point present quickly so something
+  soon speak technology that the there this though to tool tools touched tried use used with work
+  worked yet
   """)

@@ -1,9 +1,11 @@
 // Finds the words of a sentence that its writer disowns. Where English leaves that unclear, this
 // errs toward denying, since she can reword a sentence but can't unsend a false claim.
+import ../text/patterns { is_qualifier, pattern_at }
 import ../text/tokens { Token, phrase_at, text_at }
 import ./denial_words
 import ./evidence { is_action }
 import ./lexicon { Hit }
+import ./posting_words
 
 data Clause { start: Int, end: Int }
 
@@ -13,11 +15,12 @@ pub fn denied_words(words: [Token], hits: [Hit]) -> List<Bool> {
   all_clauses = clauses(words)
   for clause in all_clauses {
     for cue in cues_in(words, clause, hits) {
-      denied[cue.start..clause.end].fill(true)
-      if cue.is_exception { continue }
-      if reaches_back(words, clause, cue) { denied[clause.start..cue.start].fill(true) }
-      if has_skill(clause, hits) or not is_dangling(words[cue.end..clause.end]) { continue }
-      if referent(all_clauses, clause, hits) is some(other) {
+      denied[cue.start..reach(words, clause, cue)].fill(true)
+      if cue.kind == :exception { continue }
+      if earlier_part(words, clause, cue) is some(start) { denied[start..cue.start].fill(true) }
+      if has_skill(clause, hits) { continue }
+      if referent(all_clauses, clause, hits) is some(other)
+          and is_about(other, words, clause, cue) {
         denied[other.start..other.end].fill(true)
       }
     }
@@ -45,12 +48,16 @@ fn starts_clause(words: [Token], at: Int) -> Bool {
     "but" => before.text is not ("all" | "anything" | "everything" | "nothing")
     "although" | "though" | "whereas" | "while" =>
       denial_words.subjects.has(after) or (before.kind == :mark and after != ",")
-    else => denial_words.subjects.has(words[at].text)
-      and (before.kind == :mark or before.text is "and" | "so" | "yet")
+    else => (before.kind == :mark or before.text is "and" | "so" | "yet")
+      and (denial_words.subjects.has(words[at].text)
+        or (before.kind != :mark and phrase_at(words, at, denial_words.topics) is not none))
   }
 }
 
-data Cue { start: Int, end: Int, is_exception: Bool }
+// An exception denies what follows it, and an admission its subject too. A negation may do either.
+type CueKind = exception | admission | negation
+
+data Cue { start: Int, end: Int, kind: CueKind }
 
 fn cues_in(words: [Token], clause: Clause, hits: [Hit]) -> List<Cue> {
   var cues = List<Cue>(), at = clause.start
@@ -60,7 +67,9 @@ fn cues_in(words: [Token], clause: Clause, hits: [Hit]) -> List<Cue> {
       continue
     }
 
-    if cue_at(words, at) is some(cue) and not is_false_alarm(cue, words, hits) { cues.push(cue) }
+    if cue_at(words, clause, at) is some(cue) and not is_false_alarm(cue, words, hits) {
+      cues.push(cue)
+    }
 
     at += 1
   }
@@ -71,6 +80,7 @@ fn cues_in(words: [Token], clause: Clause, hits: [Hit]) -> List<Cue> {
 fn is_false_alarm(cue: Cue, words: [Token], hits: [Hit]) -> Bool {
   // The "zero" of "zero trust" belongs to the skill.
   if hits.any(hit => hit.first == cue.start and hit.last >= cue.end) { return true }
+  if is_another_one(cue, words) { return true }
   near = words[cue.end..].first_items(2)
   may_boast =
     words[cue.start].text is "without" | "never" or text_at(words, cue.start - 1) == "with"
@@ -79,19 +89,111 @@ fn is_false_alarm(cue: Cue, words: [Token], hits: [Hit]) -> Bool {
     and not hits.any(hit => cue.end <= hit.first <= cue.end + near.size + 1)
 }
 
-fn cue_at(words: [Token], start: Int) -> Cue? {
-  is_wish = denial_words.wishing_words.has(words[start].text)
-    and phrase_at(words, start + 1, denial_words.wishes) is not none
-  is_afterthought = words[start].text == "either" and start == words.size - 1
-  if is_wish or is_afterthought {
-    return Cue { start, end: min(start + 3, words.size), is_exception: false }
+// She isn't the beginner in "I taught a beginner", though "I found a gap in my skills" is hers.
+fn is_another_one(cue: Cue, words: [Token]) -> Bool {
+  before = text_at(words, cue.start - 1)
+  words[cue.start].text is "a" | "an"
+    and before is not ("" | "remained" | "stayed")
+    and (denial_words.remedies.has(before) or is_action(words, cue.start - 1))
+    and text_at(words, cue.end + 1) != "my"
+}
+
+fn cue_at(sentence: [Token], clause: Clause, start: Int) -> Cue? {
+  is_afterthought = sentence[start].text == "either" and start == sentence.size - 1
+  if is_afterthought { return Cue { start, end: start + 1, kind: :negation } }
+
+  (words, at) = (sentence[clause.start..clause.end], start - clause.start)
+  if phrase_at(words, at, denial_words.exceptions) is some(size) {
+    return Cue { start, end: start + size, kind: :exception }
   }
 
-  exception = phrase_at(words, start, denial_words.exceptions)
-  size = exception
-    else phrase_at(words, start, denial_words.negations)
-    else try phrase_at(words, start, denial_words.hopes)
-  Cue { start, end: start + size, is_exception: exception is not none }
+  if (pattern_at(words, at, denial_words.admissions) else shortfall_at(words, at)) is some(size) {
+    return Cue { start, end: start + size, kind: :admission }
+  }
+
+  size = pattern_at(words, at, denial_words.negations)
+    else pattern_at(words, at, denial_words.hopes)
+    else try ambition_at(words, at)
+  Cue { start, end: start + size, kind: :negation }
+}
+
+fn ambition_at(clause: [Token], at: Int) -> Int? {
+  size = try pattern_at(clause, at, denial_words.ambitions)
+  object_size = try pattern_at(clause, at + size, denial_words.own_know_how)
+  object = clause[at + size..].first_items(object_size + 1)
+  if tokens.has_phrase(object, denial_words.products) { none } else { size }
+}
+
+// "My experience with Kafka is minimal" has her know-how as its subject. "I have experience with
+// clusters whose downtime is minimal" doesn't.
+fn shortfall_at(clause: [Token], at: Int) -> Int? {
+  size = try pattern_at(clause, at, denial_words.shortfalls)
+  subject = try clause[..at].find_last_where(word => is_know_how(word) or word.text == "use")
+  start = clause[..subject].find_last_where(word => word.text == "my") else 0
+  if is_statement(clause[start..subject]) { none } else { size }
+}
+
+// A denial runs to the end of its clause, or to the "than" of "less familiar with Go than with R".
+fn reach(words: [Token], clause: Clause, cue: Cue) -> Int {
+  if not words[cue.start..cue.end].any(word => word.text is "less" | "newer") { return clause.end }
+  cue.end
+    + (words[cue.end..clause.end].find_where(word => word.text == "than") else return clause.end)
+}
+
+// Where a denial starts, if it takes in words of its own clause that come before the cue.
+fn earlier_part(words: [Token], clause: Clause, cue: Cue) -> Int? {
+  before = words[clause.start..cue.start]
+  if cue.kind == :admission { return clause.start + subject_start(before) }
+  is_denied =
+    reaches_back(words, clause, cue) and not is_unaided(before, words[cue.start..clause.end])
+  if is_denied { clause.start } else { none }
+}
+
+// In "I know SQL, and Kafka is new ground", the subject only starts at the comma.
+fn subject_start(before: [Token]) -> Int {
+  comma = before.find_where(word => word.text == ",") else return 0
+  is_second = text_at(before, comma + 1) is "and" | "yet" and is_statement(before[..comma])
+  if is_second and has_own_subject(before[comma..]) { comma } else { 0 }
+}
+
+// Whether a denial in a clause with no skill is about the skills of the other.
+fn is_about(other: Clause, words: [Token], clause: Clause, cue: Cue) -> Bool {
+  if cue.kind == :admission { return not has_own_subject(words[clause.start..cue.start]) }
+  (said, denial) = (words[other.start..other.end], words[cue.start..clause.end])
+
+  // After "Regarding Kafka", experience of any kind is experience with Kafka.
+  is_topic =
+    other.end == clause.start and tokens.find_phrase(said, denial_words.topics) is some(0..=2)
+  (is_topic and denial.any(is_know_how))
+    or (is_dangling(words[cue.end..clause.end]) and not is_unaided(said, denial))
+}
+
+fn is_know_how(word: Token) -> Bool {
+  denial_words.know_how_words.has(word.text)
+    or word.text is "education" | "qualifications" | "training"
+}
+
+// "My retail experience" is a subject of its own, and "my experience" and "it" aren't.
+fn has_own_subject(before: [Token]) -> Bool {
+  start = before.find_last_where(word => word.text is "it" | "my") else 0
+  for at in start..before.size {
+    is_little = before[at].kind == :mark or posting_words.little.has(before[at].text)
+    if not is_little and not is_vague(before, at) { return true }
+  }
+
+  false
+}
+
+// Whether the denial only says what she did a thing without.
+fn is_unaided(said: [Token], denial: [Token]) -> Bool {
+  at = denial.find_where(word => denial_words.advantages.has(word.text)) else return false
+  not denial[..at].any(is_know_how)
+    and not denial.any(word => denial_words.pronouns.has(word.text) or word.text == "used")
+    and is_deed(said)
+}
+
+fn is_deed(words: [Token]) -> Bool {
+  has_action(words) and not words.any(word => word.text is "noticed" | "which" | "you" | "your")
 }
 
 // "Kafka is not my strength" denies what came before. "I know Python, not Java" doesn't, and nor
@@ -108,8 +210,12 @@ fn reaches_back(words: [Token], clause: Clause, cue: Cue) -> Bool {
 
 // Whether the words already say something of her, as the "Kafka" of "Kafka never came up" doesn't.
 fn is_statement(words: [Token]) -> Bool {
-  for at, word in words {
-    if word.text is "i" | "we" or is_action(words, at) { return true }
+  words.any(word => word.text is "i" | "we") or has_action(words)
+}
+
+fn has_action(words: [Token]) -> Bool {
+  for at in 0..words.size {
+    if is_action(words, at) { return true }
   }
 
   false
@@ -117,16 +223,32 @@ fn is_statement(words: [Token]) -> Bool {
 
 // Whether a denial's object is somewhere else, as in "but I have never used it".
 fn is_dangling(after: [Token]) -> Bool {
-  object =
-    after[..after.find_where(word => word.kind == :mark or word.text == "and") else after.size]
-  pronoun =
-    object.find_where(word => denial_words.pronouns.has(word.text)) else return object.all(is_vague)
+  var own_words = 0
+  for at, word in after {
+    if is_vague(after, at) { continue }
+    if word.kind == :mark or word.text == "and" { break }
 
-  // The one word that's allowed is the verb, as in "never had the chance to deploy it".
-  object[..pronoun].count(word => not is_vague(word)) <= 1
+    // The one word that's allowed is the verb, as in "never had the chance to deploy it".
+    if denial_words.pronouns.has(word.text) { return true }
+    own_words += 1
+    if own_words > 1 { return false }
+  }
+
+  own_words == 0
 }
 
-fn is_vague(word: Token) -> Bool { denial_words.vague_words.has(word.text) }
+fn is_vague(words: [Token], at: Int) -> Bool {
+  word = words[at].text
+
+  // In "training experience", it's a skill of its own.
+  if word == "training" {
+    return not denial_words.know_how_words.has(text_at(words, at + 1))
+  }
+
+  denial_words.vague_words.has(word)
+    or denial_words.know_how_words.has(word)
+    or is_qualifier(words, at)
+}
 
 // The clause that such a denial is about is the nearest earlier one with a skill, or else a later.
 fn referent(all_clauses: [Clause], clause: Clause, hits: [Hit]) -> Clause? {

@@ -53,6 +53,11 @@ test "there are many ways to deny a skill" {
     "I admire Kafka, though I'm no expert.",
     "Many people know Kafka; I don't.",
     "Although I've never tried it, Kafka interests me.",
+    "Regarding Kafka, I have no enterprise experience.",
+    "I noticed that you use Kafka, but I have no formal training.",
+    "I explored Kafka, but I have no experience and would need training.",
+    "I admire Kafka, and it is new territory for me.",
+    "What's missing from my résumé is Kafka.",
   )
   expect verdicts(sentence) == "-kafka"
 }
@@ -71,6 +76,10 @@ test "not every negative word is a denial" {
     "I built a no-code tool on Kafka.",
     "Although I don't have a PhD, I ran Kafka for years.",
     "I can't wait to bring you my Kafka skills.",
+    "I ran Kafka, and I am eager to grow my leadership skills.",
+    "I am eager to build a great customer experience with Kafka.",
+    "I built Kafka tools for staff with no technical background.",
+    "Regarding Kafka, I have deep experience and never lose a message.",
   )
   expect verdicts(sentence) == "kafka"
 }
@@ -83,6 +92,8 @@ test "a denial covers its whole list, and stops at the next clause" {
   expect verdicts("I know SQL, not Kafka.") == "sql -kafka"
   expect verdicts("My strength is SQL, not Kafka.") == "sql -kafka"
   expect verdicts("I used SQL instead of Kafka.") == "sql -kafka"
+  expect verdicts("I used SQL in place of Kafka.") == "sql -kafka"
+  expect verdicts("I know SQL, and Kafka is new territory for me.") == "sql -kafka"
 }
 
 test "repeating a skill doesn't carry it out of a denial's reach" {
@@ -184,4 +195,12 @@ test "however it's emphasized, the lack of something else leaves her skill alone
     "I believe in ADJ learning and in Kafka.",
   )
   for emphasis in emphases[1..] { expect verdicts(emphasized(sentence, emphasis)) == "kafka" }
+}
+
+test "a jumble of denials can be read" (picks: List<u8>) {
+  odd = [
+    "Kafka", ",", "I", "my", "a", "wish", "however", "and", "but", "is", "less familiar", "than",
+    "eager to build", "experience", "gap", "no", "regarding", "minimal", "training", "either",
+  ]
+  _ = verdicts(picks.map(n => "{odd[Int(n) % odd.size]}").join(" "))
 }
