@@ -52,3 +52,46 @@ test "a denial of something else costs nothing" {
   expect shown(sql_and_kafka, "I moved 40 services to Kafka with no downtime.")
     == "SQL: Left out. Kafka: Evidenced. Score: 50"
 }
+
+const sql_letter = "I cut costs by 30% with SQL."
+
+// A posting that's copied from a web page often loses its bullets.
+fn either_way(posting_text: Str) -> List<Text> {
+  [posting_text, posting_text.replace("\n- ", "\n")]
+}
+
+test "the benefits aren't requirements" {
+  heading = each(
+    "What You'll Get",
+    "Total Rewards",
+    "Schedule:",
+    "Interview Process",
+    "Who we are",
+    "Company Overview",
+  )
+  benefits = "- Health and dental insurance\n- Paid parental leave"
+  for text in either_way("Requirements\n- SQL\n\n{heading}\n{benefits}") {
+    expect shown(text, sql_letter) == "SQL: Evidenced. Score: 100"
+  }
+}
+
+test "an equal opportunity notice isn't a requirement" {
+  notice = "Northwind is committed to diversity. All qualified applicants will receive "
+    + "consideration without regard to race, color, religion, sex, or national origin."
+  for text in either_way("Requirements\n- SQL\n\n{notice}") {
+    expect shown(text, sql_letter) == "SQL: Evidenced. Score: 100"
+  }
+}
+
+test "what would set her apart is preferred" {
+  heading = each("What will set you apart", "Ways to stand out", "You might also have")
+  for text in either_way("Requirements\n- SQL\n\n{heading}\n- Kafka") {
+    expect shown(text, sql_letter) == "SQL: Evidenced. Kafka?: Left out. Score: 66"
+  }
+}
+
+test "an unknown heading carries on the section above it" {
+  for text in either_way("Requirements\n- SQL\n\nData tools\n- Kafka") {
+    expect shown(text, sql_letter) == "SQL: Evidenced. Kafka: Left out. Score: 50"
+  }
+}
