@@ -117,3 +117,51 @@ test "every skill is in the posting's own words" (picks: List<u8>) {
     }
   }
 }
+
+// Postings of each shape, with what each asks for.
+table Core  | text: Str                                 | needs: Str {
+  headed    | "Requirements\n- SQL\n- Git"              | "SQL, Git"
+  both      | "What you bring\n- SQL\n\nWhat sets you apart\n- Git" | "SQL, Git?"
+  grouped   | "Must have\n- SQL\n\nCloud tools\n- Git\n\nHow to stand out\n- R" | "SQL, Git, R?"
+  bare      | "- SQL\n- Git"                            | "SQL, Git"
+  prose     | "We sell tea. You must know SQL and Git." | "SQL and Git"
+  recruiter | "Skills\n- Benefits administration\n- Interviews\n- Knowledge of the hiring process" | "Benefits administration, Interviews, hiring process"
+}
+
+// Parts of a posting that ask nothing of her.
+const extras: List<Text> = [
+  "What you get\n- Dental insurance\n- Bonus\n- Paid leave",
+  "Benefits\n- Bonus: 10% of salary\n- Education: tuition refunds\n\nTime away\n- Sabbaticals",
+  "## Rewards & Recognition\n- Stock options",
+  "What Northwind offers\n- Free lunch",
+  "WORK SCHEDULE\n- Monday to Friday\n- Weekends as required",
+  "Hours: Monday to Friday\nPay: $60,000",
+  "The hiring process\n- A phone screen\n- You must bring a passport",
+  "How we hire\n- A panel interview",
+  "Who We Are\nNorthwind has 40 years of experience in freight.",
+  "Company description\n- Offices in Leeds",
+  "Diversity & Inclusion\n- Employee networks",
+  "EEO Statement\nHiring decisions rest on merit.",
+  "Northwind is a family firm. It was founded in 1952 and serves 900 shops.",
+  "Northwind values every voice. We do not discriminate. Decisions rest on merit.",
+  "Qualified applicants are considered regardless of race or age, as required by law.",
+  "Northwind is an equal-opportunity employer.\nIf you need an accommodation, you must call us.",
+]
+
+fn copied(text: Str, has_bullets: Bool) -> Text {
+  text.lines().map(line => if has_bullets { line } else { line.trim_prefix("- ") }).join("\n")
+}
+
+test "no part that asks nothing changes the checklist" {
+  (core, extra, has_bullets) = (each(Core.all), each(extras), each(true, false))
+  expect asked(copied("{core.text}\n\n{extra}", has_bullets)).join(", ") == core.needs
+}
+
+test "no run of parts that ask nothing changes the checklist" (
+  core: Core,
+  picks: List<u8>,
+  has_bullets: Bool,
+) {
+  parts = ["{core.text}"] + picks.map(n => extras[Int(n) % extras.size])
+  expect asked(copied(parts.join("\n\n"), has_bullets)).join(", ") == core.needs
+}
