@@ -1,49 +1,130 @@
 // Tells which section of a posting a heading begins.
-import ../text/tokens { Token, has_phrase }
+import ../text/tokens { Token, has_phrase, phrase_at, text_at }
 import ../text/word_lists { phrase_list, word_set }
 import ./needs { Priority }
 import ./posting_words
 
-// Only some sentences of `prose` ask for something, and none of an `aside`, such as the benefits.
-pub type Section = wants(Priority) | prose | aside
+// Only some sentences of `prose` ask for something. None do in an `aside`, such as the benefits, or
+// in the `company`'s account of itself.
+pub type Section = wants(Priority) | prose | aside | company
+
+pub fn Section.asks_nothing(self) -> Bool { self is :aside | :company }
+
+// How a remark in the section is read, as opposed to an item of its list.
+pub fn Section.as_remark(self) -> Section { if self is :wants(_) { :prose } else { self } }
 
 const preferred = phrase_list("""
   preferred, nice, nice-to-have, nice-to-haves, bonus, desired, desirable, plus, pluses,
   extra credit, good to have, great to have, stand out, even better, great if, optional, ideally,
-  additional skills
+  additional skills, standout, you apart, yourself apart, might also, may also, could also,
+  you an edge, extra points, brownie points
   """)
 const required = phrase_list("""
   required, requirements, qualifications, must, must-have, must-haves, essential, essentials,
   skills, experience, education, bring, you have, you will have, need, looking for, look for,
-  about you, you are, profile, candidate, certifications, good fit, great fit
+  about you, you are, profile, candidate, certifications, good fit, great fit, we expect, it takes,
+  certification, license
   """)
 
 const duties = phrase_list(
   "responsibilities, duties, you will do, you will be doing, role, job, overview, summary"
 )
 
-const asides = phrase_list(
-  "benefits, perks, offer, compensation, salary, pay, to apply, equal opportunity, location"
-)
+const asides = phrase_list("""
+  benefits, perks, offer, offers, compensation, salary, pay, to apply, equal opportunity, location,
+  rewards, you get, you will get, you receive, you will receive, you will gain, you will enjoy,
+  you will love, we provide, we give, in return, you can expect, to expect, are eligible for,
+  interview process, hiring process, recruitment process, recruiting process, selection process,
+  application process, we hire, we interview, we support you, we reward, care of you, look after you
+  """)
 
-const aside_openers = phrase_list("about, our, why, life at, working at, meet the, what in it")
+// These only make a heading along with `aside_words`, so "Schedule management" isn't one.
+const aside_titles = phrase_list("""
+  schedule, hours, shift pattern, job type, employment type, working conditions,
+  work environment, work setting, time off, next steps, happens next, interview stages,
+  interview steps, hiring steps, the interview, the package, the process, the good stuff,
+  eeo statement, diversity statement, equal employment opportunity, equal opportunities, disclaimer,
+  privacy notice, in it for you, look forward to
+  """)
+
+// These could be skills, so they're only headings if they're set off as one.
+const set_off_titles = phrase_list("""
+  accommodation, accommodations, belonging, culture, dei, diversity, eeo, inclusion, interviews,
+  mission, shift, shifts, values, wellbeing, well-being, wellness
+  """)
+
+const company_titles = phrase_list("company, who we are, who are we, what we do, how we work")
+
+const aside_words = word_set("""
+  accommodation accommodations application background belonging benefits commitment company
+  compensation conditions culture dei description details disclaimer diversity eeo employee employer
+  employment enjoy environment equal equity expect expected forward get give good happens health
+  here hiring hours inclusion information interview interviews job look mission next notice off
+  opportunities opportunity overview package paid pattern pay perks privacy process profile provide
+  reasonable receive recognition recruiting recruitment return rewards schedule selection setting
+  shift shifts stages statement steps stuff summary supplemental time total type typical values
+  weekly well-being wellbeing wellness work working
+  """)
+
+const company_openers = phrase_list("about, our, why, life at, working at, meet the")
+const aside_openers = phrase_list("what in it, benefits at, benefits of, perks at, perks of")
+
+const perk_names = word_set("bonus certifications education")
+const asking_words = word_set("""
+  experience familiarity if knowledge points preferred qualifications required requirements skills
+  understanding
+  """)
+
+const group_names = word_set("frameworks languages platforms stack technologies toolkit tools")
 
 const heading_words = word_set("""
-  abilities additional apply attributes benefits better certifications compensation competencies
-  credit criteria description doing duties education employer equal essentials even extra fit haves
-  job key location look make makes must-have must-haves nice-to-haves offer opportunity overview pay
-  perks pluses profile qualifications range requirements responsibilities salary stand succeed
-  summary table technical
+  abilities additional apart apply attributes benefits better brownie certifications compensation
+  competencies credit criteria crowd description doing duties education employer equal essentials
+  even expect extra fit give gives haves help job key location look make makes might must-have
+  must-haves nice-to-haves offer opportunity overview pay perks pluses profile qualifications range
+  requirements responsibilities salary set sets stand standout succeed summary table takes technical
+  things ways yourself
   """)
 
 // It's none unless the words could only be a heading, so "SQL preferred" isn't one.
-pub fn section_named(words: [Token]) -> Section? {
-  if words.all(is_heading_word) and section_hinted(words) is some(section) { return section }
-  if words.size <= 6 and tokens.phrase_at(words, 0, aside_openers) is not none {
-    :aside
-  } else {
-    none
+pub fn section_named(words: [Token], is_set_off: Bool) -> Section? {
+  if words.all(is_aside_word) {
+    if has_phrase(words, asides) or has_phrase(words, aside_titles) { return :aside }
+    if has_phrase(words, company_titles) { return :company }
+    if is_set_off and has_phrase(words, set_off_titles) { return :aside }
   }
+
+  if words.all(is_heading_word) and section_hinted(words) is some(section) {
+    // "Experience with compensation and benefits" is a need.
+    return if section == :aside and has_asking_word(words[..words.size - 1]) { none } else { section }
+  }
+
+  // The first word is the company's name.
+  if is_set_off and words is [_, last] and last.text is "benefits" | "perks" { return :aside }
+
+  // No need is worded like "What Acme offers" or "What will help you stand out".
+  is_question = text_at(words, 0) is "how" | "what"
+    and words.size <= 9
+    and not words[..words.size - 1].any(word => word.text is ":" | "are" | "is")
+  if is_question and section_hinted(words) is some(section) and section is :aside | :wants(:preferred) {
+    return section
+  }
+
+  if words.size > 6 { return none }
+  if phrase_at(words, 0, aside_openers) is not none { return :aside }
+  if phrase_at(words, 0, company_openers) is not none { :company } else { none }
+}
+
+// A benefit can go by the same name as a heading, as a bonus does.
+pub fn may_be_perk(words: [Token]) -> Bool {
+  words.any(word => perk_names.has(word.text)) and not has_asking_word(words)
+}
+
+fn has_asking_word(words: [Token]) -> Bool { words.any(word => asking_words.has(word.text)) }
+
+// Whether the words could head a group of needs, as "Data tools" does.
+pub fn may_name_group(words: [Token]) -> Bool {
+  words.size <= 3 and group_names.has(text_at(words, words.size - 1))
 }
 
 // For words that are known to introduce a list, such as "It'd be great if you also know:".
@@ -59,4 +140,10 @@ fn is_heading_word(word: Token) -> Bool {
     or heading_words.has(word.text)
     or posting_words.little.has(word.text)
     or posting_words.padding.has(word.text)
+}
+
+fn is_aside_word(word: Token) -> Bool {
+  word.kind == :mark
+    or aside_words.has(word.text)
+    or (posting_words.little.has(word.text) and word.text != "must")
 }

@@ -5,6 +5,7 @@ import ../text/tokens { Token, tokenize }
 import ./headings { Section }
 import ./lists
 import ./needs { Requirement }
+import ./notices
 import ./phrases
 import ./posting_words
 import ./priorities { Wish }
@@ -13,45 +14,86 @@ import ./priorities { Wish }
 pub data Ask { requirement: Requirement, sentence: Span, places: List<Place> }
 pub data Place { skill_id: Text, span: Span }
 
-pub fn read_posting(text: Str) -> List<Ask> {
-  var asks = read_from(text, :prose)
+// Where to look for needs that have no heading of their own.
+type Guess = in_prose_and_bullets | after(Section) | on_every_line
 
-  // If nothing reads as required and there are no headings, it's just the list that was pasted.
-  has_heading = text.lines().any(line => heading_of(line, false) is not none)
-  if not has_heading and asks.all(ask => ask.requirement.priority == :preferred) {
-    asks = read_from(text, :wants(:required))
+pub fn read_posting(text: Str) -> List<Ask> {
+  var asks = read_as(text, :in_prose_and_bullets)
+  if requires_nothing(asks) { asks = read_as(text, :after(:company)) }
+
+  // If nothing reads as required and no heading is for needs, it's just the list that was pasted.
+  if requires_nothing(asks) and not text.lines().any(heads_needs) {
+    asks = read_as(text, :on_every_line)
   }
 
+  if asks.is_empty() { asks = read_as(text, :after(:aside)) }
   without_repeats(asks)
 }
 
-fn read_from(text: Str, first_section: Section) -> List<Ask> {
+fn requires_nothing(asks: [Ask]) -> Bool { asks.all(ask => ask.requirement.priority == :preferred) }
+
+// Whether a line is a heading for needs, even among the benefits.
+fn heads_needs(line: Str) -> Bool {
+  heading_of(tokenize(line), false, :aside) is some(section) and not section.asks_nothing()
+}
+
+fn read_as(text: Str, guess: Guess) -> List<Ask> {
   passages = sentences.passages(text, :list)
-  var asks = List<Ask>(), heading: Section? = none, has_items = false, at = 0
+  first_section = if guess == :on_every_line { Section.wants(:required) } else { :prose }
+  var asks = List<Ask>(), heading: Section? = none, has_items = false, has_lines = false, at = 0
   while passages.get(at) is some(passage) {
     options = passages[at + 1..].first_items(option_count(text, passages[at..]))
+    opens_group = has_lines and follows_gap(text, passage)
+    is_set_off = is_set_off_as_heading(text, passages[at..], opens_group)
     at += 1 + options.size
-    is_item = has_bullet(text, passage)
+    (words, is_item) = (tokenize(passage.text_in(text)), has_bullet(text, passage))
+    if guess is :after(opening) and heading == opening and opens_group {
+      (heading, has_items) = (if is_set_off { some(Section.wants(:required)) } else { none }, false)
+    }
 
     // A list with no heading above it is taken as required.
     list_section = heading else :wants(:required)
-    if options.is_empty() and heading_of(passage.text_in(text), is_item) is some(next) {
-      (heading, has_items) = (some(next), false)
-    } else if not options.is_empty() {
+    has_lines = true
+    if not options.is_empty() {
       asks.append(read_choice(text, passage, options, list_section))
       has_items = true
     } else if is_item {
       asks.append(read_passage(text, passage, list_section))
       has_items = true
-    } else {
+    } else if heading_of(words, is_set_off, list_section) is some(next) {
+      (heading, has_items, has_lines) = (some(next), false, false)
+    } else if not (is_set_off and opens_group and headings.may_name_group(words)) {
       // Once a section has had bullets, a line without one is just a remark.
-      is_remark = has_items and heading != :aside
-      section = if is_remark { Section.prose } else { heading else first_section }
-      asks.append(read_passage(text, passage, section))
+      section = heading else first_section
+      asks.append(
+        read_passage(
+          text,
+          passage,
+          if has_items { section.as_remark() } else { section },
+          opens_group,
+        )
+      )
     }
   }
 
   asks
+}
+
+// Whether an empty line comes before it.
+fn follows_gap(text: Str, passage: Span) -> Bool {
+  before = text[..passage.start - margin(text, passage).size]
+  before[before.trim_end().size..].bytes.count(byte => byte == '\n') > 1
+}
+
+// Whether the first passage is laid out as a heading: by a mark, by the bullets that follow it, or
+// by being the first line of a later group.
+fn is_set_off_as_heading(text: Str, passages: [Span], opens_group: Bool) -> Bool {
+  [passage, next, ..] = passages else return false
+  line = passage.text_in(text)
+  if sentences.is_finished(line) or has_bullet(text, passage) { return false }
+  is_marked = line.ends_with(":") or not margin(text, passage).is_blank()
+  has_body = not follows_gap(text, next) or sentences.is_finished(next.text_in(text))
+  is_marked or has_bullet(text, next) or (opens_group and has_body)
 }
 
 // What comes before a passage on its line.
@@ -94,22 +136,39 @@ fn read_choice(text: Str, lead: Span, options: [Span], section: Section) -> List
   ]
 }
 
-fn heading_of(line: Str, is_item: Bool) -> Section? {
-  words = tokenize(line)
-  if is_item { return none }
-  if headings.section_named(words) is some(section) { return section }
+fn heading_of(words: [Token], is_set_off: Bool, above: Section) -> Section? {
+  if above == :aside and not is_set_off and headings.may_be_perk(words) { return none }
+  if headings.section_named(words, is_set_off) is some(section) { return section }
   if words.last()?.text == ":" { headings.section_hinted(words) } else { none }
 }
 
-fn read_passage(text: Str, passage: Span, outer_section: Section) -> List<Ask> {
+// A passage opens a group if an empty line parts it from the earlier lines of its section.
+fn read_passage(
+  text: Str,
+  passage: Span,
+  outer_section: Section,
+  opens_group: Bool = false,
+) -> List<Ask> {
   var asks = List<Ask>(), section = outer_section
+  is_apart = opens_group or notices.is_notice(tokenize(passage.text_in(text)))
   for sentence in sentences.sentences_in(text, passage) {
     words = tokenize(sentence.text_in(text))
-    label = words[..label_size(words)]
+    if notices.is_notice(words) {
+      section = section.as_remark()
+      continue
+    }
 
     // A heading on the same line, as in "Preferred: SQL", holds for just this passage.
-    section = headings.section_named(label) else section
-    for wish in priorities.wishes(words[label.size..], section) {
+    label = words[..label_size(words)]
+    if section != :aside or opens_group or not headings.may_be_perk(label) {
+      section = headings.section_named(label, false) else section
+    }
+
+    is_remark = is_apart and label.is_empty() and notices.is_about_others(words)
+    for wish in priorities.wishes(
+      words[label.size..],
+      if is_remark { section.as_remark() } else { section },
+    ) {
       if ask_for(wish, text, sentence) is some(ask) { asks.push(ask) }
     }
   }
@@ -120,9 +179,9 @@ fn read_passage(text: Str, passage: Span, outer_section: Section) -> List<Ask> {
 // "Databases:" is only a label, but in "SQL: 2 years" the skill comes before the colon.
 fn label_size(words: [Token]) -> Int {
   size = 1 + (words.find_where(word => word.text == ":") else return 0)
-  if size == words.size { return size }
-  is_label = size <= 3 or headings.section_named(words[..size]) is not none
-  is_label_of_skills = is_label and phrases.names_a_skill(words[size..])
+  named = headings.section_named(words[..size], false)
+  if size == words.size or named?.asks_nothing() == true { return size }
+  is_label_of_skills = (size <= 3 or named is not none) and phrases.names_a_skill(words[size..])
   if is_label_of_skills and not words[..size].any(word => word.text == "one") { size } else { 0 }
 }
 

@@ -165,3 +165,25 @@ test "no run of parts that ask nothing changes the checklist" (
   parts = ["{core.text}"] + picks.map(n => extras[Int(n) % extras.size])
   expect asked(copied(parts.join("\n\n"), has_bullets)).join(", ") == core.needs
 }
+
+test "a need isn't lost for looking like a heading" {
+  need = each(
+    "Schedule management",
+    "Company law",
+    "Can work shifts",
+    "Commitment to diversity",
+    "Knowledge of EEO laws",
+    "Experience with compensation and benefits",
+    "BI tools",
+    "\nPython",
+    "\nKafka is also needed.",
+  )
+  expect asked("Requirements\nSQL\n{need}\nGit") is ["SQL", _, "Git"]
+}
+
+test "needs are found after the parts that ask nothing" {
+  expect asked("Analyst\n\nWho we are\nWe sell tea.\n\nYour toolkit\nSQL") == ["SQL"]
+  expect asked("Analyst\n\nCompany Overview\nWe sell tea.\n\nYou must know SQL.") == ["SQL"]
+  expect asked("Schedule:\nWeekdays\n\nYou must know SQL.") == ["SQL"]
+  expect asked("What you can look forward to\nDental\nSkills\nSQL") == ["SQL"]
+}

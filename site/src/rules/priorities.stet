@@ -21,7 +21,8 @@ const waivers = phrase_list(
 // No letter could show evidence for these.
 const fine_print = phrase_list("""
   authorized to work, authorised to work, eligible to work, right to work, work authorization,
-  visa sponsorship, background check, equal opportunity, salary range, pay range
+  visa sponsorship, background check, equal opportunity, salary range, pay range, benefits include,
+  perks include, you will receive
   """)
 
 // In prose, what's asked for comes after one of these.
@@ -34,7 +35,7 @@ const searches = phrase_list("looking for, seeking, we need, we want, we expect,
 
 pub fn wishes(sentence: [Token], section: Section) -> List<Wish> {
   var found = List<Wish>()
-  if section == :aside or has_phrase(sentence, fine_print) { return found }
+  if section.asks_nothing() or has_phrase(sentence, fine_print) { return found }
   for part in parts(sentence) {
     if has_phrase(part, preferred_cues) {
       found.push(Wish { words: part, priority: :preferred })

@@ -95,3 +95,36 @@ test "an unknown heading carries on the section above it" {
     expect shown(text, sql_letter) == "SQL: Evidenced. Kafka: Left out. Score: 50"
   }
 }
+
+test "a letter with evidence for all that a whole posting needs scores 100" {
+  whole = """
+    Senior Accountant
+
+    Company Overview
+    Northwind has 40 years of experience in freight.
+
+    Requirements
+    - CPA
+    - GAAP
+    - Excel or Sheets
+    - Payroll and budgeting
+
+    What will set you apart
+    - NetSuite
+
+    What You'll Get
+    - Health and dental insurance
+    - Paid parental leave
+
+    Schedule:
+    - Monday to Friday
+
+    Northwind is committed to diversity. We hire without regard to race, color or religion.
+    """
+  letter = "As a CPA, I cut costs by 30% with GAAP, Excel, NetSuite, payroll and budgeting."
+  for text in either_way(whole) {
+    expect shown(text, letter)
+      == "CPA: Evidenced. GAAP: Evidenced. Excel or Sheets: Evidenced, Left out. "
+        + "Payroll and budgeting: Evidenced, Evidenced. NetSuite?: Evidenced. Score: 100"
+  }
+}

@@ -77,9 +77,8 @@ fn runs_on(line: Str, next: Str, layout: Layout) -> Bool {
   if sentence_openers.has(next.cut(' ').0) { return false }
 
   // A posting's headings often end like this, as "What we're looking for" does.
-  if layout == :list and line.size < wrapped_width and last_word(line) is "for" | "know" | "on" {
-    return false
-  }
+  ends_as_heading = last_word(line) is "for" | "know" | "on" or line.ends_with("look forward to")
+  if layout == :list and line.size < wrapped_width and ends_as_heading { return false }
 
   if unfinished_words.has(last_word(line)) { return true }
   line.size >= wrapped_width and (layout == :prose or line.ends_with(",") or next[0] is 'a'..='z')
