@@ -128,3 +128,10 @@ test "a letter with evidence for all that a whole posting needs scores 100" {
         + "Payroll and budgeting: Evidenced, Evidenced. NetSuite?: Evidenced. Score: 100"
   }
 }
+
+test "a posting in paragraphs keeps both halves of an and" {
+  text = "The ideal candidate will have a valid teaching license and at least two years of "
+    + "classroom experience."
+  expect shown(text, "I taught 90 students in my classroom.")
+    == "teaching license and classroom: Left out, Evidenced. Score: 0"
+}
