@@ -187,3 +187,41 @@ test "needs are found after the parts that ask nothing" {
   expect asked("Schedule:\nWeekdays\n\nYou must know SQL.") == ["SQL"]
   expect asked("What you can look forward to\nDental\nSkills\nSQL") == ["SQL"]
 }
+
+// Ways to ask for a thing, each with the skill that it names. Some have a cue of their own.
+const wordings: List<(Text, Text)> = [
+  ("a valid nursing license", "nursing license"),
+  ("strong Excel skills", "Excel"),
+  ("at least two years of audit experience", "audit"),
+  ("experience with SQL", "SQL"),
+  ("a working knowledge of GAAP", "GAAP"),
+  ("familiarity with Git", "Git"),
+]
+
+test "a sentence that asks for two things shows both, in either order" {
+  sentence = each(
+    "The ideal candidate will have ONE and TWO.",
+    "The successful applicant holds ONE, as well as TWO.",
+    "Candidates should possess ONE plus TWO.",
+    "You'll have ONE and TWO.",
+    "You will bring ONE along with TWO.",
+    "You must have ONE and TWO.",
+    "This role calls for ONE and TWO.",
+    "This role requires ONE; and TWO.",
+    "We are looking for ONE and TWO.",
+    "We are looking for a calm and kind nurse with ONE and TWO.",
+    "We have offices in Leeds, and our ideal hire has ONE and TWO.",
+    "Seeking ONE and TWO.",
+    "ONE and TWO are required.",
+    "You must have ONE and TWO, and pass a background check.",
+    "You must have ONE (Welsh preferred) and TWO.",
+    "You will have ONE, ideally in Wales, and TWO.",
+  )
+  for one in wordings {
+    for two in wordings.filter(other => other != one) {
+      text = "We sell tea. {sentence.replace("ONE", one.0).replace("TWO", two.0)} You must know R."
+      required = asked(text).filter(need => not need.ends_with("?"))
+      expect "{text} {required.join(" and ")}" == "{text} {one.1} and {two.1} and R"
+    }
+  }
+}
