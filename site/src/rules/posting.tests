@@ -108,7 +108,8 @@ expect asked("").is_empty()
 test "every skill is in the posting's own words" (picks: List<u8>) {
   odd = [
     "SQL", "é", ",", "or", "and", "(", ")", "such as", "one of", "\n-", "preferred", ":", "/",
-    "similar", "we need", "building", ";",
+    "similar", "we need", "building", ";", "candidate has", "years of", "with", "ideally",
+    "background check", "license", "\n\n", "benefits", "what",
   ]
   text = picks.map(n => "{odd[Int(n) % odd.size]}").join(" ")
   for ask in read_posting(text) {
@@ -224,4 +225,33 @@ test "a sentence that asks for two things shows both, in either order" {
       expect "{text} {required.join(" and ")}" == "{text} {one.1} and {two.1} and R"
     }
   }
+}
+
+test "a list is read from its start, wherever its cue is" {
+  sentence = each(
+    "Teachers will have a license and two years of classroom experience.",
+    "We are hiring a teacher with a license and two years of classroom experience.",
+    "Our new teacher holds a license, and has two years of classroom experience.",
+    "A license and two years of classroom experience are needed.",
+    "We need a license, experience with a classroom, and passion.",
+    "You must be eligible to work here and have a license and classroom experience.",
+  )
+  expect asked("We run a school. {sentence}") == ["license and classroom"]
+}
+
+test "what leads up to a need isn't part of it" {
+  sentence = each(
+    "You will join our finance team and need experience with SQL.",
+    "You will work with the finance team and must know SQL.",
+    "We're looking for a customer experience manager who knows SQL.",
+    "Candidates have until Friday to apply. You must know SQL.",
+    "We give you the tools you need to grow your skills and career. You must know SQL.",
+    "To thrive in our sales and marketing team, knowledge of SQL is needed.",
+    "We have offices in Leeds and need experience with SQL.",
+    "Acme has offices in Leeds and wants someone with experience in SQL.",
+    "You will have a desk and a laptop. You must know SQL; we are a small team.",
+    "The successful candidate will have the chance to travel. You must know SQL.",
+    "Offers depend on references and a background check. You must know SQL.",
+  )
+  expect asked(sentence) == ["SQL"]
 }

@@ -34,7 +34,8 @@ pub const padding = word_set("""
 pub const padding_phrases = phrase_list("""
   track record, best practices, at scale, in production, quantitative field, technical field,
   technical and non-technical, to join, our team, is welcome, are welcome, part of, care about,
-  care deeply, junior engineers, other engineers, junior staff, team members
+  care deeply, junior engineers, other engineers, junior staff, team members, along with,
+  together with, in addition to
   """)
 
 // These name a skill, although some of their words are little or are padding.

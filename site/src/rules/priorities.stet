@@ -4,6 +4,7 @@ import ../text/word_lists { phrase_list }
 import ./headings { Section }
 import ./needs { Priority }
 import ./phrases
+import ./prose
 
 pub data Wish { words: [Token], priority: Priority }
 
@@ -19,24 +20,33 @@ const waivers = phrase_list(
 )
 
 // No letter could show evidence for these.
-const fine_print = phrase_list("""
+const formalities = phrase_list("""
   authorized to work, authorised to work, eligible to work, right to work, work authorization,
-  visa sponsorship, background check, equal opportunity, salary range, pay range, benefits include,
-  perks include, you will receive
+  visa sponsorship, background check
   """)
-
-// In prose, what's asked for comes after one of these.
-const lead_ins = phrase_list("""
-  must, you have, you will need, you should, you bring, requires, we require, experience in,
-  experience with, years of, proficient, proficiency, knowledge of, familiarity, skilled in,
-  fluent in
-  """)
-const searches = phrase_list("looking for, seeking, we need, we want, we expect, we would like")
+const fine_print = phrase_list(
+  "equal opportunity, salary range, pay range, benefits include, perks include, you will receive"
+)
 
 pub fn wishes(sentence: [Token], section: Section) -> List<Wish> {
   var found = List<Wish>()
   if section.asks_nothing() or has_phrase(sentence, fine_print) { return found }
-  for part in parts(sentence) {
+  for clause in clauses(sentence) { found.append(wishes_in(clause, section)) }
+  if not has_phrase(sentence, formalities) { return found }
+
+  var kept = List<Wish>()
+  for wish in found {
+    for words in around_formalities(wish.words) { kept.push(Wish { words, priority: wish.priority }) }
+  }
+
+  kept
+}
+
+fn wishes_in(clause: [Token], section: Section) -> List<Wish> {
+  start = prose.wish_start(clause) else clause.size
+  var found = List<Wish>(), end = 0
+  for part in parts(clause) {
+    end += part.size
     if has_phrase(part, preferred_cues) {
       found.push(Wish { words: part, priority: :preferred })
     } else if is_waived(part) {
@@ -45,8 +55,8 @@ pub fn wishes(sentence: [Token], section: Section) -> List<Wish> {
       found.push(Wish { words: part, priority: :required })
     } else if section is :wants(priority) and text_at(part, 0) is not ("we" | "our") {
       found.push(Wish { words: part, priority })
-    } else if wish_start(part) is some(start) {
-      found.push(Wish { words: part[start..], priority: :required })
+    } else if start < end {
+      found.push(Wish { words: part.last_items(end - start), priority: :required })
     }
   }
 
@@ -55,18 +65,39 @@ pub fn wishes(sentence: [Token], section: Section) -> List<Wish> {
 
 fn is_waived(part: [Token]) -> Bool { text_at(part, 0) == "no" or has_phrase(part, waivers) }
 
-fn wish_start(prose: [Token]) -> Int? {
-  search = find_phrase(prose, searches) else return find_phrase(prose, lead_ins)
+// The license in "a license and a background check" is still asked for.
+fn around_formalities(words: [Token]) -> List<[Token]> {
+  var pieces = List<[Token]>(), rest = words
+  while find_phrase(rest, formalities) is some(at) {
+    pieces.push(rest[..rest[..at].find_last_where(word => word.text == "and") else 0])
+    rest = rest[at..]
+    rest = rest[rest.find_where(word => word.text == "and") else rest.size..]
+  }
 
-  // This passes over the job's title, as in "looking for an analyst who knows SQL".
-  search + (prose[search..].find_where(word => word.text is "who" | "with") else 2)
+  pieces.push(rest)
+  pieces.filter(piece => prose.names_a_credential(piece))
+}
+
+// A semicolon ends a clause, unless it's in a list such as "SQL; R; and Go".
+fn clauses(sentence: [Token]) -> List<[Token]> {
+  var found = List<[Token]>(), start = 0
+  for at in 1..sentence.size {
+    if sentence[at].text != ";" { continue }
+    if text_at(sentence, at + 1) == "and" { return [sentence] }
+    found.push(sentence[start..at])
+    start = at
+  }
+
+  found.push(sentence[start..])
+  found
 }
 
 // One sentence can hold two priorities, as "SQL (Postgres preferred)" does.
 fn parts(sentence: [Token]) -> List<[Token]> {
   var found = List<[Token]>(), start = 0
   for at in 1..sentence.size {
-    if starts_part(sentence[start..at], sentence[at..]) {
+    (before, rest) = (sentence[start..at], sentence[at..])
+    if starts_part(before, rest) or (start > 0 and ends_preference(before, rest)) {
       found.push(sentence[start..at])
       start = at
     }
@@ -87,6 +118,14 @@ fn starts_part(before: [Token], rest: [Token]) -> Bool {
     "," | "and" | "but" | "while" | "though" => ends_with_cue(before) and has_cue(rest)
     else => false
   }
+}
+
+// In "a degree, ideally in law, and SQL", the SQL is as firmly asked for as the degree.
+fn ends_preference(before: [Token], rest: [Token]) -> Bool {
+  text_at(before, 0) is "ideally" | "preferably"
+    and rest[0].text == ","
+    and text_at(rest, 1) == "and"
+    and not before.any(word => word.text == ",")
 }
 
 fn ends_with_cue(words: [Token]) -> Bool {
