@@ -39,6 +39,28 @@ test "denying a skill earns nothing, and nor does repeating one" {
   expect score(tab) == "16"
 }
 
+test "the checklist has just the posting's needs, and shows an admission as denied" {
+  posting = """
+    The ideal candidate will have a teaching license and two years of classroom experience.
+
+    Requirements
+    SQL
+
+    What will set you apart
+    Kafka
+
+    What You'll Get
+    Paid parental leave
+    """
+  tab = open_with(posting, "I cut costs by 30% with SQL, but I am a complete beginner at Kafka.")
+  expect tab.texts(css(".required .wording")) == ["teaching license and classroom", "SQL"]
+  expect tab.texts(css(".preferred .wording")) == ["Kafka"]
+  expect tab.texts(css(".need .denied")) == ["Kafka"]
+
+  // That's 6 points, out of 6 + 6 + 3.
+  expect score(tab) == "40"
+}
+
 test "the ring has an arc for each need, by its weight" {
   tab = open_with("- SQL\n- Go\n- R is a plus", "I wrote 9 R packages.")
   expect tab.count(css(".arc.left_out")) == 2
