@@ -32,3 +32,7 @@ test "every token is a piece of the text" (pieces: List<u8>, other: Text) {
   text = pieces.map(n => "{odd[Int(n) % odd.size]}").join("") + other
   for word in tokenize(text) { expect not word.span.text_in(text).is_empty() }
 }
+
+test "a word can start with an apostrophe that counts as a letter" {
+  expect tokenize("I ʼm here").map(word => word.text) == ["i", "'m", "here"]
+}
