@@ -36,3 +36,9 @@ test "every token is a piece of the text" (pieces: List<u8>, other: Text) {
 test "a word can start with an apostrophe that counts as a letter" {
   expect tokenize("I ʼm here").map(word => word.text) == ["i", "'m", "here"]
 }
+
+test "however apostrophes and hyphens fall, no token is empty" {
+  apostrophe = each("'", "’", "‘", "ʼ", "`", "´")
+  text = "{each("", "a", "n", "a-", "ʼ")}{apostrophe}{each("", "m", "s", "t", "ll", "-s")}"
+  expect tokenize(text).all(word => not word.text.is_empty())
+}
