@@ -147,6 +147,7 @@ fn spelled_out(word: Str) -> List<Text>? {
   if bare_negatives.has(word) { return [word.trim_suffix("nt"), "not"] }
   if word.strip_suffix("n't") is some(verb) and not verb.is_empty() { return [verb, "not"] }
   (start, ending) = word.cut_last('\'')
+  if start.is_empty() { return none }
   match try ending {
     "m" => [start, "am"]
     "ve" => [start, "have"]
