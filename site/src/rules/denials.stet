@@ -162,10 +162,16 @@ fn is_about(other: Clause, words: [Token], clause: Clause, cue: Cue) -> Bool {
   (said, denial) = (words[other.start..other.end], words[cue.start..clause.end])
 
   // After "Regarding Kafka", experience of any kind is experience with Kafka.
-  is_topic =
-    other.end == clause.start and tokens.find_phrase(said, denial_words.topics) is some(0..=2)
-  (is_topic and denial.any(is_know_how))
+  (other.end == clause.start and is_topic(said) and denial.any(is_know_how))
     or (is_dangling(words[cue.end..clause.end]) and not is_unaided(said, denial))
+}
+
+// Whether a clause only names what the next is about.
+fn is_topic(clause: [Token]) -> Bool {
+  at = tokens.find_phrase(clause, denial_words.topics) else return false
+  clause[..at].all(
+    word => word.kind == :mark or word.text is "and" | "but" | "however" | "though" | "yet"
+  ) and not clause.any(word => word.text is "i" | "we")
 }
 
 fn is_know_how(word: Token) -> Bool {

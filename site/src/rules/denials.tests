@@ -80,6 +80,7 @@ test "not every negative word is a denial" {
     "I am eager to build a great customer experience with Kafka.",
     "I built Kafka tools for staff with no technical background.",
     "Regarding Kafka, I have deep experience and never lose a message.",
+    "My knowledge regarding Kafka is deep, but I have no management experience.",
   )
   expect verdicts(sentence) == "kafka"
 }
