@@ -63,7 +63,8 @@ pub const products = phrase_list("customer experience, user experience, knowledg
 // To have lacked these takes nothing from a deed, as in "I built it with no formal training".
 pub const advantages = word_set("additional extra industry technical training")
 
-pub const topics = phrase_list("when it comes to, regarding, as for, as regards, in terms of, as far as")
+pub const topics =
+  phrase_list("when it comes to, regarding, as for, as regards, in terms of, as far as")
 
 // A gap or a beginner that follows one of these isn't her, as in "to close a gap".
 pub const remedies = word_set("""

@@ -11,7 +11,9 @@ pub type Section = wants(Priority) | prose | aside | company
 pub fn Section.asks_nothing(self) -> Bool { self is :aside | :company }
 
 // How a remark in the section is read, as opposed to an item of its list.
-pub fn Section.as_remark(self) -> Section { if self is :wants(_) { :prose } else { self } }
+pub fn Section.as_remark(self) -> Section {
+  if self is :wants(_) { :prose } else { self }
+}
 
 const preferred = phrase_list("""
   preferred, nice, nice-to-have, nice-to-haves, bonus, desired, desirable, plus, pluses,
@@ -96,7 +98,11 @@ pub fn section_named(words: [Token], is_set_off: Bool) -> Section? {
 
   if words.all(is_heading_word) and section_hinted(words) is some(section) {
     // "Experience with compensation and benefits" is a need.
-    return if section == :aside and has_asking_word(words[..words.size - 1]) { none } else { section }
+    return if section == :aside and has_asking_word(words[..words.size - 1]) {
+      none
+    } else {
+      section
+    }
   }
 
   // The first word is the company's name.
@@ -106,7 +112,9 @@ pub fn section_named(words: [Token], is_set_off: Bool) -> Section? {
   is_question = text_at(words, 0) is "how" | "what"
     and words.size <= 9
     and not words[..words.size - 1].any(word => word.text is ":" | "are" | "is")
-  if is_question and section_hinted(words) is some(section) and section is :aside | :wants(:preferred) {
+  if is_question
+      and section_hinted(words) is some(section)
+      and section is :aside | :wants(:preferred) {
     return section
   }
 

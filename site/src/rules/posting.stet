@@ -47,6 +47,8 @@ fn read_as(text: Str, guess: Guess) -> List<Ask> {
     is_set_off = is_set_off_as_heading(text, passages[at..], opens_group)
     at += 1 + options.size
     (words, is_item) = (tokenize(passage.text_in(text)), has_bullet(text, passage))
+
+    // On this guess an empty line ends the opening, and an unknown heading there is for the needs.
     if guess is :after(opening) and heading == opening and opens_group {
       (heading, has_items) = (if is_set_off { some(Section.wants(:required)) } else { none }, false)
     }
@@ -64,15 +66,9 @@ fn read_as(text: Str, guess: Guess) -> List<Ask> {
       (heading, has_items, has_lines) = (some(next), false, false)
     } else if not (is_set_off and opens_group and headings.may_name_group(words)) {
       // Once a section has had bullets, a line without one is just a remark.
-      section = heading else first_section
-      asks.append(
-        read_passage(
-          text,
-          passage,
-          if has_items { section.as_remark() } else { section },
-          opens_group,
-        )
-      )
+      listed = heading else first_section
+      section = if has_items { listed.as_remark() } else { listed }
+      asks.append(read_passage(text, passage, section, opens_group))
     }
   }
 
@@ -165,10 +161,8 @@ fn read_passage(
     }
 
     is_remark = is_apart and label.is_empty() and notices.is_about_others(words)
-    for wish in priorities.wishes(
-      words[label.size..],
-      if is_remark { section.as_remark() } else { section },
-    ) {
+    read_in = if is_remark { section.as_remark() } else { section }
+    for wish in priorities.wishes(words[label.size..], read_in) {
       if ask_for(wish, text, sentence) is some(ask) { asks.push(ask) }
     }
   }

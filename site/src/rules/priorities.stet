@@ -24,6 +24,7 @@ const formalities = phrase_list("""
   authorized to work, authorised to work, eligible to work, right to work, work authorization,
   visa sponsorship, background check
   """)
+
 const fine_print = phrase_list(
   "equal opportunity, salary range, pay range, benefits include, perks include, you will receive"
 )
@@ -36,7 +37,9 @@ pub fn wishes(sentence: [Token], section: Section) -> List<Wish> {
 
   var kept = List<Wish>()
   for wish in found {
-    for words in around_formalities(wish.words) { kept.push(Wish { words, priority: wish.priority }) }
+    for words in around_formalities(wish.words) {
+      kept.push(Wish { words, priority: wish.priority })
+    }
   }
 
   kept

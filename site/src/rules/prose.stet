@@ -5,7 +5,9 @@ import ../text/word_lists { phrase_list, word_set }
 import ./phrases
 
 // What's asked for comes after one of these.
-const demands = phrase_list("must, you have, you will need, you should, you bring, requires, we require")
+const demands =
+  phrase_list("must, you have, you will need, you should, you bring, requires, we require")
+
 const searches = phrase_list("""
   looking for, seeking, we seek, we ask for, we need, we want, we expect, we would like
   """)
@@ -18,9 +20,13 @@ const measures = phrase_list("""
 const lead_ins = demands + measures
 
 const her = "applicant/applicants/candidate/candidates/hire/you"
-const having = "bring/brings/has/have/hold/holds/know/knows/need/needs/possess/possesses/speak/speaks"
+
+const having =
+  "bring/brings/has/have/hold/holds/know/knows/need/needs/possess/possesses/speak/speaks"
+
 const her_words = word_set(her.replace("/", " "))
 const having_verbs = word_set(having.replace("/", " "))
+const list_openers = word_set("{having}/include/who/with".replace("/", " "))
 
 const she_has = pattern_list("""
   {her} {having}, {her} should/will/would {having}, job/position/role calls for,
@@ -52,9 +58,11 @@ fn object_start(prose: [Token], has_cue: Bool) -> Int? {
     start = at + (pattern_at(prose, at, she_has) else continue)
 
     // "The chance to travel", "the tools you need to grow" and "you will have a desk" ask nothing.
-    is_offer = text_at(prose, start) == "to" or prose[start..].first_items(3).any(word => offers.has(word.text))
+    is_offer = text_at(prose, start) == "to"
+      or prose[start..].first_items(3).any(word => offers.has(word.text))
     is_wanted = text_at(prose, at - 1) == "ideal" or names_a_credential(prose[start..])
-    if not is_offer and (has_cue or (is_wanted and has_conjunction(prose[start..]))) { return start }
+    if is_offer { continue }
+    if has_cue or (is_wanted and has_conjunction(prose[start..])) { return start }
   }
 
   none
@@ -83,7 +91,7 @@ fn list_start(prose: [Token], lead_in: Int) -> Int {
   is_loose = prose[joiner].text == ","
     or item.any(word => having_verbs.has(word.text) or word.text is "must" | "requires")
   if is_loose and not names_a_credential(earlier) { return lead_in }
-  opener = earlier.find_where(word => having_verbs.has(word.text) or word.text is "include" | "who" | "with")
+  opener = earlier.find_where(word => list_openers.has(word.text))
     else earlier.find_where(word => her_words.has(word.text))
     else return 0
   opener + 1
