@@ -13,7 +13,19 @@ pub table Priority | label: Str  | weight: Int {
 
 pub data Requirement { need: Need, priority: Priority }
 
+// Its skills from left to right, for claims to speak of.
+pub spec fn skills_of(need: Need) -> [Skill] {
+  claim result.size > 0
+
+  match need {
+    :skill(skill) => [skill]
+    :both(left, right) | :either(left, right) => skills_of(left) + skills_of(right)
+  }
+}
+
 pub fn Need.skills(self) -> List<Skill> {
+  claim result == skills_of(self)
+
   match self {
     :skill(skill) => [skill]
     :both(left, right) | :either(left, right) => left.skills() + right.skills()
@@ -67,8 +79,19 @@ pub fn distinct(skills: [Skill]) -> List<Skill> {
   kept
 }
 
+pub spec fn is_all_set_aside(need: Need, labels: [Text]) -> Bool {
+  every skill in skills_of(need) { labels.has(skill.label) }
+}
+
 // The need that's left once these skills are set aside, if there's any.
 pub fn Need.without(self, labels: [Text]) -> Need? {
+  claim (result is none) == is_all_set_aside(self, labels)
+  claim skills_of(self).filter(skill => not labels.has(skill.label))
+    == if result is some(kept) { skills_of(kept) } else { [] }
+
+  // So once her skills are brought back, the need is as it was.
+  claim if every skill in skills_of(self) { not labels.has(skill.label) } { result == some(self) }
+
   match self {
     :skill(skill) => if labels.has(skill.label) { none } else { self }
     :both(left, right) | :either(left, right) => {

@@ -1,6 +1,6 @@
-// The rules that compare one letter with another. They're proved, and never run.
-import ./coverage { Finding, level_of, score, standing_of }
-import ./needs { Need, Requirement }
+// The rules that compare one letter or need with another. They're proved, and never run.
+import ./coverage { Finding, Level, level_of, reaches, score, standing_of }
+import ./needs { Need, Requirement, is_all_set_aside }
 
 // Whether `later` only says again what the letter has already said of a skill, or says less.
 spec fn is_repeat(later: Finding, said: [Finding]) -> Bool {
@@ -44,6 +44,33 @@ pub proof fn evidence_never_lowers_the_score(
   claim score(requirements, longer) >= score(requirements, said)
 
   score_follows_skills(requirements, said, longer)
+}
+
+// An "and" stops asking for what's set aside, and an "or" stops accepting it.
+spec fn reaches_without(need: Need, labels: [Text], said: [Finding], bar: Level) -> Bool {
+  match need {
+    :skill(skill) => not labels.has(skill.label) and reaches(need, said, bar)
+    :both(left, right) => not is_all_set_aside(need, labels)
+      and (is_all_set_aside(left, labels) or reaches_without(left, labels, said, bar))
+      and (is_all_set_aside(right, labels) or reaches_without(right, labels, said, bar))
+    :either(left, right) =>
+      reaches_without(left, labels, said, bar) or reaches_without(right, labels, said, bar)
+  }
+}
+
+pub proof fn setting_aside_keeps_ands_and_ors(
+  need: Need,
+  labels: [Text],
+  said: [Finding],
+  bar: Level,
+) {
+  claim (need.without(labels) is some(kept) and reaches(kept, said, bar))
+    == reaches_without(need, labels, said, bar)
+
+  if need is :both(left, right) | :either(left, right) {
+    setting_aside_keeps_ands_and_ors(left, labels, said, bar)
+    setting_aside_keeps_ands_and_ors(right, labels, said, bar)
+  }
 }
 
 spec fn is_no_better(worse: [Finding], better: [Finding]) -> Bool {
