@@ -3,22 +3,26 @@
 import ./desk
 import ./rules/coverage
 import ./rules/lexicon { Lexicon }
-import ./rules/posting { read_posting }
+import ./rules/posting
 import ./rules/reading
 import ./rules/report
 import ./rules/suggestions { Suggestion }
 import ./thesaurus
 
-pub live asks = read_posting(desk.posting).filter_map(ask => ask.without(desk.skills_set_aside))
+live all_asks = posting.read_posting(desk.posting)
+pub live asks = posting.without_skills(@all_asks, desk.skills_set_aside)
 live requirements = @asks.map(ask => ask.requirement)
-live lexicon = Lexicon(@requirements.flat_map(wanted => wanted.need.skills()), thesaurus.groups)
+live skills = @requirements.flat_map(wanted => wanted.need.skills())
 
-pub live sentences = reading.read_text(desk.letter, :prose, @lexicon)
+// A skill that's set aside is still read, or else a denial of it could fall on its neighbor.
+live lexicon = Lexicon(@all_asks.flat_map(ask => ask.requirement.need.skills()), thesaurus.groups)
+
+pub live sentences = reading.narrowed_to(@skills, reading.read_text(desk.letter, :prose, @lexicon))
 pub live findings = reading.findings_in(@sentences)
 pub live rows = report.rows(desk.posting, @asks, @findings)
 pub live score = coverage.score(@requirements, @findings)
 
-pub live resume_sentences = reading.read_text(desk.resume, :list, @lexicon)
+pub live resume_sentences = reading.narrowed_to(@skills, reading.read_text(desk.resume, :list, @lexicon))
 live resume_lines = suggestions.quotable_lines(desk.resume, @lexicon)
 pub live offers = suggestions.suggest(desk.resume, @resume_lines, @requirements, @findings)
 

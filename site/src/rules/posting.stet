@@ -193,6 +193,8 @@ fn ask_for(wish: Wish, text: Str, sentence: Span) -> Ask? {
 
 // What's asked for twice counts once, at its higher priority. Required needs come first.
 fn without_repeats(asks: [Ask]) -> List<Ask> {
+  claim every ask in result { asks.has(ask) }
+
   var kept = List<Ask>(), seen = Set<Text>()
   for ask in asks.sorted_by(ask => Int(ask.requirement.priority)) {
     wording = ask.requirement.need.wording().lower_ascii()
@@ -203,7 +205,19 @@ fn without_repeats(asks: [Ask]) -> List<Ask> {
   kept
 }
 
-pub fn Ask.without(self, labels: [Text]) -> Ask? {
+// What's still asked for once these skills are set aside.
+pub fn without_skills(asks: [Ask], labels: [Text]) -> List<Ask> {
+  claim every kept in result {
+    any ask in asks {
+      ask.requirement.need.without(labels) == some(kept.requirement.need)
+        and ask.requirement.priority == kept.requirement.priority
+    }
+  }
+
+  without_repeats(asks.filter_map(ask => ask.without(labels)))
+}
+
+fn Ask.without(self, labels: [Text]) -> Ask? {
   Ask {
     ..self,
     requirement: Requirement { ..@requirement, need: try @requirement.need.without(labels) },

@@ -7,6 +7,7 @@ import ./coverage { Finding, Standing }
 import ./denials { denied_words }
 import ./evidence { is_action, is_result }
 import ./lexicon { Hit, Lexicon }
+import ./needs { Skill }
 import ./posting_words
 
 const herself = phrase_list("i, me, my, we, our, having")
@@ -122,4 +123,13 @@ pub fn Sentence.best_standing(self) -> Standing? {
 
 pub fn findings_in(read: [Sentence]) -> List<Finding> {
   read.flat_map(sentence => sentence.mentions.map(mention => mention.finding))
+}
+
+// The same sentences, with only their mentions of these skills.
+pub fn narrowed_to(skills: [Skill], read: [Sentence]) -> List<Sentence> {
+  ids = Set.of(skills.map(skill => skill.id))
+  read.map(sentence => Sentence {
+    ..sentence,
+    mentions: sentence.mentions.filter(mention => ids.has(mention.finding.skill_id)),
+  })
 }

@@ -1,5 +1,5 @@
 import test_tabs { css }
-import ../page_helpers { open_with, score }
+import ../page_helpers { levels, open_with, score }
 
 with test_tabs
 
@@ -31,4 +31,32 @@ test "a misread skill can be set aside, and brought back" {
   expect tab.texts(css(".wording")) == ["SQL"] and score(tab) == "33"
   tab.click("Bring back Grit")
   expect tab.texts(css(".wording")) == ["SQL", "Grit"] and score(tab) == "16"
+}
+
+test "setting a skill aside doesn't change what the letter says of another" {
+  (label, letter, level) = each(
+    ("Kafka", "I know SQL, but Kafka I have never used.", "Claimed"),
+    ("3D modeling", "I studied 3D modeling and SQL.", "Claimed"),
+    ("Hustle", "SQL and hustle.", "Left out"),
+  )
+  tab = open_with("- SQL\n- {label}", letter)
+  expect levels(tab)[0] == level
+  tab.click(css(".need .skill", text: label))
+  tab.click("Not a real requirement")
+  expect levels(tab) == [level]
+}
+
+test "a sentence about a skill that's set aside gets no note" {
+  tab = open_with("- SQL\n- Grit", "I lack grit.")
+  expect tab.count(css(".verdict")) == 1
+  tab.click("Grit: Denied")
+  tab.click("Not a real requirement")
+  expect tab.count(css(".verdict")) == 0
+}
+
+test "what's left of a need isn't counted again if it's already listed" {
+  tab = open_with("- Hustle and SQL\n- SQL\n- Git", "I tuned 9 SQL jobs.")
+  tab.click("Hustle: Left out")
+  tab.click("Not a real requirement")
+  expect tab.texts(css(".wording")) == ["SQL", "Git"] and score(tab) == "50"
 }
