@@ -22,7 +22,9 @@ pub live findings = reading.findings_in(@sentences)
 pub live rows = report.rows(desk.posting, @asks, @findings)
 pub live score = coverage.score(@requirements, @findings)
 
-pub live resume_sentences = reading.narrowed_to(@skills, reading.read_text(desk.resume, :list, @lexicon))
+pub live resume_sentences =
+  reading.narrowed_to(@skills, reading.read_text(desk.resume, :list, @lexicon))
+
 live resume_lines = suggestions.quotable_lines(desk.resume, @lexicon)
 pub live offers = suggestions.suggest(desk.resume, @resume_lines, @requirements, @findings)
 

@@ -1,4 +1,5 @@
 import ../text/tokens { tokenize }
+import ./coverage { Finding }
 
 fn grouped(text: Str) -> Text {
   group(phrases.find_phrases(tokenize(text), text))?.wording() else ""
@@ -50,4 +51,45 @@ test "a list of any length keeps every skill, in order" (
   comma = if has_last_comma { "," } else { "" }
   expect grouped("Experience with {names.join(", ")}{comma}{word}Git")
     == "{names.join(word)}{word}Git"
+}
+
+// Tool0 comes first, and each pair is the word before the next tool and whether she has that tool.
+test "a mixed list is met just when each run of ors has a skill of hers" (
+  has_first: Bool,
+  rest: List<(Conjunction, Bool)>,
+) {
+  var text = "Tool0", runs: List<Bool> = [has_first], has: List<Bool> = [has_first]
+  for (word, is_hers) in rest {
+    text.add("{if word == :all { " and" } else { " or" }} Tool{has.size}")
+    has.push(is_hers)
+    if word == :all { runs.push(is_hers) } else if is_hers { runs[runs.size - 1] = true }
+  }
+
+  is_two_pairs = text == "Tool0 and Tool1 or Tool2 and Tool3"
+  expect is_met(text, has)
+    == if is_two_pairs { (has[0] and has[1]) or (has[2] and has[3]) } else { not runs.has(false) }
+}
+
+test "any one option meets a choice, however it's worded" {
+  text = each(
+    "One of Tool0, Tool1 and Tool2",
+    "Any of Tool0, Tool1, and Tool2",
+    "At least one of Tool0, Tool1, Tool2",
+    "Tool0/Tool1/Tool2",
+    "Tool0, Tool1, Tool2 or similar",
+    "Tool0 such as Tool1 or Tool2",
+    "Tool0 (Tool1, Tool2)",
+  )
+  has = [each(false, true), each(false, true), each(false, true)]
+  expect is_met(text, has) == has.has(true)
+}
+
+fn is_met(text: Str, has: [Bool]) -> Bool {
+  need = group(phrases.find_phrases(tokenize(text), text)) else panic("the list has no skills")
+  said = List.filled_by(has.size, n => Finding {
+    skill_id: "tool{n}",
+    standing: if has[n] { :evidenced } else { :absent },
+  })
+
+  coverage.level_of(need, said) == :evidenced
 }

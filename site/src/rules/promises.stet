@@ -1,6 +1,8 @@
 // The rules that compare one letter or need with another. They're proved, and never run.
 import ./coverage { Finding, Level, level_of, reaches, score, standing_of }
-import ./needs { Need, Requirement, is_all_set_aside }
+import ./lists { conjunctions_of, is_plain, is_series }
+import ./needs { Need, Requirement, is_all_set_aside, skills_of }
+import ./phrases { Phrase }
 
 // Whether `later` only says again what the letter has already said of a skill, or says less.
 spec fn is_repeat(later: Finding, said: [Finding]) -> Bool {
@@ -44,6 +46,43 @@ pub proof fn evidence_never_lowers_the_score(
   claim score(requirements, longer) >= score(requirements, said)
 
   score_follows_skills(requirements, said, longer)
+}
+
+spec fn has_skill(id: Str, said: [Finding], bar: Level) -> Bool {
+  standing_of(id, said).level.credit >= bar.credit
+}
+
+pub proof fn any_skill_satisfies_an_or(phrases: [Phrase], said: [Finding], bar: Level) {
+  require is_plain(phrases) and is_series(phrases, :any)
+  claim if lists.group(phrases) returns some(need) {
+    reaches(need, said, bar) == any phrase in phrases { has_skill(phrase.skill.id, said, bar) }
+  }
+
+  if lists.group(phrases) is some(need) { one_word_decides(need, said, bar) }
+}
+
+pub proof fn an_and_needs_every_skill(phrases: [Phrase], said: [Finding], bar: Level) {
+  require is_plain(phrases) and is_series(phrases, :all)
+  claim if lists.group(phrases) returns some(need) {
+    reaches(need, said, bar) == every phrase in phrases { has_skill(phrase.skill.id, said, bar) }
+  }
+
+  if lists.group(phrases) is some(need) { one_word_decides(need, said, bar) }
+}
+
+proof fn one_word_decides(need: Need, said: [Finding], bar: Level) {
+  claim if not conjunctions_of(need).has(:all) {
+    reaches(need, said, bar) == any skill in skills_of(need) { has_skill(skill.id, said, bar) }
+  }
+
+  claim if not conjunctions_of(need).has(:any) {
+    reaches(need, said, bar) == every skill in skills_of(need) { has_skill(skill.id, said, bar) }
+  }
+
+  if need is :both(left, right) | :either(left, right) {
+    one_word_decides(left, said, bar)
+    one_word_decides(right, said, bar)
+  }
 }
 
 // An "and" stops asking for what's set aside, and an "or" stops accepting it.
