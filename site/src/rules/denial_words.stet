@@ -18,12 +18,13 @@ pub const negations = pattern_list("""
   outside my, outside of my, little/limited/minimal/scant {know_how}, know little, very little,
   is limited, 0 years, bad at, poor at, terrible at, weak, weakness, weakest, a/an/my/only gap,
   i struggle, i avoid, have avoided, failed to, forgotten, a/an beginner/novice/newbie,
-  am a/an newcomer, far from, have little/limited/minimal, read about, heard of, heard about, lying,
+  am a/an … beginner/newbie/newcomer/novice,
+  far from, have little/limited/minimal, read about, heard of, heard about, lying,
   if i knew, if i had, have/had/but less/least {know_how}, and less familiar,
   thing/skill/tool/what missing from/in/on my … {record},
   am/feel/but/though/bit/little less/least familiar/comfortable/confident/experienced/proficient,
   am/feel less/least skilled/knowledgeable/versed/well-versed, am/feel less well versed,
-  i/would/will/may/might/but need/require training/coaching/instruction, need a little training,
+  i/would/will/may/might/but need/require … training/coaching/instruction, need a little training,
   would benefit from training, i/would/will need to be trained/taught,
   i/would/will need … to ramp up
   """)

@@ -131,6 +131,8 @@ const admissions = """
   Kafka is ADV absent from my ADJ experience
   Kafka is a ADJ gap for me
   I will ADV need ADJ training on Kafka
+  I would ADV need ADJ Kafka training
+  I am a ADJ Kafka beginner
   I hope to ADV develop ADJ Kafka skills
   I look forward to gaining ADJ experience with Kafka
   """
@@ -189,6 +191,8 @@ test "however it's emphasized, the lack of something else leaves her skill alone
     "I taught a ADJ beginner to run Kafka.",
     "I am mentoring less experienced engineers in Kafka.",
     "I support 40 people who need ADJ training in Kafka.",
+    "I support 40 people who need ADJ Kafka training.",
+    "I taught a ADJ Kafka beginner.",
     "Kafka opened ADV new doors for me.",
     "I found the orders missing from my Kafka topics.",
     "I am eager to build on my ADJ Kafka experience.",
