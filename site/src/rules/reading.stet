@@ -1,23 +1,16 @@
 // Reads a letter or a résumé, a sentence at a time, for what it says of a posting's skills.
 import ../text/sentences { Layout }
 import ../text/spans { Span }
-import ../text/tokens { Token, phrase_at, tokenize }
-import ../text/word_lists { phrase_list }
+import ../text/tokens { Token, tokenize }
 import ./coverage { Finding, Standing }
 import ./denials { denied_words }
 import ./evidence { is_action, is_result }
 import ./lexicon { Hit, Lexicon }
 import ./needs { Skill }
 import ./posting_words
+import ./speakers { is_about_employer }
 
-const herself = phrase_list("i, me, my, we, our, having")
-
-const employer = phrase_list("""
-  you, your, applying for, apply for, application for, interest in, interested in, curious about,
-  the posting, this role, the role, this job, the job, this position, the position
-  """)
-
-// All of the spans are places in the whole text.
+// The spans are places in the text that was read.
 pub data Mention { finding: Finding, span: Span }
 pub data Sentence { span: Span, mentions: List<Mention>, action: Span?, outcome: Span? }
 
@@ -26,8 +19,27 @@ pub fn read_text(text: Str, layout: Layout, lexicon: Lexicon) -> List<Sentence> 
 }
 
 pub fn read_sentence(text: Str, span: Span, lexicon: Lexicon) -> Sentence {
-  var words = tokenize(span.text_in(text))
-  for edit word in words { word.span = word.span.shifted(span.start) }
+  // A sentence says the same wherever it stands.
+  claim result.findings() == read_alone(span.text_in(text), lexicon).findings()
+  claim result.span == span
+
+  alone = read_alone(span.text_in(text), lexicon)
+  Sentence {
+    span,
+    mentions: alone.mentions.map(mention => Mention {
+      ..mention,
+      span: mention.span.shifted(span.start),
+    }),
+    action: alone.action.map(found => found.shifted(span.start)),
+    outcome: alone.outcome.map(found => found.shifted(span.start)),
+  }
+}
+
+pub fn read_alone(sentence: Str, lexicon: Lexicon) -> Sentence {
+  read_words(Span { start: 0, end: sentence.size }, tokenize(sentence), lexicon)
+}
+
+fn read_words(span: Span, words: [Token], lexicon: Lexicon) -> Sentence {
   hits = lexicon.hits(words)
   is_empty_talk = words.last()?.text == "?" or is_only_keywords(words, lexicon)
   judge(span, words, hits, denied_words(words, hits), is_empty_talk)
@@ -63,7 +75,7 @@ fn judge(span: Span, words: [Token], hits: [Hit], denied: [Bool], is_empty_talk:
   mentions = hits.map(hit => {
     standing = standing_for(
       denied_ids.has(hit.skill_id),
-      is_empty_talk or is_about_employer(words, hit),
+      is_empty_talk or is_about_employer(words, hit.first),
       action is not none and outcome is not none,
     )
     Mention { finding: Finding { skill_id: hit.skill_id, standing }, span: span_of(words, hit) }
@@ -97,22 +109,12 @@ fn span_of(words: [Token], hit: Hit) -> Span {
 }
 
 fn is_only_keywords(words: [Token], lexicon: Lexicon) -> Bool {
-  not tokens.has_phrase(words, herself)
+  not speakers.speaks_of_herself(words)
     and words.all(
       word => word.kind == :mark
         or posting_words.little.has(word.text)
         or lexicon.has_stem(word.stem)
     )
-}
-
-// "Your Kafka platform" claims nothing. It goes by whoever was spoken of last.
-fn is_about_employer(words: [Token], hit: Hit) -> Bool {
-  for at in reverse 0..hit.first {
-    if phrase_at(words, at, herself) is not none { return false }
-    if phrase_at(words, at, employer) is not none { return true }
-  }
-
-  false
 }
 
 // It's none if the sentence names no skill.
@@ -121,8 +123,10 @@ pub fn Sentence.best_standing(self) -> Standing? {
   try standings.max_by(standing => (standing.level.credit, Int(standing)))
 }
 
+pub fn Sentence.findings(self) -> List<Finding> { @mentions.map(mention => mention.finding) }
+
 pub fn findings_in(read: [Sentence]) -> List<Finding> {
-  read.flat_map(sentence => sentence.mentions.map(mention => mention.finding))
+  read.flat_map(sentence => sentence.findings())
 }
 
 // The same sentences, with only their mentions of these skills.
