@@ -12,7 +12,7 @@
 /* Each standing has a tone, which is the same in the ring, the checklist and the letter. */
 .evidenced { --tone-ink: var(--success); --tone-mark: light-dark(#2f9e6e, #4cc38a); --tone-soft: light-dark(#d5f2e0, #1b4230) }
 .claimed { --tone-ink: var(--warning); --tone-mark: light-dark(#e5a526, #e9b44c); --tone-soft: light-dark(#fdeebf, #4a3a14) }
-.denied { --tone-ink: var(--destructive); --tone-mark: light-dark(#dc5a50, #f0857d); --tone-soft: light-dark(#fde3df, #4d2522) }
+.denied, .overused { --tone-ink: var(--destructive); --tone-mark: light-dark(#dc5a50, #f0857d); --tone-soft: light-dark(#fde3df, #4d2522) }
 .left_out, .absent, .named { --tone-ink: var(--muted-foreground); --tone-mark: light-dark(#d6d1c7, #4d4944); --tone-soft: light-dark(#efece6, #33302d) }
 .required { --tone-soft: light-dark(#dbe7fb, #22344f); --tone-mark: light-dark(#5b8ad6, #6f9de6) }
 .preferred { --tone-soft: light-dark(#eee2fa, #3a2b4d); --tone-mark: transparent }

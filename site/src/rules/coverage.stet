@@ -8,13 +8,20 @@ pub table Level | label: Str  | credit: Int {
 }
 
 // What a letter says of a skill. When it says several things, the one that's latest here stands.
-// So saying a skill again can't take back a denial, and only evidence can.
+// So saying a skill again can't take back a denial, and only evidence can. A skill is overused in a
+// sentence that has too many repeats to read. Those could hide a denial, so it weighs as one.
 pub table Standing | label: Str   | level: Level {
   absent           | "Left out"   | :left_out
   named            | "Only named" | :left_out
   claimed          | "Claimed"    | :claimed
+  overused         | "Overused"   | :left_out
   denied           | "Denied"     | :left_out
   evidenced        | "Evidenced"  | :evidenced
+}
+
+// How much good it does her. A denial is worse than silence, since it outweighs her claims.
+pub fn Standing.merit(self) -> Int {
+  if self is :overused | :denied { -1 } else { @level.credit }
 }
 
 pub data Finding { skill_id: Text, standing: Standing }

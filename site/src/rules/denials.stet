@@ -3,7 +3,7 @@
 import ../text/patterns { is_qualifier, pattern_at }
 import ../text/tokens { Token, phrase_at, text_at }
 import ./denial_words
-import ./evidence { is_action }
+import ./evidence { has_action, is_action }
 import ./lexicon { Hit }
 import ./posting_words
 
@@ -217,14 +217,6 @@ fn reaches_back(words: [Token], clause: Clause, cue: Cue) -> Bool {
 // Whether the words already say something of her, as the "Kafka" of "Kafka never came up" doesn't.
 fn is_statement(words: [Token]) -> Bool {
   words.any(word => word.text is "i" | "we") or has_action(words)
-}
-
-fn has_action(words: [Token]) -> Bool {
-  for at in 0..words.size {
-    if is_action(words, at) { return true }
-  }
-
-  false
 }
 
 // Whether a denial's object is somewhere else, as in "but I have never used it".

@@ -64,6 +64,14 @@ pub fn is_action(words: [Token], at: Int) -> Bool {
   is_past and follows_subject and not states.has(verb)
 }
 
+pub fn has_action(words: [Token]) -> Bool {
+  for at in 0..words.size {
+    if is_action(words, at) { return true }
+  }
+
+  false
+}
+
 // Whether the word at `at` is an amount or an honor. A date, a version or a length of service
 // isn't.
 pub fn is_result(words: [Token], at: Int) -> Bool {

@@ -35,10 +35,10 @@ pub fn sentence_marks(sentence: Sentence) -> List<Mark> {
 }
 
 table ink_for(standing: Standing) -> Ink {
-  :absent or :named => :named
-  :claimed          => :claimed
-  :denied           => :denied
-  :evidenced        => :evidenced
+  :absent or :named    => :named
+  :claimed             => :claimed
+  :overused or :denied => :denied
+  :evidenced           => :evidenced
 }
 
 // Where two marks overlap, the one that starts first keeps the overlap.

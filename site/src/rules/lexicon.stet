@@ -49,6 +49,10 @@ fn rewordings(skill_id: Str, synonym_ids: [List<Text>]) -> Set<Text> {
 
 pub fn Lexicon.has_stem(self, stem: Str) -> Bool { @by_stem.has(stem) }
 
+pub fn Lexicon.is_word_of(self, skill_id: Str, stem: Str) -> Bool {
+  @by_stem.get(stem) is some(wordings) and wordings.any(wording => wording.skill_id == skill_id)
+}
+
 pub fn Lexicon.hits(self, words: [Token]) -> List<Hit> {
   var hits = List<Hit>(), latest_end = Map<Text, Int>()
   for first, word in words {
@@ -62,6 +66,37 @@ pub fn Lexicon.hits(self, words: [Token]) -> List<Hit> {
   }
 
   hits
+}
+
+// As `hits`, with the names that repeats would hide. "9001 and ISO" hides the one at the end of
+// "9001 and ISO 9001", and "ISO SQL SQL SQL 9001" has its words too far apart.
+pub fn Lexicon.overlapping_hits(self, words: [Token]) -> List<Hit> {
+  var hits = Set.of(@hits(words))
+  for first, word in words {
+    wordings = @by_stem.get(word.stem) else continue
+    for wording in wordings {
+      size = @size_in_order(words[first..], wording.stems) else continue
+      _ = hits.add(Hit { skill_id: wording.skill_id, first, last: first + size - 1 })
+    }
+  }
+
+  hits.keys()
+}
+
+// How many of the leading words it takes to meet the stems in order, with only keywords between.
+fn Lexicon.size_in_order(self, words: [Token], stems: [Text]) -> Int? {
+  var met = 0
+  for i, word in words {
+    if word.stem == stems[met] {
+      met += 1
+    } else if i == 0 or not @has_stem(word.stem) {
+      return none
+    }
+
+    if met == stems.size { return i + 1 }
+  }
+
+  none
 }
 
 // How many of the leading words it takes to meet every stem. A match never crosses punctuation.

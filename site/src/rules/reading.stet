@@ -2,12 +2,13 @@
 import ../text/sentences { Layout }
 import ../text/spans { Span }
 import ../text/tokens { Token, tokenize }
-import ./coverage { Finding, Standing }
+import ./coverage { Finding, Standing, standing_of }
 import ./denials { denied_words }
 import ./evidence { is_action, is_result }
 import ./lexicon { Hit, Lexicon }
 import ./needs { Skill }
 import ./posting_words
+import ./repeats { repeats_in }
 import ./speakers { is_about_employer }
 
 // The spans are places in the text that was read.
@@ -35,8 +36,53 @@ pub fn read_sentence(text: Str, span: Span, lexicon: Lexicon) -> Sentence {
   }
 }
 
+// A sentence with repeats is also read without them, and each skill's weakest reading stands.
 pub fn read_alone(sentence: Str, lexicon: Lexicon) -> Sentence {
-  read_words(Span { start: 0, end: sentence.size }, tokenize(sentence), lexicon)
+  (span, words) = (Span { start: 0, end: sentence.size }, tokenize(sentence))
+  var weakest = read_words(span, words, lexicon)
+  match repeats_in(words, lexicon) {
+    :no_repeats => {}
+    :versions(versions) => for version in versions {
+      weakest = weakest.limited_by(read_words(span, version, lexicon))
+    }
+    :too_many(hits) => if not is_only_keywords(words, lexicon) {
+      weakest = weakest.limited_by(overused(span, words, hits))
+    }
+  }
+
+  weakest
+}
+
+fn Sentence.limited_by(self, other: Sentence) -> Sentence {
+  (own, limits) = (@findings(), other.findings())
+  lowered =
+    @mentions.map(mention => mention.limited_to(standing_of(mention.finding.skill_id, limits)))
+
+  // Repeats can hide a skill altogether, by pushing its words apart.
+  hidden = other.mentions.filter(
+    mention => standing_of(mention.finding.skill_id, limits).merit() < 0
+      and not own.any(found => found.skill_id == mention.finding.skill_id)
+  )
+  Sentence {
+    span: @span,
+    mentions: lowered + hidden,
+    action: if other.action is none { none } else { @action },
+    outcome: if other.outcome is none { none } else { @outcome },
+  }
+}
+
+fn overused(span: Span, words: [Token], hits: [Hit]) -> Sentence {
+  Sentence {
+    span,
+    mentions: hits.map(hit => mention_at(hit, words, :overused)),
+    action: none,
+    outcome: none,
+  }
+}
+
+fn Mention.limited_to(self, limit: Standing) -> Mention {
+  if @finding.standing.merit() <= limit.merit() { return self }
+  Mention { ..self, finding: Finding { ..@finding, standing: limit } }
 }
 
 fn read_words(span: Span, words: [Token], lexicon: Lexicon) -> Sentence {
@@ -78,7 +124,7 @@ fn judge(span: Span, words: [Token], hits: [Hit], denied: [Bool], is_empty_talk:
       is_empty_talk or is_about_employer(words, hit.first),
       action is not none and outcome is not none,
     )
-    Mention { finding: Finding { skill_id: hit.skill_id, standing }, span: span_of(words, hit) }
+    mention_at(hit, words, standing)
   })
 
   Sentence { span, mentions, action, outcome }
@@ -104,8 +150,9 @@ fn is_in_name(at: Int, words: [Token], hits: [Hit]) -> Bool {
   words[at].kind == :number and hits.any(hit => at == hit.first or at == hit.last)
 }
 
-fn span_of(words: [Token], hit: Hit) -> Span {
-  Span { start: words[hit.first].span.start, end: words[hit.last].span.end }
+fn mention_at(hit: Hit, words: [Token], standing: Standing) -> Mention {
+  span = Span { start: words[hit.first].span.start, end: words[hit.last].span.end }
+  Mention { finding: Finding { skill_id: hit.skill_id, standing }, span }
 }
 
 fn is_only_keywords(words: [Token], lexicon: Lexicon) -> Bool {

@@ -53,6 +53,30 @@ test "a denial of something else costs nothing" {
     == "SQL: Left out. Kafka: Evidenced. Score: 50"
 }
 
+test "a repeat doesn't supply a result or an action" {
+  (skill, letter, repeated) = each(
+    ("Python", "I used Python 3.", "I used Python python 3."),
+    ("ISO 9001", "I used ISO 9001.", "I used ISO 9001 9001."),
+    (
+      "mentoring",
+      "I have mentoring skills in 3 areas.",
+      "I have mentoring skills in 3 areas, mentored.",
+    ),
+  )
+  expect shown("- {skill}", each(letter, repeated)) == "{skill}: Claimed. Score: 33"
+}
+
+test "a repeat doesn't undo a denial" {
+  expect shown(sql_and_kafka, "I cut costs by 30% with SQL as opposed SQL to Kafka.")
+    == "SQL: Evidenced. Kafka: Denied. Score: 50"
+  expect shown(sql_and_kafka, "I would need Kafka training in Kafka.")
+    == "SQL: Left out. Kafka: Denied. Score: 0"
+  expect shown(
+    "- SQL\n- data modeling",
+    "I like data modeling. I lack data SQL SQL SQL modeling for it.",
+  ) == "SQL: Denied. data modeling: Denied. Score: 0"
+}
+
 const sql_letter = "I cut costs by 30% with SQL."
 
 // A posting that's copied from a web page often loses its bullets.

@@ -5,6 +5,7 @@ table sample(standing: Standing) -> Str {
   :evidenced        => "I rewrote our SQL and cut costs by 30%."
   :claimed          => "I have strong SQL skills."
   :denied           => "I haven’t used SQL, but I hope to learn it."
+  :overused         => "I know SQL SQL SQL…"
   :named or :absent => "Your team works in SQL."
 }
 

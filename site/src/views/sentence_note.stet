@@ -15,6 +15,9 @@ pub view SentenceNote() {
       :denied => <p>
         "It reads as a skill that you don’t have yet, so it earns nothing. If you do have it, say so without the negative."
       </p>
+      :overused => <p>
+        "It can’t be read, so its skills earn nothing. Split it up, or name each skill once."
+      </p>
       :absent | :named => <p>
         "It doesn’t say that the skill is yours. Tell them what you did with it."
       </p>
@@ -30,6 +33,7 @@ table title(standing: Standing) -> Str {
   :evidenced        => "This sentence is evidence"
   :claimed          => "This sentence is only a claim"
   :denied           => "This sentence denies a skill"
+  :overused         => "This sentence repeats too many keywords"
   :absent or :named => "This sentence only names a skill"
 }
 

@@ -1,5 +1,5 @@
 import test_tabs { css }
-import ../page_helpers { open_with }
+import ../page_helpers { open_with, score }
 
 test "the note coaches a claim into evidence" with test_tabs {
   tab = open_with("SQL and Go", "I know SQL.")
@@ -16,4 +16,11 @@ test "the note coaches a claim into evidence" with test_tabs {
   expect tab.is_visible("This sentence only names a skill")
   tab.type("Your letter", "I know SQL. Goodbye.")
   expect tab.count(css(".verdict")) == 0
+}
+
+test "a sentence that's stuffed with keywords is told so" with test_tabs {
+  tab = open_with("SQL or Git", "I know{" SQL, Git,".repeat(9)} and more.")
+  expect tab.is_visible("This sentence repeats too many keywords") and score(tab) == "0"
+  tab.click("SQL: Overused")
+  expect tab.has_text(css(".details"), "name each skill once")
 }

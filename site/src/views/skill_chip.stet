@@ -14,6 +14,7 @@ table advice(standing: Standing) -> Str {
   :absent    => "Your letter doesn’t mention it."
   :named     => "Your letter names it, but doesn’t say that it’s yours."
   :claimed   => "To make it evidence, give an action and a result in the same sentence."
+  :overused  => "Its sentence repeats too many keywords to be read. Split it up, or name each skill once."
   :denied    => "Your letter says that you lack it. Only evidence in another sentence outweighs that."
   :evidenced => "Your letter backs it with an action and a result."
 }

@@ -1,0 +1,144 @@
+// Takes the repeats out of a sentence. Any word changes how its neighbors are read, so a repeat
+// could otherwise break up a denial, or turn the 3 of "Python 3" into a result.
+import ../text/patterns { is_qualifier }
+import ../text/tokens { Token, text_at }
+import ../text/word_lists { word_set }
+import ./denial_words
+import ./denials { denied_words }
+import ./evidence { is_action, is_result }
+import ./lexicon { Hit, Lexicon }
+import ./speakers { is_about_employer }
+
+// Each version has to be read, and their number doubles with each skill that's named twice.
+const most_versions = 64
+
+const determiners = word_set("a all an each every its my our the their")
+
+const helping_verbs =
+  word_set("am are be been being can feel had has have is remain was were will would")
+
+// Without its noun, one of these would start a denial such as "new to".
+const risky_adjectives = word_set("brand-new failed foreign new newer unknown")
+
+// Positions among a sentence's words.
+type Places = List<Int>
+
+pub type Repeats =
+  | no_repeats
+  // There's no telling which copy was added, so there's a version for each choice of those to keep.
+  | versions(List<List<Token>>)
+  // There are too many choices to read. This has every place where a skill may be named.
+  | too_many(List<Hit>)
+
+pub fn repeats_in(words: [Token], lexicon: Lexicon) -> Repeats {
+  hits = lexicon.overlapping_hits(words)
+  by_skill = hits.group_by(hit => hit.skill_id).values()
+  named = Set.of(hits.flat_map(hit => name_places(hit, words, lexicon)))
+  keywords = Set.of(named.keys().map(at => words[at].stem))
+  places = List.filled_by(words.size, at => at)
+  strays = places.filter(at => keywords.has(words[at].stem) and is_stray(at, words, named))
+  if hits.size == by_skill.size and strays.is_empty() { return :no_repeats }
+
+  // A version keeps one name of each skill, and one stray or none.
+  var options = by_skill.map(names => names.map(hit => name_places(hit, words, lexicon)))
+  options.push([Places()] + strays.map(at => List.filled(1, at)))
+  choices = one_of_each(options) else return :too_many(hits)
+  stays = staying_words(words, hits, keywords)
+  :versions(
+    choices.map(kept => places.filter(at => stays[at] or kept.has(at)).map(at => words[at]))
+  )
+}
+
+// Where a skill's own words are, which leaves out the "three" of "managed three projects".
+fn name_places(hit: Hit, words: [Token], lexicon: Lexicon) -> Places {
+  List
+    .filled_by(hit.last - hit.first + 1, n => hit.first + n)
+    .filter(at => lexicon.is_word_of(hit.skill_id, words[at].stem))
+}
+
+// A keyword that's outside any skill's name may be a repeat, or a word in its own right. So may the
+// "learn" of "to learn machine learning", though it reads as part of one.
+fn is_stray(at: Int, words: [Token], named: Set<Int>) -> Bool {
+  not named.has(at) or words[at].text == "learn"
+}
+
+// Every way to pick one from each group, or none if there are too many.
+fn one_of_each(groups: [List<Places>]) -> List<Places>? {
+  var choices: List<Places> = [[]]
+  for group in groups {
+    if choices.size * group.size > most_versions { return none }
+    choices = choices.flat_map(chosen => group.map(places => chosen + places))
+  }
+
+  choices
+}
+
+// For each word, whether it's in every version. A keyword is if it says what no other copy of it
+// could, and so isn't a mere repeat.
+fn staying_words(words: [Token], hits: [Hit], keywords: Set<Text>) -> List<Bool> {
+  denied = denied_words(words, hits)
+  theirs = hits.filter(hit => is_about_employer(words, hit.first))
+  List.filled_by(words.size, at => {
+    if not keywords.has(words[at].stem) { return true }
+    skill_ids = hits.filter(hit => hit.first <= at <= hit.last).map(hit => hit.skill_id)
+    is_own_deed(
+      at,
+      words,
+      hits.first_where(hit => hit.first > at and skill_ids.has(hit.skill_id))?.first,
+    )
+      or says_what_is_denied(at, words, denied)
+      or (theirs.first_where(hit => skill_ids.has(hit.skill_id)) is some(asked)
+        and answers_employer(at, words, asked.first))
+      or is_counted(at, words)
+      or is_described(at, words, keywords)
+  })
+}
+
+// As in "As a teacher, I taught 90 students", where the verb has an object or a result of its own.
+fn is_own_deed(at: Int, words: [Token], next_mention: Int?) -> Bool {
+  if not is_action(words, at) { return false }
+  next = words.get(at + 1) else return false
+  if determiners.has(next.text) { return true }
+  if next.kind == :mark or helping_verbs.has(next.text) or next.text is "i" | "we" { return false }
+  for later in at + 1..(next_mention else words.size) {
+    if words[later].stem == words[at].stem { return false }
+    if is_result(words, later) { return true }
+  }
+
+  false
+}
+
+// As in "Of SQL and Kafka, I know SQL, not Kafka". A denial with an "it" already has its object.
+fn says_what_is_denied(at: Int, words: [Token], denied: [Bool]) -> Bool {
+  if not denied[at] or text_at(words, at - 1) == words[at].text { return false }
+  for other, word in words {
+    if denied[other] and denial_words.pronouns.has(word.text) { return false }
+  }
+
+  true
+}
+
+// As in "You ask for SQL, and I know SQL", or in "I'd bring my SQL skills to your SQL team".
+fn answers_employer(at: Int, words: [Token], their_mention: Int) -> Bool {
+  if is_about_employer(words, at) { return false }
+  pause = words[at..].find_where(word => word.kind == :mark or word.text is "and" | "but" | "that")
+  their_mention < at
+    or (pause is some(size) and not is_about_employer(words, at + size))
+    or words[..at].any(word => word.text == "my")
+    or evidence.has_action(words[..at])
+}
+
+// As in "12 projects this year", which without its noun would be a length of service.
+fn is_counted(at: Int, words: [Token]) -> Bool {
+  at > 0
+    and words[at].text.ends_with("s")
+    and not words[at].is_capitalized
+    and (words[at - 1].kind == :number or words[at - 1].text == "all")
+}
+
+// As in "I brought new dashboards to Acme", but not in "I am new Kafka to Kafka".
+fn is_described(at: Int, words: [Token], keywords: Set<Text>) -> Bool {
+  if not risky_adjectives.has(text_at(words, at - 1)) { return false }
+  before = words[..at - 1].find_last_where(word => not keywords.has(word.stem)) else return false
+  not helping_verbs.has(words[before].text) and not is_qualifier(words, before)
+}
