@@ -1,8 +1,13 @@
 // The rules that compare one letter or need with another. They're proved, and never run.
+import ../text/spans { Span }
+import ../text/tokens { Token, tokenize }
 import ./coverage { Finding, Level, level_of, reaches, score, standing_of }
+import ./lexicon { Lexicon }
 import ./lists { conjunctions_of, is_plain, is_series }
 import ./needs { Need, Requirement, is_all_set_aside, skills_of }
 import ./phrases { Phrase }
+import ./reading { read_alone, read_words }
+import ./repeats { repeats_in }
 
 // Whether `later` only says again what the letter has already said of a skill, or says less.
 spec fn is_repeat(later: Finding, said: [Finding]) -> Bool {
@@ -22,6 +27,32 @@ pub proof fn repeats_change_nothing(
 
   score_follows_skills(requirements, said, longer)
   score_follows_skills(requirements, longer, said)
+}
+
+// Whatever the `rest` of a letter says, it scores no more than if a sentence lost its repeats.
+pub proof fn repeats_in_a_sentence_never_raise_the_score(
+  requirements: [Requirement],
+  lexicon: Lexicon,
+  sentence: Str,
+  version: List<Token>,
+  rest: [Finding],
+  with_repeats: [Finding],
+  without_repeats: [Finding],
+) {
+  require repeats_in(tokenize(sentence), lexicon) is :versions(versions) and versions.has(version)
+  require with_repeats == rest + read_alone(sentence, lexicon).findings()
+  require without_repeats
+    == rest + read_words(Span { start: 0, end: sentence.size }, version, lexicon).findings()
+  claim score(requirements, with_repeats) <= score(requirements, without_repeats)
+
+  letter_follows_sentence(
+    rest,
+    with_repeats[rest.size..],
+    without_repeats[rest.size..],
+    with_repeats,
+    without_repeats,
+  )
+  score_follows_skills(requirements, with_repeats, without_repeats)
 }
 
 pub proof fn denials_never_raise_the_score(
@@ -116,6 +147,21 @@ spec fn is_no_better(worse: [Finding], better: [Finding]) -> Bool {
   every id: Text {
     standing_of(id, worse).level.credit <= standing_of(id, better).level.credit
   }
+}
+
+proof fn letter_follows_sentence(
+  rest: [Finding],
+  less: [Finding],
+  more: [Finding],
+  worse: [Finding],
+  better: [Finding],
+) {
+  require worse == rest + less and better == rest + more
+  require every id: Text {
+    standing_of(id, less).merit() <= standing_of(id, more).merit()
+  }
+
+  claim is_no_better(worse, better)
 }
 
 proof fn score_follows_skills(requirements: [Requirement], worse: [Finding], better: [Finding]) {

@@ -13,7 +13,27 @@ import ./speakers { is_about_employer }
 
 // The spans are places in the text that was read.
 pub data Mention { finding: Finding, span: Span }
-pub data Sentence { span: Span, mentions: List<Mention>, action: Span?, outcome: Span? }
+
+pub type Sentence {
+  pub readonly span: Span,
+  pub readonly mentions: List<Mention>,
+  pub readonly action: Span?,
+  pub readonly outcome: Span?,
+}
+  // Evidence takes an action and a result, and a skill that has both is never left a bare claim.
+  claim every mention in @mentions {
+    mention.finding.standing
+      != if @action is none or @outcome is none { :evidenced } else { :claimed }
+  }
+
+pub spec fn merit_in(sentence: Sentence, skill_id: Str) -> Int {
+  standing_of(skill_id, sentence.findings()).merit()
+}
+
+// Whether it earns no more than `other` for any skill, and takes back none of its denials.
+pub spec fn says_no_more(sentence: Sentence, other: Sentence) -> Bool {
+  every id: Text { merit_in(sentence, id) <= merit_in(other, id) }
+}
 
 pub fn read_text(text: Str, layout: Layout, lexicon: Lexicon) -> List<Sentence> {
   sentences.sentences(text, layout).map(span => read_sentence(text, span, lexicon))
@@ -38,6 +58,17 @@ pub fn read_sentence(text: Str, span: Span, lexicon: Lexicon) -> Sentence {
 
 // A sentence with repeats is also read without them, and each skill's weakest reading stands.
 pub fn read_alone(sentence: Str, lexicon: Lexicon) -> Sentence {
+  spec whole = Span { start: 0, end: sentence.size }
+  claim says_no_more(result, read_words(whole, tokenize(sentence), lexicon))
+  claim match repeats_in(tokenize(sentence), lexicon) {
+    :no_repeats => result == read_words(whole, tokenize(sentence), lexicon)
+    :versions(versions) => every version in versions {
+      says_no_more(result, read_words(whole, version, lexicon))
+    }
+    :too_many(hits) => is_only_keywords(tokenize(sentence), lexicon)
+      or every hit in hits { merit_in(result, hit.skill_id) == Standing.denied.merit() }
+  }
+
   (span, words) = (Span { start: 0, end: sentence.size }, tokenize(sentence))
   var weakest = read_words(span, words, lexicon)
   match repeats_in(words, lexicon) {
@@ -54,6 +85,9 @@ pub fn read_alone(sentence: Str, lexicon: Lexicon) -> Sentence {
 }
 
 fn Sentence.limited_by(self, other: Sentence) -> Sentence {
+  claim says_no_more(result, self)
+  claim says_no_more(result, other)
+
   (own, limits) = (@findings(), other.findings())
   lowered =
     @mentions.map(mention => mention.limited_to(standing_of(mention.finding.skill_id, limits)))
@@ -85,7 +119,8 @@ fn Mention.limited_to(self, limit: Standing) -> Mention {
   Mention { ..self, finding: Finding { ..@finding, standing: limit } }
 }
 
-fn read_words(span: Span, words: [Token], lexicon: Lexicon) -> Sentence {
+// Reads the words just as they stand.
+pub fn read_words(span: Span, words: [Token], lexicon: Lexicon) -> Sentence {
   hits = lexicon.hits(words)
   is_empty_talk = words.last()?.text == "?" or is_only_keywords(words, lexicon)
   judge(span, words, hits, denied_words(words, hits), is_empty_talk)
@@ -103,9 +138,16 @@ fn judge(span: Span, words: [Token], hits: [Hit], denied: [Bool], is_empty_talk:
     }
   }
 
-  claim every mention in result.mentions {
-    if mention.finding.standing == :evidenced {
-      result.action is not none and result.outcome is not none
+  // Nothing else is taken for a denial, and only empty talk or talk of the employer goes unclaimed.
+  claim every i, hit in hits {
+    match result.mentions[i].finding.standing {
+      :denied => any other in hits {
+        other.skill_id == hit.skill_id
+          and any at in other.first..=other.last { denied.get(at) == true }
+      }
+      :named => is_empty_talk or is_about_employer(words, hit.first)
+      :claimed | :evidenced => not is_empty_talk and not is_about_employer(words, hit.first)
+      :absent | :overused => false
     }
   }
 
