@@ -1,15 +1,26 @@
 // Fits a quote into a letter, so that it and its neighbors each stay a sentence of their own.
 // Otherwise her "I have never" could swallow the quote, or its result could back a claim of hers.
-import ../text/sentences { is_closed, is_finished }
+import ../text/sentences { is_closed, is_finished, sentence_texts }
 
 pub data Insertion { at: Size, before: Text, words: Text, after: Text }
 
 pub fn Insertion.text(self) -> Text { "{@before}{@words}{@after}" }
 
-pub fn Insertion.applied_to(self, letter: Str) -> Text { "{letter[..@at]}{@text()}{letter[@at..]}" }
+pub fn Insertion.applied_to(self, letter: Str) -> Text {
+  require @at <= letter.size
 
-// The quote goes at the cursor, or after the sentence that the cursor is in.
+  // None of her own text is lost.
+  claim result == letter[..@at] + @before + @words + @after + letter[@at..]
+
+  "{letter[..@at]}{@text()}{letter[@at..]}"
+}
+
+// The quote goes at the cursor, or after the sentence that the cursor is in. A line's length
+// decides whether it runs on, so that can regroup her words. Then it goes below the paragraph
+// instead.
 pub fn fit(letter: Str, cursor: Size, quote: Str) -> Insertion {
+  require cursor <= letter.size
+
   // Its wrapped lines are joined, and nothing is added but spacing and a full stop.
   claim result.words == quote.replace("\n", " ")
   claim result.before is "" | " " | "\n" | "\n\n"
@@ -17,14 +28,22 @@ pub fn fit(letter: Str, cursor: Size, quote: Str) -> Insertion {
 
   around = sentences.sentences(letter, :prose).first_where(span => span.start < cursor <= span.end)
   at = around?.end else cursor
+  nearest = placed(letter, at, gap_before(letter[..at]), quote)
+  if nearest.keeps_sentences_of(letter) { return nearest }
+
+  paragraph = sentences.passages(letter, :prose).first_where(span => at <= span.end)
+  placed(letter, paragraph?.end else letter.size, "\n\n", quote)
+}
+
+fn placed(letter: Str, at: Size, before: Str, quote: Str) -> Insertion {
   words = quote.replace("\n", " ")
   stop = if is_finished(words) { "" } else { "." }
-  Insertion {
-    at,
-    before: gap_before(letter[..at]),
-    words,
-    after: stop + gap_after(words + stop, letter[at..]),
-  }
+  Insertion { at, before, words, after: stop + gap_after(words + stop, letter[at..]) }
+}
+
+fn Insertion.keeps_sentences_of(self, letter: Str) -> Bool {
+  sentence_texts(@applied_to(letter)).sorted()
+    == (sentence_texts(letter) + sentence_texts(@text())).sorted()
 }
 
 fn gap_before(earlier: Str) -> Str {

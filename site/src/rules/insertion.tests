@@ -18,3 +18,51 @@ test "a quote is always a sentence of its own" (picks: List<u8>, place: u8) {
   longer = fit(letter, letter.first_bytes(place).size, "Led 3").applied_to(letter)
   expect sentences.sentences(longer, :prose).any(span => span.text_in(longer) == "Led 3.")
 }
+
+test "where a quote would regroup her words, it starts a new paragraph below them" {
+  long = "Wrote 12 SQL reports for the finance team"
+
+  // The longer line would run on, so that the 30% backed her claim.
+  expect inserted("Hello.| I know Kafka\nSaved 30%.", quote: long)
+    == "Hello. I know Kafka\n\n{long}.\nSaved 30%."
+
+  // The shorter line would no longer run on, so that the denial lost its object.
+  wrapped = "I have worked in retail since 2019.| No job of mine involved\nKafka or its tools."
+  expect inserted(wrapped, quote: "Led 3 at Acme Inc.")
+    == "{wrapped.replace("|", "")}\n\nLed 3 at Acme Inc."
+
+  // The item's number would become a result.
+  expect inserted("|2) Used Kafka") == "2) Used Kafka\n\nLed 3."
+}
+
+fn split(text: Str) -> List<Text> {
+  sentences.sentences(text, :prose).map(span => "{span.text_in(text)}")
+}
+
+test "her own sentences stay just as they were" (picks: List<u8>, place: u8) {
+  odd = [
+    "never",
+    "One.",
+    "Inc.",
+    "I",
+    ",",
+    " ",
+    " ",
+    "\n",
+    "\n",
+    "\r\n",
+    "é",
+    "- ",
+    "2) ",
+    "1.",
+    "\u{a0}",
+    "\t",
+    "a line that is all but long enough to run over",
+  ]
+  letter = picks.map(n => "{odd[Int(n) % odd.size]}").join("")
+  quote =
+    each("Led 3.", "Led 3 at Acme Inc.", "I led 3 teams. They wrote 12 reports for the board.")
+  longer = fit(letter, letter.first_bytes(place).size, quote).applied_to(letter)
+  expect split(longer).filter(sentence => not split(quote).has(sentence)) == split(letter)
+  expect split(longer).filter(sentence => split(quote).has(sentence)) == split(quote)
+}

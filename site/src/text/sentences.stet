@@ -99,6 +99,10 @@ pub fn sentences(text: Str, layout: Layout) -> List<Span> {
   passages(text, layout).flat_map(passage => sentences_in(text, passage))
 }
 
+pub fn sentence_texts(prose: Str) -> List<Text> {
+  sentences(prose, :prose).map(span => "{span.text_in(prose)}")
+}
+
 pub fn sentences_in(text: Str, passage: Span) -> List<Span> {
   words = word_spans(text, passage)
   var found = List<Span>(), first = 0
