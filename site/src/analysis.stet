@@ -1,12 +1,13 @@
 // All that follows from the texts. Each value is worked out again only when its own inputs change,
 // so a keystroke in the letter doesn't reread the posting or the résumé.
 import ./desk
-import ./rules/coverage
+import ./rules/draft { Draft }
+import ./rules/insertion { Insertion }
 import ./rules/lexicon { Lexicon }
 import ./rules/posting
 import ./rules/reading
 import ./rules/report
-import ./rules/suggestions { Suggestion }
+import ./rules/suggestions
 import ./thesaurus
 
 live all_asks = posting.read_posting(desk.posting)
@@ -17,10 +18,11 @@ live skills = @requirements.flat_map(wanted => wanted.need.skills())
 // A skill that's set aside is still read, or else a denial of it could fall on its neighbor.
 live lexicon = Lexicon(@all_asks.flat_map(ask => ask.requirement.need.skills()), thesaurus.groups)
 
-pub live sentences = reading.narrowed_to(@skills, reading.read_text(desk.letter, :prose, @lexicon))
-pub live findings = reading.findings_in(@sentences)
+live letter = Draft(desk.letter, @lexicon)
+pub live sentences = reading.narrowed_to(@skills, @letter.sentences)
+pub live findings = @letter.findings()
 pub live rows = report.rows(desk.posting, @asks, @findings)
-pub live score = coverage.score(@requirements, @findings)
+pub live score = @letter.score(@requirements)
 
 pub live resume_sentences =
   reading.narrowed_to(@skills, reading.read_text(desk.resume, :list, @lexicon))
@@ -28,8 +30,4 @@ pub live resume_sentences =
 live resume_lines = suggestions.quotable_lines(desk.resume, @lexicon)
 pub live offers = suggestions.suggest(desk.resume, @resume_lines, @requirements, @findings)
 
-pub fn score_with(offer: Suggestion) -> Int {
-  var after = copy @findings
-  after.extend(offer.line.findings)
-  coverage.score(@requirements, after)
-}
+pub fn score_with(addition: Insertion) -> Int { @letter.score_with(addition, @requirements) }

@@ -2,7 +2,7 @@
 import browser
 import ./analysis
 import ./desk
-import ./rules/insertion
+import ./rules/insertion { Insertion }
 import ./rules/reading { Sentence }
 
 var placed: Int? = none
@@ -36,9 +36,11 @@ pub fn follow() {
   @placed = String.slice(field.value, 0, field.selection_end).size
 }
 
+pub fn fitted(quote: Str) -> Insertion { insertion.fit(desk.letter, @text_before.size, quote) }
+
 pub fn insert(quote: Str) {
   field = letter_field() else return
-  addition = insertion.fit(desk.letter, @text_before.size, quote)
+  addition = fitted(quote)
   longer = addition.applied_to(desk.letter)
   units = desk.letter.first_bytes(addition.at).utf16_size()
 

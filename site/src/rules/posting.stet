@@ -98,9 +98,12 @@ fn margin(text: Str, passage: Span) -> Str {
   later_line else first_line
 }
 
+const numbering = ascii_set("0123456789.) ")
+
+// The marks before "## Perks" or "**1. Perks**" are a heading's.
 fn has_bullet(text: Str, passage: Span) -> Bool {
   bullet = margin(text, passage).trim()
-  not (bullet.is_empty() or bullet.starts_with("#") or bullet == "**")
+  not (bullet.is_empty() or bullet.starts_with("#") or bullet.trim_chars(numbering) == "**")
 }
 
 // If the first passage says "one of the following:", how many of the rest are its options.

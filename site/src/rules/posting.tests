@@ -103,6 +103,7 @@ expect asked("Preferred\n- sql\nRequired\n- SQL\n- Strong SQL") == ["SQL"]
 expect asked("What we're looking for\nSQL\nGit\nPreferred skills include Go")
   == ["SQL", "Git", "Go?"]
 
+expect asked("**1. Requirements**\n- 1. SQL\n**2. Benefits**\n- Lunch") == ["SQL"]
 expect asked("").is_empty()
 
 test "every skill is in the posting's own words" (picks: List<u8>) {

@@ -36,12 +36,19 @@ pub spec fn says_no_more(sentence: Sentence, other: Sentence) -> Bool {
 }
 
 pub fn read_text(text: Str, layout: Layout, lexicon: Lexicon) -> List<Sentence> {
-  sentences.sentences(text, layout).map(span => read_sentence(text, span, lexicon))
+  claim result.map(sentence => sentence.span) == sentences.sentences(text, layout)
+  claim every sentence in result {
+    sentence.findings() == said_in(sentence.span.text_in(text), lexicon)
+  }
+
+  var read = List<Sentence>()
+  for span in sentences.sentences(text, layout) { read.push(read_sentence(text, span, lexicon)) }
+  read
 }
 
 pub fn read_sentence(text: Str, span: Span, lexicon: Lexicon) -> Sentence {
   // A sentence says the same wherever it stands.
-  claim result.findings() == read_alone(span.text_in(text), lexicon).findings()
+  claim result.findings() == said_in(span.text_in(text), lexicon)
   claim result.span == span
 
   alone = read_alone(span.text_in(text), lexicon)
@@ -54,6 +61,10 @@ pub fn read_sentence(text: Str, span: Span, lexicon: Lexicon) -> Sentence {
     action: alone.action.map(found => found.shifted(span.start)),
     outcome: alone.outcome.map(found => found.shifted(span.start)),
   }
+}
+
+pub fn said_in(sentence: Str, lexicon: Lexicon) -> List<Finding> {
+  read_alone(sentence, lexicon).findings()
 }
 
 // A sentence with repeats is also read without them, and each skill's weakest reading stands.

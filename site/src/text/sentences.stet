@@ -47,7 +47,14 @@ pub fn passages(text: Str, layout: Layout) -> List<Span> {
   found
 }
 
+// An item may have both a bullet and a number, as in "• 2) Led".
 fn without_bullet(line: Str) -> Str {
+  var rest = line
+  while without_marker(rest).size < rest.size { rest = without_marker(rest) }
+  rest
+}
+
+fn without_marker(line: Str) -> Str {
   var rest = line
   if rest.next_char() is some(first) and is_bullet(first) { return line[bullet_size(line)..] }
   (number, after) = line.cut(' ')

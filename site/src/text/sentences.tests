@@ -13,6 +13,8 @@ expect split("Dear Dr. Wu,\n\nI have a Ph.D. I like tools (e.g. dbt).")
 expect split("• SQL\r\n  - R\n2) Go\n3 years of C\n## Perks\n-", layout: :list)
   == ["SQL", "R", "Go", "3 years of C", "Perks"]
 
+expect split("• 2) Go\n1. - R", layout: :list) == ["Go", "R"]
+
 test "the no-break spaces of a pasted web page are spaces" {
   expect split("1. \u{a0}").is_empty()
   expect split("I use R.\u{a0}Go too.") == ["I use R.", "Go too."]

@@ -32,6 +32,8 @@ pub view SuggestionCard() {
 }
 
 view Offer(offer: Suggestion) {
+  live promised = analysis.score_with(cursor.fitted(offer.quote))
+
   <h2>
     <Icon name={icons.quote}/> if has_made_up_lines(desk.resume) {
       "From the example résumé"
@@ -51,8 +53,8 @@ view Offer(offer: Suggestion) {
     } else {
       "Goes part of the way"
     }
-    if analysis.score_with(offer) != analysis.score {
-      " · "<b>"{analysis.score} → {analysis.score_with(offer)}"</b>
+    if @promised != analysis.score {
+      " · "<b>"{analysis.score} → {@promised}"</b>
     }
   </p>
   <footer>

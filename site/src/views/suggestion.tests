@@ -83,3 +83,11 @@ test "accents and emoji before the cursor don't move a line to an earlier senten
   tab.click("Insert this line")
   expect tab.value("Your letter").starts_with("Voilà 🎉🎉🎉. Hi. Coached")
 }
+
+test "a line delivers what it promised, even at the start of a numbered item" {
+  tab = open_with("- mentoring\n- Kafka", "2) Used Kafka")
+  tab.press_in("Your letter", "ctrl+home")
+  expect tab.texts(css(".gain")) == ["Covers 1 more need · 16 → 66"]
+  tab.press("ctrl+enter")
+  expect tab.value("Your letter").starts_with("2) Used Kafka\n\nCoached") and score(tab) == "66"
+}

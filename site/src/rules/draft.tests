@@ -1,0 +1,56 @@
+import ./helpers { lexicon_of }
+import ./posting { read_posting }
+import ./suggestions { quotable_lines, suggest }
+
+const wanted =
+  read_posting("- SQL\n- Kafka and Git\n- R or Python is a plus").map(ask => ask.requirement)
+
+const skills = lexicon_of(["SQL", "Kafka", "Git", "R", "Python"])
+
+const pieces: List<Text> = [
+  "I know Kafka",
+  "Saved 30%",
+  "I have never used",
+  "Used Git",
+  " SQL",
+  " and R",
+  " at Acme Inc.",
+  ". ",
+  "?",
+  "\n",
+  "\n  ",
+  "\n\n",
+  "\n• ",
+  "2) ",
+  " for the finance team of a large retailer",
+]
+
+fn text_from(picks: [u8]) -> Text { picks.map(n => pieces[Int(n) % pieces.size]).join("") }
+
+fn covered(draft: Draft) -> Int {
+  wanted.count(one => coverage.level_of(one.need, draft.findings()) == :evidenced)
+}
+
+fn expect_promises_kept(resume: Str, letter: Str, cursor: Size) {
+  draft = Draft(letter, skills)
+  for offer in suggest(resume, quotable_lines(resume, skills), wanted, draft.findings()) {
+    addition = insertion.fit(letter, letter.first_bytes(cursor).size, offer.quote)
+    longer = Draft(addition.applied_to(letter), skills)
+    expect longer.score(wanted) == draft.score_with(addition, wanted)
+    expect covered(longer) == covered(draft) + offer.gain.needs
+    expect coverage.points(wanted, longer.findings())
+      == coverage.points(wanted, draft.findings()) + offer.gain.points
+  }
+}
+
+test "any line that's offered does what it promised, wherever it's inserted" (
+  resume: List<u8>,
+  letter: List<u8>,
+  cursor: u8,
+) {
+  expect_promises_kept("Wrote 9 Python tools{text_from(resume)}", text_from(letter), cursor)
+}
+
+test "a line with a bullet and a number does what it promised" {
+  expect_promises_kept("• 2) Used SQL\n• 3) Wrote 9 Python tools", "Hello.", 6)
+}
