@@ -19,6 +19,12 @@ pub table Standing | label: Str   | level: Level {
   evidenced        | "Evidenced"  | :evidenced
 }
 
+// A denial never counts as having the skill, and nor does anything else but a claim or evidence.
+claim every standing: Standing {
+  (standing.level == :evidenced) == (standing == :evidenced)
+    and (standing.level == :claimed) == (standing == :claimed)
+}
+
 // How much good it does her. A denial is worse than silence, since it outweighs her claims.
 pub fn Standing.merit(self) -> Int {
   if self is :overused | :denied { -1 } else { @level.credit }
@@ -73,6 +79,13 @@ pub fn stronger(a: Level, b: Level) -> Level {
 }
 
 fn worth(requirement: Requirement, level: Level) -> Int {
+  claim result
+    == (if requirement.priority == :required { 2 } else { 1 }) * match level {
+      :evidenced => 3
+      :claimed => 1
+      :left_out => 0
+    }
+
   requirement.priority.weight * level.credit
 }
 

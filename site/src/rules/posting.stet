@@ -194,13 +194,24 @@ fn ask_for(wish: Wish, text: Str, sentence: Span) -> Ask? {
   }
 }
 
+fn Ask.wording(self) -> Text { @requirement.need.wording().lower_ascii() }
+
+spec fn is_listed(ask: Ask, listed: [Ask]) -> Bool {
+  any other in listed { other.wording() == ask.wording() }
+}
+
 // What's asked for twice counts once, at its higher priority. Required needs come first.
 fn without_repeats(asks: [Ask]) -> List<Ask> {
   claim every ask in result { asks.has(ask) }
+  claim every ask in asks { is_listed(ask, result) }
 
   var kept = List<Ask>(), seen = Set<Text>()
   for ask in asks.sorted_by(ask => Int(ask.requirement.priority)) {
-    wording = ask.requirement.need.wording().lower_ascii()
+    invariant every words in seen {
+      any other in kept { other.wording() == words }
+    }
+
+    wording = ask.wording()
     if not seen.has(wording) { kept.push(ask) }
     seen.add(wording)
   }
@@ -217,10 +228,16 @@ pub fn without_skills(asks: [Ask], labels: [Text]) -> List<Ask> {
     }
   }
 
+  claim every ask in asks {
+    if ask.without(labels) returns some(left) { is_listed(left, result) }
+  }
+
   without_repeats(asks.filter_map(ask => ask.without(labels)))
 }
 
 fn Ask.without(self, labels: [Text]) -> Ask? {
+  claim result?.requirement.need == @requirement.need.without(labels)
+
   Ask {
     ..self,
     requirement: Requirement { ..@requirement, need: try @requirement.need.without(labels) },

@@ -67,6 +67,11 @@ pub proof fn denials_never_raise_the_score(
   score_follows_skills(requirements, longer, said)
 }
 
+pub proof fn only_evidence_outweighs_a_denial(skill_id: Text, said: [Finding]) {
+  require said.has(Finding { skill_id, standing: :denied })
+  claim has_skill(skill_id, said, :claimed) == said.has(Finding { skill_id, standing: :evidenced })
+}
+
 pub proof fn evidence_never_lowers_the_score(
   requirements: [Requirement],
   said: [Finding],

@@ -84,6 +84,8 @@ pub fn suggest(
       == requirements.count(wanted => is_newly_covered(wanted.need, said, offer.line))
   }
 
+  claim every offer in result { not offer.gain.skills.is_empty() }
+
   // No line that would help is left out, and none covers more needs than the first.
   claim every line in lines {
     if not gain_from(line, requirements, said).skills.is_empty() {

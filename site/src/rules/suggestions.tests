@@ -44,3 +44,10 @@ test "a claim can still use evidence" {
 test "neither a denial nor a list of keywords is offered as evidence" {
   expect quotes("- Git", "").is_empty()
 }
+
+test "a tie goes to the line with more points, then more skills, and then to the earlier" {
+  (earlier, later) = ("Wrote SQL that saved $5k", "Cut costs 20% with Python, Docker and Kafka")
+  expect quotes("- SQL is a plus\n- Docker", "") == [later, earlier]
+  expect quotes("- SQL\n- Docker and Kafka", "") == [later, earlier]
+  expect quotes("- Docker\n- SQL", "") == [earlier, later]
+}
