@@ -60,6 +60,14 @@ pub fn Folder.change(edit self, id: Int, make_change: fn(edit Application)) {
 
 // Returns the id of a blank application, which is a new one unless there's one already.
 pub fn Folder.start(edit self) -> Int {
+  claim every hers in old @applications { @applications.has(hers) }
+  claim any blank in @applications {
+    blank.id == result
+      and blank.posting.is_blank()
+      and blank.letter.is_blank()
+      and (blank.resume == "" or not has_made_up_lines(blank.resume))
+  }
+
   if @applications.first_where(
     it => it.posting.is_blank() and it.letter.is_blank() and not has_made_up_lines(it.resume)
   ) is some(blank) {
@@ -81,6 +89,9 @@ pub fn has_made_up_lines(resume: Str) -> Bool {
 
 // Removing the only application leaves a blank one.
 pub fn Folder.remove(edit self, id: Int) {
+  claim every hers in old @applications { hers.id == id or @applications.has(hers) }
+  claim every kept in @applications { kept.id != id or kept.letter == "" }
+
   if @applications.all(application => application.id == id) {
     @applications = [Application { id: @next_id }]
     @next_id += 1
@@ -90,6 +101,9 @@ pub fn Folder.remove(edit self, id: Int) {
 }
 
 pub fn Folder.restore(edit self, removed: Application) {
+  claim every hers in old @applications { @applications.has(hers) }
+  claim @applications.has(removed) or any hers in old @applications { hers.id == removed.id }
+
   if @applications.any(application => application.id == removed.id) { return }
   @applications = (@applications + [removed]).sorted_by(application => application.id)
 }

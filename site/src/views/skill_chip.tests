@@ -60,3 +60,14 @@ test "what's left of a need isn't counted again if it's already listed" {
   tab.click("Not a real requirement")
   expect tab.texts(css(".wording")) == ["SQL", "Git"] and score(tab) == "50"
 }
+
+test "a synonym that's added to a skill's group keeps the others" {
+  tab = open_with("- Mentoring", "I enjoy tutoring.")
+  tab.click("Mentoring: Left out")
+  tab.type("Also counts", "tutoring")
+  tab.press("enter")
+  expect score(tab) == "33"
+  tab.reload()
+  tab.type("Your letter", "I enjoy coaching.")
+  expect score(tab) == "33"
+}

@@ -1,0 +1,36 @@
+type Step = start | write(u8) | delete(u8) | undo(u8)
+
+test "each letter keeps its own id and text, however they're started, deleted and brought back" (
+  steps: List<Step>,
+) {
+  var folder = Folder.with_example(), deleted = List<Application>(), written = Map<Int, Text>()
+  written[0] = example.letter
+  for n, step in steps {
+    ids = folder.applications.map(application => application.id)
+    match step {
+      :start => expect not written.has(folder.start())
+      :write(pick) => {
+        id = ids[Int(pick) % ids.size]
+        folder.change(id, application => application.write(:letter, "Draft {n}"))
+        written[id] = "Draft {n}"
+      }
+      :delete(pick) => {
+        id = ids[Int(pick) % ids.size]
+        deleted.push(folder.find(id))
+        folder.remove(id)
+        _ = written.swap_remove(id)
+      }
+      :undo(pick) => if not deleted.is_empty() {
+        back = deleted.remove(Int(pick) % deleted.size)
+
+        // A second Undo of the same letter adds nothing.
+        for _ in 0..2 { folder.restore(back) }
+        if back.letter != "" { written[back.id] = back.letter }
+      }
+    }
+
+    kept = folder.applications
+    expect Set.of(kept.map(application => application.id)).size == kept.size
+    expect Map.of(kept.filter(one => one.letter != ""), one => (one.id, one.letter)) == written
+  }
+}
