@@ -45,13 +45,6 @@ pub proof fn repeats_in_a_sentence_never_raise_the_score(
     == rest + read_words(Span { start: 0, end: sentence.size }, version, lexicon).findings()
   claim score(requirements, with_repeats) <= score(requirements, without_repeats)
 
-  letter_follows_sentence(
-    rest,
-    with_repeats[rest.size..],
-    without_repeats[rest.size..],
-    with_repeats,
-    without_repeats,
-  )
   score_follows_skills(requirements, with_repeats, without_repeats)
 }
 
@@ -152,21 +145,6 @@ spec fn is_no_better(worse: [Finding], better: [Finding]) -> Bool {
   every id: Text {
     standing_of(id, worse).level.credit <= standing_of(id, better).level.credit
   }
-}
-
-proof fn letter_follows_sentence(
-  rest: [Finding],
-  less: [Finding],
-  more: [Finding],
-  worse: [Finding],
-  better: [Finding],
-) {
-  require worse == rest + less and better == rest + more
-  require every id: Text {
-    standing_of(id, less).merit() <= standing_of(id, more).merit()
-  }
-
-  claim is_no_better(worse, better)
 }
 
 proof fn score_follows_skills(requirements: [Requirement], worse: [Finding], better: [Finding]) {

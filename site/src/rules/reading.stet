@@ -117,12 +117,11 @@ fn Sentence.limited_by(self, other: Sentence) -> Sentence {
 }
 
 fn overused(span: Span, words: [Token], hits: [Hit]) -> Sentence {
-  Sentence {
-    span,
-    mentions: hits.map(hit => mention_at(hit, words, :overused)),
-    action: none,
-    outcome: none,
-  }
+  claim every hit in hits { standing_of(hit.skill_id, result.findings()) == :overused }
+
+  var mentions = List<Mention>()
+  for hit in hits { mentions.push(mention_at(hit, words, :overused)) }
+  Sentence { span, mentions, action: none, outcome: none }
 }
 
 fn Mention.limited_to(self, limit: Standing) -> Mention {
