@@ -9,10 +9,11 @@ import ./evidence { is_action, is_result }
 import ./lexicon { Hit, Lexicon }
 import ./speakers { is_about_employer }
 
-// Each version has to be read, and their number doubles with each skill that's named twice.
-const most_versions = 64
+// Each choice has to be read, and their number doubles with each skill that's named twice.
+const most_choices = 64
 
 const determiners = word_set("a all an each every its my our the their")
+const joining_words = word_set("; and but so that which")
 
 const helping_verbs =
   word_set("am are be been being can feel had has have is remain was were will would")
@@ -44,9 +45,33 @@ pub fn repeats_in(words: [Token], lexicon: Lexicon) -> Repeats {
   options.push([Places()] + strays.map(at => List.filled(1, at)))
   choices = one_of_each(options) else return :too_many(hits)
   stays = staying_words(words, hits, keywords)
-  :versions(
-    choices.map(kept => places.filter(at => stays[at] or kept.has(at)).map(at => words[at]))
-  )
+  var versions = List<List<Token>>()
+  for chosen in choices {
+    is_kept = places.map(at => stays[at] or chosen.has(at))
+    kept = places.filter(at => is_kept[at])
+    versions.push(kept.map(at => words[at]))
+
+    marks = enclosing_marks(kept, words)
+    if not marks.is_empty() {
+      versions.push(kept.filter(at => not marks.has(at)).map(at => words[at]))
+    }
+  }
+
+  :versions(versions)
+}
+
+// A repeat may have brought commas or brackets with it, as in "as opposed, SQL, to". A lone comma
+// is more likely a list's, and without it "to design, learn and adapt" would be a hope to learn.
+fn enclosing_marks(kept: Places, words: [Token]) -> Places {
+  var marks = Places()
+  for n in 1..kept.size {
+    (before, after) = (kept[n - 1], kept[n])
+    if before + 1 < after and words[before].text is "," | "(" and words[after].text is "," | ")" {
+      marks.extend([before, after])
+    }
+  }
+
+  marks
 }
 
 // Where a skill's own words are, which leaves out the "three" of "managed three projects".
@@ -66,7 +91,7 @@ fn is_stray(at: Int, words: [Token], named: Set<Int>) -> Bool {
 fn one_of_each(groups: [List<Places>]) -> List<Places>? {
   var choices: List<Places> = [[]]
   for group in groups {
-    if choices.size * group.size > most_versions { return none }
+    if choices.size * group.size > most_choices { return none }
     choices = choices.flat_map(chosen => group.map(places => chosen + places))
   }
 
@@ -81,14 +106,11 @@ fn staying_words(words: [Token], hits: [Hit], keywords: Set<Text>) -> List<Bool>
   List.filled_by(words.size, at => {
     if not keywords.has(words[at].stem) { return true }
     skill_ids = hits.filter(hit => hit.first <= at <= hit.last).map(hit => hit.skill_id)
-    is_own_deed(
-      at,
-      words,
-      hits.first_where(hit => hit.first > at and skill_ids.has(hit.skill_id))?.first,
-    )
+    next = hits.first_where(hit => hit.first > at and skill_ids.has(hit.skill_id))?.first
+    asked = theirs.first_where(hit => skill_ids.has(hit.skill_id))?.first
+    is_own_deed(at, words, next)
       or says_what_is_denied(at, words, denied)
-      or (theirs.first_where(hit => skill_ids.has(hit.skill_id)) is some(asked)
-        and answers_employer(at, words, asked.first))
+      or (asked is some(place) and answers_employer(at, words, place))
       or is_counted(at, words)
       or is_described(at, words, keywords)
   })
@@ -121,7 +143,10 @@ fn says_what_is_denied(at: Int, words: [Token], denied: [Bool]) -> Bool {
 // As in "You ask for SQL, and I know SQL", or in "I'd bring my SQL skills to your SQL team".
 fn answers_employer(at: Int, words: [Token], their_mention: Int) -> Bool {
   if is_about_employer(words, at) { return false }
-  pause = words[at..].find_where(word => word.kind == :mark or word.text is "and" | "but" | "that")
+  has_spoken = speakers.speaks_of_herself(words[..at])
+  pause = words[at..].find_where(
+    word => joining_words.has(word.text) or (word.text == "i" and has_spoken)
+  )
   their_mention < at
     or (pause is some(size) and not is_about_employer(words, at + size))
     or words[..at].any(word => word.text == "my")

@@ -128,6 +128,25 @@ test "wherever a repeat goes in a sentence, no skill gains by it" {
   }
 }
 
+test "no skill gains by a repeat that's set off by commas or brackets" {
+  sentence = weak_sentences.lines()[each(0..weak_sentences.lines().size)]
+  before = standings(sentence)
+  var tries = List<Text>()
+  for echo in echoes_in(sentence) {
+    for at in 0..=sentence.words().list().size {
+      // Any mark inside a skill's name makes it two words that name nothing.
+      if standings(with_echo(sentence, at, ",")).count(it => it == :absent)
+          > before.count(it => it == :absent) {
+        continue
+      }
+
+      for aside in [", {echo},", "({echo})"] { tries.push(with_echo(sentence, at, aside)) }
+    }
+  }
+
+  expect tries.filter(tried => is_improved(before, standings(tried))) == []
+}
+
 test "no skill gains by any number of repeats, scattered through a sentence" (
   pick: u8,
   repeats: List<(u8, u8)>,
@@ -174,6 +193,9 @@ test verdicts {
   "I cut costs by 30% with SQL like your SQL team."               => "SQL evidenced"
   "I would bring my SQL skills to your SQL team."                 => "SQL claimed"
   "I have SQL experience that suits your SQL team."               => "SQL claimed"
+  "I used SQL and Kafka, but I am no Kafka expert."               => "SQL claimed, Kafka denied"
+  "I like to design, learn and adapt, and I designed 30 screens." => "design evidenced"
+  "Since I know SQL, I admire your SQL platform."                 => "SQL claimed"
   "Of SQL and Kafka, I know SQL, not Kafka."                      => "SQL claimed, Kafka denied"
   "I haven't used Kafka, but I know SQL and hope to learn Kafka." => "SQL claimed, Kafka denied"
 }
