@@ -159,3 +159,12 @@ test "a posting in paragraphs keeps both halves of an and" {
   expect shown(text, "I taught 90 students in my classroom.")
     == "teaching license and classroom: Left out, Evidenced. Score: 0"
 }
+
+test "an and still needs both when the posting says how much of a skill it wants" {
+  text = each(
+    "- SQL (3 years) and Kafka",
+    "- SQL (advanced), Kafka (basic)",
+    "- At least one year of SQL and Kafka",
+  )
+  expect shown(text, sql_letter) == "SQL and Kafka: Evidenced, Left out. Score: 0"
+}
