@@ -84,6 +84,34 @@ test "any one option meets a choice, however it's worded" {
   expect is_met(text, has) == has.has(true)
 }
 
+// Ways to say how much of the skill X is wanted.
+const measures: List<Text> = [
+  "X",
+  "X (3+ years)",
+  "X (advanced)",
+  "X (2 or more years, hands-on)",
+  "X (written and verbal)",
+  "at least one year of X",
+  "one or more years of X",
+  "2 or 3 years of X",
+  "5 plus years of X",
+  "6 months or more of X",
+]
+
+test "how much of each skill is wanted never changes what joins them" (
+  first: u8,
+  middle: List<u8>,
+  last: u8,
+) {
+  word = each(" and ", " or ")
+  picks = [first] + middle + [last]
+  names = List.filled_by(picks.size, n => "Tool{n}")
+  items =
+    List.filled_by(picks.size, n => measures[Int(picks[n]) % measures.size].replace("X", names[n]))
+  text = "{items[..items.size - 1].join(", ")}{word}{items[items.size - 1]}"
+  expect (text, grouped(text)) == (text, names.join(word))
+}
+
 fn is_met(text: Str, has: [Bool]) -> Bool {
   need = group(phrases.find_phrases(tokenize(text), text)) else panic("the list has no skills")
   said = List.filled_by(has.size, n => Finding {
