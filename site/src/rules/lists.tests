@@ -75,6 +75,7 @@ test "any one option meets a choice, however it's worded" {
     "One of Tool0, Tool1 and Tool2",
     "Any of Tool0, Tool1, and Tool2",
     "At least one of Tool0, Tool1, Tool2",
+    "One or more languages: Tool0, Tool1, Tool2",
     "Tool0/Tool1/Tool2",
     "Tool0, Tool1, Tool2 or similar",
     "Tool0 such as Tool1 or Tool2",

@@ -38,7 +38,7 @@ pub fn find_phrases(words: [Token], text: Str) -> List<Phrase> {
     if start < end {
       span = Span { start: words[start].span.start, end: words[end - 1].span.end }
       skill = Skill { id: skill_id(words[start..end]), label: span.text_in(text) }
-      gap = words[gap_start..start]
+      gap = without_measures(words[gap_start..start])
       ends_options = text_at(words, end) == ")" or open_end_size(words[end..]) > 0
       phrases.push(Phrase {
         skill,
@@ -108,6 +108,32 @@ fn lead_in_size(run: [Token]) -> Int {
     0
   }
 }
+
+// The bracket of "(advanced)" opens no examples, and "one or more years" offers no choice.
+fn without_measures(gap: [Token]) -> List<Token> {
+  var kept = List<Token>(), at = 0
+  while at < gap.size {
+    size = measure_size(gap, at) else 0
+    if size == 0 { kept.push(gap[at]) }
+    at += max(size, 1)
+  }
+
+  kept
+}
+
+// This leaves the "years" of "3 or more years", which marks a pause.
+fn measure_size(gap: [Token], at: Int) -> Int? {
+  (first, rest) = (gap[at], gap[at..])
+  if first.text == "(" { return 1 + try rest.find_where(word => word.text == ")") }
+  if at > 0 and is_time(gap[at - 1]) and first.text == "or" and text_at(rest, 1) == "more" {
+    return 2
+  }
+
+  is_count = first.kind == :number or first.text is "one" | "two" | "three" | "four" | "five"
+  if is_count { try rest.first_items(4).find_where(is_time) } else { none }
+}
+
+fn is_time(word: Token) -> Bool { word.text is "months" | "year" | "years" | "yrs" }
 
 fn opening_of(gap: [Token]) -> Opening {
   if has_phrase(gap, posting_words.choice_cues) { return :choice }
