@@ -168,3 +168,8 @@ test "an and still needs both when the posting says how much of a skill it wants
   )
   expect shown(text, sql_letter) == "SQL and Kafka: Evidenced, Left out. Score: 0"
 }
+
+test "either skill satisfies an or that comes after a semicolon or on another line" {
+  text = each("- SQL; or 4 years of Kafka", "- SQL\nOR\n- Kafka", "- SQL, or\n- Kafka")
+  expect shown(text, sql_letter) == "SQL or Kafka: Evidenced, Left out. Score: 100"
+}
