@@ -73,6 +73,32 @@ test "the bullets under one of the following are a single choice" {
   expect asked("Requirements\n- Git\nIdeally one of these:\n- Go\n- Rust") == ["Git", "Go or Rust?"]
 }
 
+// How a series may be laid out: its start, what parts its items, and what comes before the last.
+const layouts: List<(Text, Text, Text)> = [
+  ("- ", "; ", "; WORD "),
+  ("- ", "; ", "; WORD 3 years of "),
+  ("You must know ", "; ", "; WORD "),
+  ("- ", ". WORD ", ". WORD "),
+  ("- ", ",\n- ", ", WORD\n- "),
+  ("1. ", ";\n2. ", "; WORD\n3. "),
+  ("- ", " WORD\n- ", " skills WORD\n- "),
+  ("- ", "\n- WORD ", "\n- WORD "),
+  ("- ", "\nWORD\n- ", "\n\nWORD\n\n- "),
+  ("", "\nWORD\n", "\nWORD\n"),
+]
+
+test "however a series is laid out, an or is one need, and an and offers no choice" {
+  ((start, between, last), word) = (each(layouts), each("or", "OR", "and/or", "and", "AND"))
+  names = List.filled_by(each(2, 3, 5), n => "Tool{n}")
+  series = "{start}{names[..names.size - 1].join(between)}{last}{names[names.size - 1]}"
+  found = asked("Requirements\nGit\n\n{series.replace("WORD", word)}\n- R")
+  joiner = if word is "and" | "AND" { " and " } else { " or " }
+  expect found.join(" and ") == "Git and {names.join(joiner)} and R"
+}
+
+expect asked("- CPA; or equivalent experience\n- SQL") == ["CPA", "SQL"]
+expect asked("- Git;\n- CPA; or CMA;\n- SQL") == ["Git", "CPA or CMA", "SQL"]
+
 test "a subheading or a wrapped line doesn't end a list" {
   expect asked("Requirements\n- Python\n  or Go\nPeople\n- Mentoring\nOur Values\n- Kindness")
     == ["Python or Go", "Mentoring"]
