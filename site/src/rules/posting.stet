@@ -2,6 +2,7 @@
 import ../text/sentences
 import ../text/spans { Span }
 import ../text/tokens { Token, tokenize }
+import ./alternatives
 import ./headings { Section }
 import ./lists
 import ./needs { Requirement }
@@ -27,7 +28,7 @@ pub fn read_posting(text: Str) -> List<Ask> {
   }
 
   if asks.is_empty() { asks = read_as(text, :after(:aside)) }
-  without_repeats(asks)
+  without_repeats(alternatives.joined(text, asks))
 }
 
 fn requires_nothing(asks: [Ask]) -> Bool { asks.all(ask => ask.requirement.priority == :preferred) }
@@ -123,16 +124,8 @@ fn read_choice(text: Str, lead: Span, options: [Span], section: Section) -> List
   lead_words = tokenize(lead.text_in(text))
   priority = priorities.wishes(lead_words, section).first()?.priority else return []
   asks = options.flat_map(option => read_passage(text, option, :wants(priority)))
-  var need = (asks.first() else return []).requirement.need
-  for ask in asks[1..] { need = :either(need, ask.requirement.need) }
-  sentence = Span { start: lead.start, end: options[options.size - 1].end }
-  [
-    Ask {
-      requirement: Requirement { need, priority },
-      sentence,
-      places: asks.flat_map(ask => ask.places),
-    },
-  ]
+  if asks.is_empty() { return [] }
+  [alternatives.any_of(asks, Span { start: lead.start, end: options[options.size - 1].end })]
 }
 
 fn heading_of(words: [Token], is_set_off: Bool, above: Section) -> Section? {

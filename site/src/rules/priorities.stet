@@ -86,7 +86,7 @@ fn clauses(sentence: [Token]) -> List<[Token]> {
   var found = List<[Token]>(), start = 0
   for at in 1..sentence.size {
     if sentence[at].text != ";" { continue }
-    if text_at(sentence, at + 1) == "and" { return [sentence] }
+    if text_at(sentence, at + 1) is "and" | "or" | "and/or" { return [sentence] }
     found.push(sentence[start..at])
     start = at
   }
