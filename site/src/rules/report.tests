@@ -173,3 +173,10 @@ test "either skill satisfies an or that comes after a semicolon or on another li
   text = each("- SQL; or 4 years of Kafka", "- SQL\nOR\n- Kafka", "- SQL, or\n- Kafka")
   expect shown(text, sql_letter) == "SQL or Kafka: Evidenced, Left out. Score: 100"
 }
+
+test "a posting's own brackets group its list" {
+  expect shown("- SQL or (Kafka and Flink)", sql_letter)
+    == "SQL or (Kafka and Flink): Evidenced, Left out, Left out. Score: 100"
+  expect shown("- (Kafka and Flink) or SQL", sql_letter)
+    == "(Kafka and Flink) or SQL: Left out, Left out, Evidenced. Score: 100"
+}
