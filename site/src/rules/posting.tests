@@ -99,6 +99,23 @@ test "however a series is laid out, an or is one need, and an and offers no choi
 expect asked("- CPA; or equivalent experience\n- SQL") == ["CPA", "SQL"]
 expect asked("- Git;\n- CPA; or CMA;\n- SQL") == ["Git", "CPA or CMA", "SQL"]
 
+test "a need that's written with brackets reads back as itself, however its words are spelled" (
+  first: u8,
+  second: u8,
+  rest: List<u8>,
+) {
+  (outer, inner) = each((" or ", " and "), (" and ", " or "))
+  var groups = List<Text>()
+  for n, pick in [first, second] + rest {
+    names = List.filled_by(1 + Int(pick) % 3, k => "Tool{n}x{k}")
+    groups.push(if names is [only] { only } else { "({names.join(inner)})" })
+  }
+
+  wording = groups.join(outer)
+  (word_and, word_or) = each((" and ", " or "), (" & ", " and/or "), (" + ", " and / or "))
+  expect asked("- {wording.replace(" and ", word_and).replace(" or ", word_or)}") == [wording]
+}
+
 test "a subheading or a wrapped line doesn't end a list" {
   expect asked("Requirements\n- Python\n  or Go\nPeople\n- Mentoring\nOur Values\n- Kindness")
     == ["Python or Go", "Mentoring"]
