@@ -10,7 +10,7 @@ pub type Joint =
   | comma
   | slash
   | word(Conjunction)
-  // A conjunction that follows a comma, or that starts a phrase such as "or 4 years of".
+  // A conjunction beside a comma or a bracket, or one that starts a phrase such as "or 4 years of".
   | pause(Conjunction)
   // Any other words, such as the "in" of "dashboards in Tableau".
   | link
@@ -150,14 +150,14 @@ fn joint_of(gap: [Token]) -> Joint {
     else find_phrase(gap, posting_words.example_cues)
     else gap.size
   words = gap[open_end_size(gap[..cue])..cue]
-  conjunction = words.filter_map(conjunction_of).first() else {
+  conjunction = first_conjunction(words) else {
     is_list = words.first()?.text == ","
       and cue == gap.size
       and not words.any(word => word.text == "including")
     return if is_list { :comma } else { :link }
   }
 
-  is_pause = words.any(word => word.text is "," | "years" | ")")
+  is_pause = words.any(word => word.text is "," | "years" | ")") or text_at(gap, cue) == "("
   if is_pause { :pause(conjunction) } else { :word(conjunction) }
 }
 
@@ -168,10 +168,14 @@ fn open_end_size(gap: [Token]) -> Int {
   if is_open or gap[at].text == "etc" { at + 1 } else { 0 }
 }
 
-fn conjunction_of(word: Token) -> Conjunction? {
-  match word.text {
-    "or" | "and/or" | "/" => :any
-    "and" | "&" | "plus" | "well" => :all
-    else => none
+fn first_conjunction(words: [Token]) -> Conjunction? {
+  for at, word in words {
+    match word.text {
+      "or" | "and/or" | "/" => return :any
+      "and" | "&" | "+" | "plus" | "well" if text_at(words, at + 1) != "/" => return :all
+      else => {}
+    }
   }
+
+  none
 }

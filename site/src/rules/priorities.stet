@@ -111,16 +111,20 @@ fn parts(sentence: [Token]) -> List<[Token]> {
 }
 
 fn starts_part(before: [Token], rest: [Token]) -> Bool {
-  if text_at(before, 0) == "(" { return before.last()?.text == ")" }
+  if opens_with_preference(before) { return before.last()?.text == ")" }
   match rest[0].text {
     ";" | "preferably" | "ideally" => true
-    "(" => {
-      inside = rest[..rest.find_where(word => word.text == ")") else rest.size]
-      has_phrase(inside, preferred_cues) and phrases.names_a_skill(inside)
-    }
+    "(" => opens_with_preference(rest)
     "," | "and" | "but" | "while" | "though" => ends_with_cue(before) and has_cue(rest)
     else => false
   }
+}
+
+// Whether the words start with a bracket such as "(Postgres preferred)".
+fn opens_with_preference(words: [Token]) -> Bool {
+  if text_at(words, 0) != "(" { return false }
+  inside = words[..words.find_where(word => word.text == ")") else words.size]
+  has_phrase(inside, preferred_cues) and phrases.names_a_skill(inside)
 }
 
 // In "a degree, ideally in law, and SQL", the SQL is as firmly asked for as the degree.

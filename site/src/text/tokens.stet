@@ -10,7 +10,7 @@ pub type Kind = word | number | mark
 // "no" is never taken for the word "no".
 pub data Token { kind: Kind, text: Text, stem: Text, span: Span, is_capitalized: Bool }
 
-const marks = ",;:()/&?—–-"
+const marks = ",;:()/&+?—–-"
 
 // A slash usually means "or", but it's part of these names.
 const slashed_names: List<Text> = ["a/b", "and/or", "ci/cd", "i/o", "pl/sql", "tcp/ip", "24/7"]
