@@ -180,3 +180,10 @@ test "a posting's own brackets group its list" {
   expect shown("- (Kafka and Flink) or SQL", sql_letter)
     == "(Kafka and Flink) or SQL: Left out, Left out, Evidenced. Score: 100"
 }
+
+test "a required skill stays required beside one that's preferred or waived" {
+  expect shown("You must know SQL, and Kafka is a plus.", sql_letter)
+    == "SQL: Evidenced. Kafka?: Left out. Score: 66"
+  text = each("- SQL, but Kafka is not required", "- No less than 3 years of SQL")
+  expect shown(text, sql_letter) == "SQL: Evidenced. Score: 100"
+}
