@@ -67,6 +67,38 @@ test "one sentence can hold both priorities" {
   expect asked("SQL: 2 years (Required)\nR: 1 year (Preferred)") == ["SQL", "R?"]
 }
 
+test "what's said of a second skill never changes how firmly the first is asked for" {
+  (first, needs) = each(
+    ("SQL is required", "SQL"),
+    ("You must know SQL", "SQL"),
+    ("Must have SQL, Git, and R", "SQL and Git and R"),
+    ("No fewer than 3 years of SQL or R", "SQL or R"),
+    ("Bachelor's degree", "Bachelor's"),
+  )
+  joint = each(", ", ", and ", ", with ", ", but ", " but ", ", although ", "; ", " — ", ". ")
+  (second, more) = each(
+    ("Kafka is a plus", ", Kafka?"),
+    ("Kafka preferred", ", Kafka?"),
+    ("Kafka is helpful but not required", ", Kafka?"),
+    ("Kafka is not required", ""),
+    ("no Kafka experience needed", ""),
+  )
+  text = "Requirements\n- {first}{joint}{second}"
+  expect (text, asked(text).join(", ")) == (text, needs + more)
+}
+
+expect asked("- SQL is required but Go is not") == ["SQL"]
+
+test "a cue at the end of a list is for all of it" {
+  (list, needs) = each(
+    ("A degree in math, physics, or law", "math or physics or law?"),
+    ("2 years of Java, Go, and Rust", "Java and Go and Rust?"),
+    ("2 years of Java, Go, Rust", "Java and Go and Rust?"),
+    ("Docker, Helm", "Docker and Helm?"),
+  )
+  expect asked("- SQL\n- {list} preferred") == ["SQL", needs]
+}
+
 test "the bullets under one of the following are a single choice" {
   expect asked("- At least one of the following:\n  - Terraform\n  - Pulumi\n- Git")
     == ["Terraform or Pulumi", "Git"]
