@@ -87,6 +87,7 @@ test "what's said of a second skill never changes how firmly the first is asked 
   expect (text, asked(text).join(", ")) == (text, needs + more)
 }
 
+expect asked("You must know SQL, and Go or R is a plus.") == ["SQL", "Go or R?"]
 expect asked("- SQL is required but Go is not") == ["SQL"]
 
 test "a cue at the end of a list is for all of it" {

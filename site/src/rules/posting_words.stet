@@ -2,11 +2,11 @@
 import ../text/word_lists { phrase_list, word_set }
 
 pub const little = word_set("""
-  a about across all also am among an and and/or another any are around as at be been being between
-  both but by can could do does each either for from had has have how i if in into is it its may
-  more most must my no not of on one or other others our out over per should so some than that the
-  their them then these they this those through to two under up us via we well what when where which
-  while who will with within without would you your
+  a about across all also although am among an and and/or another any are around as at be been being
+  between both but by can could do does each either for from had has have how i if in into is it its
+  may more most must my no not of on one or other others our out over per should so some than that
+  the their them then these they this those though through to two under up us via we well what when
+  where which while who will with within without would you your
   """)
 
 // Words that surround a skill without naming one.
@@ -35,7 +35,7 @@ pub const padding_phrases = phrase_list("""
   track record, best practices, at scale, in production, quantitative field, technical field,
   technical and non-technical, to join, our team, is welcome, are welcome, part of, care about,
   care deeply, junior engineers, other engineers, junior staff, team members, along with,
-  together with, in addition to
+  together with, in addition to, no less than, no fewer than
   """)
 
 // These name a skill, although some of their words are little or are padding.

@@ -1,6 +1,6 @@
 // Finds the parts of a posting's sentence that ask for something, and how firmly each asks.
 import ../text/tokens { Token, find_phrase, has_phrase, text_at }
-import ../text/word_lists { phrase_list }
+import ../text/word_lists { phrase_list, word_set }
 import ./headings { Section }
 import ./needs { Priority }
 import ./phrases
@@ -14,10 +14,13 @@ const preferred_cues = phrase_list("""
   helpful, beneficial, optional, we prefer, would be great, would be nice
   """)
 const required_cues = phrase_list("required, is essential, are essential, mandatory, a must")
+const demands = phrase_list("must, requires, we require, you need, you will need, degree, diploma, years")
 
 const waivers = phrase_list(
   "not required, not need, not necessary, not needed, not essential, no need, not expect, not require"
 )
+
+const contrasts = word_set("although but though while – —")
 
 // No letter could show evidence for these.
 const formalities = phrase_list("""
@@ -66,7 +69,16 @@ fn wishes_in(clause: [Token], section: Section) -> List<Wish> {
   found
 }
 
-fn is_waived(part: [Token]) -> Bool { text_at(part, 0) == "no" or has_phrase(part, waivers) }
+fn is_waived(part: [Token]) -> Bool {
+  start = part.find_where(word => not is_joiner(word)) else return false
+  (part[start].text == "no" and text_at(part, start + 1) is not ("fewer" | "less"))
+    or part.last()?.text == "not"
+    or has_phrase(part, waivers)
+}
+
+fn is_joiner(word: Token) -> Bool {
+  word.kind == :mark or word.text is "and" | "with" or contrasts.has(word.text)
+}
 
 // The license in "a license and a background check" is still asked for.
 fn around_formalities(words: [Token]) -> List<[Token]> {
@@ -115,10 +127,33 @@ fn starts_part(before: [Token], rest: [Token]) -> Bool {
   match rest[0].text {
     ";" | "preferably" | "ideally" => true
     "(" => opens_with_preference(rest)
-    "," | "and" | "but" | "while" | "though" => ends_with_cue(before) and has_cue(rest)
-    else => false
+    "and" => ends_with_cue(before) and has_own_priority(rest)
+    "," => (ends_with_cue(before) or ends_demand(before, rest)) and has_own_priority(rest)
+    else => contrasts.has(rest[0].text)
+      and phrases.names_a_skill(before)
+      and has_own_priority(rest)
   }
 }
+
+fn has_own_priority(words: [Token]) -> Bool {
+  (has_cue(words) or is_waived(words)) and phrases.names_a_skill(words)
+}
+
+// The comma of "2 years of SQL, Go preferred" ends a demand. Those of "2 years of SQL, R, and Go
+// preferred" are a list's.
+fn ends_demand(before: [Token], rest: [Token]) -> Bool {
+  list_goes_on = rest[1..].any(
+    word => word.text == "," or (text_at(rest, 1) != "and" and is_conjunction(word))
+  )
+  is_list_open = before.find_last_where(word => word.text == ",") is some(comma)
+    and not before[comma..].any(is_conjunction)
+  not list_goes_on
+    and not is_list_open
+    and has_phrase(before, demands)
+    and not has_phrase(before, preferred_cues)
+}
+
+fn is_conjunction(word: Token) -> Bool { word.text is "and" | "and/or" | "or" | "&" }
 
 // Whether the words start with a bracket such as "(Postgres preferred)".
 fn opens_with_preference(words: [Token]) -> Bool {
