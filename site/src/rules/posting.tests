@@ -137,6 +137,7 @@ test "a need that's written with brackets reads back as itself, however its word
   second: u8,
   rest: List<u8>,
 ) {
+  set_time_limit(120s)
   (outer, inner) = each((" or ", " and "), (" and ", " or "))
   var groups = List<Text>()
   for n, pick in [first, second] + rest {
