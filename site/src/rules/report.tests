@@ -187,3 +187,8 @@ test "a required skill stays required beside one that's preferred or waived" {
   text = each("- SQL, but Kafka is not required", "- No less than 3 years of SQL")
   expect shown(text, sql_letter) == "SQL: Evidenced. Score: 100"
 }
+
+test "a list's letters aren't skills" {
+  text = each("Requirements\no SQL\no Kafka", "Requirements\na) SQL\nb) Kafka")
+  expect shown(text, sql_letter) == "SQL: Evidenced. Kafka: Left out. Score: 50"
+}

@@ -51,3 +51,9 @@ test "a tie goes to the line with more points, then more skills, and then to the
   expect quotes("- SQL\n- Docker and Kafka", "") == [later, earlier]
   expect quotes("- Docker\n- SQL", "") == [earlier, later]
 }
+
+test "a quote leaves out the bullet that a word processor gave it" {
+  resume = "{each("➢ ", "o\t", "1.\t", "b) ")}Wrote SQL that saved $5k"
+  expect quotable_lines(resume, Lexicon([], [])).map(line => "{line.span.text_in(resume)}")
+    == ["Wrote SQL that saved $5k"]
+}
