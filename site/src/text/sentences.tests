@@ -15,6 +15,15 @@ expect split("• SQL\r\n  - R\n2) Go\n3 years of C\n## Perks\n-", layout: :list
 
 expect split("• 2) Go\n1. - R", layout: :list) == ["Go", "R"]
 
+test "an item is just its words, whatever marks it and whatever space follows the mark" {
+  symbols = "- * • ◦ ▪ ➢ ➤ ► ▶ → ❖ ◆ ♦ □ ☐ o".words().list().map(symbol => "{symbol}")
+  counters = ["1", "12", "a", "c"].flat_map(count => ["{count}.", "{count})", "({count})"].list())
+  margin = "{each("", "  ", "\t")}{each(symbols + counters)}{each(" ", "\t", "\u{a0} ")}"
+  expect split("{margin}Led 3\n{margin}SQL", layout: each(Layout.all)) == ["Led 3", "SQL"]
+}
+
+expect split("a team\n1.5M users\nR. Go", layout: :list) == ["a team", "1.5M users", "R.", "Go"]
+
 test "the no-break spaces of a pasted web page are spaces" {
   expect split("1. \u{a0}").is_empty()
   expect split("I use R.\u{a0}Go too.") == ["I use R.", "Go too."]
