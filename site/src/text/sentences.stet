@@ -5,7 +5,7 @@ import ./word_lists { word_set }
 // In prose, a long line runs on into the next. In a list, a capital letter starts a new item.
 pub type Layout = prose | list
 
-const bullets = "-*•·▪◦‣●○■–—>#✓✔"
+const bullets = "-*•·▪◦‣●○■–—>#✓✔➢➤►▶→❖◆♦□☐"
 
 const no_break_space: Char = '\u{a0}'
 
@@ -57,11 +57,20 @@ fn without_bullet(line: Str) -> Str {
 fn without_marker(line: Str) -> Str {
   var rest = line
   if rest.next_char() is some(first) and is_bullet(first) { return line[bullet_size(line)..] }
-  (number, after) = line.cut(' ')
-  is_numbered = number.size <= 3
-    and number.trim_suffix(")").trim_suffix(".").parse_digits(10) is not none
-    and number.parse_digits(10) is none
-  if is_numbered { (after else "").trim_start() } else { line }
+  var size = 0
+  for c in line.chars {
+    if is_gap(c) { break }
+    size += c.utf8_size()
+  }
+
+  if is_counter(line[..size]) { line[size + bullet_size(line[size..])..] } else { line }
+}
+
+// As in "2.", "b)" and "(3)". An "o" is what's pasted for a hollow bullet.
+fn is_counter(word: Str) -> Bool {
+  count =
+    (word.strip_suffix(")") else word.strip_suffix(".") else return word == "o").trim_prefix("(")
+  count.bytes is ['a'..='z'] or (count.size <= 2 and count.parse_digits(10) is not none)
 }
 
 // A word processor's bullets are often private characters from a symbol font.
