@@ -192,3 +192,18 @@ test "a list's letters aren't skills" {
   text = each("Requirements\no SQL\no Kafka", "Requirements\na) SQL\nb) Kafka")
   expect shown(text, sql_letter) == "SQL: Evidenced. Kafka: Left out. Score: 50"
 }
+
+test "a numbered heading is a heading" {
+  expect shown(
+    "1. Requirements\n- SQL\n2. Nice to have\n- Kafka\n3. Benefits\n- Dental",
+    sql_letter,
+  ) == "SQL: Evidenced. Kafka?: Left out. Score: 66"
+}
+
+test "essential duties aren't requirements, and a need that starts with about isn't a heading" {
+  text = each(
+    "Essential Duties and Responsibilities\n- Answer phones\nQualifications\n- SQL",
+    "Requirements\nAbout 3 years of SQL",
+  )
+  expect shown(text, sql_letter) == "SQL: Evidenced. Score: 100"
+}
