@@ -245,6 +245,29 @@ test "no run of parts that ask nothing changes the checklist" (
   expect asked(copied(parts.join("\n\n"), has_bullets)).join(", ") == core.needs
 }
 
+test "however its headings are marked, each line of a posting stays in its section" {
+  style = each("X", "X:", "## X", "**X**", "*X*", "***X***", "1. X", "a) X", "■ X", "► X", "- X:")
+  bullet = each("  - ", "• ", "")
+  duties = each("Responsibilities", "Essential Duties", "Essential Job Functions")
+  sections: List<(Text, Text, Text)> = [
+    (duties, "Answer phones", "File reports"),
+    ("Requirements", "About 3 years of SQL", "Git"),
+    ("Nice to have", "Go", "R"),
+    ("Benefits", "Dental", "Lunch"),
+  ]
+  text = sections
+    .map(((title, one, two)) => "{style.replace("X", title)}\n{bullet}{one}\n{bullet}{two}")
+    .join(each("\n", "\n\n"))
+  expect (text, asked(text).join(", ")) == (text, "SQL, Git, Go?, R?")
+}
+
+test "a heading inside a list holds only for the lines under it" {
+  expect asked("- SQL\n- Preferred:\n  - Go\n- Git") == ["SQL", "Git", "Go?"]
+  expect asked("Preferred\n- Skills:\n  - Go\n- R") == ["Go?", "R?"]
+  expect asked("Skills\n- SQL\n- Compensation\nNice to have\n- Go")
+    == ["SQL", "Compensation", "Go?"]
+}
+
 test "a need isn't lost for looking like a heading" {
   need = each(
     "Schedule management",
