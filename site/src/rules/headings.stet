@@ -32,6 +32,10 @@ const duties = phrase_list(
   "responsibilities, duties, you will do, you will be doing, role, job, overview, summary"
 )
 
+const essential_duties = phrase_list(
+  "essential duties, essential functions, essential responsibilities, essential job"
+)
+
 const asides = phrase_list("""
   benefits, perks, offer, offers, compensation, salary, pay, to apply, equal opportunity, location,
   rewards, you get, you will get, you receive, you will receive, you will gain, you will enjoy,
@@ -82,10 +86,10 @@ const group_names = word_set("frameworks languages platforms stack technologies 
 const heading_words = word_set("""
   abilities additional apart apply attributes benefits better brownie certifications compensation
   competencies credit criteria crowd description doing duties education employer equal essentials
-  even expect extra fit give gives haves help job key location look make makes might must-have
-  must-haves nice-to-haves offer opportunity overview pay perks pluses profile qualifications range
-  requirements responsibilities salary set sets stand standout succeed summary table takes technical
-  things ways yourself
+  even expect extra fit functions give gives haves help job key location look make makes might
+  must-have must-haves nice-to-haves offer opportunity overview pay perks pluses profile
+  qualifications range requirements responsibilities salary set sets stand standout succeed summary
+  table takes technical things ways yourself
   """)
 
 // It's none unless the words could only be a heading, so "SQL preferred" isn't one.
@@ -118,7 +122,8 @@ pub fn section_named(words: [Token], is_set_off: Bool) -> Section? {
     return section
   }
 
-  if words.size > 6 { return none }
+  // "About 3 years of SQL" isn't about the company.
+  if words.size > 6 or words.any(word => word.text is "year" | "years") { return none }
   if phrase_at(words, 0, aside_openers) is not none { return :aside }
   if phrase_at(words, 0, company_openers) is not none { :company } else { none }
 }
@@ -126,6 +131,15 @@ pub fn section_named(words: [Token], is_set_off: Bool) -> Section? {
 // A benefit can go by the same name as a heading, as a bonus does.
 pub fn may_be_perk(words: [Token]) -> Bool {
   words.any(word => perk_names.has(word.text)) and not has_asking_word(words)
+}
+
+// These say what kind of thing follows, and not whether it's required.
+pub fn is_subheading(words: [Token]) -> Bool {
+  words.all(
+    word => word.kind == :mark
+      or perk_names.has(word.text)
+      or word.text is "and" | "certification" | "experience" | "license" | "skills" | "technical"
+  )
 }
 
 fn has_asking_word(words: [Token]) -> Bool { words.any(word => asking_words.has(word.text)) }
@@ -139,6 +153,7 @@ pub fn may_name_group(words: [Token]) -> Bool {
 pub fn section_hinted(words: [Token]) -> Section? {
   if has_phrase(words, asides) { return :aside }
   if has_phrase(words, preferred) { return :wants(:preferred) }
+  if has_phrase(words, essential_duties) and not has_asking_word(words) { return :prose }
   if has_phrase(words, required) { return :wants(:required) }
   if has_phrase(words, duties) { :prose } else { none }
 }

@@ -18,6 +18,9 @@ pub data Place { skill_id: Text, span: Span }
 // Where to look for needs that have no heading of their own.
 type Guess = in_prose_and_bullets | after(Section) | on_every_line
 
+// A heading with a bullet holds until the next line with that bullet, where this section goes on.
+data Outer { bullet: Text, heading: Section? }
+
 pub fn read_posting(text: Str) -> List<Ask> {
   var asks = read_as(text, :in_prose_and_bullets)
   if requires_nothing(asks) { asks = read_as(text, :after(:company)) }
@@ -42,7 +45,13 @@ fn read_as(text: Str, guess: Guess) -> List<Ask> {
   passages = sentences.passages(text, :list)
   first_section = if guess == :on_every_line { Section.wants(:required) } else { :prose }
   var asks = List<Ask>(), heading: Section? = none, has_items = false, has_lines = false, at = 0
+  var outer: Outer? = none
   while passages.get(at) is some(passage) {
+    if outer is some(list) and list.bullet == bullet_of(text, passage) {
+      (heading, outer) = (list.heading, none)
+    }
+
+    subsection = bulleted_heading(text, passages, at)
     options = passages[at + 1..].first_items(option_count(text, passages[at..]))
     opens_group = has_lines and follows_gap(text, passage)
     is_set_off = is_set_off_as_heading(text, passages[at..], opens_group)
@@ -60,11 +69,14 @@ fn read_as(text: Str, guess: Guess) -> List<Ask> {
     if not options.is_empty() {
       asks.append(read_choice(text, passage, options, list_section))
       has_items = true
+    } else if subsection is not none {
+      outer = Outer { bullet: bullet_of(text, passage), heading }
+      (heading, has_items, has_lines) = (subsection, false, false)
     } else if is_item {
       asks.append(read_passage(text, passage, list_section))
       has_items = true
     } else if heading_of(words, is_set_off, list_section) is some(next) {
-      (heading, has_items, has_lines) = (some(next), false, false)
+      (heading, outer, has_items, has_lines) = (some(next), none, false, false)
     } else if not (is_set_off and opens_group and headings.may_name_group(words)) {
       // Once a section has had bullets, a line without one is just a remark.
       listed = heading else first_section
@@ -105,6 +117,31 @@ const numbering = ascii_set("0123456789.) ")
 fn has_bullet(text: Str, passage: Span) -> Bool {
   bullet = margin(text, passage).trim()
   not (bullet.is_empty() or bullet.starts_with("#") or bullet.trim_chars(numbering) == "**")
+}
+
+// What the items of one list share, which is their margin without its number or letter.
+fn bullet_of(text: Str, passage: Span) -> Text {
+  var bullet = ""
+  for c in margin(text, passage).chars {
+    if c is not ('0'..='9' | 'a'..='z') { bullet.push_char(c) }
+  }
+
+  bullet
+}
+
+// As "2. Benefits" is, if the lines around it aren't items of the same list.
+fn bulleted_heading(text: Str, passages: [Span], at: Int) -> Section? {
+  [passage, next, ..] = passages[at..] else return none
+  if not has_bullet(text, passage) or bullet_of(text, next) == bullet_of(text, passage) {
+    return none
+  }
+
+  words = tokenize(passage.text_in(text))
+  ends_list = (at > 0 and bullet_of(text, passages[at - 1]) == bullet_of(text, passage))
+    or (not has_bullet(text, next)
+      and headings.section_named(tokenize(next.text_in(text)), true) is not none)
+  if headings.is_subheading(words) or (ends_list and words.last()?.text != ":") { return none }
+  headings.section_named(words, false)
 }
 
 // If the first passage says "one of the following:", how many of the rest are its options.
