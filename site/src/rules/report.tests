@@ -207,3 +207,8 @@ test "essential duties aren't requirements, and a need that starts with about is
   )
   expect shown(text, sql_letter) == "SQL: Evidenced. Score: 100"
 }
+
+test "deep learning isn't just learning, nor user experience just users" {
+  expect shown("- deep learning\n- user experience", "I learned why 300 users left.")
+    == "deep learning: Left out. user experience: Left out. Score: 0"
+}
