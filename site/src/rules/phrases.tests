@@ -1,4 +1,5 @@
 import ../text/tokens { tokenize }
+import ./synonyms
 
 fn phrases_in(text: Str) -> List<Phrase> { find_phrases(tokenize(text), text) }
 
@@ -22,4 +23,13 @@ expect joints("experience with R or experience with Go") == [:word(:any)]
 
 test "two wordings of a skill have one id" {
   expect phrases_in("Mentoring")[0].skill.id == phrases_in("mentorship")[0].skill.id
+}
+
+test "every skill that the page knows by name is read whole from a posting" {
+  terms = synonyms.starter_groups().flat_map(group => group.terms)
+  cut = terms.filter(
+    term => phrases_in("Strong {term} skills").map(phrase => phrase.skill.id)
+      != [skill_id(tokenize(term))]
+  )
+  expect cut == []
 }
