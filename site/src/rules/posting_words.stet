@@ -44,7 +44,7 @@ pub const fixed_names = phrase_list("""
   social work, college degree, university degree, advanced degree, field service, food and beverage,
   health and safety, infrastructure as code, large language models, natural language processing,
   point of sale, profit and loss, research and development, ruby on rails, sign language,
-  microsoft office, microsoft teams
+  microsoft office, microsoft teams, deep learning, high availability, user experience
   """)
 
 // A number after one of these is part of the name, as in "ISO 9001".
