@@ -212,3 +212,11 @@ test "deep learning isn't just learning, nor user experience just users" {
   expect shown("- deep learning\n- user experience", "I learned why 300 users left.")
     == "deep learning: Left out. user experience: Left out. Score: 0"
 }
+
+test "text that's pasted from a PDF reads as it looks" {
+  expect shown("- Airflow", "I built 30 Air\u{fb02}ow jobs.") == "Airflow: Evidenced. Score: 100"
+  expect shown("- Kafka", each("I have ne\u{ad}ver used Kafka.", "I haven\u{2032}t used Kafka."))
+    == "Kafka: Denied. Score: 0"
+}
+
+expect shown("- C++17", "I wrote 30 services in C++.") == "C++: Evidenced. Score: 100"
