@@ -42,3 +42,24 @@ test "however apostrophes and hyphens fall, no token is empty" {
   text = "{each("", "a", "n", "a-", "ʼ")}{apostrophe}{each("", "m", "s", "t", "ll", "-s")}"
   expect tokenize(text).all(word => not word.text.is_empty())
 }
+
+test "however a text is typeset, it has the same words and stems" (picks: List<u8>) {
+  plain = "I haven't had hands-on staff offices, workflow, waffle, finance or café work, never"
+  swaps = [
+    ("ffi", "\u{fb03}"), ("ffl", "\u{fb04}"), ("ff", "\u{fb00}"), ("fi", "\u{fb01}"),
+    ("fl", "\u{fb02}"), ("'", "’"), ("'", "\u{2032}"), ("-", "\u{2010}"), ("-", "\u{2011}"),
+    ("ev", "e\u{ad}v"), ("an", "a\u{2060}n"), ("é", "É"), (" ", "\u{a0}"),
+  ]
+  var typeset: Text = plain
+  for pick in picks {
+    (from, to) = swaps[Int(pick) % swaps.size]
+    typeset = typeset.replace(from, to)
+  }
+
+  expect (texts(typeset), stems_in(typeset)) == (texts(plain), stems_in(plain))
+}
+
+test "a name that ends in a sign is whole, whatever follows it" {
+  (name, rest) = (each("c++", "c#", "security+"), each("17", ".Then", "-based", "/R", " 9"))
+  expect tokenize("{name}{rest}")[0].stem == name
+}
