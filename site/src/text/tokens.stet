@@ -1,4 +1,5 @@
 // Splits text into words and the marks that matter, each with its place and its stem.
+import unicode
 import ./spans { Span }
 import ./stems
 import ./word_lists { word_set }
@@ -58,7 +59,10 @@ fn char_at(text: Str, at: Int) -> Char? {
 // Beyond ASCII, the blocks of punctuation, symbols and emoji are all that's left out.
 pub fn is_letter_or_digit(c: Char) -> Bool {
   c is 'a'..='z' | 'A'..='Z' | '0'..='9' | '\u{c0}'..='\u{1fff}' | '\u{3040}'..='\u{d7ff}'
+    or c is '\u{fb00}'..='\u{fb04}'
 }
+
+fn is_hyphen(c: Char) -> Bool { c is '-' | '\u{2010}' | '\u{2011}' }
 
 fn is_letter_or_digit_at(text: Str, at: Int) -> Bool {
   char_at(text, at) is some(c) and is_letter_or_digit(c)
@@ -96,11 +100,12 @@ fn word_end(text: Str, start: Int) -> Int {
 
 fn continues_word(text: Str, at: Int, c: Char) -> Bool {
   is_inside = is_letter_or_digit_at(text, at + c.utf8_size())
+  if text[at - 1] is '+' | '#' { return c == '+' }
   match c {
-    '.' | '\'' | '’' | '‘' | '`' | '´' | '-' | '&' => is_inside
-    '+' | '#' | '%' => not is_inside
+    '.' | '\'' | '’' | '‘' | '`' | '´' | '′' | '&' | '\u{ad}' | '\u{2060}' => is_inside
+    '+' | '#' | '%' => not is_inside or is_digit_at(text, at + 1)
     ',' => is_digit_at(text, at - 1) and is_digit_at(text, at + 1)
-    else => is_letter_or_digit(c)
+    else => is_letter_or_digit(c) or (is_hyphen(c) and is_inside)
   }
 }
 
@@ -111,10 +116,14 @@ fn word_tokens(text: Str, span: Span) -> List<Token> {
     return words.map(word => token(word, word, span, written))
   }
 
-  var parts = List<Token>(), start = span.start
-  for part in written.split('-') {
-    parts.push(token(whole, lowered(part), Span { start, end: start + part.size }, part))
-    start += part.size + 1
+  var parts = List<Token>(), start = span.start, end = span.start
+  for c in "{written}-".chars {
+    if is_hyphen(c) {
+      parts.push(token(whole, lowered(text[start..end]), Span { start, end }, text[start..end]))
+      start = end + c.utf8_size()
+    }
+
+    end += c.utf8_size()
   }
 
   parts
@@ -133,9 +142,19 @@ fn token(whole: Str, part: Str, span: Span, written: Str) -> Token {
 }
 
 fn lowered(word: Str) -> Text {
-  var lower = word.lower_ascii()
-  for apostrophe in ["’", "‘", "ʼ", "`", "´"] {
-    if lower.contains(apostrophe) { lower = lower.replace(apostrophe, "'") }
+  var lower = ""
+  for c in word.chars {
+    match c {
+      '’' | '‘' | 'ʼ' | '`' | '´' | '′' => lower.push('\'')
+      // A PDF has ligatures, and marks that show only where a word may or may not be broken.
+      '\u{fb00}' => lower.add("ff")
+      '\u{fb01}' => lower.add("fi")
+      '\u{fb02}' => lower.add("fl")
+      '\u{fb03}' => lower.add("ffi")
+      '\u{fb04}' => lower.add("ffl")
+      '\u{ad}' | '\u{2060}' => {}
+      else => lower.push_char(if is_hyphen(c) { '-' } else { unicode.lower_char(c) })
+    }
   }
 
   lower
