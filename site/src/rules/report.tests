@@ -220,3 +220,13 @@ test "text that's pasted from a PDF reads as it looks" {
 }
 
 expect shown("- C++17", "I wrote 30 services in C++.") == "C++: Evidenced. Score: 100"
+
+test "a word that only looks like a skill earns nothing" {
+  (skill, letter) = each(
+    ("Excel", "I helped 30 students excel in math."),
+    ("C", "I presented to 12 C-suite executives."),
+    ("SQL", "I built 3 non-SQL stores."),
+    ("Spring", "I taught 30 students in Spring 2021."),
+  )
+  expect shown("- {skill}", letter) == "{skill}: Left out. Score: 0"
+}
