@@ -23,6 +23,30 @@ test "part of a word or of a phrase isn't the skill" {
   expect found("data modeling", "My data was never any model").is_empty()
 }
 
+test "a name that's also a verb counts just where it's used as a name" {
+  name = each("Excel", "Express", "Go", "React", "Spark", "Spring")
+  verbs = [
+    "I X daily", "I helped X a change", "I helped 30 students X", "Helping them X early",
+    "I let teams X", "I am calm and X under pressure", "They X quickly",
+  ]
+  names = [
+    "I used X in 3 jobs", "I helped with X", "I know SQL and X", "Strong X skills",
+    "I helped teams use X", "I helped build 3 X tools",
+  ]
+  expect verbs.filter(use => found(name, use.replace("X", name.lower_ascii())).size != 0) == []
+  expect names.filter(use => found(name, use.replace("X", name.lower_ascii())).size != 1) == []
+  expect names.filter(use => found(name, use.replace("X", name)).size != 1) == []
+}
+
+test "a compound that rules a skill out doesn't name it, though it may be a skill itself" {
+  name = each("SQL", "Excel", "profit", "code")
+  compound = each("non-X", "Non-X", "no-X", "X-free", "non-X-based").replace("X", name)
+  expect found(name, "I built {compound} tools").is_empty()
+  expect found(compound, "I built {compound} tools") == [compound]
+}
+
+expect found("Excel", "I am calm and excel at teamwork").is_empty()
+
 test "synonyms work both ways, and inside a longer skill" {
   expect found("Kubernetes", "I ran K8s") == ["K8s"]
   expect found("K8s", "I ran Kubernetes") == ["Kubernetes"]
