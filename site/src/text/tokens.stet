@@ -20,9 +20,13 @@ const slashed_names: List<Text> = ["a/b", "and/or", "ci/cd", "i/o", "pl/sql", "t
 const ambiguous_names = word_set("excel express go react rust spark spring swift word")
 
 const before_plain_words =
-  word_set("a also always can could i must really should that to we who will would")
+  word_set("a also always can could i must really should that they to we who will would")
 
-const after_plain_words = word_set("above back beyond further of through to")
+const after_plain_words = word_set("above back beyond further of through to under")
+
+// A name soon after one of these is a verb, as in "helped 30 students excel".
+const enablers = word_set("help helped helping helps let letting")
+const before_names = word_set("in learn on use used using with")
 
 const bare_negatives = word_set(
   "arent cannot cant couldnt didnt doesnt dont hadnt hasnt havent isnt wasnt werent wont wouldnt"
@@ -46,6 +50,8 @@ pub fn tokenize(text: Str) -> List<Token> {
     if is_ambiguous_name(tokens, i, text) or means_now(tokens, i) {
       tokens[i].stem = tokens[i].stem.upper_ascii()
     }
+
+    if is_changed_by_compound(tokens[i], text) { tokens[i].stem.push('-') }
   }
 
   tokens
@@ -182,9 +188,24 @@ fn is_ambiguous_name(tokens: [Token], at: Int, text: Str) -> Bool {
   word = tokens[at]
   if not ambiguous_names.has(word.span.text_in(text).lower_ascii()) { return false }
   if word.text.has('-') { return word.is_capitalized and not word.text.contains("-to") }
+  (before, after) = (text_at(tokens, at - 1), text_at(tokens, at + 1))
+  if word.text == "spring" and (before == "last" or after.to_int() is some(1950..=2099)) {
+    return false
+  }
+
   if word.is_capitalized and at > 0 { return true }
-  not before_plain_words.has(text_at(tokens, at - 1))
-    and not after_plain_words.has(text_at(tokens, at + 1))
+  if before_plain_words.has(before) or after_plain_words.has(after) { return false }
+  if at == 0 or before_names.has(before) or tokens[at - 1].kind != :word { return true }
+  not tokens[..at].last_items(3).any(earlier => enablers.has(earlier.text))
+    and not (word.text == "excel" and after is "as" | "at" | "in")
+}
+
+// "Non-SQL" and "C-suite" don't name SQL or C, as "SQL-based" would.
+fn is_changed_by_compound(word: Token, text: Str) -> Bool {
+  if not word.text.has('-') { return false }
+  (whole, part) = ("{word.text}-", lowered(word.span.text_in(text)))
+  ["non-{part}-", "no-{part}-", "{part}-free-"].any(start => whole.starts_with(start))
+    or (part == "c" and word.text is "c-level" | "c-section" | "c-sections" | "c-suite")
 }
 
 // The "present" of "2022–present" has nothing to do with presenting.
