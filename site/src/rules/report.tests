@@ -230,3 +230,14 @@ test "a word that only looks like a skill earns nothing" {
   )
   expect shown("- {skill}", letter) == "{skill}: Left out. Score: 0"
 }
+
+test "a denial holds across an aside, an abbreviation or a line break" {
+  letter = each(
+    "Kafka, I admit, is not my strength.",
+    "Kafka, however, never came up in my jobs.",
+    "I have no experience with streaming tools, incl. Kafka and Flink.",
+    "I have not worked with streaming tools; for example, Kafka.",
+    "I haven't\nused Kafka.",
+  )
+  expect shown("- Kafka", letter) == "Kafka: Denied. Score: 0"
+}
