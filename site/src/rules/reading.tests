@@ -24,6 +24,41 @@ test "a denial holds against evidence in the same sentence" {
   expect standings("I ran 3 Kafka demos, but I don't know Kafka.") == [:denied, :denied]
 }
 
+test "wherever a denial is interrupted, it's still a denial" {
+  words = each(
+    "I haven't used tools like Kafka at work",
+    "I lack any Kafka experience",
+    "I don't have Kafka skills",
+    "I have never touched Kafka",
+    "I have yet to use Kafka",
+    "I would need training in Kafka",
+    "I cut costs by 30% with Flink rather than Kafka",
+    "Kafka is not my strength",
+    "Kafka never came up in my jobs",
+    "Kafka has never been part of my job",
+    "Kafka is new territory for me",
+    "My experience with Kafka is minimal",
+  )
+    .words()
+    .list()
+  var tries = List<Text>()
+  for at in 1..words.size {
+    for pause in [
+      ", I admit, ", ", however, ", " (to be honest) ", " — sadly — ", "... ", " esp. ", "\n",
+    ] {
+      tries.push("{words[..at].join(" ")}{pause}{words[at..].join(" ")}.")
+    }
+  }
+
+  expect tries.filter(tried => standings(tried) != [:denied]) == []
+}
+
+test "an aside doesn't spread a denial to another skill" {
+  expect standings("I know SQL, I admit, not Kafka.") == [:claimed, :denied]
+  expect standings("While I lack Kafka, sadly, I know SQL.") == [:denied, :claimed]
+  expect standings("I lack Kafka; however, SQL is my strength.") == [:denied, :claimed]
+}
+
 test "to name a skill isn't to claim it" {
   expect standings("SQL, SQL and Kafka.") == [:named, :named, :named]
   expect standings("The job needs Kafka. I have never used it.") == [:named]
