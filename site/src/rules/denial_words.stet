@@ -64,6 +64,9 @@ pub const products = phrase_list("customer experience, user experience, knowledg
 // To have lacked these takes nothing from a deed, as in "I built it with no formal training".
 pub const advantages = word_set("additional extra industry technical training")
 
+// After a semicolon, these carry on the clause before it.
+pub const instances = phrase_list("for example, for instance, e.g, such as, namely, including")
+
 pub const topics =
   phrase_list("when it comes to, regarding, as for, as regards, in terms of, as far as")
 
@@ -92,6 +95,10 @@ pub const harmless = phrase_list("""
 
 pub const subjects = word_set("i my we")
 pub const be_verbs = word_set("are has is remains was were")
+pub const helping_verbs = word_set(
+  "am are be been being can did do does feel had has have is remain was were will would"
+)
+
 pub const relatives = phrase_list("which i, something i, where i")
 pub const pronouns = word_set("either it latter them these those")
 

@@ -44,7 +44,7 @@ fn clauses(words: [Token]) -> List<Clause> {
 fn starts_clause(words: [Token], at: Int) -> Bool {
   (before, after) = (words[at - 1], text_at(words, at + 1))
   match words[at].text {
-    ";" => true
+    ";" => phrase_at(words, at + 1, denial_words.instances) is none
     "but" => before.text is not ("all" | "anything" | "everything" | "nothing")
     "although" | "though" | "whereas" | "while" =>
       denial_words.subjects.has(after) or (before.kind == :mark and after != ",")

@@ -2,6 +2,7 @@
 import ../text/sentences { Layout }
 import ../text/spans { Span }
 import ../text/tokens { Token, tokenize }
+import ./asides { without_asides }
 import ./coverage { Finding, Standing, standing_of }
 import ./denials { denied_words }
 import ./evidence { is_action, is_result }
@@ -129,8 +130,9 @@ fn Mention.limited_to(self, limit: Standing) -> Mention {
   Mention { ..self, finding: Finding { ..@finding, standing: limit } }
 }
 
-// Reads the words just as they stand.
-pub fn read_words(span: Span, words: [Token], lexicon: Lexicon) -> Sentence {
+// Reads the words with any repeats that they have.
+pub fn read_words(span: Span, written: [Token], lexicon: Lexicon) -> Sentence {
+  words = without_asides(written)
   hits = lexicon.hits(words)
   is_empty_talk = words.last()?.text == "?" or is_only_keywords(words, lexicon)
   judge(span, words, hits, denied_words(words, hits), is_empty_talk)

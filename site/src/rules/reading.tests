@@ -41,11 +41,10 @@ test "wherever a denial is interrupted, it's still a denial" {
   )
     .words()
     .list()
-  var tries = List<Text>()
+  var tries =
+    ["esp.", "incl.", "e.g."].map(short => words.join(" ").replace(" Kafka", " {short} Kafka"))
   for at in 1..words.size {
-    for pause in [
-      ", I admit, ", ", however, ", " (to be honest) ", " — sadly — ", "... ", " esp. ", "\n",
-    ] {
+    for pause in [", I admit, ", ", however, ", " (to be honest) ", " — sadly — ", "... ", "\n"] {
       tries.push("{words[..at].join(" ")}{pause}{words[at..].join(" ")}.")
     }
   }

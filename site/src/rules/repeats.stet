@@ -3,7 +3,7 @@
 import ../text/patterns { is_qualifier }
 import ../text/tokens { Token, text_at }
 import ../text/word_lists { word_set }
-import ./denial_words
+import ./denial_words { helping_verbs }
 import ./denials { denied_words }
 import ./evidence { is_action, is_result }
 import ./lexicon { Hit, Lexicon }
@@ -14,9 +14,6 @@ const most_choices = 64
 
 const determiners = word_set("a all an each every its my our the their")
 const joining_words = word_set("; and but so that which")
-
-const helping_verbs =
-  word_set("am are be been being can feel had has have is remain was were will would")
 
 // Without its noun, one of these would start a denial such as "new to".
 const risky_adjectives = word_set("brand-new failed foreign new newer unknown")

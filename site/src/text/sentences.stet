@@ -16,10 +16,13 @@ const unfinished_words = word_set(
   "a an and any as at by for from in know never no not of on or the to used using with without"
 )
 
-const sentence_openers = word_set("I I'm I’m I've I’ve My We")
+// A heading may end in these, as "Nice to have" does, so they only leave prose unfinished.
+const unfinished_in_prose = word_set("about except have lack learn like than touched tried use")
+
+const sentence_openers = word_set("i I I'm I’m I've I’ve My We")
 const abbreviations = word_set("""
-  approx b.a b.s b.sc co corp dr e.g eg etc i.e inc jr ltd m.a m.b.a m.s m.sc mr mrs ms mx ph.d prof
-  sr st u.k u.s vs
+  approx b.a b.s b.sc cf co corp dept dr e.g eg esp etc excl i.e inc incl jr ltd m.a m.b.a m.s m.sc
+  mr mrs ms mx ph.d prof sr st u.k u.s univ vs
   """)
 const closers: List<Text> = ["\"", "'", ")", "”", "’"]
 
@@ -97,6 +100,10 @@ fn runs_on(line: Str, next: Str, layout: Layout) -> Bool {
   if layout == :list and line.size < wrapped_width and ends_as_heading { return false }
 
   if unfinished_words.has(last_word(line)) { return true }
+  if layout == :prose and (unfinished_in_prose.has(last_word(line)) or next[0] is 'a'..='z') {
+    return true
+  }
+
   line.size >= wrapped_width and (layout == :prose or line.ends_with(",") or next[0] is 'a'..='z')
 }
 
@@ -150,8 +157,9 @@ fn ends_sentence(word: Str, next: Str) -> Bool {
   is_closed(word) or (is_finished(word) and sentence_openers.has(next))
 }
 
-// Whether a sentence ends here whatever follows, which it doesn't at an abbreviation.
+// Whether a sentence ends here whatever follows, which it doesn't at an abbreviation or dots.
 pub fn is_closed(text: Str) -> Bool {
   is_finished(text)
+    and not text.ends_with("...")
     and not abbreviations.has(last_word(text).trim_prefix("(").trim_suffix(".").lower_ascii())
 }

@@ -1,0 +1,42 @@
+// Takes out the remarks that interrupt a sentence without changing what it says.
+import ../text/tokens { Token, phrase_at, text_at }
+import ../text/word_lists { phrase_list }
+import ./denial_words
+
+const remarks = phrase_list("""
+  i admit, i must admit, i will admit, i confess, i must confess, i am afraid, i fear, i realize,
+  i regret to say, i am sorry to say, i should say, it is true, to be honest, to be frank, to be clear,
+  in truth, in all honesty, admittedly, alas, frankly, honestly, however, regrettably, sadly, though,
+  unfortunately
+  """)
+
+// An aside's last mark stays if the sentence would pause there anyway, as in "SQL, sadly, not R".
+pub fn without_asides(words: [Token]) -> List<Token> {
+  var kept = List<Token>(), at = 0
+  while at < words.size {
+    if aside_end(words, at) is some(end) {
+      at = end
+      if text_at(words, end) is "and" | "i" | "my" | "we" or is_contrast(kept, words[end..]) {
+        kept.push(words[end - 1])
+      }
+    } else {
+      kept.push(words[at])
+      at += 1
+    }
+  }
+
+  kept
+}
+
+fn aside_end(words: [Token], start: Int) -> Int? {
+  if not is_pause(words[start].text) { return none }
+  closer = start + 1 + try phrase_at(words, start + 1, remarks)
+  if is_pause(text_at(words, closer)) { closer + 1 } else { none }
+}
+
+fn is_pause(mark: Str) -> Bool { mark is "," | "(" | ")" | "-" | "–" | "—" }
+
+// The "not" of "is, sadly, not" belongs to its verb.
+fn is_contrast(before: [Token], after: [Token]) -> Bool {
+  text_at(after, 0) == "not" and not denial_words.helping_verbs.has(text_at(before, before.size - 1))
+}
