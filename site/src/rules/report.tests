@@ -241,3 +241,15 @@ test "a denial holds across an aside, an abbreviation or a line break" {
   )
   expect shown("- Kafka", letter) == "Kafka: Denied. Score: 0"
 }
+
+test "these plain admissions earn nothing, even beside a result" {
+  letter = each(
+    "I cut costs by 30% with SQL and have 0 experience with Kafka.",
+    "I cut costs by 30% with SQL w/o Kafka.",
+    "I cut costs by 30% with SQL, but Kafka and I are strangers.",
+  )
+  expect shown(sql_and_kafka, letter) == "SQL: Evidenced. Kafka: Denied. Score: 50"
+}
+
+expect shown("- problem solving", "I have no problem solving experience.")
+  == "problem solving: Denied. Score: 0"
