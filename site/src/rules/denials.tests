@@ -97,6 +97,24 @@ test "a denial covers its whole list, and stops at the next clause" {
   expect verdicts("I know SQL, and Kafka is new territory for me.") == "sql -kafka"
 }
 
+test "each word of exception denies just what follows it" {
+  word = each("except", "excluding", "excl.", "minus", "sans", "w/o", "without", "other than")
+  expect verdicts("I built 3 SQL jobs {word} Kafka.") == "sql -kafka"
+}
+
+test "a contraction denies with or without its apostrophe" {
+  verb =
+    each("ai are ca could did does do had has have is must should was were wo would".words().list())
+  expect verdicts("I {verb}n{each("'", "")}t claim Kafka.") == "-kafka"
+}
+
+test "no harmless phrase hides the denial of a skill that starts with its last word" {
+  phrase = each(denial_words.harmless.filter(listed => listed is ["no", _]))
+  words = tokens.tokenize("I have {phrase.join(" ")} handling experience.")
+  hits = lexicon_of(["{phrase[1]} handling"]).hits(words)
+  expect denied_words(words, hits)[hits[0].first]
+}
+
 test "repeating a skill doesn't carry it out of a denial's reach" {
   expect verdicts("I don't know{" Kafka,".repeat(30)}") == " -kafka".repeat(30).trim()
 }
@@ -117,6 +135,8 @@ const lacks = """
   I am ADV less experienced
   my ADJ experience is ADV minimal
   I would need ADJ training
+  I have 0 ADJ experience
+  I am a ADJ stranger to it
   """
 
 const admissions = """
@@ -135,6 +155,16 @@ const admissions = """
   I am a ADJ Kafka beginner
   I hope to ADV develop ADJ Kafka skills
   I look forward to gaining ADJ experience with Kafka
+  Kafka and I are ADJ strangers
+  Kafka is ADV alien to me
+  I am ADV uncomfortable with Kafka
+  I am ADV unaware of how Kafka works
+  I am ADV getting started with Kafka
+  I am ADV in the process of learning Kafka
+  I have ADV begun learning Kafka
+  I have ADV been learning Kafka
+  I ADV need to master Kafka
+  I ADV doubt that I know Kafka
   """
 
 // Each pair is an adjective and an adverb.
