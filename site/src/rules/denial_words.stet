@@ -26,7 +26,8 @@ pub const negations = pattern_list("""
   am/feel less/least skilled/knowledgeable/versed/well-versed, am/feel less well versed,
   i/would/will/may/might/but need/require … training/coaching/instruction, need a little training,
   would benefit from training, i/would/will need to be trained/taught,
-  i/would/will need … to ramp up
+  i/would/will need … to ramp up, 0 {know_how}, a stranger to, i are strangers, alien to, i doubt,
+  am/feel unaware/uncomfortable/illiterate
   """)
 
 // These deny their subject, which comes before them.
@@ -50,7 +51,8 @@ pub const hopes = pattern_list("""
   to learn, will learn, can learn, would learn, could learn, quickly learn, am learning,
   still learning, currently learning, to learning, in learning, on learning, about learning,
   started learning, pick up, up to speed, wish i, am studying, someday, love to work with,
-  like to work with, {wishing} to acquire/explore/gain/master/study/try
+  like to work with, {wishing} to acquire/explore/gain/master/study/try, need to master,
+  been/begun learning, process of learning, am getting started
   """)
 
 // These are hopes if what she'd build is her know-how, and not a product.
@@ -84,7 +86,8 @@ pub const mishaps = word_set("""
 // These deny what follows them, and never what comes before.
 pub const exceptions = phrase_list("""
   except, instead of, rather than, other than, apart from, aside from, everything but, anything but,
-  all but, as opposed to, in place of, in lieu of, with the exception of
+  all but, as opposed to, in place of, in lieu of, with the exception of, excluding, excl, minus,
+  sans
   """)
 
 pub const harmless = phrase_list("""

@@ -45,6 +45,8 @@ fn starts_clause(words: [Token], at: Int) -> Bool {
   (before, after) = (words[at - 1], text_at(words, at + 1))
   match words[at].text {
     ";" => phrase_at(words, at + 1, denial_words.instances) is none
+    // "Kafka and I are" has one subject.
+    "i" if after == "are" => false
     "but" => before.text is not ("all" | "anything" | "everything" | "nothing")
     "although" | "though" | "whereas" | "while" =>
       denial_words.subjects.has(after) or (before.kind == :mark and after != ",")
@@ -62,7 +64,9 @@ data Cue { start: Int, end: Int, kind: CueKind }
 fn cues_in(words: [Token], clause: Clause, hits: [Hit]) -> List<Cue> {
   var cues = List<Cue>(), at = clause.start
   while at < clause.end {
-    if phrase_at(words, at, denial_words.harmless) is some(size) {
+    // "No problem" isn't harmless in "no problem solving experience".
+    if phrase_at(words, at, denial_words.harmless) is some(size)
+        and not hits.any(hit => hit.first == at + 1) {
       at += size
       continue
     }

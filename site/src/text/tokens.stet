@@ -14,7 +14,9 @@ pub data Token { kind: Kind, text: Text, stem: Text, span: Span, is_capitalized:
 const marks = ",;:()/&+?—–-"
 
 // A slash usually means "or", but it's part of these names.
-const slashed_names: List<Text> = ["a/b", "and/or", "ci/cd", "i/o", "pl/sql", "tcp/ip", "24/7"]
+const slashed_names: List<Text> = [
+  "a/b", "and/or", "ci/cd", "i/o", "pl/sql", "tcp/ip", "w/o", "24/7",
+]
 
 // These name a tool, unless they're used as plain words, as in "I excel" or "to go".
 const ambiguous_names = word_set("excel express go react rust spark spring swift word")
@@ -28,9 +30,10 @@ const after_plain_words = word_set("above back beyond further of through to unde
 const enablers = word_set("help helped helping helps let letting")
 const before_names = word_set("in learn on use used using with")
 
-const bare_negatives = word_set(
-  "arent cannot cant couldnt didnt doesnt dont hadnt hasnt havent isnt wasnt werent wont wouldnt"
-)
+const bare_negatives = word_set("""
+  aint arent cannot cant couldnt didnt doesnt dont hadnt hasnt havent isnt mustnt shouldnt wasnt
+  werent wont wouldnt
+  """)
 
 pub fn tokenize(text: Str) -> List<Token> {
   var tokens = List<Token>(), at = 0
@@ -169,6 +172,7 @@ fn lowered(word: Str) -> Text {
 // The words that a contraction stands for, or none if `word` isn't one.
 fn spelled_out(word: Str) -> List<Text>? {
   if word is "can't" | "cannot" | "cant" { return ["can", "not"] }
+  if word == "w/o" { return ["without"] }
   if bare_negatives.has(word) { return [word.trim_suffix("nt"), "not"] }
   if word.strip_suffix("n't") is some(verb) and not verb.is_empty() { return [verb, "not"] }
   (start, ending) = word.cut_last('\'')
