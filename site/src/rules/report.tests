@@ -253,3 +253,12 @@ test "these plain admissions earn nothing, even beside a result" {
 
 expect shown("- problem solving", "I have no problem solving experience.")
   == "problem solving: Denied. Score: 0"
+
+test "the employer's results aren't her evidence, and her skills aren't the employer's" {
+  letter = each(
+    "You grew by 40% last year, and I know SQL.",
+    "I was impressed that you raised $20M, and I would bring my SQL skills.",
+    "I can offer you strong SQL skills.",
+  )
+  expect shown("- SQL", letter) == "SQL: Claimed. Score: 33"
+}
