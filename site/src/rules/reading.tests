@@ -65,6 +65,30 @@ test "to name a skill isn't to claim it" {
   expect standings("I admire your Kafka platform, and I know SQL.") == [:named, :claimed]
 }
 
+test "whatever she says of the employer, her own clause earns what it does alone" {
+  praise = each(
+    "you grew by 40% last year",
+    "your team cut costs by 30%",
+    "I admire how you raised $20M",
+    "I noticed that you won an award",
+    "I applied for your 2 openings",
+    "this role has helped 300 people",
+  )
+  (own, standing) = each(
+    ("I know SQL", Standing.claimed),
+    ("I used SQL", Standing.claimed),
+    ("I know 3 dialects of SQL", Standing.claimed),
+    ("I can bring you strong SQL skills", Standing.claimed),
+    ("I assure you that SQL saved us $5M", Standing.evidenced),
+    ("I learned on the job to use SQL, cutting costs by 30%", Standing.evidenced),
+    ("I used SQL and your API to cut costs by 30%", Standing.evidenced),
+    ("I used SQL, which you ask for, to cut costs by 30%", Standing.evidenced),
+  )
+  joint = each(", and ", "; ", ", while ")
+  letter = each("{praise}{joint}{own}.", "{own}{joint}{praise}.")
+  expect (letter, standings(letter)) == (letter, [standing])
+}
+
 const skills: List<Text> = ["SQL", "Go", "machine learning", "mentoring", "ISO 9001"]
 
 type SkillNumber = Int where 0 <= it < 5
