@@ -10,8 +10,8 @@ const irregular_pasts = word_set("""
 // These look like deeds, but describe a feeling or a quality.
 const states = word_set("""
   admired advanced committed dedicated delighted detailed enjoyed excited experienced fascinated
-  hoped impressed inspired interested liked loved motivated need needed pleased qualified seasoned
-  skilled talented thrilled versed wanted
+  hoped impressed inspired interested liked loved motivated need needed noticed pleased qualified
+  seasoned skilled talented thrilled versed wanted
   """)
 
 // What people say of the job that they have now.
@@ -51,6 +51,7 @@ const long_times = word_set("decade decades month months year years yrs")
 pub fn is_action(words: [Token], at: Int) -> Bool {
   (word, before) = (words[at].text, text_at(words, at - 1))
   if words[..at].last_items(2).any(earlier => wishful.has(earlier.text)) { return false }
+  if word == "applied" and text_at(words, at + 1) == "for" { return false }
   if effects.has(word) { return before is not ("at" | "in" | "to") }
   if present_deeds.has(word) {
     return before is "" | "i" | "we" | "also" | "currently" | "now"

@@ -10,7 +10,7 @@ import ./lexicon { Hit, Lexicon }
 import ./needs { Skill }
 import ./posting_words
 import ./repeats { repeats_in }
-import ./speakers { is_about_employer }
+import ./speakers { is_about_employer, is_employers_feat }
 
 // The spans are places in the text that was read.
 pub data Mention { finding: Finding, span: Span }
@@ -163,9 +163,9 @@ fn judge(span: Span, words: [Token], hits: [Hit], denied: [Bool], is_empty_talk:
     }
   }
 
-  action = first_undenied(words, denied, at => is_action(words, at))
-  outcome = first_undenied(words, denied, at => evidence.is_percent_or_money(words[at]))
-    else first_undenied(
+  action = first_of_hers(words, denied, at => is_action(words, at))
+  outcome = first_of_hers(words, denied, at => evidence.is_percent_or_money(words[at]))
+    else first_of_hers(
       words,
       denied,
       at => is_result(words, at) and not is_in_name(at, words, hits),
@@ -191,9 +191,9 @@ table standing_for(is_denied: Bool, is_only_named: Bool, has_evidence: Bool) -> 
   _    | _    | _    => :claimed
 }
 
-fn first_undenied(words: [Token], denied: [Bool], is_wanted: fn(Int) -> Bool) -> Span? {
+fn first_of_hers(words: [Token], denied: [Bool], is_wanted: fn(Int) -> Bool) -> Span? {
   for at, word in words {
-    if not denied[at] and is_wanted(at) { return word.span }
+    if not denied[at] and is_wanted(at) and not is_employers_feat(words, at) { return word.span }
   }
 
   none

@@ -1,22 +1,56 @@
 // Tells what she says of herself from what she says of the employer.
-import ../text/tokens { Token, phrase_at }
+import ../text/tokens { Token, phrase_at, text_at }
 import ../text/word_lists { phrase_list }
+import ./evidence { is_action }
 
 const herself = phrase_list("i, me, my, we, our, having")
 
 const employer = phrase_list("""
-  you, your, applying for, apply for, application for, interest in, interested in, curious about,
-  the posting, this role, the role, this job, the job, this position, the position
+  you, your, applying for, apply for, applied for, application for, interest in, interested in,
+  curious about, the posting, this role, the role, this job, the job, this position, the position
   """)
+
+// In these, she's still speaking of herself.
+const in_passing =
+  phrase_list("assure you, bring you, give you, offer you, show you, tell you, on the job")
 
 pub fn speaks_of_herself(words: [Token]) -> Bool { tokens.has_phrase(words, herself) }
 
 // "Your Kafka platform" claims nothing. It goes by whoever was spoken of last before `place`.
 pub fn is_about_employer(words: [Token], place: Int) -> Bool {
+  turn_to_employer(words, place) is not none
+}
+
+fn turn_to_employer(words: [Token], place: Int) -> Int? {
   for at in reverse 0..place {
-    if phrase_at(words, at, herself) is not none { return false }
-    if phrase_at(words, at, employer) is not none { return true }
+    if phrase_at(words, at, herself) is not none { return none }
+    if phrase_at(words, at, employer) is not none and phrase_at(words, at - 1, in_passing) is none {
+      return at
+    }
   }
 
-  false
+  none
+}
+
+// Whether an action or a result at `place` would be the employer's. A deed of hers carries on past
+// a mention of them, as in "I used your API to save 30%", until a new clause starts.
+pub fn is_employers_feat(words: [Token], place: Int) -> Bool {
+  var end = place
+  while turn_to_employer(words, end) is some(turn) {
+    if opens_clause(words, turn) { return true }
+    end = turn
+  }
+
+  if end == place { return false }
+  for at in reverse 0..end {
+    if is_action(words, at) { return false }
+    if words[at].text is "i" | "we" { break }
+  }
+
+  true
+}
+
+fn opens_clause(words: [Token], at: Int) -> Bool {
+  before = text_at(words, at - 1)
+  before == ";" or (before is "and" | "but" | "while" and text_at(words, at - 2) == ",")
 }
