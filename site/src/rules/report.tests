@@ -262,3 +262,15 @@ test "the employer's results aren't her evidence, and her skills aren't the empl
   )
   expect shown("- SQL", letter) == "SQL: Claimed. Score: 33"
 }
+
+test "a date, a version or a length of service isn't a result" {
+  letter = each(
+    "I used python 3.",
+    "I used Python 2 and 3.",
+    "I used Python for 3 to 5 years.",
+    "I used Python from 06/2019 to 08/2021.",
+  )
+  expect shown("- Python", letter) == "Python: Claimed. Score: 33"
+}
+
+expect shown("- SQL", "I trained twenty-five analysts in SQL.") == "SQL: Evidenced. Score: 100"
