@@ -23,3 +23,40 @@ expect picked("Served 2000 guests in 2019", is_result) == ["2000"]
 expect picked("I cut the wait by 3 months", is_result) == ["3"]
 expect picked("I used Python 3 for 5+ years, and SQL for six years", is_result).is_empty()
 expect picked("I worked there 2019-2022, until June 5", is_result).is_empty()
+
+fn spelled(n: Int) -> Text {
+  small = "zero one two three four five six seven eight nine ten eleven twelve thirteen fourteen "
+    + "fifteen sixteen seventeen eighteen nineteen"
+  tens = "twenty thirty forty fifty sixty seventy eighty ninety".words().list()
+  if n < 20 { return small.words().list()[n] }
+  if n % 10 == 0 { tens[n / 10 - 2] } else { "{tens[n / 10 - 2]}-{spelled(n % 10)}" }
+}
+
+test "in digits or in words, a count of things is a result, and a length of service isn't" {
+  n = each(2..98)
+  (low, high) = each(("{n}", "{n + 1}"), (spelled(n), spelled(n + 1)))
+  for amount in [low, "{low} to {high}", "{low} or {high}", "{low}–{high}", "{low} and a half"] {
+    expect not picked("I sold {amount} tons", is_result).is_empty()
+    for unit in ["years", "months", "weeks"] {
+      expect picked("I used it for {amount} {unit}", is_result) == []
+      expect not picked("I cut the wait by {amount} {unit}", is_result).is_empty()
+    }
+  }
+}
+
+test "however a date is written, it isn't a result, and hides none" {
+  date = each(
+    "in 2019",
+    "in 2019-21",
+    "in 2019–21",
+    "in 06/2019",
+    "on 5/6/2019",
+    "on 5 June",
+    "on June 5",
+    "on the 5th of June",
+    "in the 2010s",
+    "from 06/2019 to 08/2021",
+  )
+  expect picked("I used it {date}", is_result) == []
+  expect picked("I used it {date} — 40 teams did too", is_result) == ["40"]
+}

@@ -15,6 +15,15 @@ test "evidence takes an action and a result, in the skill's own sentence" {
   expect standings("I studied 3D modeling.") == [:claimed]
 }
 
+test "however a skill's version is written, it isn't a result" {
+  skill = "{each("Kafka", "kafka")} {each("3", "3.6", "2 and 3", "2/3", "2 or 3", "(3.6)")}"
+  expect standings(each("I used {skill}.", "I used {skill} at work.", "{skill} is what I used."))
+    == [:claimed]
+  expect standings("I used {skill} and 40 servers.") == [:evidenced]
+}
+
+expect standings("I led a team, mentoring 4 of them.") == [:evidenced]
+
 test "a result that's denied is no evidence" {
   expect standings("I used SQL, but I never saved 30%.") == [:claimed]
 }
