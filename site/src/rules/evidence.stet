@@ -1,6 +1,6 @@
 // Finds the two things that turn a claim into evidence: an action, and a concrete result.
-import ../text/tokens { Token, text_at }
-import ../text/word_lists { word_set }
+import ../text/tokens { Token, phrase_at, text_at }
+import ../text/word_lists { phrase_list, word_set }
 
 const irregular_pasts = word_set("""
   beat began brought built cut drew drove found gave grew grown held kept led made met oversaw
@@ -31,9 +31,10 @@ const before_verbs = word_set("also and had have i later once that then we which
 const wishful = word_set("can could if might should will would")
 
 const amounts = word_set("""
-  doubled doubling dozen dozens eight eighty eleven fifteen fifty five forty four half halved
-  halving hundred hundreds million millions nine ninety quadrupled seven seventy six sixty ten
-  tenfold thirty thousand thousands three tripled tripling twelve twenty twice two
+  billion billions doubled doubling dozen dozens eight eighteen eighty eleven fifteen fifty five
+  forty four fourteen half halved halving hundred hundreds million millions nine nineteen ninety
+  quadrupled seven seventeen seventy six sixteen sixty ten tenfold thirteen thirty thousand
+  thousands three tripled tripling twelve twenty twice two
   """)
 
 const honors = word_set("""
@@ -41,11 +42,11 @@ const honors = word_set("""
   doctorate licence license m.sc mba msc patent ph.d phd prize
   """)
 
-const dates = word_set(
-  "since version january february march april june july august september october november december"
-)
+const months =
+  word_set("january february march april june july august september october november december")
 
 const long_times = word_set("decade decades month months year years yrs")
+const range_links = phrase_list("to, or, -, –, and a")
 
 // Whether the word at `at` is something that she did or does.
 pub fn is_action(words: [Token], at: Int) -> Bool {
@@ -78,7 +79,7 @@ pub fn has_action(words: [Token]) -> Bool {
 pub fn is_result(words: [Token], at: Int) -> Bool {
   word = words[at]
   if honors.has(word.text) or is_percent_or_money(word) { return true }
-  if word.kind != :number and not amounts.has(word.text) { return false }
+  if not is_amount(word) { return false }
 
   not (is_date(words, at) or is_version(words, at) or is_length_of_service(words, at))
 }
@@ -87,12 +88,30 @@ pub fn is_percent_or_money(word: Token) -> Bool {
   word.kind == :number and (word.text.ends_with("%") or not word.stem[0].is_digit())
 }
 
+fn is_amount(word: Token) -> Bool {
+  (first, second) = word.text.cut('-')
+  word.kind == :number
+    or (amounts.has(first) and (second is not some(units) or units == "one" or amounts.has(units)))
+}
+
+fn is_year(word: Str) -> Bool {
+  word.cut('-').0.trim_suffix("s").to_int() is some(1950..=2099)
+}
+
 fn is_date(words: [Token], at: Int) -> Bool {
-  is_year = words[at].text.cut('-').0.to_int() is some(1950..=2099)
-  is_count = text_at(words, at + 1).size > 3
-    and text_at(words, at + 1).ends_with("s")
-    and text_at(words, at - 1) != "in"
-  dates.has(text_at(words, at - 1)) or (is_year and not is_count)
+  (before, after) = (text_at(words, at - 1), text_at(words, at + 1))
+  is_count = after.size > 3 and after.ends_with("s") and before != "in"
+  is_day = months.has(if after == "of" { text_at(words, at + 2) } else { after })
+
+  // As in "5/6/2019" and "2019–21".
+  starts_date = after == "/" and words[at + 1..].first_items(4).any(word => is_year(word.text))
+  ends_date = before is "/" | "–" and is_year(text_at(words, at - 2)) and not is_count
+  before is "since" | "version"
+    or months.has(before)
+    or is_day
+    or starts_date
+    or ends_date
+    or (is_year(words[at].text) and not is_count)
 }
 
 // As in "Python 3". A sentence's first word has a capital anyway, as in "Built 3".
@@ -105,10 +124,35 @@ fn is_version(words: [Token], at: Int) -> Bool {
 }
 
 fn is_length_of_service(words: [Token], at: Int) -> Bool {
-  is_long_time = words[at + 1..].first_items(2)
+  var first = at, last = at
+  while neighbor_in_range(words, first, -1) is some(earlier) { first = earlier }
+  while neighbor_in_range(words, last, 1) is some(later) { last = later }
+
+  (before, after) = (text_at(words, first - 1), text_at(words, last + 1))
+  is_long_time = words[last + 1..].first_items(2)
     .any(word => long_times.has(word.stem) or long_times.has(word.text))
-  is_rate = text_at(words, at + 1) is "a" | "each" | "every" | "last" | "per"
-  is_long_time
-    and not is_rate
-    and text_at(words, at - 1) is not ("by" | "from" | "saved" | "saving")
+  is_rate = after is "a" | "each" | "every" | "last" | "per"
+  (is_long_time and not is_rate and before is not ("by" | "from" | "saved" | "saving"))
+    or (before == "for" and after == "weeks")
+}
+
+// The next amount this way in "3 to 5" or "two and a half".
+fn neighbor_in_range(words: [Token], at: Int, step: Int) -> Int? {
+  for link in range_links {
+    other = at + step * (link.size + 1)
+    if words.get(other) is some(word)
+        and is_amount(word)
+        and phrase_at(words, min(at, other) + 1, [link]) is not none {
+      return other
+    }
+  }
+
+  // The parts of "twenty-five" are neighbors too.
+  if words[at].text.has('-')
+      and text_at(words, at + step) == words[at].text
+      and is_amount(words[at + step]) {
+    at + step
+  } else {
+    none
+  }
 }

@@ -199,9 +199,26 @@ fn first_of_hers(words: [Token], denied: [Bool], is_wanted: fn(Int) -> Bool) -> 
   none
 }
 
-// The number in "3D modeling" or "ISO 9001" measures nothing.
+// The number in "3D modeling" or "ISO 9001" measures nothing, and nor does a version.
 fn is_in_name(at: Int, words: [Token], hits: [Hit]) -> Bool {
-  words[at].kind == :number and hits.any(hit => at == hit.first or at == hit.last)
+  words[at].kind == :number
+    and hits.any(hit => at == hit.first or at == hit.last or is_version_of(hit, at, words))
+}
+
+// As in "python 3" or "Python 2 and 3", where nothing is counted, but not in "mentoring 4 of them".
+fn is_version_of(hit: Hit, at: Int, words: [Token]) -> Bool {
+  if at <= hit.last { return false }
+  (name, version) = (words[hit.last].text, words[hit.last + 1..at + 1])
+  counts_something = words.get(at + 1) is some(next)
+    and next.kind == :word
+    and not posting_words.little.has(next.text)
+  not counts_something
+    and not (name.ends_with("ing") or name.ends_with("ed") or is_action(words, hit.last))
+    and version[0].kind != :word
+    and version.all(
+      word => word.text is "(" | "/" | "and" | "or"
+        or word.text.bytes.all(c => c is '0'..='9' | '.')
+    )
 }
 
 fn mention_at(hit: Hit, words: [Token], standing: Standing) -> Mention {
