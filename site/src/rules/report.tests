@@ -274,3 +274,8 @@ test "a date, a version or a length of service isn't a result" {
 }
 
 expect shown("- SQL", "I trained twenty-five analysts in SQL.") == "SQL: Evidenced. Score: 100"
+
+test "an opening word isn't an action for ending in ed" {
+  letter = each("Indeed, I know 3 dialects of SQL.", "Based in Leeds, I know 3 dialects of SQL.")
+  expect shown("- SQL", letter) == "SQL: Claimed. Score: 33"
+}
