@@ -60,3 +60,12 @@ test "however a date is written, it isn't a result, and hides none" {
   expect picked("I used it {date}", is_result) == []
   expect picked("I used it {date} — 40 teams did too", is_result) == ["40"]
 }
+
+test "wherever a verb could stand, only a deed is an action" {
+  frame = each("X", "I X", "Also, X", "I really X", "a plan that X")
+  others = "indeed speed succeed exceed proceed feed need hundred based located attached enclosed"
+  for word in others.words() { expect picked(frame.replace("X", word), is_action) == [] }
+  for deed in "agreed freed guaranteed succeeded exceeded sent chose fixed".words() {
+    expect picked(frame.replace("X", deed), is_action) == [deed]
+  }
+}
