@@ -3,15 +3,16 @@ import ../text/tokens { Token, phrase_at, text_at }
 import ../text/word_lists { phrase_list, word_set }
 
 const irregular_pasts = word_set("""
-  beat began brought built cut drew drove found gave grew grown held kept led made met oversaw
-  overseen put ran rebuilt rewrote set sold sped spoke taught took won written wrote
+  agreed beat began brought built chose cut drew drove found freed gave grew grown guaranteed held
+  kept led made met oversaw overseen put ran rebuilt refereed rewrote sent set sold sped spoke
+  taught took won written wrote
   """)
 
 // These look like deeds, but describe a feeling or a quality.
 const states = word_set("""
-  admired advanced committed dedicated delighted detailed enjoyed excited experienced fascinated
-  hoped impressed inspired interested liked loved motivated need needed noticed pleased qualified
-  seasoned skilled talented thrilled versed wanted
+  admired advanced attached based committed dedicated delighted detailed enclosed enjoyed excited
+  experienced fascinated hoped hundred impressed inspired interested liked located loved motivated
+  needed noticed pleased qualified seasoned skilled talented thrilled versed wanted
   """)
 
 // What people say of the job that they have now.
@@ -59,8 +60,8 @@ pub fn is_action(words: [Token], at: Int) -> Bool {
   }
 
   verb = word.trim_prefix("co-").trim_prefix("re-")
-  is_past =
-    irregular_pasts.has(verb) or (verb.size > 3 and verb.ends_with("ed") and not verb.has('-'))
+  is_past = irregular_pasts.has(verb)
+    or (verb.size > 3 and verb.ends_with("ed") and not verb.ends_with("eed") and not verb.has('-'))
   follows_subject =
     at == 0 or words[at - 1].kind == :mark or before_verbs.has(before) or before.ends_with("ly")
   is_past and follows_subject and not states.has(verb)
