@@ -41,6 +41,19 @@ test "a new letter starts with her résumé, and never with the example's" {
   expect tab.value("Your résumé") == "Baked 200 loaves" and tab.value("Your letter") == ""
 }
 
+test "a blank letter that was started earlier gets her résumé too" {
+  tab = open_tab("/")
+  start_own(tab)
+  tab.click("New letter")
+  tab.click("Your letters")
+  tab.click("Baker")
+  tab.click("Résumé")
+  tab.type("Your résumé", "Baked 200 loaves")
+  tab.click("New letter")
+  tab.click("Résumé")
+  expect tab.value("Your résumé") == "Baked 200 loaves"
+}
+
 test "even the only letter can be deleted, and brought back" {
   tab = open_tab("/")
   tab.click("Your letters")
