@@ -38,5 +38,6 @@ fn is_pause(mark: Str) -> Bool { mark is "," | "(" | ")" | "-" | "–" | "—" }
 
 // The "not" of "is, sadly, not" belongs to its verb.
 fn is_contrast(before: [Token], after: [Token]) -> Bool {
-  text_at(after, 0) == "not" and not denial_words.helping_verbs.has(text_at(before, before.size - 1))
+  text_at(after, 0) == "not"
+    and not denial_words.helping_verbs.has(text_at(before, before.size - 1))
 }

@@ -98,9 +98,9 @@ pub const harmless = phrase_list("""
 
 pub const subjects = word_set("i my we")
 pub const be_verbs = word_set("are has is remains was were")
-pub const helping_verbs = word_set(
-  "am are be been being can did do does feel had has have is remain was were will would"
-)
+
+pub const helping_verbs =
+  word_set("am are be been being can did do does feel had has have is remain was were will would")
 
 pub const relatives = phrase_list("which i, something i, where i")
 pub const pronouns = word_set("either it latter them these those")

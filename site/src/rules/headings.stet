@@ -32,9 +32,8 @@ const duties = phrase_list(
   "responsibilities, duties, you will do, you will be doing, role, job, overview, summary"
 )
 
-const essential_duties = phrase_list(
-  "essential duties, essential functions, essential responsibilities, essential job"
-)
+const essential_duties =
+  phrase_list("essential duties, essential functions, essential responsibilities, essential job")
 
 const asides = phrase_list("""
   benefits, perks, offer, offers, compensation, salary, pay, to apply, equal opportunity, location,

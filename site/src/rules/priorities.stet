@@ -14,7 +14,9 @@ const preferred_cues = phrase_list("""
   helpful, beneficial, optional, we prefer, would be great, would be nice
   """)
 const required_cues = phrase_list("required, is essential, are essential, mandatory, a must")
-const demands = phrase_list("must, requires, we require, you need, you will need, degree, diploma, years")
+
+const demands =
+  phrase_list("must, requires, we require, you need, you will need, degree, diploma, years")
 
 const waivers = phrase_list(
   "not required, not need, not necessary, not needed, not essential, no need, not expect, not require"
@@ -129,9 +131,7 @@ fn starts_part(before: [Token], rest: [Token]) -> Bool {
     "(" => opens_with_preference(rest)
     "and" => ends_with_cue(before) and has_own_priority(rest)
     "," => (ends_with_cue(before) or ends_demand(before, rest)) and has_own_priority(rest)
-    else => contrasts.has(rest[0].text)
-      and phrases.names_a_skill(before)
-      and has_own_priority(rest)
+    else => contrasts.has(rest[0].text) and phrases.names_a_skill(before) and has_own_priority(rest)
   }
 }
 
@@ -142,9 +142,8 @@ fn has_own_priority(words: [Token]) -> Bool {
 // The comma of "2 years of SQL, Go preferred" ends a demand. Those of "2 years of SQL, R, and Go
 // preferred" are a list's.
 fn ends_demand(before: [Token], rest: [Token]) -> Bool {
-  list_goes_on = rest[1..].any(
-    word => word.text == "," or (text_at(rest, 1) != "and" and is_conjunction(word))
-  )
+  list_goes_on =
+    rest[1..].any(word => word.text == "," or (text_at(rest, 1) != "and" and is_conjunction(word)))
   is_list_open = before.find_last_where(word => word.text == ",") is some(comma)
     and not before[comma..].any(is_conjunction)
   not list_goes_on
