@@ -35,6 +35,10 @@ pub fn Application.title(self) -> Text {
 
 pub fn Application.is_example(self) -> Bool { @posting == example.posting }
 
+fn Application.has_her_resume(self) -> Bool {
+  not @resume.is_blank() and not has_made_up_lines(@resume)
+}
+
 pub fn Folder.with_example() -> Folder {
   sample = Application {
     id: 0,
@@ -66,6 +70,11 @@ pub fn Folder.start(edit self) -> Int {
       and blank.posting.is_blank()
       and blank.letter.is_blank()
       and (blank.resume == "" or not has_made_up_lines(blank.resume))
+  }
+
+  // She never has to paste her résumé twice.
+  claim if any hers in old @applications { hers.has_her_resume() } {
+    any blank in @applications { blank.id == result and blank.has_her_resume() }
   }
 
   if @applications.first_where(
