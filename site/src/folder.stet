@@ -77,16 +77,15 @@ pub fn Folder.start(edit self) -> Int {
     any blank in @applications { blank.id == result and blank.has_her_resume() }
   }
 
+  latest: read Application? = @applications.last_where(it => it.has_her_resume())
+  resume: Text = latest?.resume else ""
   if @applications.first_where(
-    it => it.posting.is_blank() and it.letter.is_blank() and not has_made_up_lines(it.resume)
+    it => it.posting.is_blank() and it.letter.is_blank() and it.resume == resume
   ) is some(blank) {
     return blank.id
   }
 
-  latest: read Application? =
-    @applications.last_where(it => not it.resume.is_blank() and not has_made_up_lines(it.resume))
-  fresh = Application { id: @next_id, resume: latest?.resume else "" }
-  @applications.push(fresh)
+  @applications.push(Application { id: @next_id, resume })
   @next_id += 1
   @next_id - 1
 }
