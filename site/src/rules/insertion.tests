@@ -66,3 +66,7 @@ test "her own sentences stay just as they were" (picks: List<u8>, place: u8) {
   expect split(longer).filter(sentence => not split(quote).has(sentence)) == split(letter)
   expect split(longer).filter(sentence => split(quote).has(sentence)) == split(quote)
 }
+
+test "a wrapped line's indent doesn't come with it" {
+  expect inserted("|", quote: "Led 3 teams, two of\n  them new") == "Led 3 teams, two of them new."
+}
