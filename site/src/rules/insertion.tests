@@ -70,3 +70,10 @@ test "her own sentences stay just as they were" (picks: List<u8>, place: u8) {
 test "a wrapped line's indent doesn't come with it" {
   expect inserted("|", quote: "Led 3 teams, two of\n  them new") == "Led 3 teams, two of them new."
 }
+
+test "however a line was wrapped, it's inserted as if it never had been" (picks: List<u8>) {
+  gaps = [" ", "\n", "\n  ", " \n", "\n\t", "\r\n"]
+  var wrapped = "Led"
+  for pick in picks { wrapped.add("{gaps[Int(pick) % gaps.size]}3é") }
+  expect inserted("One. |", quote: wrapped) == "One. Led{" 3é".repeat(picks.size)}."
+}
