@@ -21,8 +21,8 @@ pub fn Insertion.applied_to(self, letter: Str) -> Text {
 pub fn fit(letter: Str, cursor: Size, quote: Str) -> Insertion {
   require cursor <= letter.size
 
-  // Its wrapped lines are joined, and nothing is added but spacing and a full stop.
-  claim result.words == quote.replace("\n", " ")
+  // Its words are joined by single spaces, and nothing is added but spacing and a full stop.
+  claim result.words == quote.words().list().join(" ")
   claim result.before is "" | " " | "\n" | "\n\n"
   claim result.after is "" | " " | "\n\n" | "." | ". " | ".\n\n"
 
@@ -36,7 +36,7 @@ pub fn fit(letter: Str, cursor: Size, quote: Str) -> Insertion {
 }
 
 fn placed(letter: Str, at: Size, before: Str, quote: Str) -> Insertion {
-  words = quote.replace("\n", " ")
+  words = quote.words().list().join(" ")
   stop = if is_finished(words) { "" } else { "." }
   Insertion { at, before, words, after: stop + gap_after(words + stop, letter[at..]) }
 }
