@@ -7,6 +7,10 @@ import ./posting { Ask }
 // A `series` is a bare comma or semicolon, which means "or" only if a later break does.
 type Break = word_or | series | full_stop
 
+const oregon_cities: List<Text> = [
+  "Beaverton", "Bend", "Corvallis", "Eugene", "Hillsboro", "Medford", "Portland", "Salem",
+]
+
 // `asks` are in the order of the text.
 pub fn joined(text: Str, asks: [Ask]) -> List<Ask> {
   var found = List<Ask>(), end = asks.size
@@ -51,6 +55,12 @@ fn break_between(text: Str, earlier: Ask, later: Ask) -> Break {
     later.sentence.start
   } else {
     start + 1 + (text[start..end].bytes.find_last(';') else return :full_stop)
+  }
+
+  // "OR" is also a state, and an operating room.
+  if oregon_cities.any(city => earlier.sentence.text_in(text).ends_with("{city}, OR"))
+      or later.sentence.text_in(text).starts_with("OR nurs") {
+    return :full_stop
   }
 
   // The later line's bullet or number is left out.

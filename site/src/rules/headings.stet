@@ -80,6 +80,11 @@ const asking_words = word_set("""
   understanding
   """)
 
+const title_words = word_set("""
+  about benefits desirable desired duties functions must must-have must-haves nice nice-to-have
+  nice-to-haves perks points preferred qualifications required requirements responsibilities what who
+  """)
+
 const group_names = word_set("frameworks languages platforms stack technologies toolkit tools")
 
 const heading_words = word_set("""
@@ -122,7 +127,8 @@ pub fn section_named(words: [Token], is_set_off: Bool) -> Section? {
   }
 
   // "About 3 years of SQL" isn't about the company.
-  if words.size > 6 or words.any(word => word.text is "year" | "years") { return none }
+  is_length = text_at(words, 0) == "about" and words.any(word => word.text is "year" | "years")
+  if words.size > 6 or is_length { return none }
   if phrase_at(words, 0, aside_openers) is not none { return :aside }
   if phrase_at(words, 0, company_openers) is not none { :company } else { none }
 }
@@ -132,14 +138,8 @@ pub fn may_be_perk(words: [Token]) -> Bool {
   words.any(word => perk_names.has(word.text)) and not has_asking_word(words)
 }
 
-// These say what kind of thing follows, and not whether it's required.
-pub fn is_subheading(words: [Token]) -> Bool {
-  words.all(
-    word => word.kind == :mark
-      or perk_names.has(word.text)
-      or word.text is "and" | "certification" | "experience" | "license" | "skills" | "technical"
-  )
-}
+// An item such as "Experience with:" says what follows, and not whether it's required.
+pub fn has_section_title(words: [Token]) -> Bool { words.any(word => title_words.has(word.text)) }
 
 fn has_asking_word(words: [Token]) -> Bool { words.any(word => asking_words.has(word.text)) }
 

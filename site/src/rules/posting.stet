@@ -137,10 +137,12 @@ fn bulleted_heading(text: Str, passages: [Span], at: Int) -> Section? {
   }
 
   words = tokenize(passage.text_in(text))
-  ends_list = (at > 0 and bullet_of(text, passages[at - 1]) == bullet_of(text, passage))
-    or (not has_bullet(text, next)
-      and headings.section_named(tokenize(next.text_in(text)), true) is not none)
-  if headings.is_subheading(words) or (ends_list and words.last()?.text != ":") { return none }
+  is_last_item = (at > 0 and bullet_of(text, passages[at - 1]) == bullet_of(text, passage))
+    or (bullet_of(text, passage).trim() is "-" | "•" and not has_bullet(text, next))
+  if not headings.has_section_title(words) or (is_last_item and words.last()?.text != ":") {
+    return none
+  }
+
   headings.section_named(words, false)
 }
 

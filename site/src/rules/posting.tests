@@ -88,6 +88,7 @@ test "what's said of a second skill never changes how firmly the first is asked 
 }
 
 expect asked("You must know SQL, and Go or R is a plus.") == ["SQL", "Go or R?"]
+expect asked("- SQL, advanced or not") == ["SQL"]
 expect asked("- SQL is required but Go is not") == ["SQL"]
 
 test "a cue at the end of a list is for all of it" {
@@ -127,6 +128,10 @@ test "however a series is laid out, an or is one need, and an and offers no choi
   found = asked("Requirements\nGit\n\n{series.replace("WORD", word)}\n- R")
   joiner = if word is "and" | "AND" { " and " } else { " or " }
   expect found.join(" and ") == "Git and {names.join(joiner)} and R"
+}
+
+test "OR isn't a choice where it's a state or an operating room" {
+  expect asked("- Based in Portland, OR\n- BLS\n- OR nursing").size == 3
 }
 
 expect asked("- CPA; or equivalent experience\n- SQL") == ["CPA", "SQL"]
@@ -267,6 +272,17 @@ test "a heading inside a list holds only for the lines under it" {
   expect asked("Skills\n- SQL\n- Compensation\nNice to have\n- Go")
     == ["SQL", "Compensation", "Go?"]
 }
+
+test "an item with a list under it isn't a heading unless it has a section's title" {
+  item =
+    each("Experience with:", "Experience in the following areas:", "Our stack", "Additional bonus:")
+  list = "- {item}\n  - Go"
+  expect asked("Requirements\n- SQL\nPreferred\n{list}").has("Go?")
+  expect asked("Requirements\n- SQL\n{each("Responsibilities", "Benefits")}\n{list}") == ["SQL"]
+}
+
+expect asked("Requirements\n- Degree preferred\n\nYou must know SQL.") == ["SQL"]
+expect asked("Requirements\n- SQL\nOur 20 years\n- Offices in Leeds") == ["SQL"]
 
 test "a need isn't lost for looking like a heading" {
   need = each(

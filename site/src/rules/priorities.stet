@@ -74,7 +74,7 @@ fn wishes_in(clause: [Token], section: Section) -> List<Wish> {
 fn is_waived(part: [Token]) -> Bool {
   start = part.find_where(word => not is_joiner(word)) else return false
   (part[start].text == "no" and text_at(part, start + 1) is not ("fewer" | "less"))
-    or part.last()?.text == "not"
+    or (part is [.., verb, last] and verb.text is "are" | "is" and last.text == "not")
     or has_phrase(part, waivers)
 }
 
