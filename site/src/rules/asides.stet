@@ -2,6 +2,7 @@
 import ../text/tokens { Token, phrase_at, text_at }
 import ../text/word_lists { phrase_list }
 import ./denial_words
+import ./evidence { is_action }
 
 const remarks = phrase_list("""
   i admit, i must admit, i will admit, i confess, i must confess, i am afraid, i fear, i realize,
@@ -16,9 +17,7 @@ pub fn without_asides(words: [Token]) -> List<Token> {
   while at < words.size {
     if aside_end(words, at) is some(end) {
       at = end
-      if text_at(words, end) is "and" | "i" | "my" | "we" or is_contrast(kept, words[end..]) {
-        kept.push(words[end - 1])
-      }
+      if pauses_at(words, end, text_at(kept, kept.size - 1)) { kept.push(words[end - 1]) }
     } else {
       kept.push(words[at])
       at += 1
@@ -36,8 +35,9 @@ fn aside_end(words: [Token], start: Int) -> Int? {
 
 fn is_pause(mark: Str) -> Bool { mark is "," | "(" | ")" | "-" | "–" | "—" }
 
-// The "not" of "is, sadly, not" belongs to its verb.
-fn is_contrast(before: [Token], after: [Token]) -> Bool {
-  text_at(after, 0) == "not"
-    and not denial_words.helping_verbs.has(text_at(before, before.size - 1))
+// There's no pause after a helping verb, as in "is, sadly, not".
+fn pauses_at(words: [Token], at: Int, word_before: Str) -> Bool {
+  next = (words.get(at) else return false).text
+  next is "and" | "i" | "my" | "we"
+    or ((next == "not" or is_action(words, at)) and not denial_words.helping_verbs.has(word_before))
 }

@@ -51,8 +51,8 @@ pub const hopes = pattern_list("""
   to learn, will learn, can learn, would learn, could learn, quickly learn, am learning,
   still learning, currently learning, to learning, in learning, on learning, about learning,
   started learning, pick up, up to speed, wish i, am studying, someday, love to work with,
-  like to work with, {wishing} to acquire/explore/gain/master/study/try, need to master,
-  been/begun learning, process of learning, am getting started
+  like to work with, {wishing} to acquire/explore/gain/master/study/try,
+  i need to master, been/begun learning, process of learning, am getting started
   """)
 
 // These are hopes if what she'd build is her know-how, and not a product.
@@ -89,6 +89,9 @@ pub const exceptions = phrase_list("""
   all but, as opposed to, in place of, in lieu of, with the exception of, excluding, excl, minus,
   sans
   """)
+
+// These are more often said of money, as in "$2M excluding tax", unless a skill comes next.
+pub const deductions = word_set("excl excluding minus")
 
 pub const harmless = phrase_list("""
   not only, not just, not merely, not least, not to mention, no stranger, no doubt, no fewer,

@@ -85,6 +85,10 @@ fn is_false_alarm(cue: Cue, words: [Token], hits: [Hit]) -> Bool {
   // The "zero" of "zero trust" belongs to the skill.
   if hits.any(hit => hit.first == cue.start and hit.last >= cue.end) { return true }
   if is_another_one(cue, words) { return true }
+  if denial_words.deductions.has(words[cue.start].text) {
+    return not hits.any(hit => hit.first == cue.end)
+  }
+
   near = words[cue.end..].first_items(2)
   may_boast =
     words[cue.start].text is "without" | "never" or text_at(words, cue.start - 1) == "with"

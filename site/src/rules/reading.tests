@@ -98,6 +98,18 @@ test "whatever she says of the employer, her own clause earns what it does alone
   expect (letter, standings(letter)) == (letter, [standing])
 }
 
+test "these are evidence, though each has a word that could take it away" {
+  letter = each(
+    "I trained 30 people who need to master SQL.",
+    "I computed revenue minus costs in SQL for 30 stores.",
+    "I saved $2M excluding tax by rewriting our SQL.",
+    "My SQL work in this role saved $30,000.",
+    "I applied for and won 3 mentoring grants.",
+    "The SQL job, however, ran 30 times.",
+  )
+  expect standings(letter) == [:evidenced]
+}
+
 const skills: List<Text> = ["SQL", "Go", "machine learning", "mentoring", "ISO 9001"]
 
 type SkillNumber = Int where 0 <= it < 5

@@ -6,8 +6,8 @@ import ./evidence { is_action }
 const herself = phrase_list("i, me, my, we, our, having")
 
 const employer = phrase_list("""
-  you, your, applying for, apply for, applied for, application for, interest in, interested in,
-  curious about, the posting, this role, the role, this job, the job, this position, the position
+  you, your, applying for, apply for, application for, interest in, interested in, curious about,
+  the posting, this role, the role, this job, the job, this position, the position
   """)
 
 // In these, she's still speaking of herself.
@@ -37,6 +37,8 @@ fn turn_to_employer(words: [Token], place: Int) -> Int? {
 pub fn is_employers_feat(words: [Token], place: Int) -> Bool {
   var end = place
   while turn_to_employer(words, end) is some(turn) {
+    // What was done "in this role" was done in one of hers.
+    if text_at(words, turn - 1) == "in" and words[turn].text is "the" | "this" { return false }
     if opens_clause(words, turn) { return true }
     end = turn
   }
