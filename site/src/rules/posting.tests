@@ -107,6 +107,8 @@ test "the bullets under one of the following are a single choice" {
   expect asked("Requirements\n- Git\nIdeally one of these:\n- Go\n- Rust") == ["Git", "Go or Rust?"]
 }
 
+expect asked("One of the following:\n1. CPA\n2. CMA") == ["CPA or CMA"]
+
 // How a series may be laid out: its start, what parts its items, and what comes before the last.
 const layouts: List<(Text, Text, Text)> = [
   ("- ", "; ", "; WORD "),
