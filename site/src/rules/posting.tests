@@ -109,6 +109,13 @@ test "the bullets under one of the following are a single choice" {
 
 expect asked("One of the following:\n1. CPA\n2. CMA") == ["CPA or CMA"]
 
+test "the options under a lead are one choice, however it's worded and they're marked" {
+  lead = each("One of the following:", "Any of these:", "Experience in either:")
+  marks = each(["-", "-", "-"], ["o", "o", "o"], ["9.", "10.", "11."], ["a)", "b)", "c)"])
+  expect asked("- {lead}\n  {marks[0]} CPA\n  {marks[1]} CMA\n  {marks[2]} CFA\n- Git")
+    == ["CPA or CMA or CFA", "Git"]
+}
+
 // How a series may be laid out: its start, what parts its items, and what comes before the last.
 const layouts: List<(Text, Text, Text)> = [
   ("- ", "; ", "; WORD "),
