@@ -150,12 +150,11 @@ fn bulleted_heading(text: Str, passages: [Span], at: Int) -> Section? {
 fn option_count(text: Str, passages: [Span]) -> Int {
   [lead, first, ..] = passages else return 0
   words = tokenize(lead.text_in(text))
-  if words.last()?.text != ":" or not tokens.has_phrase(words, posting_words.choice_cues) {
-    return 0
-  }
-
-  if margin(text, first) == margin(text, lead) { return 0 }
-  passages[1..].find_where(next => margin(text, next) != margin(text, first))
+  offers_choice =
+    tokens.has_phrase(words, posting_words.choice_cues) or words.any(word => word.text == "either")
+  if words.last()?.text != ":" or not offers_choice { return 0 }
+  if bullet_of(text, first) == bullet_of(text, lead) { return 0 }
+  passages[1..].find_where(next => bullet_of(text, next) != bullet_of(text, first))
     else (passages.size - 1)
 }
 
