@@ -279,3 +279,8 @@ test "an opening word isn't an action for ending in ed" {
   letter = each("Indeed, I know 3 dialects of SQL.", "Based in Leeds, I know 3 dialects of SQL.")
   expect shown("- SQL", letter) == "SQL: Claimed. Score: 33"
 }
+
+test "the company's boast isn't a need" {
+  expect shown("We have 40 years of experience in freight. You must know SQL.", sql_letter)
+    == "SQL: Evidenced. Score: 100"
+}
