@@ -381,3 +381,19 @@ test "what leads up to a need isn't part of it" {
   )
   expect asked(sentence) == ["SQL"]
 }
+
+test "years are asked of her only if they're hers" {
+  years = "{each("", "over ", "more than ")}{each("N", "N+")} years of experience in freight"
+  boast = each(
+    "We have {years.replace("N", "8")}.",
+    "We bring {years.replace("N", "40")}.",
+    "Acme has {years.replace("N", "40")}.",
+    "With {years.replace("N", "100")}, Acme leads the field.",
+  )
+  demand = each("You have X.", "The analyst has X.", "We have a job for someone with X.")
+  expect asked("{boast} You must know SQL.") == ["SQL"]
+  expect asked("{demand.replace("X", years.replace("N", "8"))} You must know SQL.")
+    == ["freight", "SQL"]
+}
+
+expect asked("We have 40 years of history, and you must know SQL.") == ["SQL"]
