@@ -19,6 +19,9 @@ const measures = phrase_list("""
   """)
 const lead_ins = demands + measures
 
+// Any more are the company's, since no posting asks for them.
+const most_years_asked = 20
+
 const her = "applicant/applicants/candidate/candidates/hire/you"
 
 const having =
@@ -43,9 +46,25 @@ const conjunctions = word_set("& along and or plus well")
 
 pub fn wish_start(prose: [Token]) -> Int? {
   search = search_end(prose)
-  cue = search else find_phrase(prose, lead_ins) else return object_start(prose, false)
+  cue = search else first_lead_in(prose) else return object_start(prose, false)
   if object_start(prose, true) is some(start) and start <= cue { return start }
   search else list_start(prose, cue)
+}
+
+fn first_lead_in(prose: [Token]) -> Int? {
+  first = try find_phrase(prose, lead_ins)
+  if not is_boast(prose, first) { return first }
+  end = first + try prose[first..].find_where(word => word.text is "," | "and")
+  end + try find_phrase(prose[end..], lead_ins)
+}
+
+// Whether the years at `at` are the company's, as in "We have over 8 years of".
+fn is_boast(prose: [Token], at: Int) -> Bool {
+  if prose[at].text != "years" { return false }
+  years = text_at(prose, at - 1).trim_suffix("+").to_int() else return false
+  opening = prose[..at - 1].filter(word => word.text is not ("more" | "over" | "than"))
+  years > most_years_asked
+    or (opening is [.., subject, verb] and subject.text == "we" and verb.text is "bring" | "have")
 }
 
 pub fn names_a_credential(words: [Token]) -> Bool { words.any(word => credentials.has(word.text)) }
