@@ -227,8 +227,12 @@ fn ask_for(wish: Wish, text: Str, sentence: Span) -> Ask? {
 
 fn Ask.wording(self) -> Text { @requirement.need.wording().lower_ascii() }
 
+// Whether it's there, and is asked for at least as firmly.
 spec fn is_listed(ask: Ask, listed: [Ask]) -> Bool {
-  any other in listed { other.wording() == ask.wording() }
+  any other in listed {
+    other.wording() == ask.wording()
+      and (other.requirement.priority == :required or ask.requirement.priority == :preferred)
+  }
 }
 
 // What's asked for twice counts once, at its higher priority. Required needs come first.
@@ -237,7 +241,10 @@ fn without_repeats(asks: [Ask]) -> List<Ask> {
   claim every ask in asks { is_listed(ask, result) }
 
   var kept = List<Ask>(), seen = Set<Text>()
-  for ask in asks.sorted_by(ask => Int(ask.requirement.priority)) {
+  firmest_first = asks.sorted_by(ask => Int(ask.requirement.priority))
+  for at, ask in firmest_first {
+    invariant every other in kept { firmest_first[..at].has(other) }
+    invariant every done in firmest_first[..at] { is_listed(done, kept) }
     invariant every words in seen {
       any other in kept { other.wording() == words }
     }
