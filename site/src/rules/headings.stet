@@ -82,7 +82,8 @@ const asking_words = word_set("""
 
 const title_words = word_set("""
   about benefits desirable desired duties functions must must-have must-haves nice nice-to-have
-  nice-to-haves perks points preferred qualifications required requirements responsibilities what who
+  nice-to-haves perks points preferred qualifications required requirements responsibilities what
+  who
   """)
 
 const group_names = word_set("frameworks languages platforms stack technologies toolkit tools")

@@ -201,7 +201,8 @@ test "every skill is in the posting's own words" (picks: List<u8>) {
   odd = [
     "SQL", "é", ",", "or", "and", "(", ")", "such as", "one of", "\n-", "preferred", ":", "/",
     "similar", "we need", "building", ";", "candidate has", "years of", "with", "ideally",
-    "background check", "license", "\n\n", "benefits", "what",
+    "background check", "license", "\n\n", "benefits", "what", "\n1.", "\n  a)", "\nOR\n", "40",
+    "—", "but", "no", "must", "+", ".", "x'd",
   ]
   text = picks.map(n => "{odd[Int(n) % odd.size]}").join(" ")
   for ask in read_posting(text) {

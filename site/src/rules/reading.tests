@@ -61,6 +61,13 @@ test "wherever a denial is interrupted, it's still a denial" {
   expect tries.filter(tried => standings(tried) != [:denied]) == []
 }
 
+test "an aside after a denial doesn't give it another object" {
+  reason =
+    each("since", "because", "as", "although", "which means", "so", "despite how", "given that")
+  expect standings("I like Kafka but have no experience, sadly, {reason} Acme runs batch jobs.")
+    == [:denied]
+}
+
 test "an aside doesn't spread a denial to another skill" {
   expect standings("I know SQL, I admit, not Kafka.") == [:claimed, :denied]
   expect standings("While I lack Kafka, sadly, I know SQL.") == [:denied, :claimed]
@@ -157,3 +164,34 @@ test "no way of repeating a keyword changes the score" (lines: List<(Form, Skill
 }
 
 test "any text can be read" (letter: Text) { _ = standings("{letter} SQL {letter}") }
+
+test "a jumble of numbers, speakers and asides can be read" (picks: List<u8>) {
+  odd = [
+    "sql",
+    "3",
+    "to",
+    "twenty-five",
+    "years",
+    "2019",
+    "/",
+    "–",
+    "(",
+    ")",
+    "and",
+    "a",
+    "half",
+    "you",
+    "I",
+    ",",
+    "sadly",
+    "not",
+    "cut",
+    "in this role",
+    ";",
+    "minus",
+    "non-SQL",
+    "C++",
+    "é\u{2011}\u{fb01}",
+  ]
+  _ = standings(picks.map(n => "{odd[Int(n) % odd.size]}").join(each(" ", "")))
+}
