@@ -284,3 +284,27 @@ test "the company's boast isn't a need" {
   expect shown("We have 40 years of experience in freight. You must know SQL.", sql_letter)
     == "SQL: Evidenced. Score: 100"
 }
+
+test "a named employer's deeds aren't hers" {
+  company = each("Acme", "Northwind Health")
+  letter = each(
+    "I admire how {company} cut latency by 40% with Kafka.",
+    "{company} has cut latency by 40% with Kafka.",
+    "I was impressed that {company} won 3 awards for its Kafka platform.",
+  )
+  expect shown(sql_and_kafka, letter) == "SQL: Left out. Kafka: Only named. Score: 0"
+  expect shown(sql_and_kafka, "{company} raised $20M, and I know SQL.")
+    == "SQL: Claimed. Kafka: Left out. Score: 16"
+}
+
+test "what she did at a company or for one is hers, and so is a résumé's line" {
+  letter = each(
+    "At Acme, I cut latency by 40% with Kafka.",
+    "I helped Acme cut latency by 40% with Kafka.",
+    "I rebuilt the Kafka pipeline, and Acme saved $40,000.",
+    "My team cut latency by 40% with Kafka.",
+    "The Kafka pipeline cut latency by 40%.",
+    "Cut latency by 40% with Kafka.",
+  )
+  expect shown(sql_and_kafka, letter) == "SQL: Left out. Kafka: Evidenced. Score: 50"
+}
