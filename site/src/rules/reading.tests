@@ -105,6 +105,104 @@ test "whatever she says of the employer, her own clause earns what it does alone
   expect (letter, standings(letter)) == (letter, [standing])
 }
 
+const company_names: List<Text> = [
+  "Acme", "Northwind Health", "IBM", "Johnson & Johnson", "Bank of America", "Coca-Cola",
+]
+
+test "whatever she praises a company for, by whatever name, it earns her nothing" {
+  frame = each(
+    "X.",
+    "Last year X.",
+    "In 2025, X.",
+    "I admire how X.",
+    "I was really amazed that X.",
+    "I learned from a friend that X.",
+    "I applied because X.",
+    "It impressed me that X.",
+    "X, which fits with my goals.",
+    "X, and I want to help.",
+  )
+  feat = each(
+    " cut latency by 40% with Kafka",
+    " has recently cut latency by 40% with Kafka",
+    " also won 3 awards for its Kafka platform",
+    " built 30 Kafka clusters",
+    " is cutting latency by 40% with Kafka",
+    " uses Kafka",
+    " grew by 40%, and its Kafka platform saved $2M",
+    "’s Kafka platform cut latency by 40%",
+    " engineers cut latency by 40% with Kafka",
+  )
+  letters = company_names.map(name => frame.replace("X", name + feat))
+  expect letters.filter(letter => standings(letter) != [:named]) == []
+}
+
+test "a company that she praises needn't be the subject" {
+  letter = each(
+    "I admire X for cutting latency by 40% with Kafka.",
+    "I admire X's Kafka platform.",
+    "I love how the team at X cut latency by 40% with Kafka.",
+    "I was impressed by the Kafka platform that won X 3 awards.",
+    "X impressed me by cutting latency by 40% with Kafka.",
+  ).replace("X", each(company_names))
+  expect (letter, standings(letter)) == (letter, [Standing.named])
+}
+
+test "beside a company's feat, her own clause earns what it does alone" {
+  feat = each("X raised $20M", "X has won 3 awards", "I admire how X grew by 40%")
+  (own, standing) = each(
+    ("I know SQL", Standing.claimed),
+    ("SQL is my strength", Standing.claimed),
+    ("I can help with my SQL skills", Standing.claimed),
+    ("I know 3 dialects of SQL", Standing.claimed),
+    ("I cut costs by 30% with SQL", Standing.evidenced),
+    ("my SQL reports saved $5M", Standing.evidenced),
+    ("I have never used SQL", Standing.denied),
+  )
+  joint = each(", and ", " and ", "; ", ", while ")
+  frame = each("{feat}{joint}{own}.", "{own}{joint}{feat}.")
+  letters = company_names.map(name => frame.replace("X", name))
+  expect letters.filter(letter => standings(letter) != [standing]) == []
+}
+
+test "no company's name takes a deed of hers away" {
+  letter = each(
+    "At X, cut latency by 40% with Kafka.",
+    "X: cut latency by 40% with Kafka.",
+    "Helped X cut latency by 40% with Kafka.",
+    "I am proud of helping X cut latency by 40% with Kafka.",
+    "My work for X cut latency by 40% with Kafka.",
+    "My client X saved $40,000 with Kafka.",
+    "I built a Kafka pipeline that X used to save $40,000.",
+    "I redesigned how X uses Kafka, cutting latency by 40%.",
+    "I rebuilt X's Kafka pipeline, which cut latency by 40%.",
+    "As X's Kafka lead I cut latency by 40%.",
+    "When X moved to the cloud, I cut latency by 40% with Kafka.",
+    "X promoted me for cutting latency by 40% with Kafka.",
+    "X saved $40,000 after I rebuilt the Kafka pipeline.",
+    "X cut latency by 40% with my Kafka pipeline.",
+    "X saved $40,000 with the Kafka pipeline that I built.",
+    "Thanks to my Kafka pipeline, X saved $40,000.",
+    "I admire X and have built 3 Kafka clusters.",
+  ).replace("X", each(company_names))
+  expect (letter, standings(letter)) == (letter, [Standing.evidenced])
+}
+
+test "not every word with a capital is a company" {
+  letter = each(
+    "Successfully cut latency by 40% with Kafka.",
+    "Also cut latency by 40% with Kafka.",
+    "This cut latency by 40% with Kafka.",
+    "Latency was cut by 40% with Kafka.",
+    "Costs reduced by 30% using SQL.",
+    "Built automated Kafka tests for 40 teams.",
+    "Kafka cut latency by 40%.",
+    "Apache Kafka Streams cut latency by 40%.",
+    "My move to Kafka and Flink cut latency by 40%.",
+  )
+  expect (letter, standings(letter)) == (letter, [Standing.evidenced])
+}
+
 test "these are evidence, though each has a word that could take it away" {
   letter = each(
     "I trained 30 people who need to master SQL.",
