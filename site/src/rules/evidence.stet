@@ -59,12 +59,21 @@ pub fn is_action(words: [Token], at: Int) -> Bool {
     return before is "" | "i" | "we" | "also" | "currently" | "now"
   }
 
+  follows_subject =
+    at == 0 or words[at - 1].kind == :mark or before_verbs.has(before) or before.ends_with("ly")
+  follows_subject and is_past_deed(word)
+}
+
+fn is_past_deed(word: Str) -> Bool {
   verb = word.trim_prefix("co-").trim_prefix("re-")
   is_past = irregular_pasts.has(verb)
     or (verb.size > 3 and verb.ends_with("ed") and not verb.ends_with("eed") and not verb.has('-'))
-  follows_subject =
-    at == 0 or words[at - 1].kind == :mark or before_verbs.has(before) or before.ends_with("ly")
-  is_past and follows_subject and not states.has(verb)
+  is_past and not states.has(verb)
+}
+
+// Whether it would be a deed after a name, as "built" and "builds" would.
+pub fn is_deed_of_another(word: Str) -> Bool {
+  is_past_deed(word) or (word.strip_suffix("s") is some(verb) and present_deeds.has(verb))
 }
 
 pub fn has_action(words: [Token]) -> Bool {

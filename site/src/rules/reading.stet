@@ -3,6 +3,7 @@ import ../text/sentences { Layout }
 import ../text/spans { Span }
 import ../text/tokens { Token, tokenize }
 import ./asides { without_asides }
+import ./companies { said_of_company }
 import ./coverage { Finding, Standing, standing_of }
 import ./denials { denied_words }
 import ./evidence { is_action, is_result }
@@ -135,10 +136,17 @@ pub fn read_words(span: Span, written: [Token], lexicon: Lexicon) -> Sentence {
   words = without_asides(written)
   hits = lexicon.hits(words)
   is_empty_talk = words.last()?.text == "?" or is_only_keywords(words, lexicon)
-  judge(span, words, hits, denied_words(words, hits), is_empty_talk)
+  judge(span, words, hits, denied_words(words, hits), said_of_company(words, hits), is_empty_talk)
 }
 
-fn judge(span: Span, words: [Token], hits: [Hit], denied: [Bool], is_empty_talk: Bool) -> Sentence {
+fn judge(
+  span: Span,
+  words: [Token],
+  hits: [Hit],
+  denied: [Bool],
+  of_company: [Bool],
+  is_empty_talk: Bool,
+) -> Sentence {
   claim result.mentions.map(mention => mention.finding.skill_id) == hits.map(hit => hit.skill_id)
 
   // A skill that's denied anywhere in a sentence earns nothing from any part of that sentence.
@@ -157,17 +165,19 @@ fn judge(span: Span, words: [Token], hits: [Hit], denied: [Bool], is_empty_talk:
         other.skill_id == hit.skill_id
           and any at in other.first..=other.last { denied.get(at) == true }
       }
-      :named => is_empty_talk or is_about_employer(words, hit.first)
-      :claimed | :evidenced => not is_empty_talk and not is_about_employer(words, hit.first)
+      :named => is_empty_talk or is_about_employer(words, of_company, hit.first)
+      :claimed | :evidenced =>
+        not is_empty_talk and not is_about_employer(words, of_company, hit.first)
       :absent | :overused => false
     }
   }
 
-  action = first_of_hers(words, denied, at => is_action(words, at))
-  outcome = first_of_hers(words, denied, at => evidence.is_percent_or_money(words[at]))
+  action = first_of_hers(words, denied, of_company, at => is_action(words, at))
+  outcome = first_of_hers(words, denied, of_company, at => evidence.is_percent_or_money(words[at]))
     else first_of_hers(
       words,
       denied,
+      of_company,
       at => is_result(words, at) and not is_in_name(at, words, hits),
     )
   denied_ids =
@@ -175,7 +185,7 @@ fn judge(span: Span, words: [Token], hits: [Hit], denied: [Bool], is_empty_talk:
   mentions = hits.map(hit => {
     standing = standing_for(
       denied_ids.has(hit.skill_id),
-      is_empty_talk or is_about_employer(words, hit.first),
+      is_empty_talk or is_about_employer(words, of_company, hit.first),
       action is not none and outcome is not none,
     )
     mention_at(hit, words, standing)
@@ -191,9 +201,15 @@ table standing_for(is_denied: Bool, is_only_named: Bool, has_evidence: Bool) -> 
   _    | _    | _    => :claimed
 }
 
-fn first_of_hers(words: [Token], denied: [Bool], is_wanted: fn(Int) -> Bool) -> Span? {
+fn first_of_hers(
+  words: [Token],
+  denied: [Bool],
+  of_company: [Bool],
+  is_wanted: fn(Int) -> Bool,
+) -> Span? {
   for at, word in words {
-    if not denied[at] and is_wanted(at) and not is_employers_feat(words, at) { return word.span }
+    if denied[at] or of_company[at] { continue }
+    if is_wanted(at) and not is_employers_feat(words, at) { return word.span }
   }
 
   none

@@ -118,6 +118,7 @@ test "whatever she praises a company for, by whatever name, it earns her nothing
     "I was really amazed that X.",
     "I learned from a friend that X.",
     "I applied because X.",
+    "As X, I want to help.",
     "It impressed me that X.",
     "X, which fits with my goals.",
     "X, and I want to help.",
@@ -129,6 +130,7 @@ test "whatever she praises a company for, by whatever name, it earns her nothing
     " built 30 Kafka clusters",
     " is cutting latency by 40% with Kafka",
     " uses Kafka",
+    " won 3 awards for a Kafka platform that I admire",
     " grew by 40%, and its Kafka platform saved $2M",
     "’s Kafka platform cut latency by 40%",
     " engineers cut latency by 40% with Kafka",
@@ -137,10 +139,13 @@ test "whatever she praises a company for, by whatever name, it earns her nothing
   expect letters.filter(letter => standings(letter) != [:named]) == []
 }
 
-test "a company that she praises needn't be the subject" {
+test "praise earns nothing, wherever the company's name comes in it" {
   letter = each(
     "I admire X for cutting latency by 40% with Kafka.",
     "I admire X's Kafka platform.",
+    "I want to join X, which cut latency by 40% with Kafka.",
+    "By cutting latency by 40% with Kafka, X won an award.",
+    "Founded in 2010, X has cut latency by 40% with Kafka.",
     "I love how the team at X cut latency by 40% with Kafka.",
     "I was impressed by the Kafka platform that won X 3 awards.",
     "X impressed me by cutting latency by 40% with Kafka.",
@@ -165,6 +170,12 @@ test "beside a company's feat, her own clause earns what it does alone" {
   expect letters.filter(letter => standings(letter) != [standing]) == []
 }
 
+test "her evidence for one skill doesn't spread to a company's use of another" {
+  joint = each(", and", ", while", ";", " and admire how", ", and I read that")
+  expect standings("I cut costs by 30% with SQL{joint} {each(company_names)} saved $2M with Kafka.")
+    == [:evidenced, :named]
+}
+
 test "no company's name takes a deed of hers away" {
   letter = each(
     "At X, cut latency by 40% with Kafka.",
@@ -177,6 +188,7 @@ test "no company's name takes a deed of hers away" {
     "I redesigned how X uses Kafka, cutting latency by 40%.",
     "I rebuilt X's Kafka pipeline, which cut latency by 40%.",
     "As X's Kafka lead I cut latency by 40%.",
+    "My work as X's Kafka lead cut latency by 40%.",
     "When X moved to the cloud, I cut latency by 40% with Kafka.",
     "X promoted me for cutting latency by 40% with Kafka.",
     "X saved $40,000 after I rebuilt the Kafka pipeline.",
@@ -196,6 +208,7 @@ test "not every word with a capital is a company" {
     "Latency was cut by 40% with Kafka.",
     "Costs reduced by 30% using SQL.",
     "Built automated Kafka tests for 40 teams.",
+    "Building distributed Kafka systems, cutting latency by 40%.",
     "Kafka cut latency by 40%.",
     "Apache Kafka Streams cut latency by 40%.",
     "My move to Kafka and Flink cut latency by 40%.",
@@ -279,6 +292,11 @@ test "a jumble of numbers, speakers and asides can be read" (picks: List<u8>) {
     "a",
     "half",
     "you",
+    "Acme",
+    "Acme's",
+    "&",
+    "admire",
+    "with my",
     "I",
     ",",
     "sadly",

@@ -3,6 +3,7 @@
 import ../text/patterns { is_qualifier }
 import ../text/tokens { Token, text_at }
 import ../text/word_lists { word_set }
+import ./companies { said_of_company }
 import ./denial_words { helping_verbs }
 import ./denials { denied_words }
 import ./evidence { is_action, is_result }
@@ -99,7 +100,8 @@ fn one_of_each(groups: [List<Places>]) -> List<Places>? {
 // could, and so isn't a mere repeat.
 fn staying_words(words: [Token], hits: [Hit], keywords: Set<Text>) -> List<Bool> {
   denied = denied_words(words, hits)
-  theirs = hits.filter(hit => is_about_employer(words, hit.first))
+  of_company = said_of_company(words, hits)
+  theirs = hits.filter(hit => is_about_employer(words, of_company, hit.first))
   List.filled_by(words.size, at => {
     if not keywords.has(words[at].stem) { return true }
     skill_ids = hits.filter(hit => hit.first <= at <= hit.last).map(hit => hit.skill_id)
@@ -107,7 +109,7 @@ fn staying_words(words: [Token], hits: [Hit], keywords: Set<Text>) -> List<Bool>
     asked = theirs.first_where(hit => skill_ids.has(hit.skill_id))?.first
     is_own_deed(at, words, next)
       or says_what_is_denied(at, words, denied)
-      or (asked is some(place) and answers_employer(at, words, place))
+      or (asked is some(place) and answers_employer(at, words, of_company, place))
       or is_counted(at, words)
       or is_described(at, words, keywords)
   })
@@ -138,14 +140,14 @@ fn says_what_is_denied(at: Int, words: [Token], denied: [Bool]) -> Bool {
 }
 
 // As in "You ask for SQL, and I know SQL", or in "I'd bring my SQL skills to your SQL team".
-fn answers_employer(at: Int, words: [Token], their_mention: Int) -> Bool {
-  if is_about_employer(words, at) { return false }
+fn answers_employer(at: Int, words: [Token], of_company: [Bool], their_mention: Int) -> Bool {
+  if is_about_employer(words, of_company, at) { return false }
   has_spoken = speakers.speaks_of_herself(words[..at])
   pause = words[at..].find_where(
     word => joining_words.has(word.text) or (word.text == "i" and has_spoken)
   )
   their_mention < at
-    or (pause is some(size) and not is_about_employer(words, at + size))
+    or (pause is some(size) and not is_about_employer(words, of_company, at + size))
     or words[..at].any(word => word.text == "my")
     or evidence.has_action(words[..at])
 }

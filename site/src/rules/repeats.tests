@@ -58,6 +58,9 @@ const weak_sentences = """
   When it comes to Kafka, I have no enterprise experience
   You ask for Kafka
   I admire your Kafka platform
+  I admire how Acme cut latency by 40% with Kafka
+  Northwind Health has cut latency by 40% with Kafka
+  Acme raised $20M, and I know SQL
   I am interested in Kafka and SQL
   I am applying for the SQL job
   I want to learn SQL and also machine learning
@@ -190,6 +193,8 @@ test verdicts {
   "I work in machine learning and SQL, and built 3 ML models."    => "SQL evidenced, machine learning evidenced"
   "You ask for SQL, and I know SQL."                              => "SQL claimed"
   "You ask for SQL, and I cut costs by 30% with SQL."             => "SQL evidenced"
+  "Acme uses SQL, and I cut costs by 30% with SQL."               => "SQL evidenced"
+  "Acme cut costs by 30% with SQL, and I know SQL."               => "SQL claimed"
   "I cut costs by 30% with SQL like your SQL team."               => "SQL evidenced"
   "I would bring my SQL skills to your SQL team."                 => "SQL claimed"
   "I have SQL experience that suits your SQL team."               => "SQL claimed"

@@ -17,8 +17,9 @@ const in_passing =
 pub fn speaks_of_herself(words: [Token]) -> Bool { tokens.has_phrase(words, herself) }
 
 // "Your Kafka platform" claims nothing. It goes by whoever was spoken of last before `place`.
-pub fn is_about_employer(words: [Token], place: Int) -> Bool {
-  turn_to_employer(words, place) is not none
+// `of_company` marks the words that are said of a company by its name.
+pub fn is_about_employer(words: [Token], of_company: [Bool], place: Int) -> Bool {
+  of_company[place] or turn_to_employer(words, place) is not none
 }
 
 fn turn_to_employer(words: [Token], place: Int) -> Int? {

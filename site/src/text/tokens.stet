@@ -9,7 +9,14 @@ pub type Kind = word | number | mark
 // `text` is in lower case. In a compound such as "no-code", each part is a token with its own span
 // and stem, but has the whole compound as its text. So the parts are found by their stems, and that
 // "no" is never taken for the word "no".
-pub data Token { kind: Kind, text: Text, stem: Text, span: Span, is_capitalized: Bool }
+pub data Token {
+  kind: Kind,
+  text: Text,
+  stem: Text,
+  span: Span,
+  is_capitalized: Bool,
+  is_possessive: Bool = false,
+}
 
 const marks = ",;:()/&+?—–-"
 
@@ -122,7 +129,8 @@ fn word_tokens(text: Str, span: Span) -> List<Token> {
   written = span.text_in(text)
   whole = lowered(written)
   if spelled_out(whole) is some(words) {
-    return words.map(word => token(word, word, span, written))
+    is_possessive = whole.ends_with("'s")
+    return words.map(word => Token { ..token(word, word, span, written), is_possessive })
   }
 
   var parts = List<Token>(), start = span.start, end = span.start
