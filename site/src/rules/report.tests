@@ -308,3 +308,21 @@ test "what she did at a company or for one is hers, and so is a résumé's line"
   )
   expect shown(sql_and_kafka, letter) == "SQL: Left out. Kafka: Evidenced. Score: 50"
 }
+
+test "owning up to one gap keeps what she said of another skill" {
+  word = each("Although", "While", "Though", "Even though")
+  expect shown(sql_and_kafka, "{word} I cut costs by 30% with SQL, Kafka is new to me.")
+    == "SQL: Evidenced. Kafka: Denied. Score: 50"
+  expect shown(
+    sql_and_kafka,
+    "{word} I have deep experience with SQL, Kafka is not something I have used.",
+  ) == "SQL: Claimed. Kafka: Denied. Score: 16"
+}
+
+test "a denial after although still covers all that it's about" {
+  letter =
+    each("Although I have read about Kafka, I have never used it.", "No experience with Kafka.")
+  expect shown(sql_and_kafka, letter) == "SQL: Left out. Kafka: Denied. Score: 0"
+  expect shown(sql_and_kafka, "Although SQL, Kafka and Flink are new to me, I learn fast.")
+    == "SQL: Denied. Kafka: Denied. Score: 0"
+}
