@@ -232,10 +232,79 @@ test "however it's emphasized, the lack of something else leaves her skill alone
   for emphasis in emphases[1..] { expect verdicts(emphasized(sentence, emphasis)) == "kafka" }
 }
 
+const concessions: List<Text> = ["although", "while", "though", "even though", "whereas"]
+
+test "however a strength and a gap are contrasted, only the gap is denied" {
+  strength = each(
+    "I cut costs by 30% with SQL",
+    "I used SQL, cutting costs by 30%",
+    "I have deep experience with SQL",
+    "SQL is my strength",
+    "my SQL reports saved $40,000",
+    "the SQL reports saved $40,000",
+  )
+  gap = each(
+    "Kafka is new to me",
+    "kafka is not something I have used",
+    "Kafka is new territory for me",
+    "Kafka never came up in my jobs",
+    "Apache Kafka would be a new tool for me",
+    "the Kafka ecosystem is a gap for me",
+    "working with Kafka is new to me",
+    "Kafka and Flink are new to me",
+    "Kafka, Flink, and Spark are new to me",
+    "I have never used Kafka",
+  )
+  frame = each(
+    "WORD {strength}, {gap}.",
+    "WORD {gap}, {strength}.",
+    "{strength}, WORD {gap}.",
+    "{strength} WORD {gap}.",
+    "WORD {strength}, {gap}, but I learn fast.",
+    "I love data, and WORD {strength}, {gap}.",
+  )
+  sentences = concessions.map(word => frame.replace("WORD", word))
+  expect sentences.filter(sentence => verdicts(sentence) is not ("sql -kafka" | "-kafka sql")) == []
+}
+
+test "a concession ends at the right comma" {
+  sentence = each(
+    "I know R, SQL and Go, Kafka is new to me.",
+    "I know SQL, Kafka, which you use, is new to me.",
+    "I know SQL, Kafka is new to me, sadly.",
+    "I know SQL, when it comes to Kafka, I have no direct experience.",
+  )
+  expect verdicts("{each(concessions)} {sentence}") == "sql -kafka"
+}
+
+test "no concession cuts a skill off from its denial" {
+  frame = each(
+    "WORD LIST are new to me, I learn fast.",
+    "WORD LIST are new to me, learning is my strength.",
+    "WORD I admit that LIST are new to me, I learn fast.",
+    "WORD I admit that LIST are new to me, learning is my strength.",
+    "I learn fast, WORD I admit that LIST are new to me.",
+    "WORD I have never used LIST, I learn fast.",
+    "I learn fast, WORD I have never used LIST.",
+    "WORD I admire LIST, I have never used them.",
+    "WORD I admire LIST, they are new to me.",
+    "WORD I admire LIST, all of them are new to me.",
+    "WORD I admire LIST, they and Spark are new to me.",
+    "WORD I admire LIST, streaming is not my strength.",
+    "WORD I admire LIST, which I have never used, Spark is my strength.",
+    "WORD I have no streaming experience, LIST are my passion.",
+    "WORD SQL is new to me, Kafka is too.",
+  )
+  list = each("SQL and Kafka", "SQL, Kafka and Flink", "SQL, Kafka, and Flink", "SQL, Flink, Kafka")
+  sentences = concessions.map(word => frame.replace("WORD", word).replace("LIST", list))
+  expect sentences.filter(sentence => verdicts(sentence) != "-sql -kafka") == []
+}
+
 test "a jumble of denials can be read" (picks: List<u8>) {
   odd = [
     "Kafka", ",", "I", "my", "a", "wish", "however", "and", "but", "is", "less familiar", "than",
     "eager to build", "experience", "gap", "no", "regarding", "minimal", "training", "either",
+    "although", "SQL", "saved 30%",
   ]
   _ = verdicts(picks.map(n => "{odd[Int(n) % odd.size]}").join(" "))
 }
