@@ -2,17 +2,18 @@
 // errs toward denying, since she can reword a sentence but can't unsend a false claim.
 import ../text/patterns { is_qualifier, pattern_at }
 import ../text/tokens { Token, phrase_at, text_at }
+import ./concessions
 import ./denial_words
 import ./evidence { has_action, is_action }
 import ./lexicon { Hit }
 import ./posting_words
 
-data Clause { start: Int, end: Int }
+pub data Clause { start: Int, end: Int }
 
 // For each of a sentence's words, whether it's denied.
 pub fn denied_words(words: [Token], hits: [Hit]) -> List<Bool> {
   var denied = List.filled(words.size, false)
-  all_clauses = clauses(words)
+  all_clauses = clauses(words).flat_map(clause => sides_of(clause, words, hits))
   for clause in all_clauses {
     for cue in cues_in(words, clause, hits) {
       denied[cue.start..reach(words, clause, cue)].fill(true)
@@ -39,6 +40,13 @@ fn clauses(words: [Token]) -> List<Clause> {
   }
 
   found
+}
+
+fn sides_of(clause: Clause, words: [Token], hits: [Hit]) -> List<Clause> {
+  if not words[..clause.end].any(concessions.is_concession) { return [clause] }
+  denial = cues_in(words, clause, hits).first()?.start else clause.end
+  at = concessions.second_side(words, clause, denial, hits) else return [clause]
+  [Clause { ..clause, end: at }, Clause { ..clause, start: at }]
 }
 
 fn starts_clause(words: [Token], at: Int) -> Bool {
@@ -223,7 +231,7 @@ fn reaches_back(words: [Token], clause: Clause, cue: Cue) -> Bool {
 }
 
 // Whether the words already say something of her, as the "Kafka" of "Kafka never came up" doesn't.
-fn is_statement(words: [Token]) -> Bool {
+pub fn is_statement(words: [Token]) -> Bool {
   words.any(word => word.text is "i" | "we") or has_action(words)
 }
 
@@ -262,6 +270,6 @@ fn referent(all_clauses: [Clause], clause: Clause, hits: [Hit]) -> Clause? {
   with_skills.last_where(other => other.end <= clause.start) else try with_skills.first()
 }
 
-fn has_skill(clause: Clause, hits: [Hit]) -> Bool {
+pub fn has_skill(clause: Clause, hits: [Hit]) -> Bool {
   hits.any(hit => clause.start <= hit.first < clause.end)
 }

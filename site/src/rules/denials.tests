@@ -232,7 +232,7 @@ test "however it's emphasized, the lack of something else leaves her skill alone
   for emphasis in emphases[1..] { expect verdicts(emphasized(sentence, emphasis)) == "kafka" }
 }
 
-const concessions: List<Text> = ["although", "while", "though", "even though", "whereas"]
+const althoughs: List<Text> = ["although", "while", "though", "even though", "whereas"]
 
 test "however a strength and a gap are contrasted, only the gap is denied" {
   strength = each(
@@ -263,7 +263,7 @@ test "however a strength and a gap are contrasted, only the gap is denied" {
     "WORD {strength}, {gap}, but I learn fast.",
     "I love data, and WORD {strength}, {gap}.",
   )
-  sentences = concessions.map(word => frame.replace("WORD", word))
+  sentences = althoughs.map(word => frame.replace("WORD", word))
   expect sentences.filter(sentence => verdicts(sentence) is not ("sql -kafka" | "-kafka sql")) == []
 }
 
@@ -274,7 +274,7 @@ test "a concession ends at the right comma" {
     "I know SQL, Kafka is new to me, sadly.",
     "I know SQL, when it comes to Kafka, I have no direct experience.",
   )
-  expect verdicts("{each(concessions)} {sentence}") == "sql -kafka"
+  expect verdicts("{each(althoughs)} {sentence}") == "sql -kafka"
 }
 
 test "no concession cuts a skill off from its denial" {
@@ -293,10 +293,12 @@ test "no concession cuts a skill off from its denial" {
     "WORD I admire LIST, streaming is not my strength.",
     "WORD I admire LIST, which I have never used, Spark is my strength.",
     "WORD I have no streaming experience, LIST are my passion.",
+    "WORD I admire LIST, in terms of projects, streaming is not my strength.",
+    "I saw LIST WORD using Spark without ever learning them.",
     "WORD SQL is new to me, Kafka is too.",
   )
   list = each("SQL and Kafka", "SQL, Kafka and Flink", "SQL, Kafka, and Flink", "SQL, Flink, Kafka")
-  sentences = concessions.map(word => frame.replace("WORD", word).replace("LIST", list))
+  sentences = althoughs.map(word => frame.replace("WORD", word).replace("LIST", list))
   expect sentences.filter(sentence => verdicts(sentence) != "-sql -kafka") == []
 }
 
