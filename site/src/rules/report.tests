@@ -326,3 +326,24 @@ test "a denial after although still covers all that it's about" {
   expect shown(sql_and_kafka, "Although SQL, Kafka and Flink are new to me, I learn fast.")
     == "SQL: Denied. Kafka: Denied. Score: 0"
 }
+
+test "a remark about a skill only names it" {
+  letter = each(
+    "Kafka is a popular tool.",
+    "Kafka is a great tool. I have never used it.",
+    "I have never used these:\n- Kafka streams",
+    "Skills: Kafka.",
+    "Kafka, Flink",
+  )
+  expect shown(sql_and_kafka, letter) == "SQL: Left out. Kafka: Only named. Score: 0"
+}
+
+test "a word for herself or an action makes it a claim" {
+  letter = each(
+    "Kafka is my strength.",
+    "Kafka is a strength of mine.",
+    "I'm good at Kafka.",
+    "Built pipelines in Kafka.",
+  )
+  expect shown(sql_and_kafka, letter) == "SQL: Left out. Kafka: Claimed. Score: 16"
+}
