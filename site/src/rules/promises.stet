@@ -48,6 +48,30 @@ pub proof fn repeats_in_a_sentence_never_raise_the_score(
   score_follows_skills(requirements, with_repeats, without_repeats)
 }
 
+spec fn is_word_for_herself(word: Token) -> Bool {
+  word.text is "i" | "me" | "my" | "mine" | "myself" | "we" | "us" | "our" | "ours"
+}
+
+// Whatever the `rest` of a letter says, a sentence with no action, no result and no word for
+// herself earns her nothing.
+pub proof fn remarks_never_raise_the_score(
+  requirements: [Requirement],
+  lexicon: Lexicon,
+  sentence: Str,
+  rest: [Finding],
+  longer: [Finding],
+) {
+  require read_words(Span { start: 0, end: sentence.size }, tokenize(sentence), lexicon).action
+    is none
+  require read_words(Span { start: 0, end: sentence.size }, tokenize(sentence), lexicon).outcome
+    is none
+  require every word in tokenize(sentence) { not is_word_for_herself(word) }
+  require longer == rest + read_alone(sentence, lexicon).findings()
+  claim score(requirements, longer) <= score(requirements, rest)
+
+  score_follows_skills(requirements, longer, rest)
+}
+
 pub proof fn denials_never_raise_the_score(
   requirements: [Requirement],
   said: [Finding],

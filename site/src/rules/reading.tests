@@ -81,6 +81,29 @@ test "to name a skill isn't to claim it" {
   expect standings("I admire your Kafka platform, and I know SQL.") == [:named, :claimed]
 }
 
+test "a remark is a claim only once it has an action, a result or a word for herself" {
+  remark = each(
+    "Kafka is a popular tool",
+    "Strong Kafka skills",
+    "Tools: Flink, Kafka",
+    "Having Kafka is vital",
+    "Kafka is big in the US",
+    "Kafka is fast at I/O, i.e. on disk",
+  )
+  (ending, standing) = each(
+    ("", Standing.named),
+    (" for them", Standing.named),
+    (", built at Acme", Standing.claimed),
+    (", for 40 teams", Standing.claimed),
+    (", built for 40 teams", Standing.evidenced),
+    (", but never used", Standing.denied),
+  )
+  expect standings("{remark}{ending}.") == [standing]
+  for word in "I me my mine myself we us our ours I'm I’ve I'd we're".words() {
+    expect standings("{remark}, as {word} said.") == [:claimed]
+  }
+}
+
 test "whatever she says of the employer, her own clause earns what it does alone" {
   praise = each(
     "you grew by 40% last year",
@@ -236,6 +259,8 @@ type SkillNumber = Int where 0 <= it < 5
 table Form | words: Str                      | standing: Standing {
   bare     | "X."                            | :named
   theirs   | "You ask for X."                | :named
+  remark   | "X is a great thing."           | :named
+  praise   | "I admire how Acme cut costs by 30% through X." | :named
   boast    | "I am great at X."              | :claimed
   tenure   | "I have used X for 6 years."    | :claimed
   denial   | "I have never used X."          | :denied
