@@ -11,7 +11,7 @@ import ./lexicon { Hit, Lexicon }
 import ./needs { Skill }
 import ./posting_words
 import ./repeats { repeats_in }
-import ./speakers { is_about_employer, is_employers_feat }
+import ./speakers { has_word_for_herself, is_about_employer, is_employers_feat }
 
 // The spans are places in the text that was read.
 pub data Mention { finding: Finding, span: Span }
@@ -21,6 +21,8 @@ pub type Sentence {
   pub readonly mentions: List<Mention>,
   pub readonly action: Span?,
   pub readonly outcome: Span?,
+  // Whether it says nothing of her, having no action, no result and no word for herself.
+  pub readonly is_remark: Bool,
 }
   // Evidence takes an action and a result, and a skill that has both is never left a bare claim.
   claim every mention in @mentions {
@@ -62,6 +64,7 @@ pub fn read_sentence(text: Str, span: Span, lexicon: Lexicon) -> Sentence {
     }),
     action: alone.action.map(found => found.shifted(span.start)),
     outcome: alone.outcome.map(found => found.shifted(span.start)),
+    is_remark: alone.is_remark,
   }
 }
 
@@ -115,6 +118,7 @@ fn Sentence.limited_by(self, other: Sentence) -> Sentence {
     mentions: lowered + hidden,
     action: if other.action is none { none } else { @action },
     outcome: if other.outcome is none { none } else { @outcome },
+    is_remark: @is_remark,
   }
 }
 
@@ -123,7 +127,7 @@ fn overused(span: Span, words: [Token], hits: [Hit]) -> Sentence {
 
   var mentions = List<Mention>()
   for hit in hits { mentions.push(mention_at(hit, words, :overused)) }
-  Sentence { span, mentions, action: none, outcome: none }
+  Sentence { span, mentions, action: none, outcome: none, is_remark: false }
 }
 
 fn Mention.limited_to(self, limit: Standing) -> Mention {
@@ -136,7 +140,8 @@ pub fn read_words(span: Span, written: [Token], lexicon: Lexicon) -> Sentence {
   words = without_asides(written)
   hits = lexicon.hits(words)
   is_empty_talk = words.last()?.text == "?" or is_only_keywords(words, lexicon)
-  judge(span, words, hits, denied_words(words, hits), said_of_company(words, hits), is_empty_talk)
+  (denied, of_company) = (denied_words(words, hits), said_of_company(words, hits))
+  judge(span, words, hits, denied, of_company, is_empty_talk, has_word_for_herself(written))
 }
 
 fn judge(
@@ -146,6 +151,7 @@ fn judge(
   denied: [Bool],
   of_company: [Bool],
   is_empty_talk: Bool,
+  has_word_for_her: Bool,
 ) -> Sentence {
   claim result.mentions.map(mention => mention.finding.skill_id) == hits.map(hit => hit.skill_id)
 
@@ -158,16 +164,21 @@ fn judge(
     }
   }
 
-  // Nothing else is taken for a denial, and only empty talk or talk of the employer goes unclaimed.
+  claim result.is_remark
+    == (result.action is none and result.outcome is none and not has_word_for_her)
+
+  // Nothing else is taken for a denial, and only a remark, empty talk or talk of the employer goes
+  // unclaimed.
   claim every i, hit in hits {
     match result.mentions[i].finding.standing {
       :denied => any other in hits {
         other.skill_id == hit.skill_id
           and any at in other.first..=other.last { denied.get(at) == true }
       }
-      :named => is_empty_talk or is_about_employer(words, of_company, hit.first)
-      :claimed | :evidenced =>
-        not is_empty_talk and not is_about_employer(words, of_company, hit.first)
+      :named => result.is_remark or is_empty_talk or is_about_employer(words, of_company, hit.first)
+      :claimed | :evidenced => not result.is_remark
+        and not is_empty_talk
+        and not is_about_employer(words, of_company, hit.first)
       :absent | :overused => false
     }
   }
@@ -180,18 +191,19 @@ fn judge(
       of_company,
       at => is_result(words, at) and not is_in_name(at, words, hits),
     )
+  is_remark = action is none and outcome is none and not has_word_for_her
   denied_ids =
     hits.filter(hit => denied[hit.first..hit.last + 1].has(true)).map(hit => hit.skill_id)
   mentions = hits.map(hit => {
     standing = standing_for(
       denied_ids.has(hit.skill_id),
-      is_empty_talk or is_about_employer(words, of_company, hit.first),
+      is_remark or is_empty_talk or is_about_employer(words, of_company, hit.first),
       action is not none and outcome is not none,
     )
     mention_at(hit, words, standing)
   })
 
-  Sentence { span, mentions, action, outcome }
+  Sentence { span, mentions, action, outcome, is_remark }
 }
 
 table standing_for(is_denied: Bool, is_only_named: Bool, has_evidence: Bool) -> Standing {

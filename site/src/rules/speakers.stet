@@ -1,8 +1,11 @@
 // Tells what she says of herself from what she says of the employer.
 import ../text/tokens { Token, phrase_at, text_at }
-import ../text/word_lists { phrase_list }
+import ../text/word_lists { phrase_list, word_set }
 import ./evidence { is_action }
 
+const words_for_herself = word_set("i me mine my myself our ours us we")
+
+// These turn a sentence to her, as the "us" of "you gave us" doesn't.
 const herself = phrase_list("i, me, my, we, our, having")
 
 const employer = phrase_list("""
@@ -13,6 +16,13 @@ const employer = phrase_list("""
 // In these, she's still speaking of herself.
 const in_passing =
   phrase_list("assure you, bring you, give you, offer you, show you, tell you, on the job")
+
+// With capitals, "US" is a country.
+pub fn has_word_for_herself(words: [Token]) -> Bool {
+  words.any(
+    word => words_for_herself.has(word.text) and not (word.text == "us" and word.is_capitalized)
+  )
+}
 
 pub fn speaks_of_herself(words: [Token]) -> Bool { tokens.has_phrase(words, herself) }
 

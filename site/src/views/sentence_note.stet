@@ -18,6 +18,9 @@ pub view SentenceNote() {
       :overused => <p>
         "It can’t be read, so its skills earn nothing. Split it up, or name each skill once."
       </p>
+      :named if sentence.is_remark => <p>
+        "It doesn’t yet say anything of you, so it earns nothing. Tell them what you did with the skill."
+      </p>
       :absent | :named => <p>
         "It doesn’t say that the skill is yours. Tell them what you did with it."
       </p>

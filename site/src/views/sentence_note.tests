@@ -24,3 +24,16 @@ test "a sentence that's stuffed with keywords is told so" with test_tabs {
   tab.click("SQL: Overused")
   expect tab.has_text(css(".details"), "name each skill once")
 }
+
+test "a remark is told that it doesn't yet say anything of her" with test_tabs {
+  tab = open_with("- SQL\n- Kafka", "Kafka is a popular tool.")
+  expect tab.is_visible("This sentence only names a skill") and score(tab) == "0"
+  expect tab.has_text(css(".verdict"), "It doesn’t yet say anything of you")
+  tab.type("Your letter", "I admire how Acme cut latency by 40% with Kafka.")
+  expect tab.has_text(css(".verdict"), "It doesn’t say that the skill is yours")
+    and score(tab) == "0"
+  tab.type("Your letter", "No experience with Kafka.")
+  expect tab.is_visible("This sentence denies a skill")
+  tab.type("Your letter", "Kafka is my favorite tool.")
+  expect tab.is_visible("This sentence is only a claim") and score(tab) == "16"
+}
