@@ -347,3 +347,53 @@ test "a word for herself or an action makes it a claim" {
   )
   expect shown(sql_and_kafka, letter) == "SQL: Left out. Kafka: Claimed. Score: 16"
 }
+
+test "the skill before a bracket or a colon is needed along with what follows" {
+  expect shown("- AWS (EC2 and S3)", "I moved 40 services to EC2 and S3.")
+    == "AWS and EC2 and S3: Left out, Evidenced, Evidenced. Score: 0"
+  expect shown("- AWS (EC2 and S3)", "I moved 40 services to EC2 and S3 on AWS.")
+    == "AWS and EC2 and S3: Evidenced, Evidenced, Evidenced. Score: 100"
+  expect shown("- Python (Django or Flask)", "I built 3 apps in Python.")
+    == "Python and (Django or Flask): Evidenced, Left out, Left out. Score: 0"
+  expect shown("- Python (Django or Flask)", "I built 3 apps in Python with Flask.")
+    == "Python and (Django or Flask): Evidenced, Left out, Evidenced. Score: 100"
+
+  letter = "As a native speaker, I translated 200 documents into"
+  expect shown("- Spanish: native speaker", "{letter} French.")
+    == "Spanish and native speaker: Left out, Evidenced. Score: 0"
+  expect shown("- Spanish: native speaker", "{letter} Spanish.")
+    == "Spanish and native speaker: Evidenced, Evidenced. Score: 100"
+}
+
+test "a category, a label or another name for a skill isn't needed" {
+  (line, letter, checklist) = each(
+    (
+      "Databases: PostgreSQL or MySQL",
+      "I built 3 apps on MySQL.",
+      "PostgreSQL or MySQL: Left out, Evidenced",
+    ),
+    ("Education: Bachelor's degree", "I earned a bachelor's degree.", "Bachelor's: Evidenced"),
+    ("Nice to have: Kafka", "I moved 40 services to Kafka.", "Kafka?: Evidenced"),
+    (
+      "A BI tool (Tableau or Looker)",
+      "I built 3 reports in Looker.",
+      "BI or Tableau or Looker: Left out, Left out, Evidenced",
+    ),
+    (
+      "A warehouse (such as Snowflake or BigQuery)",
+      "I built 3 reports in Snowflake.",
+      "warehouse or Snowflake or BigQuery: Left out, Evidenced, Left out",
+    ),
+    (
+      "Certified Public Accountant (CPA)",
+      "I closed 30 audits as a CPA.",
+      "Certified Public Accountant or CPA: Left out, Evidenced",
+    ),
+    (
+      "Strong communication skills (written and verbal)",
+      "I communicated results to 30 managers.",
+      "communication: Evidenced",
+    ),
+  )
+  expect shown("- {line}", letter) == "{checklist}. Score: 100"
+}
