@@ -164,6 +164,88 @@ test "a need that's written with brackets reads back as itself, however its word
   expect asked("- {wording.replace(" and ", word_and).replace(" or ", word_or)}") == [wording]
 }
 
+// What may follow a bracket or a colon, each with how it reads after an "and".
+const details: List<(Text, Text)> = [
+  ("Tool1 and Tool2", "Tool1 and Tool2"),
+  ("Tool1 & Tool2", "Tool1 and Tool2"),
+  ("including Tool1, Tool2, and Tool3", "Tool1 and Tool2 and Tool3"),
+  ("Tool1 or Tool2", "(Tool1 or Tool2)"),
+  ("Tool1, or Tool2", "(Tool1 or Tool2)"),
+  ("Tool1, Tool2 and/or Tool3", "(Tool1 or Tool2 or Tool3)"),
+  ("one of Tool1 and Tool2", "(Tool1 or Tool2)"),
+  ("3 years of Tool1 or 5 years of Tool2", "(Tool1 or Tool2)"),
+]
+
+test "whatever follows its bracket or its colon, a skill is still needed" {
+  (written, skill) = each(
+    ("AWS", "AWS"),
+    ("Kubernetes", "Kubernetes"),
+    ("statistics", "statistics"),
+    ("Special education", "Special education"),
+    ("Google Cloud", "Google Cloud"),
+    ("Google Cloud Platform", "Google Cloud Platform"),
+    ("SQL skills", "SQL"),
+    ("Strong Python", "Python"),
+    ("Deep experience with Microsoft Excel", "Excel"),
+  )
+  (more, needs) = each(details)
+  line = each("{written} ({more})", "{written}: {more}")
+  for text in ["- {line}", line, "Requirements\n{line}", "Required: {line}"] {
+    expect (text, asked(text).join(", ")) == (text, "{skill} and {needs}")
+  }
+
+  expect asked("- Git\n\nNice to have\n- {line}") == ["Git", "{skill} and {needs}?"]
+}
+
+test "a skill with its brackets is one item of its list" {
+  (list, needs) = each(
+    ("X or Go", "(X) or Go"),
+    ("Go or X", "Go or (X)"),
+    ("Go, X, or R", "Go or (X) or R"),
+    ("X or X", "(X) or (X)"),
+    ("X, Go and R", "X and Go and R"),
+    ("One of X and Go", "(X) or Go"),
+    ("Languages: X or Go", "(X) or Go"),
+    ("Go: X", "Go and X"),
+  )
+  (more, also_needs) = each(details)
+  expect asked("- {list.replace("X", "SQL ({more})")}")
+    == [needs.replace("X", "SQL and {also_needs}")]
+}
+
+test "a colon doesn't turn an or into an and" {
+  expect asked("- SQL: 2 years, or Go: 3 years") == ["SQL or Go"]
+  expect asked("- Python: Django, or Ruby: Rails") == ["(Python and Django) or (Ruby and Rails)"]
+  expect asked("- Spanish or French: native speaker") == ["(Spanish or French) and native speaker"]
+}
+
+test "a category or a label is never needed" {
+  category = each(
+    "Databases",
+    "Relational databases",
+    "BI tools",
+    "A warehouse",
+    "Cloud",
+    "Cloud providers",
+    "Programming Language",
+    "Technical skills",
+    "Tech stack",
+    "Operating systems",
+    "Back-end",
+    "Accounting software",
+    "Education",
+  )
+  line = each("{category}: Tool1 and Tool2", "{category} (Tool1 and Tool2)")
+  expect (line, asked("- {line}").join(", ")) == (line, "Tool1 and Tool2")
+}
+
+test "brackets that give examples or alternatives ask for nothing more" {
+  inside = each("such as Go or R", "e.g., Go or R", "like Go or R", "Go, R", "Go/R", "or Go or R")
+  expect asked("- Python ({inside})") == ["Python or Go or R"]
+}
+
+expect asked("- Spanish (written and spoken)") == ["Spanish"]
+
 test "a subheading or a wrapped line doesn't end a list" {
   expect asked("Requirements\n- Python\n  or Go\nPeople\n- Mentoring\nOur Values\n- Kindness")
     == ["Python or Go", "Mentoring"]
