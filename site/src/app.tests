@@ -61,6 +61,15 @@ test "the checklist has just the posting's needs, and shows an admission as deni
   expect score(tab) == "40"
 }
 
+test "the checklist shows the skill before a bracket, which she can set aside" {
+  tab = open_with("- Python (Django or Flask)", "I built 3 apps with Flask.")
+  expect tab.texts(css(".required .wording")) == ["Python and (Django or Flask)"]
+    and score(tab) == "0"
+  tab.click("Python: Left out")
+  tab.click("Not a real requirement")
+  expect tab.texts(css(".required .wording")) == ["Django or Flask"] and score(tab) == "100"
+}
+
 test "the ring has an arc for each need, by its weight" {
   tab = open_with("- SQL\n- Go\n- R is a plus", "I wrote 9 R packages.")
   expect tab.count(css(".arc.left_out")) == 2

@@ -4,7 +4,7 @@ import ./phrases { Conjunction, Joint, Phrase }
 
 // How tightly a joint holds its neighbors, from the loosest. "SQL and Python or R" nearly always
 // asks for SQL and one of the others, so "or" is tighter than "and".
-type Grip = pause | link | word_and | word_or
+type Grip = colon | pause | link | word_and | word_or
 
 data Operator { conjunction: Conjunction, grip: Grip }
 
@@ -25,9 +25,9 @@ spec fn is_and_of_ors(need: Need) -> Bool {
   }
 }
 
-// Whether it has no "such as" or "one of".
+// Whether it has no "such as", "one of" or brackets.
 pub spec fn is_plain(phrases: [Phrase]) -> Bool {
-  every phrase in phrases { phrase.opens == :nothing }
+  every phrase in phrases { phrase.opens == :nothing and phrase.details.is_empty() }
 }
 
 // Whether it reads as "A, B or C" or as "A, B, and C" does, with this as its last word. In "A, B or
@@ -54,7 +54,7 @@ pub fn group(phrases: [Phrase]) -> Need? {
       match phrases[at].joint {
         :word(written) | :pause(written) => conjunctions_of(need).get(at - 1) == written
         :slash => conjunctions_of(need).get(at - 1) == :any
-        :link => conjunctions_of(need).get(at - 1) == :all
+        :colon | :link => conjunctions_of(need).get(at - 1) == :all
         :comma => true
       }
     }
@@ -120,7 +120,7 @@ fn list_conjunction(rest: [Phrase]) -> Conjunction? {
   for phrase in rest {
     match phrase.joint {
       :word(conjunction) | :pause(conjunction) => return conjunction
-      :link => return none
+      :colon | :link => return none
       :comma | :slash => if phrase.ends_options { return :any }
     }
   }
@@ -142,7 +142,12 @@ fn operator_at(phrases: [Phrase], at: Int) -> Operator {
     :word(conjunction) => in_list(conjunction)
     :pause(conjunction) if is_last_comma(phrases, at) => in_list(conjunction)
     :pause(conjunction) => Operator { conjunction, grip: :pause }
-    :link => Operator { conjunction: :all, grip: :link }
+    // In "SQL, or Python: Django", the colon is only Python's.
+    :colon if not phrases[1..at].any(phrase => phrase.joint is :pause(_)) => Operator {
+      conjunction: :all,
+      grip: :colon,
+    }
+    :colon | :link => Operator { conjunction: :all, grip: :link }
   }
 }
 
@@ -153,17 +158,29 @@ fn in_list(conjunction: Conjunction) -> Operator {
 // Each operator stands between two of the phrases.
 fn tree(phrases: [Phrase], operators: [Operator]) -> Need {
   require phrases.size == operators.size + 1
-  claim skills_of(result) == phrases.map(phrase => phrase.skill)
-  claim conjunctions_of(result) == operators.map(operator => operator.conjunction)
-  claim if every operator in operators { operator == in_list(operator.conjunction) } {
+  spec is_flat = every phrase in phrases { phrase.details.is_empty() }
+  claim if is_flat { skills_of(result) == phrases.map(phrase => phrase.skill) }
+  claim if is_flat {
+    conjunctions_of(result) == operators.map(operator => operator.conjunction)
+  }
+
+  claim if is_flat and every operator in operators { operator == in_list(operator.conjunction) } {
     is_and_of_ors(result)
   }
 
   // Of the loosest, the one nearest the middle is taken, which keeps a long list's tree shallow.
   positions = List.filled_by(operators.size, i => i)
   at = positions.min_by(i => (Int(operators[i].grip), (2 * i - operators.size).abs()))
-    else return :skill(phrases[0].skill)
+    else return need_of(phrases[0])
   left = tree(phrases[..at + 1], operators[..at])
   right = tree(phrases[at + 1..], operators[at + 1..])
   if operators[at].conjunction == :all { :both(left, right) } else { :either(left, right) }
+}
+
+fn need_of(phrase: Phrase) -> Need {
+  if phrase.details.is_empty() { return :skill(phrase.skill) }
+  :both(
+    :skill(phrase.skill),
+    group(phrase.details) else panic("a list of skills always has a need"),
+  )
 }

@@ -1,6 +1,7 @@
 // Picks the skills out of one requirement's words, and notes what joins each to the one before.
 import ../text/spans { Span }
 import ../text/tokens { Token, find_phrase, has_phrase, phrase_at, text_at }
+import ./categories { is_category }
 import ./needs { Skill }
 import ./posting_words
 
@@ -12,6 +13,8 @@ pub type Joint =
   | word(Conjunction)
   // A conjunction beside a comma or a bracket, or one that starts a phrase such as "or 4 years of".
   | pause(Conjunction)
+  // The only colon of a requirement, after a skill, as in "Spanish: native speaker".
+  | colon
   // Any other words, such as the "in" of "dashboards in Tableau".
   | link
 
@@ -25,37 +28,96 @@ pub data Phrase {
   opens: Opening,
   // Whether a closing bracket follows, or words such as "or similar".
   ends_options: Bool,
+  // What its brackets ask for along with it, as in "Python (Django or Flask)".
+  details: List<Phrase>,
+}
+
+// It and its details, in the order of the text.
+pub fn Phrase.with_details(self) -> List<Phrase> {
+  [self] + @details.flat_map(detail => detail.with_details())
 }
 
 // `words` are tokens of `text`.
 pub fn find_phrases(words: [Token], text: Str) -> List<Phrase> {
   is_content = mark_content(words)
-  var phrases = List<Phrase>(), gap_start = 0, at = 0
+  has_one_colon = words.count(word => word.text == ":") == 1
+  var phrases = List<Phrase>(), gap_start = 0, at = 0, follows_skill = false
   while at < words.size {
     size = is_content[at..].find(false) else (words.size - at)
     start = at + lead_in_size(words[at..at + size])
     end = at + size
-    if start < end {
-      span = Span { start: words[start].span.start, end: words[end - 1].span.end }
-      skill = Skill { id: skill_id(words[start..end]), label: span.text_in(text) }
-      gap = without_measures(words[gap_start..start])
-      ends_options = text_at(words, end) == ")" or open_end_size(words[end..]) > 0
-      phrases.push(Phrase {
-        skill,
-        span,
-        joint: joint_of(gap),
-        opens: opening_of(gap),
-        ends_options,
-      })
+    at = end + 1
+    if start == end { continue }
 
-      gap_start = end
+    filler = words[end..].first_items(is_content[end..].find(true) else words.size)
+    is_skill = not is_category(words[start..end + noun_count(filler)])
+    (details, taken) = if is_skill {
+      details_in(words[end..], filler, text)
+    } else {
+      (List<Phrase>(), 0)
     }
 
-    at = end + 1
+    span = Span { start: words[start].span.start, end: words[end - 1].span.end }
+    (gap, rest) = (without_measures(words[gap_start..start]), words[end + taken..])
+    phrases.push(Phrase {
+      skill: Skill { id: skill_id(words[start..end]), label: span.text_in(text) },
+      span,
+      joint: if follows_skill and has_one_colon and is_colon(gap) { :colon } else { joint_of(gap) },
+      opens: opening_of(gap),
+      ends_options: text_at(rest, 0) == ")" or open_end_size(rest) > 0,
+      details,
+    })
+
+    (gap_start, at, follows_skill) = (end + taken, end + taken, is_skill)
   }
 
   phrases
 }
+
+// How many of the words after a skill belong with it, as the "tool" of "a BI tool" does.
+fn noun_count(filler: [Token]) -> Int {
+  filler.find_where(word => word.kind != :word or posting_words.little.has(word.text))
+    else filler.size
+}
+
+// The details among the words that follow a skill, and how many words it takes to reach their end.
+// `filler` is those of the words that come before the next skill.
+fn details_in(words: [Token], filler: [Token], text: Str) -> (List<Phrase>, Int) {
+  open = filler.find_last_where(word => word.text == "(") else return ([], 0)
+  close = closing_bracket(words, open)
+  inside = words[open + 1..close]
+  has_details = close >= filler.size
+    and is_bare_link(without_measures(filler[..open]))
+    and inside.any(is_conjunction)
+    and not is_conjunction(inside[0])
+    and not has_phrase(inside, posting_words.example_signs)
+  details = if has_details { find_phrases(inside, text) } else { List<Phrase>() }
+  if details.is_empty() { ([], 0) } else { (details, min(close + 1, words.size)) }
+}
+
+// It's the end of the words if the bracket is never closed.
+pub fn closing_bracket(words: [Token], open: Int) -> Int {
+  var depth = 0
+  for at in open..words.size {
+    if words[at].text == "(" { depth += 1 } else if words[at].text == ")" { depth -= 1 }
+    if depth == 0 { return at }
+  }
+
+  words.size
+}
+
+// The "or" of "SQL: 2 years, or a degree" outweighs its colon.
+fn is_colon(gap: [Token]) -> Bool {
+  colon = gap.find_where(word => word.text == ":") else return false
+  is_bare_link(gap[..colon]) and joint_of(gap) is not :pause(_)
+}
+
+// Whether it has no "and", "or", "such as" or "one of".
+fn is_bare_link(gap: [Token]) -> Bool {
+  first_conjunction(gap) is none and opening_of(gap) == :nothing
+}
+
+pub fn is_conjunction(word: Token) -> Bool { word.text is "and" | "and/or" | "or" | "&" }
 
 // Little words are left out, so that "attention to detail" is found in "attention to every detail".
 pub fn skill_id(words: [Token]) -> Text {

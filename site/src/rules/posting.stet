@@ -3,6 +3,7 @@ import ../text/sentences
 import ../text/spans { Span }
 import ../text/tokens { Token, tokenize }
 import ./alternatives
+import ./categories { is_category }
 import ./headings { Section }
 import ./lists
 import ./needs { Requirement }
@@ -196,7 +197,13 @@ fn read_passage(
 
     is_remark = is_apart and label.is_empty() and notices.is_about_others(words)
     read_in = if is_remark { section.as_remark() } else { section }
-    for wish in priorities.wishes(words[label.size..], read_in) {
+    asking = if label.size < words.size and is_skill(label) {
+      words[..]
+    } else {
+      words[label.size..]
+    }
+
+    for wish in priorities.wishes(asking, read_in) {
       if ask_for(wish, text, sentence) is some(ask) { asks.push(ask) }
     }
   }
@@ -204,7 +211,12 @@ fn read_passage(
   asks
 }
 
-// "Databases:" is only a label, but in "SQL: 2 years" the skill comes before the colon.
+// As in "Spanish: native speaker", but not "Databases: MySQL" or "Nice to have: Kafka".
+fn is_skill(label: [Token]) -> Bool {
+  not is_category(label) and headings.section_named(label, false) is none
+}
+
+// A label leads into the skills, so "SQL: 2 years" has none.
 fn label_size(words: [Token]) -> Int {
   size = 1 + (words.find_where(word => word.text == ":") else return 0)
   named = headings.section_named(words[..size], false)
@@ -218,7 +230,7 @@ fn ask_for(wish: Wish, text: Str, sentence: Span) -> Ask? {
   Ask {
     requirement: Requirement { need: try lists.group(found), priority: wish.priority },
     sentence,
-    places: found.map(phrase => Place {
+    places: found.flat_map(phrase => phrase.with_details()).map(phrase => Place {
       skill_id: phrase.skill.id,
       span: phrase.span.shifted(sentence.start),
     }),

@@ -180,10 +180,11 @@ test "whatever follows its bracket or its colon, a skill is still needed" {
   (written, skill) = each(
     ("AWS", "AWS"),
     ("Kubernetes", "Kubernetes"),
+    ("5G", "5G"),
     ("statistics", "statistics"),
     ("Special education", "Special education"),
     ("Google Cloud", "Google Cloud"),
-    ("Google Cloud Platform", "Google Cloud Platform"),
+    ("Google Cloud Platform", "Google Cloud"),
     ("SQL skills", "SQL"),
     ("Strong Python", "Python"),
     ("Deep experience with Microsoft Excel", "Excel"),
@@ -244,7 +245,11 @@ test "brackets that give examples or alternatives ask for nothing more" {
   expect asked("- Python ({inside})") == ["Python or Go or R"]
 }
 
-expect asked("- Spanish (written and spoken)") == ["Spanish"]
+expect asked("- Spanish (written and spoken)\n- French: spoken and written")
+  == ["Spanish", "French"]
+
+expect asked("- AWS (EC2 and Lambda (Go or R))") == ["AWS and EC2 and Lambda and (Go or R)"]
+expect asked("Please note: you must know SQL.") == ["SQL"]
 
 test "a subheading or a wrapped line doesn't end a list" {
   expect asked("Requirements\n- Python\n  or Go\nPeople\n- Mentoring\nOur Values\n- Kindness")

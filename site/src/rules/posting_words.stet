@@ -35,7 +35,8 @@ pub const padding_phrases = phrase_list("""
   track record, best practices, at scale, in production, quantitative field, technical field,
   technical and non-technical, to join, our team, is welcome, are welcome, part of, care about,
   care deeply, junior engineers, other engineers, junior staff, team members, along with,
-  together with, in addition to, no less than, no fewer than
+  together with, in addition to, no less than, no fewer than, ( written and spoken ),
+  ( spoken and written ), : written and spoken, : spoken and written
   """)
 
 // These name a skill, although some of their words are little or are padding.
@@ -61,6 +62,11 @@ pub const making_verbs = word_set("deploying shipping write writing")
 // People say "Excel", where a posting says "Microsoft Excel".
 pub const vendors = word_set("adobe apache microsoft ms")
 
-pub const example_cues = phrase_list("such as, like, e.g, eg, for example, (")
+const example_words = "such as, like, e.g, eg, for example"
+pub const example_cues = phrase_list("{example_words}, (")
+
+// Brackets that hold one of these give examples, even if they have an "and" or an "or".
+pub const example_signs = phrase_list("{example_words}, for instance")
+
 pub const choice_cues = phrase_list("one of, any of, one or more, at least one")
 pub const open_ends = word_set("another comparable equivalent other related similar")

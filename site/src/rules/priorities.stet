@@ -3,7 +3,7 @@ import ../text/tokens { Token, find_phrase, has_phrase, text_at }
 import ../text/word_lists { phrase_list, word_set }
 import ./headings { Section }
 import ./needs { Priority }
-import ./phrases
+import ./phrases { is_conjunction }
 import ./prose
 
 pub data Wish { words: [Token], priority: Priority }
@@ -151,8 +151,6 @@ fn ends_demand(before: [Token], rest: [Token]) -> Bool {
     and has_phrase(before, demands)
     and not has_phrase(before, preferred_cues)
 }
-
-fn is_conjunction(word: Token) -> Bool { word.text is "and" | "and/or" | "or" | "&" }
 
 // Whether the words start with a bracket such as "(Postgres preferred)".
 fn opens_with_preference(words: [Token]) -> Bool {

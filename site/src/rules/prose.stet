@@ -2,6 +2,7 @@
 import ../text/patterns { pattern_at, pattern_list }
 import ../text/tokens { Token, find_phrase, phrase_at, text_at }
 import ../text/word_lists { phrase_list, word_set }
+import ./categories { is_category }
 import ./phrases
 
 // What's asked for comes after one of these.
@@ -45,6 +46,24 @@ const offers = word_set("access chance freedom opportunities opportunity")
 const conjunctions = word_set("& along and or plus well")
 
 pub fn wish_start(prose: [Token]) -> Int? {
+  start = try cued_start(prose)
+
+  // In "Python: 3 years of Django" and "Python (3 years of Django or Flask)", the cue is for Python
+  // too.
+  mark = prose[..start].first_items(4).find_where(word => word.text is ":" | "(") else return start
+  is_apart = phrases.names_a_skill(prose[mark..start])
+    or prose[..start].any(word => word.text == "we")
+    or (prose[mark].text == "(" and not asks_in_brackets(prose[mark..], start - mark))
+  if is_apart or is_category(prose[..mark]) { start } else { 0 }
+}
+
+// Whether the brackets that open the words hold the cue, and an "and" or an "or".
+fn asks_in_brackets(words: [Token], cue: Int) -> Bool {
+  inside = words[..phrases.closing_bracket(words, 0)]
+  cue < inside.size and inside.any(phrases.is_conjunction)
+}
+
+fn cued_start(prose: [Token]) -> Int? {
   search = search_end(prose)
   cue = search else first_lead_in(prose) else return object_start(prose, false)
   if object_start(prose, true) is some(start) and start <= cue { return start }
