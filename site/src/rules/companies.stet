@@ -73,7 +73,10 @@ pub fn said_of_company(words: [Token], hits: [Hit]) -> List<Bool> {
     }
 
     word = words[at]
-    if word.kind == :mark or word.text is "and" | "but" or speaks_of_herself(words[at..at + 1]) {
+    if praise_start is not none
+        and (word.kind == :mark
+          or word.text is "and" | "but"
+          or speaks_of_herself(words[at..at + 1])) {
       praise_start = none
     }
 
@@ -162,7 +165,8 @@ fn is_open_list(before: [Token]) -> Bool {
 // Whether the words describe the subject that follows, as "By cutting costs," and "Founded in
 // 2010," do.
 fn is_opening(before: [Token]) -> Bool {
-  before.find_where(word => word.text == ",") == before.size - 1
+  before.last()?.text == ","
+    and before.find_where(word => word.text == ",") == before.size - 1
     and not speaks_of_herself(before)
     and (not is_action(before, 0) or text_at(before, 1) is "by" | "in")
 }

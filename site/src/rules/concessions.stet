@@ -20,9 +20,7 @@ pub fn is_concession(word: Token) -> Bool {
 pub fn second_side(words: [Token], clause: Clause, denial: Int, hits: [Hit]) -> Int? {
   concession = try words[..denial].find_last_where(is_concession)
   start = max(clause.start, concession)
-  openings = List
-    .filled_by(denial - start, n => start + n + 1)
-    .filter(at => words[at - 1].text == "," and is_complete(words[start..at]))
+  openings = openings_in(words, start, denial)
   if openings.first_where(at => is_new_topic(words, Clause { ..clause, start: at }, hits))
       is some(at) {
     return at
@@ -51,6 +49,18 @@ pub fn second_side(words: [Token], clause: Clause, denial: Int, hits: [Hit]) -> 
   is_second = names_another(words, Clause { start: first, end: denial }, hits)
     and (is_resumed or names_another(words, subject, hits))
   if is_second { first } else { none }
+}
+
+// Where a second side could start, which is after any comma once the first is complete.
+fn openings_in(words: [Token], start: Int, end: Int) -> List<Int> {
+  var openings = List<Int>(), piece_start = start
+  for at in start..end {
+    if words[at].text != "," { continue }
+    if not openings.is_empty() or is_complete(words[piece_start..at]) { openings.push(at + 1) }
+    piece_start = at
+  }
+
+  openings
 }
 
 // What follows the last comma, unless it's only tacked on, as ", sadly" and ", but I learn" are.

@@ -86,6 +86,9 @@ fn details_in(words: [Token], filler: [Token], text: Str) -> (List<Phrase>, Int)
   open = filler.find_last_where(word => word.text == "(") else return ([], 0)
   close = closing_bracket(words, open)
   inside = words[open + 1..close]
+
+  // Of several brackets that are never closed, only the last has details.
+  if close == words.size and inside.any(word => word.text == "(") { return ([], 0) }
   has_details = close >= filler.size
     and is_bare_link(without_measures(filler[..open]))
     and inside.any(is_conjunction)
