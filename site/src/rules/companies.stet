@@ -46,8 +46,12 @@ const plain_nouns = word_set("""
   throughput traffic uptime
   """)
 
-const before_verb = word_set("already also engineers just later now once staff still team then")
-const plain_verbs = word_set("became can cuts did does had has helps is needs relies uses was will")
+const before_verb =
+  word_set("already also engineers just later now once staff still team then together twice")
+
+const plain_verbs =
+  word_set("became can cuts did does had has have helps is needs relies uses was will")
+
 const most_words_owned = 3
 
 // For each of a sentence's words, whether it's said of a company and not of her.

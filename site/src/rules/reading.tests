@@ -150,6 +150,7 @@ test "whatever she praises a company for, by whatever name, it earns her nothing
     " cut latency by 40% with Kafka",
     " has recently cut latency by 40% with Kafka",
     " also won 3 awards for its Kafka platform",
+    " have cut latency by 40% with Kafka",
     " built 30 Kafka clusters",
     " is cutting latency by 40% with Kafka",
     " uses Kafka",
@@ -227,6 +228,7 @@ test "not every word with a capital is a company" {
   letter = each(
     "Successfully cut latency by 40% with Kafka.",
     "Also cut latency by 40% with Kafka.",
+    "Twice cut latency by 40% with Kafka.",
     "This cut latency by 40% with Kafka.",
     "Latency was cut by 40% with Kafka.",
     "Costs reduced by 30% using SQL.",
