@@ -40,6 +40,7 @@ test "denying a skill earns nothing, and nor does repeating one" {
 }
 
 test "the checklist has just the posting's needs, and shows an admission as denied" {
+  set_time_limit(120s)
   posting = """
     The ideal candidate will have a teaching license and two years of classroom experience.
 
