@@ -1,6 +1,7 @@
 // The applications that are saved in this browser, and the one that's open in this tab.
 import storage
 import ./folder { Application, Document, Folder }
+import ./rules/needs { name_key }
 
 // The area `:unsent` outlasts a crash of the browser.
 live saved = storage.slot("applications", Folder.with_example(), area: :unsent)
@@ -37,7 +38,7 @@ pub fn bring_back(label: Str) {
   @saved.change(
     it => it.change(
       open_id,
-      application => application.skills_set_aside.retain(other => other != label),
+      application => application.skills_set_aside.retain(other => name_key(other) != name_key(label)),
     )
   )
 }

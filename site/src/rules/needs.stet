@@ -1,4 +1,5 @@
 // What a posting asks for.
+import unicode
 
 // `label` is the posting's own wording. `id` is made of its stems, so that "mentoring" and
 // "Mentored" are one skill.
@@ -67,6 +68,43 @@ pub fn Need.wording(self) -> Text {
   text
 }
 
+pub fn is_quote(c: Char) -> Bool { c is '"' | '“' | '”' }
+
+// A posting's label can hold quotes or a line break, which a name that she types can't.
+pub fn plain_name(label: Str) -> Text {
+  unicode.split_where(label, is_quote).flat_map(piece => unicode.words(piece)).join(" ")
+}
+
+// What two names share if they differ only in capitals.
+pub fn name_key(label: Str) -> Text { unicode.fold_simple(plain_name(label)) }
+
+pub fn Skill.is_among(self, labels: [Text]) -> Bool {
+  labels.any(label => name_key(label) == name_key(@label))
+}
+
+// What two needs share just if they're the same, apart from capitals and the order within an "and"
+// or an "or".
+pub fn Need.key(self) -> Text {
+  match self {
+    :skill(skill) => "\"{name_key(skill.label)}\""
+    :both(left, right) => "and({left.keys_beside(right, :word_and).sorted().join(" ")})"
+    :either(left, right) => "or({left.keys_beside(right, :word_or).sorted().join(" ")})"
+  }
+}
+
+// The keys of all that one run of `word`s joins.
+fn Need.keys_beside(self, other: Need, word: Part) -> List<Text> {
+  @keys_within(word) + other.keys_within(word)
+}
+
+fn Need.keys_within(self, word: Part) -> List<Text> {
+  match self {
+    :both(left, right) if word == :word_and => left.keys_beside(right, word)
+    :either(left, right) if word == :word_or => left.keys_beside(right, word)
+    else => [@key()]
+  }
+}
+
 // The first of each skill.
 pub fn distinct(skills: [Skill]) -> List<Skill> {
   claim result.is_empty() == skills.is_empty()
@@ -80,20 +118,20 @@ pub fn distinct(skills: [Skill]) -> List<Skill> {
 }
 
 pub spec fn is_all_set_aside(need: Need, labels: [Text]) -> Bool {
-  every skill in skills_of(need) { labels.has(skill.label) }
+  every skill in skills_of(need) { skill.is_among(labels) }
 }
 
 // The need that's left once these skills are set aside, if there's any.
 pub fn Need.without(self, labels: [Text]) -> Need? {
   claim (result is none) == is_all_set_aside(self, labels)
-  claim skills_of(self).filter(skill => not labels.has(skill.label))
+  claim skills_of(self).filter(skill => not skill.is_among(labels))
     == if result is some(kept) { skills_of(kept) } else { [] }
 
   // So once her skills are brought back, the need is as it was.
-  claim if every skill in skills_of(self) { not labels.has(skill.label) } { result == some(self) }
+  claim if every skill in skills_of(self) { not skill.is_among(labels) } { result == some(self) }
 
   match self {
-    :skill(skill) => if labels.has(skill.label) { none } else { self }
+    :skill(skill) => if skill.is_among(labels) { none } else { self }
     :both(left, right) | :either(left, right) => {
       kept_left = left.without(labels) else return right.without(labels)
       kept_right = right.without(labels) else return kept_left

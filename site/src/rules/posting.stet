@@ -237,12 +237,12 @@ fn ask_for(wish: Wish, text: Str, sentence: Span) -> Ask? {
   }
 }
 
-fn Ask.wording(self) -> Text { @requirement.need.wording().lower_ascii() }
+pub fn Ask.key(self) -> Text { @requirement.need.key() }
 
 // Whether it's there, and is asked for at least as firmly.
 spec fn is_listed(ask: Ask, listed: [Ask]) -> Bool {
   any other in listed {
-    other.wording() == ask.wording()
+    other.key() == ask.key()
       and (other.requirement.priority == :required or ask.requirement.priority == :preferred)
   }
 }
@@ -257,13 +257,13 @@ fn without_repeats(asks: [Ask]) -> List<Ask> {
   for at, ask in firmest_first {
     invariant every other in kept { firmest_first[..at].has(other) }
     invariant every done in firmest_first[..at] { is_listed(done, kept) }
-    invariant every words in seen {
-      any other in kept { other.wording() == words }
+    invariant every key in seen {
+      any other in kept { other.key() == key }
     }
 
-    wording = ask.wording()
-    if not seen.has(wording) { kept.push(ask) }
-    seen.add(wording)
+    key = ask.key()
+    if not seen.has(key) { kept.push(ask) }
+    seen.add(key)
   }
 
   kept

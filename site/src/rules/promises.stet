@@ -141,7 +141,7 @@ proof fn one_word_decides(need: Need, said: [Finding], bar: Level) {
 // An "and" stops asking for what's set aside, and an "or" stops accepting it.
 spec fn reaches_without(need: Need, labels: [Text], said: [Finding], bar: Level) -> Bool {
   match need {
-    :skill(skill) => not labels.has(skill.label) and reaches(need, said, bar)
+    :skill(skill) => not skill.is_among(labels) and reaches(need, said, bar)
     :both(left, right) => not is_all_set_aside(need, labels)
       and (is_all_set_aside(left, labels) or reaches_without(left, labels, said, bar))
       and (is_all_set_aside(right, labels) or reaches_without(right, labels, said, bar))

@@ -397,3 +397,10 @@ test "a category, a label or another name for a skill isn't needed" {
   )
   expect shown("- {line}", letter) == "{checklist}. Score: 100"
 }
+
+test "a need that's asked for again in another order counts once, at the higher priority" {
+  expect shown(
+    "- Python or SQL\n- Excel\nNice to have\n- SQL or Python",
+    "I cut costs by 30% with SQL.",
+  ) == "Python or SQL: Left out, Evidenced. Excel: Left out. Score: 50"
+}

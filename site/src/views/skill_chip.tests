@@ -71,3 +71,12 @@ test "a synonym that's added to a skill's group keeps the others" {
   tab.type("Your letter", "I enjoy coaching.")
   expect score(tab) == "33"
 }
+
+test "a skill is set aside in any capitals" {
+  tab = open_with("- Grit and SQL\n- Git or grit", "")
+  tab.click("grit: Left out")
+  tab.click("Not a real requirement")
+  expect tab.texts(css(".wording")) == ["SQL", "Git"]
+  tab.click("Bring back grit")
+  expect tab.texts(css(".wording")) == ["Grit and SQL", "Git or grit"]
+}
