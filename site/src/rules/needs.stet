@@ -53,11 +53,13 @@ fn Need.parts_within(self, word: Part) -> List<Part> {
   if is_mixed { [Part.open] + @parts() + [Part.close] } else { @parts() }
 }
 
-pub fn Need.wording(self) -> Text {
+pub fn Need.wording(self) -> Text { @wording_with(skill => skill.label) }
+
+pub fn Need.wording_with(self, name: fn(Skill) -> Text) -> Text {
   var text = ""
   for part in @parts() {
     match part {
-      :skill(skill) => text.add(skill.label)
+      :skill(skill) => text.add(name(skill))
       :word_and => text.add(" and ")
       :word_or => text.add(" or ")
       :open => text.add("(")
