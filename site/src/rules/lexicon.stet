@@ -7,8 +7,9 @@ import ./synonyms { Group }
 // So that "project management" is found in "managed three large projects".
 const most_words_between = 2
 
-// One way to name a skill.
-data Wording { skill_id: Text, stems: List<Text> }
+// One way to name a skill. A name that she typed can have more between its stems than a posting's
+// can, as "UI/UX" has a mark. `room` is how many other words or marks a match may take in.
+data Wording { skill_id: Text, stems: List<Text>, marks: List<Text>, room: Int }
 
 // Each wording is filed under all of its stems, since a sentence may have them in any order.
 pub type Lexicon { by_stem: Map<Text, List<Wording>> }
@@ -17,13 +18,21 @@ pub type Lexicon { by_stem: Map<Text, List<Wording>> }
 pub data Hit { skill_id: Text, first: Size, last: Size } where first <= last
 
 pub fn Lexicon.new(skills: [Skill], groups: [Group]) -> Lexicon {
-  synonym_ids = groups.map(group => group.terms.map(term => term_id(term)).filter(id => id != ""))
+  by_id = Set.of(skills).keys().group_by(skill => skill.id)
+  synonym_ids = groups.map(
+    group => group.terms
+      .filter(term => has_real_word(term) or by_id.has(term_id(term)))
+      .map(term => term_id(term))
+  )
   var by_stem = Map<Text, List<Wording>>()
-  for skill_id in Set.of(skills.map(skill => skill.id)) {
+  for skill_id, namesakes in by_id {
+    fillers = namesakes.map(skill => tokenize(skill.label).filter(phrases.is_left_out_of_id))
+    marks = fillers.flatten().filter(word => word.kind == :mark).map(word => word.text)
+    room = max(most_words_between, fillers.map(filler => filler.size).max() else 0)
     for id in rewordings(skill_id, synonym_ids) {
       stems = id.words().list().map(stem => "{stem}")
       for stem in stems {
-        by_stem.get_or_insert(stem, []).push(Wording { skill_id, stems })
+        by_stem.get_or_insert(stem, []).push(Wording { skill_id, stems, marks, room })
       }
     }
   }
@@ -31,7 +40,14 @@ pub fn Lexicon.new(skills: [Skill], groups: [Group]) -> Lexicon {
   Lexicon { by_stem }
 }
 
-pub fn term_id(term: Str) -> Text { phrases.skill_id(tokenize(term)) }
+// A name that has only little words, such as "IT" or "one on one", keeps them all.
+pub fn term_id(term: Str) -> Text {
+  id = phrases.skill_id(tokenize(term))
+  if id != "" { return id }
+  tokenize(term.upper_ascii()).filter(word => word.kind != :mark).map(word => word.stem).join(" ")
+}
+
+fn has_real_word(term: Str) -> Bool { not tokenize(term).all(phrases.is_left_out_of_id) }
 
 // A synonym can replace all of a skill or a part of it, so "client" gives "client research".
 fn rewordings(skill_id: Str, synonym_ids: [List<Text>]) -> Set<Text> {
@@ -59,7 +75,7 @@ pub fn Lexicon.hits(self, words: [Token]) -> List<Hit> {
     wordings = @by_stem.get(word.stem) else continue
     for wording in wordings {
       if latest_end.get(wording.skill_id) is some(end) and first < end { continue }
-      size = matched_size(words[first..], wording.stems) else continue
+      size = matched_size(words[first..], wording) else continue
       hits.push(Hit { skill_id: wording.skill_id, first, last: first + size - 1 })
       latest_end[wording.skill_id] = first + size
     }
@@ -99,11 +115,12 @@ fn Lexicon.size_in_order(self, words: [Token], stems: [Text]) -> Int? {
   none
 }
 
-// How many of the leading words it takes to meet every stem. A match never crosses punctuation.
-fn matched_size(words: [Token], stems: [Text]) -> Int? {
-  var wanted = stems.list()
-  for i, word in words.first_items(stems.size + most_words_between) {
-    if word.kind == :mark { return none }
+// How many of the leading words it takes to meet every stem. A match never crosses punctuation,
+// unless the skill's own name has it.
+fn matched_size(words: [Token], wording: Wording) -> Int? {
+  var wanted = copy wording.stems
+  for i, word in words.first_items(wording.stems.size + wording.room) {
+    if word.kind == :mark and not wording.marks.has(word.text) { return none }
     if wanted.find(word.stem) is some(at) { _ = wanted.remove(at) }
     if wanted.is_empty() { return i + 1 }
   }

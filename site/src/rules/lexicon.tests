@@ -59,3 +59,27 @@ test "a synonym with no real words matches nothing" {
   expect found("SQL", "the end, really", groups: [Group { id: 0, terms: ["SQL", "the", ",", ""] }])
     .is_empty()
 }
+
+test "a name that only she could give is found where she writes it" {
+  name = each(
+    "UI/UX",
+    "sales & marketing",
+    "food, drink",
+    "license in the state of Ohio",
+    "one on one",
+    "IT",
+    "OR",
+  )
+  expect found(name, "I ran 40 {name} reviews") == [name]
+}
+
+test "such a name is no easier to find than that" {
+  expect found("UI/UX", "I like UI, UX").is_empty() and found("UI UX", "I like UI/UX").is_empty()
+  expect found("IT", "It grew, and I cut it by 30%").is_empty()
+  expect found("it", "I cut it by 30% in IT") == ["IT"]
+}
+
+test "a name that has only little words takes synonyms" {
+  groups: List<Group> = [Group { id: 0, terms: ["IT", "information technology"] }]
+  expect found("IT", "I teach information technology", groups: groups) == ["information technology"]
+}

@@ -124,10 +124,11 @@ pub fn is_conjunction(word: Token) -> Bool { word.text is "and" | "and/or" | "or
 
 // Little words are left out, so that "attention to detail" is found in "attention to every detail".
 pub fn skill_id(words: [Token]) -> Text {
-  words
-    .filter(word => word.kind != :mark and not posting_words.little.has(word.text))
-    .map(word => word.stem)
-    .join(" ")
+  words.filter(word => not is_left_out_of_id(word)).map(word => word.stem).join(" ")
+}
+
+pub fn is_left_out_of_id(word: Token) -> Bool {
+  word.kind == :mark or posting_words.little.has(word.text)
 }
 
 pub fn names_a_skill(words: [Token]) -> Bool { mark_content(words).has(true) }

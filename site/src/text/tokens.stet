@@ -28,6 +28,9 @@ const slashed_names: List<Text> = [
 // These name a tool, unless they're used as plain words, as in "I excel" or "to go".
 const ambiguous_names = word_set("excel express go react rust spark spring swift word")
 
+// Written in capitals, these are names and not little words.
+const acronyms = word_set("CAN IT OR US WHO")
+
 const before_plain_words =
   word_set("a also always can could i must really should that they to we who will would")
 
@@ -57,7 +60,7 @@ pub fn tokenize(text: Str) -> List<Token> {
 
   for i in 0..tokens.size {
     // Capitals keep such a stem apart from the plain word's.
-    if is_ambiguous_name(tokens, i, text) or means_now(tokens, i) {
+    if is_ambiguous_name(tokens, i, text) or means_now(tokens, i) or is_acronym(tokens[i], text) {
       tokens[i].stem = tokens[i].stem.upper_ascii()
     }
 
@@ -210,6 +213,10 @@ fn is_ambiguous_name(tokens: [Token], at: Int, text: Str) -> Bool {
   if at == 0 or before_names.has(before) or tokens[at - 1].kind != :word { return true }
   not tokens[..at].last_items(3).any(earlier => enablers.has(earlier.text))
     and not (word.text == "excel" and after is "as" | "at" | "in")
+}
+
+fn is_acronym(word: Token, text: Str) -> Bool {
+  word.is_capitalized and not word.text.has('-') and acronyms.has(word.span.text_in(text))
 }
 
 // "Non-SQL" and "C-suite" don't name SQL or C, as "SQL-based" would.
