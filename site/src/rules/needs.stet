@@ -1,4 +1,5 @@
 // What a posting asks for.
+import json { Json }
 import unicode
 
 // `label` is the posting's own wording. `id` is made of its stems, so that "mentoring" and
@@ -11,6 +12,8 @@ pub table Priority | label: Str  | weight: Int {
   required         | "Required"  | 2
   preferred        | "Preferred" | 1
 }
+
+pub Priority is Json
 
 pub data Requirement { need: Need, priority: Priority }
 
@@ -85,7 +88,7 @@ pub fn Skill.is_among(self, labels: [Text]) -> Bool {
 }
 
 // What two needs share just if they're the same, apart from capitals and the order within an "and"
-// or an "or".
+// or an "or". Her corrections are saved under it, so its form mustn't change.
 pub fn Need.key(self) -> Text {
   match self {
     :skill(skill) => "\"{name_key(skill.label)}\""

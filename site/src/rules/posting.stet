@@ -12,8 +12,9 @@ import ./phrases
 import ./posting_words
 import ./priorities { Wish }
 
-// A requirement, and where the posting states it and names each of its skills.
-pub data Ask { requirement: Requirement, sentence: Span, places: List<Place> }
+// A requirement, and where the posting states it and names each of its skills. It's hers if she
+// corrected or added it, and one that she added has an empty sentence and no places.
+pub data Ask { requirement: Requirement, sentence: Span, places: List<Place>, is_hers: Bool = false }
 pub data Place { skill_id: Text, span: Span }
 
 // Where to look for needs that have no heading of their own.
@@ -285,7 +286,7 @@ pub fn without_skills(asks: [Ask], labels: [Text]) -> List<Ask> {
   without_repeats(asks.filter_map(ask => ask.without(labels)))
 }
 
-fn Ask.without(self, labels: [Text]) -> Ask? {
+pub fn Ask.without(self, labels: [Text]) -> Ask? {
   claim result?.requirement.need == @requirement.need.without(labels)
 
   Ask {
