@@ -10,13 +10,11 @@ import ./rules/report
 import ./rules/suggestions
 import ./thesaurus
 
-live all_asks = posting.read_posting(desk.posting)
-pub live asks = posting.without_skills(@all_asks, desk.skills_set_aside)
+pub live posted = posting.read_posting(desk.posting)
+pub live asks = desk.corrected.checklist(@posted, desk.skills_set_aside)
 live requirements = @asks.map(ask => ask.requirement)
 live skills = @requirements.flat_map(wanted => wanted.need.skills())
-
-// A skill that's set aside is still read, or else a denial of it could fall on its neighbor.
-live lexicon = Lexicon(@all_asks.flat_map(ask => ask.requirement.need.skills()), thesaurus.groups)
+live lexicon = Lexicon(desk.corrected.skills_to_read(@posted), thesaurus.groups)
 
 live letter = Draft(desk.letter, @lexicon)
 pub live sentences = reading.narrowed_to(@skills, @letter.sentences)

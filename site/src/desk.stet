@@ -1,6 +1,7 @@
 // The applications that are saved in this browser, and the one that's open in this tab.
 import storage
 import ./folder { Application, Document, Folder }
+import ./rules/corrections { Corrections }
 import ./rules/needs { name_key }
 
 // The area `:unsent` outlasts a crash of the browser.
@@ -14,6 +15,7 @@ pub live posting = @current.posting
 pub live resume = @current.resume
 pub live letter = @current.letter
 pub live skills_set_aside = @current.skills_set_aside
+pub live corrected = @current.corrections
 
 pub fn open(wanted: Int) { @chosen_id.set(wanted) }
 
@@ -38,9 +40,16 @@ pub fn bring_back(label: Str) {
   @saved.change(
     it => it.change(
       open_id,
-      application => application.skills_set_aside.retain(other => name_key(other) != name_key(label)),
+      application => application.skills_set_aside.retain(
+        other => name_key(other) != name_key(label)
+      ),
     )
   )
+}
+
+pub fn correct(make_change: fn(edit Corrections)) {
+  open_id = pinned_id()
+  @saved.change(it => it.change(open_id, application => make_change(edit application.corrections)))
 }
 
 pub fn start() { open(@saved.change(it => it.start())) }

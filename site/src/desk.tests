@@ -91,3 +91,22 @@ test "she can go on writing when nothing can be saved, and is told" {
   expect tab.value("Your letter") == "I love mentoring." and score(tab) == "5"
   expect tab.has_text(role(:alert), "save")
 }
+
+test "a letter that was saved before there were corrections opens with everything in it" {
+  set_time_limit(120s)
+  tab = open_tab("/")
+  tab.store(
+    :unsent,
+    "applications",
+    `{"applications":[{"id":4,"posting":"- SQL and Grit\n- Git","resume":"Tuned 9 jobs",`
+      + `"letter":"I know SQL.","skills_set_aside":["Grit"]}],"next_id":5}`,
+  )
+  tab.reload()
+  expect tab.value("Your letter") == "I know SQL." and score(tab) == "16"
+  expect tab.texts(css(".wording")) == ["SQL", "Git"] and tab.is_visible("Bring back Grit")
+  expect tab.count(css(".need .badge")) == 0
+  tab.click("Posting")
+  expect tab.value("Job posting") == "- SQL and Grit\n- Git"
+  tab.click("Résumé")
+  expect tab.value("Your résumé") == "Tuned 9 jobs"
+}

@@ -1,6 +1,7 @@
 // Her applications, as they're saved.
 import json { Json }
 import ./example
+import ./rules/corrections { Corrections }
 
 pub data Application {
   key id: Int,
@@ -8,6 +9,7 @@ pub data Application {
   resume: Text = "",
   letter: Text = "",
   skills_set_aside: List<Text> = [],
+  corrections: Corrections = Corrections {},
 }
 
 pub Application is Json
@@ -69,6 +71,7 @@ pub fn Folder.start(edit self) -> Int {
     blank.id == result
       and blank.posting.is_blank()
       and blank.letter.is_blank()
+      and blank.corrections.is_empty()
       and (blank.resume == "" or not has_made_up_lines(blank.resume))
   }
 
@@ -80,7 +83,10 @@ pub fn Folder.start(edit self) -> Int {
   latest: read Application? = @applications.last_where(it => it.has_her_resume())
   resume: Text = latest?.resume else ""
   if @applications.first_where(
-    it => it.posting.is_blank() and it.letter.is_blank() and it.resume == resume
+    it => it.posting.is_blank()
+      and it.letter.is_blank()
+      and it.corrections.is_empty()
+      and it.resume == resume
   ) is some(blank) {
     return blank.id
   }

@@ -1,3 +1,5 @@
+import ./rules/typing { read_need }
+
 type Step = start | write(u8) | delete(u8) | undo(u8)
 
 test "each letter keeps its own id and text, however they're started, deleted and brought back" (
@@ -33,4 +35,13 @@ test "each letter keeps its own id and text, however they're started, deleted an
     expect Set.of(kept.map(application => application.id)).size == kept.size
     expect Map.of(kept.filter(one => one.letter != ""), one => (one.id, one.letter)) == written
   }
+}
+
+test "a letter that has only a need of hers isn't handed out as a new one" {
+  var folder = Folder.with_example()
+  first = folder.start()
+  folder.change(first, blank => blank.corrections.add(read_need("SQL"), :required))
+  second = folder.start()
+  expect folder.find(second).corrections.is_empty()
+  expect not folder.find(first).corrections.is_empty()
 }

@@ -12,3 +12,9 @@ pub fn open_with(posting: Str, letter: Str) -> BrowserTab {
 pub fn score(tab: BrowserTab) -> Text { tab.texts(css("#score"))[0] }
 
 pub fn levels(tab: BrowserTab) -> List<Text> { tab.texts(css(".need .level")) }
+
+pub fn add_need(tab: BrowserTab, group: Str, typed: Str) {
+  tab.click("Add a {group} need")
+  tab.type("Skills", typed)
+  tab.click("Save")
+}

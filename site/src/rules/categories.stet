@@ -1,5 +1,5 @@
 // Tells a category or a label from a skill, before a colon or a bracket. In doubt it's a skill,
-// since she can set one aside but can't add one.
+// since she'll notice a need that's wrong sooner than one that's missing.
 import ../text/tokens { Token }
 import ../text/word_lists { word_set }
 import ./posting_words

@@ -3,8 +3,8 @@ import ./coverage { Finding, Level, level_of }
 import ./needs { Need, Priority }
 import ./posting { Ask }
 
-// `source` is the posting's sentence.
-pub data Row { need: Need, priority: Priority, level: Level, source: Text }
+// `source` is the posting's sentence, which is empty for a need that she added.
+pub data Row { need: Need, priority: Priority, level: Level, source: Text, is_hers: Bool }
 
 pub fn rows(posting_text: Str, asks: [Ask], findings: [Finding]) -> List<Row> {
   asks.map(ask => Row {
@@ -12,6 +12,7 @@ pub fn rows(posting_text: Str, asks: [Ask], findings: [Finding]) -> List<Row> {
     priority: ask.requirement.priority,
     level: level_of(ask.requirement.need, findings),
     source: ask.sentence.text_in(posting_text),
+    is_hers: ask.is_hers,
   })
 }
 

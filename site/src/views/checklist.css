@@ -13,9 +13,7 @@ ul { margin: 0; padding: 0; list-style: none }
 }
 .level-icon { display: grid; place-items: center; height: 1.8rem; color: var(--tone-ink) }
 .level { font-size: 0.75rem; color: var(--tone-ink) }
-.wording i { font-family: var(--font-heading); font-size: 0.95rem; color: var(--muted-foreground) }
-.bracket { margin: 0 0.1rem; font-size: 1.1rem; color: var(--muted-foreground) }
+.standing { display: flex; align-items: center; gap: 0.4rem; height: 1.8rem }
+.badge { font-size: 0.68rem }
 
-/* With no width of its own, a closing bracket never wraps onto a line by itself. */
-.closing { display: inline-block; width: 0; margin: 0; translate: 0.1rem }
-.closing + * { margin-left: 0.5rem }
+.adders { --gap: 0.25rem; margin: 0.5rem 0 1.1rem }

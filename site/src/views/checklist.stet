@@ -1,11 +1,13 @@
-// The posting's needs, each with how well the letter covers it.
+// The posting's needs and hers, each with how well the letter covers it.
 import icons { Icon }
 import ../analysis
 import ../desk
 import ../rules/coverage { Level }
 import ../rules/needs { Priority }
 import ../rules/report { Row }
+import ./need_editor { NeedEditor }
 import ./skill_chip { SkillChip }
+import ./wording { Wording }
 
 pub view Checklist() {
   if analysis.rows.is_empty() {
@@ -14,7 +16,30 @@ pub view Checklist() {
     </p>
   }
   for priority in Priority.all { <Group priority={priority}/> }
+  <div class="row adders">
+    for priority in Priority.all { <AddButton priority={priority}/> }
+  </div>
   if not desk.skills_set_aside.is_empty() { <SetAside/> }
+}
+
+view AddButton(priority: Priority) {
+  var is_typing = false
+  live title = "Add a {priority.name} need"
+
+  <button id="add-{priority.name}" class="ghost small" on.click={@is_typing = true}>
+    <Icon name={icons.plus}/>{@title}
+  </button>
+  if @is_typing {
+    <NeedEditor
+      title={@title}
+      shown={none}
+      on.save={
+        desk.correct(hers => hers.add(value, priority))
+        @is_typing = false
+      }
+      on.close={@is_typing = false}
+    />
+  }
 }
 
 view SetAside() {
@@ -49,18 +74,13 @@ view Group(priority: Priority) {
 view NeedRow(row: Row) {
   <li class="need {row.level.name}">
     <LevelIcon level={row.level}/>
-    <div class="wording">
-      for i, part in row.need.parts() key i {
-        match part {
-          :skill(skill) => <SkillChip key={skill.id} skill={skill} source={row.source}/>
-          :word_and => <i>" and "</i>
-          :word_or => <i>" or "</i>
-          :open => <span class="bracket">"("</span>
-          :close => <span class="bracket closing">")"</span>
-        }
-      }
+    <Wording need={row.need}>
+      view chip(skill) { <SkillChip key={skill.id} skill={skill} source={row.source}/> }
+    </Wording>
+    <div class="standing">
+      if row.is_hers { <span class="badge">"Yours"</span> }
+      <span class="level">{row.level.label}</span>
     </div>
-    <span class="level">{row.level.label}</span>
   </li>
 }
 

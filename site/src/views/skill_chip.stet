@@ -19,7 +19,7 @@ table advice(standing: Standing) -> Str {
   :evidenced => "Your letter backs it with an action and a result."
 }
 
-// `source` is the posting's sentence.
+// `source` is the posting's sentence, which is empty for a need that she added.
 pub view SkillChip(skill: Skill, source: Str) {
   live standing = standing_of(skill.id, analysis.findings)
 
@@ -32,7 +32,9 @@ pub view SkillChip(skill: Skill, source: Str) {
     <div class="details">
       <h3>"{skill.label} "<small class={@standing.name}>{@standing.label}</small></h3>
       <p>{advice(@standing)}</p>
-      <figure><figcaption>"They ask for"</figcaption><q>{source}</q></figure>
+      if source != "" {
+        <figure><figcaption>"They ask for"</figcaption><q>{source}</q></figure>
+      }
       <DecidingSentence finding={Finding { skill_id: skill.id, standing: @standing }}/>
       <SkillSynonyms skill={skill}/>
       <button

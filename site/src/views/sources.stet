@@ -5,13 +5,14 @@ import ../rules/highlights
 import ./marked_field { MarkedField }
 
 pub view PostingPanel() {
-  live required = analysis.rows.count(row => row.priority == :required)
-  live preferred = analysis.rows.count(row => row.priority == :preferred)
+  live found = analysis.rows.filter(row => row.source != "")
+  live required = @found.count(row => row.priority == :required)
+  live preferred = @found.count(row => row.priority == :preferred)
 
   <p class="hint">
     if desk.posting.is_blank() {
       "Paste the whole posting, headings and all."
-    } else if analysis.rows.is_empty() {
+    } else if analysis.posted.is_empty() {
       "No skills were found. Try listing them under a heading such as “Requirements”."
     } else {
       "Found "
