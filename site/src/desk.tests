@@ -1,6 +1,6 @@
 import test_tabs { BrowserTab, css, open_tab, role }
 import ./example
-import ./page_helpers { score }
+import ./page_helpers { add_need, pick_for, score }
 
 with test_tabs
 
@@ -109,4 +109,19 @@ test "a letter that was saved before there were corrections opens with everythin
   expect tab.value("Job posting") == "- SQL and Grit\n- Git"
   tab.click("Résumé")
   expect tab.value("Your résumé") == "Tuned 9 jobs"
+}
+
+test "two tabs can correct one letter at once, and a rewording stays with its own need" {
+  set_time_limit(120s)
+  first = open_tab("/")
+  second = open_tab("/")
+  pick_for(first, "Spark", "Reword")
+  first.type("Skills", "Flink")
+  pick_for(second, "dbt and Airflow", "Drop")
+  add_need(second, "preferred", "Git")
+  first.click("Save")
+  for tab in [first, second] {
+    expect tab.texts(css(".preferred .wording"))
+      == ["Flink", "Forecasting or machine learning", "Git"]
+  }
 }

@@ -18,3 +18,15 @@ pub fn add_need(tab: BrowserTab, group: Str, typed: Str) {
   tab.type("Skills", typed)
   tab.click("Save")
 }
+
+// Picks an item from a row's menu.
+pub fn pick_for(tab: BrowserTab, need: Str, item: Str) {
+  tab.click("Correct {need}")
+  tab.click(item)
+}
+
+pub fn reword(tab: BrowserTab, need: Str, typed: Str) {
+  pick_for(tab, need, "Reword")
+  tab.type("Skills", typed)
+  tab.click("Save")
+}

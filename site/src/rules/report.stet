@@ -4,10 +4,11 @@ import ./needs { Need, Priority }
 import ./posting { Ask }
 
 // `source` is the posting's sentence, which is empty for a need that she added.
-pub data Row { need: Need, priority: Priority, level: Level, source: Text, is_hers: Bool }
+pub data Row { key id: Text, need: Need, priority: Priority, level: Level, source: Text, is_hers: Bool }
 
 pub fn rows(posting_text: Str, asks: [Ask], findings: [Finding]) -> List<Row> {
   asks.map(ask => Row {
+    id: ask.key(),
     need: ask.requirement.need,
     priority: ask.requirement.priority,
     level: level_of(ask.requirement.need, findings),

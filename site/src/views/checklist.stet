@@ -6,6 +6,7 @@ import ../rules/coverage { Level }
 import ../rules/needs { Priority }
 import ../rules/report { Row }
 import ./need_editor { NeedEditor }
+import ./need_menu { NeedMenu }
 import ./skill_chip { SkillChip }
 import ./wording { Wording }
 
@@ -65,13 +66,15 @@ view Group(priority: Priority) {
         <small>"{report.count_at(@rows, :evidenced)} of {@rows.size} evidenced"</small>
       </h2>
       <ul>
-        for i, row in @rows key i { <NeedRow row={row}/> }
+        for position, row in analysis.rows {
+          if row.priority == priority { <NeedRow row={row} position={position}/> }
+        }
       </ul>
     </section>
   }
 }
 
-view NeedRow(row: Row) {
+view NeedRow(row: Row, position: Int) {
   <li class="need {row.level.name}">
     <LevelIcon level={row.level}/>
     <Wording need={row.need}>
@@ -80,6 +83,7 @@ view NeedRow(row: Row) {
     <div class="standing">
       if row.is_hers { <span class="badge">"Yours"</span> }
       <span class="level">{row.level.label}</span>
+      <NeedMenu row={row} position={position}/>
     </div>
   </li>
 }

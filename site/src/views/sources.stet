@@ -19,7 +19,7 @@ pub view PostingPanel() {
       <b class="required">"{@required} required"</b>
       " and "
       <b class="preferred">"{@preferred} preferred"</b>
-      ". If a line was misread, reword it here."
+      ". If a need was misread, correct it under Coverage."
     }
   </p>
   <div class="source">
