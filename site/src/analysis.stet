@@ -20,6 +20,7 @@ live letter = Draft(desk.letter, @lexicon)
 pub live sentences = reading.narrowed_to(@skills, @letter.sentences)
 pub live findings = @letter.findings()
 pub live rows = report.rows(desk.posting, @asks, @findings)
+pub live entries = report.entries(desk.corrected, @posted)
 pub live score = @letter.score(@requirements)
 
 pub live resume_sentences =

@@ -1,7 +1,9 @@
 // What the page shows of a letter's coverage.
+import ./corrections { Amendment, Change, Corrections }
 import ./coverage { Finding, Level, level_of }
 import ./needs { Need, Priority }
 import ./posting { Ask }
+import ./typing { written }
 
 // `source` is the posting's sentence, which is empty for a need that she added.
 pub data Row { key id: Text, need: Need, priority: Priority, level: Level, source: Text, is_hers: Bool }
@@ -18,6 +20,36 @@ pub fn rows(posting_text: Str, asks: [Ask], findings: [Finding]) -> List<Row> {
 }
 
 pub fn count_at(listed: [Row], level: Level) -> Int { listed.count(row => row.level == level) }
+
+// A line of "Your changes". `asked` is what the posting asked for, unless she added the need.
+pub data Entry { change: Change, deed: Text, need: Text, asked: Text? = none, is_gone: Bool = false }
+
+pub fn entries(hers: Corrections, posted: [Ask]) -> List<Entry> {
+  claim result.map(entry => entry.change) == hers.changes()
+
+  by_key = Map.of(posted, ask => (ask.key(), ask.requirement))
+  hers.changes().map(change => match change {
+    :added(addition) => Entry { change, deed: "Added to {addition.priority.label}", need: addition.wording }
+    :amended(key) => {
+      amendment = hers.amended.get(key) else panic("each change has its amendment")
+      now = by_key.get(key)
+      asked = now.map(wanted => written(wanted.need)) else amendment.asked
+      Entry {
+        change,
+        deed: deed_of(amendment),
+        need: amendment.wording else asked,
+        asked: if now is some(wanted) { "{asked} ({wanted.priority.name})" } else { asked },
+        is_gone: now is none,
+      }
+    }
+  })
+}
+
+fn deed_of(amendment: Amendment) -> Text {
+  if amendment.is_dropped { return "Dropped" }
+  group = (amendment.priority else return "Reworded").label
+  if amendment.wording is none { "Moved to {group}" } else { "Reworded and moved to {group}" }
+}
 
 // A piece of the score's ring, in hundredths of a turn.
 pub data Arc { level: Level, start: F64, size: F64 }

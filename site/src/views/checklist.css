@@ -9,11 +9,10 @@ ul { margin: 0; padding: 0; list-style: none }
   gap: 0.55rem;
   padding: 0.45rem 0;
   border-top: 1px solid var(--border);
-  line-height: 1.8rem;
 }
 .level-icon { display: grid; place-items: center; height: 1.8rem; color: var(--tone-ink) }
 .level { font-size: 0.75rem; color: var(--tone-ink) }
 .standing { display: flex; align-items: center; gap: 0.4rem; height: 1.8rem }
-.badge { font-size: 0.68rem }
+.badge { margin-left: 0.6rem; font-size: 0.68rem }
 
 .adders { --gap: 0.25rem; margin: 0.5rem 0 1.1rem }

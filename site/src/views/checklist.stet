@@ -5,6 +5,7 @@ import ../desk
 import ../rules/coverage { Level }
 import ../rules/needs { Priority }
 import ../rules/report { Row }
+import ./changes { ChangeList }
 import ./need_editor { NeedEditor }
 import ./need_menu { NeedMenu }
 import ./skill_chip { SkillChip }
@@ -13,13 +14,20 @@ import ./wording { Wording }
 pub view Checklist() {
   if analysis.rows.is_empty() {
     <p class="empty">
-      "Paste a job posting under Posting, and what it asks for will be listed here."
+      if analysis.posted.is_empty() {
+        "Paste a job posting under Posting, and what it asks for will be listed here. Or add needs of your own."
+      } else {
+        "You’ve dropped or set aside all that the posting asks for."
+      }
     </p>
   }
   for priority in Priority.all { <Group priority={priority}/> }
   <div class="row adders">
     for priority in Priority.all { <AddButton priority={priority}/> }
   </div>
+  if not analysis.entries.is_empty() {
+    <section class="group"><h2>"Your changes"</h2><ChangeList/></section>
+  }
   if not desk.skills_set_aside.is_empty() { <SetAside/> }
 }
 
@@ -77,11 +85,13 @@ view Group(priority: Priority) {
 view NeedRow(row: Row, position: Int) {
   <li class="need {row.level.name}">
     <LevelIcon level={row.level}/>
-    <Wording need={row.need}>
-      view chip(skill) { <SkillChip key={skill.id} skill={skill} source={row.source}/> }
-    </Wording>
-    <div class="standing">
+    <div>
+      <Wording need={row.need}>
+        view chip(skill) { <SkillChip key={skill.id} skill={skill} source={row.source}/> }
+      </Wording>
       if row.is_hers { <span class="badge">"Yours"</span> }
+    </div>
+    <div class="standing">
       <span class="level">{row.level.label}</span>
       <NeedMenu row={row} position={position}/>
     </div>

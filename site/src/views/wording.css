@@ -1,4 +1,4 @@
-.wording { line-height: 1.8rem }
+.wording { display: inline; line-height: 1.8rem }
 .wording i { font-family: var(--font-heading); font-size: 0.95rem; color: var(--muted-foreground) }
 .bracket { margin: 0 0.1rem; font-size: 1.1rem; color: var(--muted-foreground) }
 
