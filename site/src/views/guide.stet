@@ -12,7 +12,7 @@ table sample(standing: Standing) -> Str {
 pub view Guide(on.close) {
   <dialog.Dialog aria-label="How it’s scored" on.close={on.close()}>
     <div class="stack">
-      <h2>"How it’s scored"</h2>
+      <h2 tabindex="-1" autofocus>"How it’s scored"</h2>
       <p>
         "Each skill earns points once, however often you repeat it. Evidence is a sentence with an action and a concrete result."
       </p>
@@ -28,10 +28,27 @@ pub view Guide(on.close) {
       <p>
         "An “or” earns what its best skill does, and an “and” what its weakest does. Required needs count double. The score is your share of all the points."
       </p>
-      <p class="muted">
-        "The page goes by English words and patterns, so it can misread. Open any skill in the checklist to correct it. Nothing that you write leaves this browser."
-      </p>
+      <Correcting/>
+      <p class="muted">"Nothing that you write leaves this browser."</p>
       <button on.click={on.close()}>"Got it"</button>
     </div>
   </dialog.Dialog>
+}
+
+view Correcting() {
+  <h3>"Correcting the checklist"</h3>
+  <p>
+    "The page goes by English words and patterns, so it can misread. Press ⋯ beside a need to reword, move or drop it, or add your own under the checklist. Open a skill to give it a synonym or set it aside. The same need twice counts once."
+  </p>
+  <p>
+    "Join skills with “and” or “or”, and group them with round brackets. Otherwise “or” is the tighter. A comma means the next “and” or “or” in its brackets, or else “and”. Double quotes keep a name such as “health and safety” whole. Every other word is part of a skill’s name."
+  </p>
+  <dl>
+    <dt>"SQL and R or Go"</dt><dd>"SQL and (R or Go)"</dd>
+    <dt>"SQL, R, or Go"</dt><dd>"SQL or R or Go"</dd>
+    <dt>"SQL, R"</dt><dd>"SQL and R"</dd>
+  </dl>
+  <p>
+    "Corrections belong to this letter, and never alter your texts. Undo them under “Your changes”. One has no effect while its need is gone from the posting, but the needs that you add always stay."
+  </p>
 }

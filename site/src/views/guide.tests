@@ -1,5 +1,6 @@
 import test_tabs { css, role }
 import ../page_helpers { open_with }
+import ../rules/typing { read_need }
 
 test "the guide's examples earn what it says that they do" with test_tabs {
   tab = open_with("SQL", "")
@@ -12,4 +13,11 @@ test "the guide's examples earn what it says that they do" with test_tabs {
     tab.type("Your letter", written)
     expect tab.is_visible("SQL: {labels[i]}")
   }
+}
+
+test "the guide's needs are read as it says that they are" with test_tabs {
+  tab = open_with("SQL", "")
+  tab.click("How it’s scored")
+  (typed, meant) = (tab.texts(css("dialog dt")), tab.texts(css("dialog dd")))
+  expect typed.size == 3 and typed.map(text => read_need(text).wording()) == meant
 }
