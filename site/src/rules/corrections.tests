@@ -188,3 +188,170 @@ test "Undo takes back one correction, and leaves the rest" {
   for at in [0, 2] { sheet.hers.undo(changes[at]) }
   expect sheet.rows() == ["SQL", "R*", "Git?*"]
 }
+
+// A plain model, from the ticket's words. Each of its needs has just one joining word.
+data Plain { names: List<Text>, word: Text, priority: Priority }
+
+fn Plain.text(self) -> Text { @names.join(" {@word} ") }
+
+fn Plain.sameness(self) -> Text {
+  Plain { ..self, names: @names.map(name => name.lower_ascii()).sorted() }.text()
+}
+
+data Model {
+  lines: List<Plain> = [],
+  set_aside: List<Text> = [],
+  reworded: Map<Text, Plain> = Map(),
+  moved: Map<Text, Priority> = Map(),
+  dropped: List<Text> = [],
+  added: List<Plain> = [],
+}
+
+// It's empty if all of the need's skills are set aside.
+fn Model.row_of(self, need: Plain) -> Text {
+  names = need.names.filter(name => not @set_aside.any(other => other.equals_no_case_ascii(name)))
+  Plain { ..need, names }.sameness()
+}
+
+fn Model.corrected(self, line: Plain) -> Plain? {
+  same = line.sameness()
+  if @dropped.has(same) { return none }
+  Plain { ..(@reworded.get(same) else line), priority: @moved.get(same) else line.priority }
+}
+
+fn Model.lines_in(self, row: Str) -> List<Plain> {
+  @lines.filter(line => @corrected(line) is some(need) and @row_of(need) == row)
+}
+
+// Of the lines that ask for the same need, the one that the posting is taken to have.
+fn Model.as_posted(self, line: Plain) -> Plain {
+  same = @lines.filter(other => other.sameness() == line.sameness())
+  same.first_where(other => other.priority == :required) else same[0]
+}
+
+fn Model.rows(self) -> Map<Text, Priority> {
+  var rows = Map<Text, Priority>()
+  for need in @lines.filter_map(line => @corrected(line)) + @added {
+    row = @row_of(need)
+    if row != "" and rows.get(row) != :required { rows[row] = need.priority }
+  }
+
+  rows
+}
+
+const pool: List<Text> = [
+  "SQL", "sql", "Kafka", "healthcare", "SQL and Kafka", "kafka and SQL", "SQL or Kafka",
+  "Git and healthcare", "Git", "Git or Kafka or sql",
+]
+
+fn plain_of(text: Str, priority: Priority) -> Plain {
+  word = if text.contains(" or ") { "or" } else { "and" }
+  Plain { names: text.split_text(" {word} ").map(name => "{name}"), word, priority }
+}
+
+fn picked(pick: u8, priority: Priority) -> Plain { plain_of(pool[Int(pick) % pool.size], priority) }
+
+fn row_name(ask: Ask) -> Text {
+  plain_of(ask.requirement.need.wording(), :required).sameness()
+}
+
+fn Sheet.levels(self) -> Map<Text, Level> {
+  findings = @draft().findings()
+  Map.of(@asks(), ask => (row_name(ask), level_of(ask.requirement.need, findings)))
+}
+
+type Act = reword(u8) | move(Priority) | drop
+type Step = post(u8, Priority) | unpost | add(u8, Priority) | act(u8, Act) | set_aside(u8)
+
+fn act_on(edit sheet: Sheet, edit model: Model, at: Int, act: Act) {
+  shown = copy sheet.asks()[at]
+  row = row_name(shown)
+  (lines, levels) = (model.lines_in(row), sheet.levels())
+  is_in_row = model.added.map(need => model.row_of(need) == row)
+  match act {
+    :reword(pick) => {
+      need = picked(pick, :required)
+      if model.row_of(need) != need.sameness() {
+        expect sheet.reword(at, need.text()) fails typing.Refusal.set_aside(_)
+        return
+      }
+
+      sheet.reword(at, need.text())
+      if need.text() == shown.requirement.need.wording() { return }
+      for line in lines {
+        model.reworded[line.sameness()] = need
+        if model.as_posted(line).text() == need.text() {
+          _ = model.reworded.swap_remove(line.sameness())
+        }
+      }
+
+      for i, edit added in model.added {
+        if is_in_row[i] { added = Plain { ..need, priority: added.priority } }
+      }
+
+      return
+    }
+    :move(priority) => {
+      sheet.move(at, priority)
+      for line in lines {
+        model.moved[line.sameness()] = priority
+        if model.as_posted(line).priority == priority {
+          _ = model.moved.swap_remove(line.sameness())
+        }
+      }
+
+      for i, edit added in model.added {
+        if is_in_row[i] { added.priority = priority }
+      }
+    }
+    :drop => {
+      sheet.drop(at)
+      model.dropped.append(lines.map(line => line.sameness()))
+      for i, is_in in reverse is_in_row {
+        if is_in { _ = model.added.remove(i) }
+      }
+    }
+  }
+
+  // Dropping or moving one of the posting's needs leaves every other as well covered as it was.
+  if not lines.is_empty() {
+    expect sheet.levels().all((name, level) => levels.get(name) == level)
+  }
+}
+
+test "any corrections give the model's checklist, and can be undone in any order" (
+  steps: [Step; 30],
+  order: [u8; 30],
+) {
+  set_time_limit(120s)
+  var sheet = Sheet { letter: "{owning_up} I like Git, but Kafka I have never used." }
+  var model = Model {}
+  for step in steps {
+    match step {
+      :post(pick, priority) => model.lines.insert(0, picked(pick, priority))
+      :unpost => _ = model.lines.pop()
+      :add(pick, priority) => {
+        model.added.push(picked(pick, priority))
+        sheet.hers.add(typing.read_need(picked(pick, priority).text()), priority)
+      }
+      :act(pick, act) => if not model.rows().is_empty() {
+        at = Int(pick) % model.rows().size
+        act_on(edit sheet, edit model, at, act)
+      }
+      :set_aside(pick) => model.set_aside = picked(pick, :required).names[1..]
+    }
+
+    sheet.set_aside = model.set_aside
+    sheet.posting = model.lines.map(line => "{line.priority.label}:\n- {line.text()}\n").join("")
+    rows = sheet.asks().map(ask => (row_name(ask), ask.requirement.priority))
+    expect Map.of(rows, row => row) == model.rows() and rows.size == model.rows().size
+  }
+
+  expect json.decode<Corrections>(json.encode(sheet.hers)) == sheet.hers
+  var changes = sheet.hers.changes()
+  for n in 0..changes.size {
+    sheet.hers.undo(changes.remove(Int(order[n % 30]) % changes.size))
+  }
+
+  expect sheet.hers == Corrections {}
+}
