@@ -1,7 +1,7 @@
 // What the page shows of a letter's coverage.
 import ./corrections { Amendment, Change, Corrections }
 import ./coverage { Finding, Level, level_of }
-import ./needs { Need, Priority }
+import ./needs { Need, Priority, Requirement }
 import ./posting { Ask }
 import ./typing { written }
 
@@ -32,7 +32,7 @@ pub fn entries(hers: Corrections, posted: [Ask]) -> List<Entry> {
     :added(addition) => Entry { change, deed: "Added to {addition.priority.label}", need: addition.wording }
     :amended(key) => {
       amendment = hers.amended.get(key) else panic("each change has its amendment")
-      now = by_key.get(key)
+      now: read Requirement? = by_key.get(key)
       asked = now.map(wanted => written(wanted.need)) else amendment.asked
       Entry {
         change,

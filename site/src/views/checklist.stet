@@ -74,15 +74,13 @@ view Group(priority: Priority) {
         <small>"{report.count_at(@rows, :evidenced)} of {@rows.size} evidenced"</small>
       </h2>
       <ul>
-        for position, row in analysis.rows {
-          if row.priority == priority { <NeedRow row={row} position={position}/> }
-        }
+        for row in @rows { <NeedRow row={row}/> }
       </ul>
     </section>
   }
 }
 
-view NeedRow(row: Row, position: Int) {
+view NeedRow(row: Row) {
   <li class="need {row.level.name}">
     <LevelIcon level={row.level}/>
     <div>
@@ -93,7 +91,7 @@ view NeedRow(row: Row, position: Int) {
     </div>
     <div class="standing">
       <span class="level">{row.level.label}</span>
-      <NeedMenu row={row} position={position}/>
+      <NeedMenu row={row}/>
     </div>
   </li>
 }

@@ -1,4 +1,5 @@
 // What she can do to one row of the checklist.
+import codec
 import icons { Icon }
 import widgets/menus
 import ../analysis
@@ -8,8 +9,10 @@ import ../rules/needs { Need, Priority }
 import ../rules/report { Row }
 import ./need_editor { NeedEditor }
 
-// `position` is the row's place in the whole checklist.
-pub view NeedMenu(row: Row, position: Int) {
+fn button_id(row_id: Str) -> HtmlName { "need-{codec.hex(row_id)}" }
+
+// The focus follows the need, or goes to the nearest row if it's dropped.
+pub view NeedMenu(row: Row) {
   var is_rewording = false
   live other_group = if row.priority == :required { Priority.preferred } else { Priority.required }
 
@@ -17,36 +20,30 @@ pub view NeedMenu(row: Row, position: Int) {
     Target { shown: row.need, posted: analysis.posted, set_aside: desk.skills_set_aside }
   }
 
-  // The focus follows the need, or goes to the nearest row if the need has gone.
-  fn focus_on(need: Need) {
-    if analysis.rows.is_empty() { return Window.focus("add-required") }
-    wanted = need.key()
-    at = analysis.rows.find_where(other => other.id == wanted)
-      else min(position, analysis.rows.size - 1)
-    Window.focus("need-{at}")
-  }
-
   fn reword(need: Need) {
     chosen = target()
     desk.correct(hers => hers.reword(chosen, need))
     @is_rewording = false
-    focus_on(need)
+    Window.focus(button_id(need.key()))
   }
 
   fn move() {
     (chosen, priority) = (target(), @other_group)
     desk.correct(hers => hers.move(chosen, priority))
-    focus_on(row.need)
+    Window.focus(button_id(row.id))
   }
 
   fn drop() {
     chosen = target()
+    position = analysis.rows.find_where(other => other.id == row.id) else return
     desk.correct(hers => hers.drop(chosen))
-    focus_on(row.need)
+    nearest =
+      analysis.rows.first_items(position + 1).last() else return Window.focus("add-required")
+    Window.focus(button_id(nearest.id))
   }
 
   <menus.Menu
-    id="need-{position}"
+    id={button_id(row.id)}
     class="ghost icon small"
     aria-label="Correct {row.need.wording()}"
   >
