@@ -12,6 +12,7 @@ pub type Refusal =
   | unmatched_bracket
   | unmatched_quote
   | set_aside(Text)
+  | too_deep
 
 pub fn Refusal.reason(self) -> Text {
   match self {
@@ -22,6 +23,7 @@ pub fn Refusal.reason(self) -> Text {
     :unmatched_bracket => "A bracket is unmatched. Each “(” needs a “)” after it."
     :unmatched_quote => "A double quote is unmatched. Put one at each end of the name."
     :set_aside(name) => "“{name}” is set aside. Bring it back first, under the checklist."
+    :too_deep => "There are too many brackets inside one another."
   }
 }
 
@@ -108,14 +110,26 @@ pub fn read_need(typed: Str, known: [Skill] = []) -> Need {
       :open => outer.push(replace(edit series, Series {}))
       :close => {
         around = outer.pop() else fail Refusal.unmatched_bracket
-        inner = replace(edit series, around)
-        series.add(inner.need())
+        inner = replace(edit series, around).need()
+        check_depth(inner) catch TooDeep(_) { fail Refusal.too_deep }
+        series.add(inner)
       }
     }
   }
 
   if not outer.is_empty() { fail Refusal.unmatched_bracket }
   series.need()
+}
+
+// Once saved, a need some thousands deep would overflow the stack as the page opens, and so shut
+// her out of all her letters.
+fn check_depth(need: Need) {
+  max_depth 1000
+
+  if need is :both(left, right) | :either(left, right) {
+    check_depth(left)
+    check_depth(right)
+  }
 }
 
 fn skill_named(name: Str, known: [Skill]) -> Skill {

@@ -118,3 +118,8 @@ test "neither a long list nor a pile of brackets is too much" {
   expect read_need("{"R, ".repeat(5000)}or Go").skills().size == 5001
   expect read_as("{"(".repeat(5000)}R{")".repeat(5000)}") == "R"
 }
+
+test "a need that's too deep for the page to open is refused" {
+  expect read_need("{"R and (Go or (".repeat(400)}C{"))".repeat(400)}").skills().size == 801
+  expect read_need("{"R and (Go or (".repeat(2000)}C{"))".repeat(2000)}") fails Refusal.too_deep
+}
