@@ -2,8 +2,8 @@
 // it each time that it's read.
 import json { Json }
 import ../text/spans { Span }
-import ./needs { Need, Priority, Requirement, Skill }
-import ./posting { Ask, without_skills }
+import ./needs { Need, Priority, Requirement, Skill, skills_of }
+import ./posting { Ask, is_listed, without_skills }
 import ./typing { written }
 
 // What she did to one of the posting's needs. Where a field is none, the posting decides. Needs are
@@ -30,11 +30,42 @@ pub fn Corrections.is_empty(self) -> Bool { @amended.is_empty() and @added.is_em
 
 // One ask for each row. `posted` has the posting's needs, as they were read.
 pub fn Corrections.checklist(self, posted: [Ask], set_aside: [Text]) -> List<Ask> {
-  if @is_empty() { return without_skills(posted, set_aside) }
-  asks = posted.filter_map(ask => @applied_to(ask)) + @added.filter_map(addition => addition.ask())
-  by_row = asks.filter_map(ask => ask.without(set_aside)).group_by(ask => ask.key())
-  without_skills(asks, set_aside).map(row => {
-    // Even if her own copy is the firmer, the row leads back to the posting, whose needs are first.
+  claim if @changes().is_empty() { result == without_skills(posted, set_aside) }
+
+  // No need has two rows, and each that she hasn't dropped has one, at a priority no lower.
+  claim every later in 0..result.size {
+    every earlier in 0..later { result[earlier].key() != result[later].key() }
+  }
+
+  claim if @asks(posted) returns corrected {
+    every ask in corrected {
+      if ask.without(set_aside) returns some(left) { is_listed(left, result) }
+    }
+  }
+
+  asks = @asks(posted)
+  rows = without_skills(asks, set_aside)
+  if @is_empty() { return rows }
+  with_origins(rows, asks.filter_map(ask => ask.without(set_aside)))
+}
+
+// The posting's needs as she has corrected them, and then her own.
+fn Corrections.asks(self, posted: [Ask]) -> List<Ask> {
+  claim if @changes().is_empty() { result == posted }
+
+  // A correction never passes to another need.
+  claim every ask in posted { @amended.has(ask.key()) or result.has(ask) }
+
+  posted.filter_map(ask => @applied_to(ask)) + @added.filter_map(addition => addition.ask())
+}
+
+// Even if her own copy is the firmer, a row leads back to the posting, whose `asks` come first.
+fn with_origins(rows: [Ask], asks: [Ask]) -> List<Ask> {
+  claim result.size == rows.size
+  claim every at, row in rows { result[at].requirement == row.requirement }
+
+  by_row = asks.group_by(ask => ask.key())
+  rows.map(row => {
     sharers = by_row.get(row.key()) else panic("a row always has a need")
     Ask { ..sharers[0], requirement: row.requirement, is_hers: sharers.any(ask => ask.is_hers) }
   })
@@ -74,12 +105,20 @@ fn saved_need(wording: Str, known: [Skill] = []) -> Need? {
 // The skills to look for in her letter. One that's off the checklist is still read, or else a
 // denial of it could fall on its neighbor.
 pub fn Corrections.skills_to_read(self, posted: [Ask]) -> List<Skill> {
+  claim every ask in posted {
+    every skill in skills_of(ask.requirement.need) { result.has(skill) }
+  }
+
+  claim if @changes().is_empty() {
+    result == posted.flat_map(ask => ask.requirement.need.skills())
+  }
+
   posted.flat_map(ask => @skills_for(ask))
     + @added.flat_map(addition => saved_skills(addition.wording))
 }
 
 fn Corrections.skills_for(self, ask: Ask) -> List<Skill> {
-  amendment = @amendment_of(ask)
+  amendment = @amended.get(ask.key()) else return ask.requirement.need.skills()
   ask.requirement.need.skills()
     + amendment.need_for(ask).skills()
     + amendment.dropped_with.flat_map(wording => saved_skills(wording))
@@ -102,7 +141,17 @@ fn Target.has(self, ask: Ask?) -> Bool {
   ask is some(listed) and listed.without(@set_aside)?.key() == @shown.key()
 }
 
+// Whether each need outside the row is corrected just as it was.
+spec fn leaves_other_rows(before: Corrections, after: Corrections, row: Target) -> Bool {
+  (every key: Text {
+    after.amended.get(key) == before.amended.get(key)
+      or any ask in before.posted_in(row) { ask.key() == key }
+  }) and every addition in before.added { after.added.has(addition) or row.has(addition.ask()) }
+}
+
 pub fn Corrections.reword(edit self, row: Target, need: Need) {
+  claim if need == row.shown { identical(self, old self) }
+
   wording = written(need)
   if wording == written(row.shown) { return }
   for ask in @posted_in(row) {
@@ -113,13 +162,15 @@ pub fn Corrections.reword(edit self, row: Target, need: Need) {
     })
   }
 
-  for edit addition in @added {
-    if row.has(addition.ask()) { addition.wording = wording }
-  }
+  @added = @added.map(hers => if row.has(hers.ask()) { Addition { ..hers, wording } } else { hers })
 }
 
 pub fn Corrections.move(edit self, row: Target, priority: Priority) {
+  claim leaves_other_rows(old self, self, row)
+
   for ask in @posted_in(row) {
+    invariant leaves_other_rows(old self, self, row) and @added == old @added
+
     is_as_asked = priority == ask.requirement.priority
     @amend(ask, Amendment {
       ..@amendment_of(ask),
@@ -127,12 +178,13 @@ pub fn Corrections.move(edit self, row: Target, priority: Priority) {
     })
   }
 
-  for edit addition in @added {
-    if row.has(addition.ask()) { addition.priority = priority }
-  }
+  @added =
+    @added.map(hers => if row.has(hers.ask()) { Addition { ..hers, priority } } else { hers })
 }
 
 pub fn Corrections.drop(edit self, row: Target) {
+  claim leaves_other_rows(old self, self, row)
+
   dropped_with =
     @added.filter(addition => row.has(addition.ask())).map(addition => addition.wording)
   for ask in @posted_in(row) {
@@ -163,6 +215,10 @@ pub fn Corrections.changes(self) -> List<Change> {
 }
 
 pub fn Corrections.undo(edit self, change: Change) {
+  // Each Undo takes back just its own change, so in any order they leave none.
+  claim if (old self).changes().has(change) { @changes().size == (old self).changes().size - 1 }
+  claim every other in (old self).changes() { other == change or @changes().has(other) }
+
   match change {
     :amended(key) => @amended.retain((other, _) => other != key)
     :added(addition) => if @added.find(addition) is some(at) { _ = @added.remove(at) }

@@ -14,7 +14,13 @@ import ./priorities { Wish }
 
 // A requirement, and where the posting states it and names each of its skills. It's hers if she
 // corrected or added it, and one that she added has an empty sentence and no places.
-pub data Ask { requirement: Requirement, sentence: Span, places: List<Place>, is_hers: Bool = false }
+pub data Ask {
+  requirement: Requirement,
+  sentence: Span,
+  places: List<Place>,
+  is_hers: Bool = false,
+}
+
 pub data Place { skill_id: Text, span: Span }
 
 // Where to look for needs that have no heading of their own.
@@ -241,7 +247,7 @@ fn ask_for(wish: Wish, text: Str, sentence: Span) -> Ask? {
 pub fn Ask.key(self) -> Text { @requirement.need.key() }
 
 // Whether it's there, and is asked for at least as firmly.
-spec fn is_listed(ask: Ask, listed: [Ask]) -> Bool {
+pub spec fn is_listed(ask: Ask, listed: [Ask]) -> Bool {
   any other in listed {
     other.key() == ask.key()
       and (other.requirement.priority == :required or ask.requirement.priority == :preferred)
@@ -252,12 +258,16 @@ spec fn is_listed(ask: Ask, listed: [Ask]) -> Bool {
 fn without_repeats(asks: [Ask]) -> List<Ask> {
   claim every ask in result { asks.has(ask) }
   claim every ask in asks { is_listed(ask, result) }
+  claim every later in 0..result.size {
+    every earlier in 0..later { result[earlier].key() != result[later].key() }
+  }
 
   var kept = List<Ask>(), seen = Set<Text>()
   firmest_first = asks.sorted_by(ask => Int(ask.requirement.priority))
   for at, ask in firmest_first {
     invariant every other in kept { firmest_first[..at].has(other) }
     invariant every done in firmest_first[..at] { is_listed(done, kept) }
+    invariant every other in kept { seen.has(other.key()) }
     invariant every key in seen {
       any other in kept { other.key() == key }
     }
@@ -281,6 +291,10 @@ pub fn without_skills(asks: [Ask], labels: [Text]) -> List<Ask> {
 
   claim every ask in asks {
     if ask.without(labels) returns some(left) { is_listed(left, result) }
+  }
+
+  claim every later in 0..result.size {
+    every earlier in 0..later { result[earlier].key() != result[later].key() }
   }
 
   without_repeats(asks.filter_map(ask => ask.without(labels)))

@@ -6,7 +6,14 @@ import ./posting { Ask }
 import ./typing { written }
 
 // `source` is the posting's sentence, which is empty for a need that she added.
-pub data Row { key id: Text, need: Need, priority: Priority, level: Level, source: Text, is_hers: Bool }
+pub data Row {
+  key id: Text,
+  need: Need,
+  priority: Priority,
+  level: Level,
+  source: Text,
+  is_hers: Bool,
+}
 
 pub fn rows(posting_text: Str, asks: [Ask], findings: [Finding]) -> List<Row> {
   asks.map(ask => Row {
@@ -22,14 +29,24 @@ pub fn rows(posting_text: Str, asks: [Ask], findings: [Finding]) -> List<Row> {
 pub fn count_at(listed: [Row], level: Level) -> Int { listed.count(row => row.level == level) }
 
 // A line of "Your changes". `asked` is what the posting asked for, unless she added the need.
-pub data Entry { change: Change, deed: Text, need: Text, asked: Text? = none, is_gone: Bool = false }
+pub data Entry {
+  change: Change,
+  deed: Text,
+  need: Text,
+  asked: Text? = none,
+  is_gone: Bool = false,
+}
 
 pub fn entries(hers: Corrections, posted: [Ask]) -> List<Entry> {
   claim result.map(entry => entry.change) == hers.changes()
 
   by_key = Map.of(posted, ask => (ask.key(), ask.requirement))
   hers.changes().map(change => match change {
-    :added(addition) => Entry { change, deed: "Added to {addition.priority.label}", need: addition.wording }
+    :added(addition) => Entry {
+      change,
+      deed: "Added to {addition.priority.label}",
+      need: addition.wording,
+    }
     :amended(key) => {
       amendment = hers.amended.get(key) else panic("each change has its amendment")
       now: read Requirement? = by_key.get(key)

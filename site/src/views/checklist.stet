@@ -85,7 +85,9 @@ view NeedRow(row: Row) {
     <LevelIcon level={row.level}/>
     <div>
       <Wording need={row.need}>
-        view chip(skill) { <SkillChip key={skill.id} skill={skill} source={row.source}/> }
+        view chip(skill) {
+          <SkillChip key={skill.id} skill={skill} source={row.source}/>
+        }
       </Wording>
       if row.is_hers { <span class="badge">"Yours"</span> }
     </div>
