@@ -72,6 +72,31 @@ test "any name of hers can be evidenced, claimed or denied" {
   expect score_of(name, "I ran 40 reviews, but I have never done {name}.") == 0
 }
 
+test "repeating a name of hers leaves no mark or little word behind to break up a denial" {
+  name = each("Git", "UI/UX", "sales & marketing", "state of the art", "IT")
+  var sheet = Sheet {
+    posting: "- Kafka",
+    letter: "I cut costs by 30% with {name} as opposed to Kafka.",
+  }
+
+  sheet.add(name, :required)
+  expect sheet.score() == 50
+  sheet.letter = sheet.letter.replace("opposed", "opposed {name}")
+  expect sheet.score() <= 50
+}
+
+const scraps = ` | | and | or |,|(|)|"|”|SQL|it|no|I|3|$|-|/|'s|n't|é|ß|Ａ|🙂|.|+`
+
+test "whatever she types is refused, or else is listed as it was read" (picks: List<u8>) {
+  choices = scraps.split('|').list()
+  typed = picks.first_items(8).map(pick => choices[Int(pick) % choices.size]).join("")
+  need = typing.read_need(typed) catch _ { return }
+  var sheet = Sheet { letter: "I ran 40 {typed} jobs in {typed}. I lack {typed}" }
+  sheet.add(typed, :required)
+  expect sheet.asks().map(ask => ask.requirement.need.parts()) == [need.parts()]
+  expect sheet.score() is 0 | 33 | 100
+}
+
 test "saving a need unchanged changes nothing" {
   var sheet = Sheet { posting: "- health and safety\n- SQL and Grit", set_aside: ["Grit"] }
   sheet.add(`"food and drink"`, :preferred)

@@ -7,9 +7,9 @@ import ./synonyms { Group }
 // So that "project management" is found in "managed three large projects".
 const most_words_between = 2
 
-// One way to name a skill. A name that she typed can have more between its stems than a posting's
-// can, as "UI/UX" has a mark. `room` is how many other words or marks a match may take in.
-data Wording { skill_id: Text, stems: List<Text>, marks: List<Text>, room: Int }
+// One way to name a skill. `fillers` are the marks and little words of its name, such as the slash
+// of "UI/UX". `room` is how many other words or marks a match may take in.
+data Wording { skill_id: Text, stems: List<Text>, fillers: List<Text>, room: Int }
 
 // Each wording is filed under all of its stems, since a sentence may have them in any order.
 pub type Lexicon { by_stem: Map<Text, List<Wording>> }
@@ -26,13 +26,13 @@ pub fn Lexicon.new(skills: [Skill], groups: [Group]) -> Lexicon {
   )
   var by_stem = Map<Text, List<Wording>>()
   for skill_id, namesakes in by_id {
-    fillers = namesakes.map(skill => tokenize(skill.label).filter(phrases.is_left_out_of_id))
-    marks = fillers.flatten().filter(word => word.kind == :mark).map(word => word.text)
-    room = max(most_words_between, fillers.map(filler => filler.size).max() else 0)
+    left_out = namesakes.map(skill => tokenize(skill.label).filter(phrases.is_left_out_of_id))
+    fillers = left_out.flatten().map(word => word.text)
+    room = max(most_words_between, left_out.map(words => words.size).max() else 0)
     for id in rewordings(skill_id, synonym_ids) {
       stems = id.words().list().map(stem => "{stem}")
       for stem in stems {
-        by_stem.get_or_insert(stem, []).push(Wording { skill_id, stems, marks, room })
+        by_stem.get_or_insert(stem, []).push(Wording { skill_id, stems, fillers, room })
       }
     }
   }
@@ -67,6 +67,15 @@ pub fn Lexicon.has_stem(self, stem: Str) -> Bool { @by_stem.has(stem) }
 
 pub fn Lexicon.is_word_of(self, skill_id: Str, stem: Str) -> Bool {
   @by_stem.get(stem) is some(wordings) and wordings.any(wording => wording.skill_id == skill_id)
+}
+
+// Where a hit has the marks and little words of the skill's own name.
+pub fn Lexicon.filler_places(self, hit: Hit, words: [Token]) -> List<Int> {
+  wordings = @by_stem.get(words[hit.first].stem) else return []
+  wording = wordings.first_where(other => other.skill_id == hit.skill_id) else return []
+  List
+    .filled_by(hit.last - hit.first, n => hit.first + n)
+    .filter(at => wording.fillers.has(words[at].text))
 }
 
 pub fn Lexicon.hits(self, words: [Token]) -> List<Hit> {
@@ -120,7 +129,7 @@ fn Lexicon.size_in_order(self, words: [Token], stems: [Text]) -> Int? {
 fn matched_size(words: [Token], wording: Wording) -> Int? {
   var wanted = copy wording.stems
   for i, word in words.first_items(wording.stems.size + wording.room) {
-    if word.kind == :mark and not wording.marks.has(word.text) { return none }
+    if word.kind == :mark and not wording.fillers.has(word.text) { return none }
     if wanted.find(word.stem) is some(at) { _ = wanted.remove(at) }
     if wanted.is_empty() { return i + 1 }
   }

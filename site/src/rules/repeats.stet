@@ -45,7 +45,14 @@ pub fn repeats_in(words: [Token], lexicon: Lexicon) -> Repeats {
   stays = staying_words(words, hits, keywords)
   var versions = List<List<Token>>()
   for chosen in choices {
-    is_kept = places.map(at => stays[at] or chosen.has(at))
+    var is_kept = places.map(at => stays[at] or chosen.has(at))
+
+    // The slash of "UI/UX" goes with the rest of that name.
+    for hit in hits {
+      if is_kept[hit.first] or is_kept[hit.last] { continue }
+      for at in lexicon.filler_places(hit, words) { is_kept[at] = false }
+    }
+
     kept = places.filter(at => is_kept[at])
     versions.push(kept.map(at => words[at]))
 
