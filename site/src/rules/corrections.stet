@@ -168,8 +168,12 @@ pub fn Corrections.reword(edit self, row: Target, need: Need) {
 pub fn Corrections.move(edit self, row: Target, priority: Priority) {
   claim leaves_other_rows(old self, self, row)
 
-  for ask in @posted_in(row) {
-    invariant leaves_other_rows(old self, self, row) and @added == old @added
+  moving = @posted_in(row)
+  for ask in moving {
+    invariant @added == old @added
+    invariant every key: Text {
+      @amended.get(key) == (old @amended).get(key) or any other in moving { other.key() == key }
+    }
 
     is_as_asked = priority == ask.requirement.priority
     @amend(ask, Amendment {
@@ -200,6 +204,11 @@ fn Corrections.posted_in(self, row: Target) -> List<Ask> {
 
 // A need that's back as the posting has it is no longer corrected.
 fn Corrections.amend(edit self, ask: Ask, take amendment: Amendment) {
+  claim @added == old @added
+  claim every key: Text {
+    key == ask.key() or @amended.get(key) == (old @amended).get(key)
+  }
+
   if amendment == (Amendment { asked: amendment.asked }) {
     @undo(:amended(ask.key()))
   } else {
