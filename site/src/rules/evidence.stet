@@ -16,7 +16,7 @@ const states = word_set("""
   """)
 
 // What people say of the job that they have now.
-const present_deeds = word_set("""
+pub const present_deeds = word_set("""
   analyze automate build care coach coordinate deliver design develop handle lead maintain manage
   mentor operate oversee own process run sell serve ship supervise support teach train write
   """)
@@ -64,7 +64,7 @@ pub fn is_action(words: [Token], at: Int) -> Bool {
   follows_subject and is_past_deed(word)
 }
 
-fn is_past_deed(word: Str) -> Bool {
+pub fn is_past_deed(word: Str) -> Bool {
   verb = word.trim_prefix("co-").trim_prefix("re-")
   is_past = irregular_pasts.has(verb)
     or (verb.size > 3 and verb.ends_with("ed") and not verb.ends_with("eed") and not verb.has('-'))
