@@ -81,7 +81,7 @@ test "a letter that another tab shortens can still take a suggestion" {
   first.type("Your letter", "A rather long opening.")
   second.type("Your letter", "Olé.")
   first.click("Insert this line")
-  expect second.value("Your letter").starts_with("Olé. Ran 45")
+  expect second.value("Your letter").starts_with("Olé. I ran 45")
 }
 
 test "she can go on writing when nothing can be saved, and is told" {

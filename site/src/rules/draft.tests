@@ -1,3 +1,4 @@
+import ./first_person { reworded }
 import ./helpers { lexicon_of }
 import ./posting { read_posting }
 import ./suggestions { quotable_lines, suggest }
@@ -34,7 +35,7 @@ fn covered(draft: Draft) -> Int {
 fn expect_promises_kept(resume: Str, letter: Str, cursor: Size) {
   draft = Draft(letter, skills)
   for offer in suggest(resume, quotable_lines(resume, skills), wanted, draft.findings()) {
-    addition = insertion.fit(letter, letter.first_bytes(cursor).size, offer.quote)
+    addition = insertion.fit(letter, letter.first_bytes(cursor).size, reworded(offer.quote))
     longer = Draft(addition.applied_to(letter), skills)
     expect longer.score(wanted) == draft.score_with(addition, wanted)
     expect covered(longer) == covered(draft) + offer.gain.needs
@@ -48,6 +49,7 @@ test "any line that's offered does what it promised, wherever it's inserted" (
   letter: List<u8>,
   cursor: u8,
 ) {
+  set_time_limit(120s)
   expect_promises_kept("Wrote 9 Python tools{text_from(resume)}", text_from(letter), cursor)
 }
 

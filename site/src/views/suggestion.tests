@@ -13,9 +13,9 @@ test "the line that covers the most is offered, and delivers what it promised" {
 
   // The 10 points of 39 become 20.
   expect tab.texts(css(".gain")) == ["Covers 2 more needs · 25 → 51"]
-  offered = quote(tab)
+  own = quote(tab).replace("Ran", "I ran")
   tab.click("Insert this line")
-  expect tab.value("Your letter") == example.letter.replace("quickly.", "quickly. {offered}")
+  expect tab.value("Your letter") == example.letter.replace("quickly.", "quickly. {own}")
   expect score(tab) == "51" and tab.is_focused("Your letter")
 }
 
@@ -27,8 +27,16 @@ test "each suggestion is from the résumé, until it has no more to give" {
     expect score(tab) == expected
   }
 
-  expect tab.is_visible("The rest is up to you")
+  added = [
+    "I ran 45 A/B tests on checkout and presented the results to executives, lifting conversion by 11%.",
+    "I built 12 Looker dashboards that 300 store managers open every morning.",
+    "I coached 4 junior analysts, two of whom were promoted within a year.",
+    "I rebuilt the nightly reports in dbt and Airflow, cutting their run time from 6 hours to 40 minutes.",
+    "I forecasted ridership in Python to within 3%, saving $420,000 in idle bus hours.",
+  ]
   before = tab.value("Your letter")
+  expect before == example.letter.replace("quickly.", "quickly. {added.join(" ")}")
+  expect tab.is_visible("The rest is up to you")
   tab.press("ctrl+enter")
   expect tab.value("Your letter") == before
 }
@@ -41,7 +49,7 @@ test "she can page through the suggestions, and insert one by keyboard" {
   expect quote(tab).starts_with("Coached")
   tab.click("Next suggestion")
   tab.press("ctrl+enter")
-  expect tab.value("Your letter").starts_with("Voilà 🎉. Rebuilt")
+  expect tab.value("Your letter").starts_with("Voilà 🎉. I rebuilt")
   tab.press("ctrl+enter")
   expect tab.is_visible("All covered")
 }
@@ -53,7 +61,7 @@ test "the notes follow the cursor, a line goes in there, and Undo takes it out" 
   tab.press("down")
   expect tab.bounding_box(css(".notes")).y < low - 100.0
   tab.press("ctrl+enter")
-  expect tab.value("Your letter").starts_with("Dear Fernway team,\n\nRan 45")
+  expect tab.value("Your letter").starts_with("Dear Fernway team,\n\nI ran 45")
   tab.press("ctrl+z")
   expect tab.value("Your letter") == example.letter and score(tab) == "25"
 }
@@ -81,7 +89,7 @@ test "a line is called hers only when it is, and half of an and isn't called cov
 test "accents and emoji before the cursor don't move a line to an earlier sentence" {
   tab = open_with("- mentoring", "Voilà 🎉🎉🎉. Hi.")
   tab.click("Insert this line")
-  expect tab.value("Your letter").starts_with("Voilà 🎉🎉🎉. Hi. Coached")
+  expect tab.value("Your letter").starts_with("Voilà 🎉🎉🎉. Hi. I coached")
 }
 
 test "a line delivers what it promised, even at the start of a numbered item" {
@@ -89,5 +97,73 @@ test "a line delivers what it promised, even at the start of a numbered item" {
   tab.press_in("Your letter", "ctrl+home")
   expect tab.texts(css(".gain")) == ["Covers 1 more need · 16 → 66"]
   tab.press("ctrl+enter")
-  expect tab.value("Your letter").starts_with("2) Used Kafka\n\nCoached") and score(tab) == "66"
+  expect tab.value("Your letter").starts_with("2) Used Kafka\n\nI coached") and score(tab) == "66"
+}
+
+// The cursor is at the letter's end.
+fn open_offering(line: Str, letter: Str = "Hello.") -> BrowserTab {
+  tab = open_with("- SQL\n- Kafka", "")
+  tab.click("Résumé")
+  tab.type("Your résumé", "• {line}")
+  tab.type("Your letter", letter)
+  tab
+}
+
+// Inserts the line on offer, which has to give the score that it promised, and takes it out again.
+fn expect_insertion(tab: BrowserTab, longer: Str, promised: Int) {
+  (letter, line) = (tab.value("Your letter"), quote(tab))
+  expect tab.texts(css(".gain b")) == ["0 → {promised}"]
+  tab.press("ctrl+enter")
+  expect tab.value("Your letter") == longer and score(tab) == "{promised}"
+  tab.press("ctrl+z")
+  expect tab.value("Your letter") == letter and score(tab) == "0"
+  tab.click("Insert this line")
+  expect tab.value("Your letter") == longer and score(tab) == "{promised}"
+  expect tab.value("Your résumé") == "• {line}"
+  tab.press("ctrl+z")
+  expect tab.value("Your letter") == letter and score(tab) == "0"
+}
+
+test "a deed of hers goes in as her own sentence" {
+  set_time_limit(120s)
+  (line, own) = each(
+    ("Tuned 9 SQL jobs", "I tuned 9 SQL jobs."),
+    ("Co-led 3 SQL migrations", "I co-led 3 SQL migrations."),
+    ("Designed and built 9 SQL jobs", "I designed and built 9 SQL jobs."),
+    ("Built Kafka pipelines for 12 teams", "I built Kafka pipelines for 12 teams."),
+    ("Manage 12 SQL analysts", "I manage 12 SQL analysts."),
+    ("Successfully migrated 40 services to Kafka", "I successfully migrated 40 services to Kafka."),
+    ("Currently maintain 9 SQL jobs", "I currently maintain 9 SQL jobs."),
+  )
+  tab = open_offering(line)
+  expect quote(tab) == line
+  expect_insertion(tab, "Hello. {own}", 50)
+}
+
+test "so does each of a line's sentences" {
+  tab = open_offering("Built 3 apps in SQL. Moved 40 services to Kafka.")
+  expect_insertion(tab, "Hello. I built 3 apps in SQL. I moved 40 services to Kafka.", 100)
+}
+
+test "a line that's already in the first person gains only a full stop" {
+  line = each("I cut costs by 30% with SQL", "My team cut latency by 40% with Kafka")
+  expect_insertion(open_offering(line), "Hello. {line}.", 50)
+}
+
+test "her own sentence goes after the one that she's in, or below one that's unfinished" {
+  tab = open_offering("Tuned 9 SQL jobs", letter: "One. Two.")
+  tab.press("home")
+  tab.press("right")
+  expect_insertion(tab, "One. I tuned 9 SQL jobs. Two.", 50)
+  tab.type("Your letter", "I have never")
+  expect_insertion(tab, "I have never\n\nI tuned 9 SQL jobs.", 50)
+}
+
+test "she types on after the full stop, and Undo leaves what she had just typed" {
+  tab = open_offering("Tuned 9 SQL jobs", letter: "Hello")
+  tab.press(".")
+  expect_insertion(tab, "Hello. I tuned 9 SQL jobs.", 50)
+  tab.press("ctrl+enter")
+  tab.press("x")
+  expect tab.value("Your letter") == "Hello. I tuned 9 SQL jobs.x"
 }
