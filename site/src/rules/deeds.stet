@@ -66,7 +66,7 @@ pub fn opens_with_her_deed(sentence: Str) -> Bool {
 }
 
 // Where the verb is, if only words like "Successfully" come before it.
-fn opening_verb(words: [Token]) -> Int? {
+pub fn opening_verb(words: [Token]) -> Int? {
   at = try words.find_where(word => not is_adverb(word.text))
   if is_verb(words[at]) { at } else { none }
 }

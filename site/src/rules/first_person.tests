@@ -26,3 +26,19 @@ test "a sentence that starts with a number isn't taken for part of the one befor
   expect reworded("Built 3 apps. 40 staff were trained and certified.")
     == "I built 3 apps. 40 staff were trained and certified."
 }
+
+test "a line needn't be read over if each sentence is made hers, or starts with I, My or We" {
+  line = each("Tuned 9 jobs", "I cut 30%", "I’ve cut 30%", "My team cut 40%", "We’re 3 strong")
+  expect not needs_reading_over("{line}{each("", ". Led 3.", " at Acme Inc. We grew.")}")
+}
+
+test "any other sentence has to be read over, wherever it stands" {
+  other = each("Awarded 3 prizes", "Our team won", "MySQL cut 40%", "I/O fell 40%", "dbt cut 40%")
+  expect needs_reading_over(each("X", "Led 3. X", "X. Led 3.", "I led 3. X.").replace("X", other))
+}
+
+test "so has a sentence that an abbreviation hides" {
+  line = "Built 3 apps at Acme Inc. Moved 40 services."
+  expect reworded(line) == "I built 3 apps at Acme Inc. Moved 40 services."
+  expect needs_reading_over(line) and not needs_reading_over("Built 3 apps for the U.S. Army")
+}

@@ -6,6 +6,7 @@ import ../cursor
 import ../desk
 import ../folder { has_made_up_lines }
 import ../rules/coverage { standing_of }
+import ../rules/first_person { needs_reading_over }
 import ../rules/suggestions { Suggestion }
 import ./sidebar
 
@@ -42,6 +43,9 @@ view Offer(offer: Suggestion) {
     }
   </h2>
   <blockquote>{offer.quote}</blockquote>
+  if needs_reading_over(offer.quote) {
+    <p class="caution"><Icon name={icons.eye}/>"Read it over once it’s in"</p>
+  }
   <p class="skills">
     for skill in offer.gain.skills key skill.id {
       <span class="skill {standing_of(skill.id, offer.line.findings).name}">{skill.label}</span>

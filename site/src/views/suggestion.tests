@@ -4,6 +4,8 @@ import ../page_helpers { open_with, score }
 
 with test_tabs
 
+const caution = "Read it over once it’s in"
+
 fn quote(tab: BrowserTab) -> Text { tab.texts(css(".suggestion blockquote"))[0] }
 
 test "the line that covers the most is offered, and delivers what it promised" {
@@ -22,7 +24,7 @@ test "the line that covers the most is offered, and delivers what it promised" {
 test "each suggestion is from the résumé, until it has no more to give" {
   tab = open_tab("/")
   for expected in ["51", "66", "76", "84", "92"] {
-    expect example.resume.contains("• {quote(tab)}\n")
+    expect example.resume.contains("• {quote(tab)}\n") and not tab.is_visible(caution)
     tab.click("Insert this line")
     expect score(tab) == expected
   }
@@ -110,9 +112,10 @@ fn open_offering(line: Str, letter: Str = "Hello.") -> BrowserTab {
 }
 
 // Inserts the line on offer, which has to give the score that it promised, and takes it out again.
-fn expect_insertion(tab: BrowserTab, longer: Str, promised: Int) {
+fn expect_insertion(tab: BrowserTab, longer: Str, promised: Int, has_caution: Bool = false) {
   (letter, line) = (tab.value("Your letter"), quote(tab))
   expect tab.texts(css(".gain b")) == ["0 → {promised}"]
+  expect tab.is_visible(caution) == has_caution
   tab.press("ctrl+enter")
   expect tab.value("Your letter") == longer and score(tab) == "{promised}"
   tab.press("ctrl+z")
@@ -148,6 +151,30 @@ test "so does each of a line's sentences" {
 test "a line that's already in the first person gains only a full stop" {
   line = each("I cut costs by 30% with SQL", "My team cut latency by 40% with Kafka")
   expect_insertion(open_offering(line), "Hello. {line}.", 50)
+}
+
+test "a line that can't be made hers goes in as it's written, and she's told to read it over" {
+  set_time_limit(120s)
+  line = each(
+    "Awarded 3 prizes for SQL reports",
+    "Certified Kafka Developer with 2 awards",
+    "Promoted to team lead after cutting costs 30% with SQL",
+    "Mentored by 3 SQL experts",
+  )
+  expect_insertion(open_offering(line), "Hello. {line}.", 50, has_caution: true)
+}
+
+test "she's told so too if only some of a line can be made hers" {
+  tab = open_offering("Built 3 apps in SQL. The Kafka pipeline cut latency by 40%.")
+  longer = "Hello. I built 3 apps in SQL. The Kafka pipeline cut latency by 40%."
+  expect_insertion(tab, longer, 100, has_caution: true)
+}
+
+test "the caution belongs to the line that she has paged to" {
+  tab = open_offering("Tuned 9 SQL jobs\n• Awarded 3 prizes for Kafka work")
+  expect not tab.is_visible(caution)
+  tab.click("Next suggestion")
+  expect tab.is_visible(caution)
 }
 
 test "her own sentence goes after the one that she's in, or below one that's unfinished" {
