@@ -28,11 +28,22 @@ pub view Guide(on.close) {
       <p>
         "An “or” earns what its best skill does, and an “and” what its weakest does. Required needs count double. The score is your share of all the points."
       </p>
+      <Inserting/>
       <Correcting/>
       <p class="muted">"Nothing that you write leaves this browser."</p>
       <button on.click={on.close()}>"Got it"</button>
     </div>
   </dialog.Dialog>
+}
+
+view Inserting() {
+  <h3>"Inserting a line"</h3>
+  <p>
+    "A résumé line that opens with something you did or do goes in as your own sentence, so “Tuned 9 SQL jobs” becomes “I tuned 9 SQL jobs.” Ctrl+Z takes it out again, or ⌘+Z on a Mac."
+  </p>
+  <p>
+    "A title, a name or something that was done to you, such as “Awarded 3 prizes”, goes in as it’s written. Unless it starts with “I”, “My” or “We”, the suggestion says “Read it over once it’s in”. Telling these apart is a guess, so check what went in."
+  </p>
 }
 
 view Correcting() {

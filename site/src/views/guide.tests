@@ -1,5 +1,6 @@
 import test_tabs { css, role }
 import ../page_helpers { open_with }
+import ../rules/first_person { needs_reading_over, reworded }
 import ../rules/typing { read_need }
 
 test "the guide's examples earn what it says that they do" with test_tabs {
@@ -20,4 +21,13 @@ test "the guide's needs are read as it says that they are" with test_tabs {
   tab.click("How it’s scored")
   (typed, meant) = (tab.texts(css("dialog dt")), tab.texts(css("dialog dd")))
   expect typed.size == 3 and typed.map(text => read_need(text).wording()) == meant
+}
+
+test "the guide's lines are inserted as it says that they are" with test_tabs {
+  tab = open_with("SQL", "")
+  tab.click("How it’s scored")
+  (deed, other) = ("Tuned 9 SQL jobs", "Awarded 3 prizes")
+  expect tab.has_text(role(:dialog), "“{deed}” becomes “{reworded(deed)}.”")
+  expect tab.has_text(role(:dialog), "“{reworded(other)}”, goes in as it’s written")
+  expect needs_reading_over(other)
 }
