@@ -2,6 +2,7 @@
 // so a keystroke in the letter doesn't reread the posting or the résumé.
 import ./desk
 import ./rules/draft { Draft }
+import ./rules/first_person
 import ./rules/insertion { Insertion }
 import ./rules/lexicon { Lexicon }
 import ./rules/posting
@@ -28,5 +29,7 @@ pub live resume_sentences =
 
 live resume_lines = suggestions.quotable_lines(desk.resume, @lexicon)
 pub live offers = suggestions.suggest(desk.resume, @resume_lines, @requirements, @findings)
+
+pub fn reworded(quote: Str) -> Text { first_person.reworded(quote, @lexicon) }
 
 pub fn score_with(addition: Insertion) -> Int { @letter.score_with(addition, @requirements) }

@@ -2,7 +2,6 @@
 import browser
 import ./analysis
 import ./desk
-import ./rules/first_person
 import ./rules/insertion { Insertion }
 import ./rules/reading { Sentence }
 
@@ -37,9 +36,7 @@ pub fn follow() {
   @placed = String.slice(field.value, 0, field.selection_end).size
 }
 
-pub fn fitted(quote: Str) -> Insertion {
-  insertion.fit(desk.letter, @text_before.size, first_person.reworded(quote))
-}
+pub fn fitted(quote: Str) -> Insertion { insertion.fit(desk.letter, @text_before.size, quote) }
 
 pub fn insert(quote: Str) {
   field = letter_field() else return

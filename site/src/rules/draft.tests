@@ -35,7 +35,7 @@ fn covered(draft: Draft) -> Int {
 fn expect_promises_kept(resume: Str, letter: Str, cursor: Size) {
   draft = Draft(letter, skills)
   for offer in suggest(resume, quotable_lines(resume, skills), wanted, draft.findings()) {
-    addition = insertion.fit(letter, letter.first_bytes(cursor).size, reworded(offer.quote))
+    addition = insertion.fit(letter, letter.first_bytes(cursor).size, reworded(offer.quote, skills))
     longer = Draft(addition.applied_to(letter), skills)
     expect longer.score(wanted) == draft.score_with(addition, wanted)
     expect covered(longer) == covered(draft) + offer.gain.needs
@@ -55,4 +55,12 @@ test "any line that's offered does what it promised, wherever it's inserted" (
 
 test "a line with a bullet and a number does what it promised" {
   expect_promises_kept("• 2) Used SQL\n• 3) Wrote 9 Python tools", "Hello.", 6)
+}
+
+test "a line does what it promised, even if an I would change how it's read" {
+  line = each(
+    "Built tools in Python and Tableau used by 300 managers for SQL reports",
+    "Wrote 9 Python tools. Founded in 2010, Acme cut costs by 30% with SQL.",
+  )
+  expect_promises_kept(line, "Hello.", 6)
 }

@@ -2,15 +2,25 @@
 import ../text/sentences
 import ../text/spans { Span }
 import ../text/tokens { text_at, tokenize }
+import ./coverage { Finding, Standing, standing_of }
 import ./deeds { opening_verb, opens_with_her_deed }
+import ./lexicon { Lexicon }
+import ./reading { said_in }
 
-pub fn reworded(line: Str) -> Text { parts_of(line).map(part => with_subject(part)).join("") }
+pub fn reworded(line: Str, lexicon: Lexicon) -> Text {
+  var own = List<Text>()
+  for at, part in parts_of(line) {
+    // The full stop before it may be an abbreviation's, as in "3 govt. funded projects".
+    may_run_on = at > 0 and part.get(0) is some('a'..='z')
+    own.push(if may_run_on { part } else { with_subject(part, lexicon) })
+  }
 
-// Whether any of the line would go in as something other than a sentence in the first person.
-pub fn needs_reading_over(line: Str) -> Bool {
-  own = reworded(line)
-  sentences.sentences_in(own, Span { start: 0, end: own.size })
-    .any(span => not is_in_first_person(span.text_in(own)))
+  own.join("")
+}
+
+// Whether a line that has been reworded still has a sentence that isn't in the first person.
+pub fn needs_reading_over(own: Str) -> Bool {
+  not parts_of(own).all(part => is_in_first_person(part))
 }
 
 fn is_in_first_person(sentence: Str) -> Bool {
@@ -28,12 +38,11 @@ fn is_in_first_person(sentence: Str) -> Bool {
   text_at(words, 0) is "i" | "my" | "we"
 }
 
-// Each sentence, with the spacing after it. One that starts in lower case stays with the one
-// before, since that may have ended in an abbreviation, as in "3 govt. funded projects".
+// Each sentence, with the spacing after it.
 fn parts_of(line: Str) -> List<Text> {
   var parts = List<Text>(), start: Size = 0
   for span in sentences.sentences_in(line, Span { start: 0, end: line.size }) {
-    if span.start > start and line[span.start] is not 'a'..='z' {
+    if span.start > start {
       parts.push(line[start..span.start])
       start = span.start
     }
@@ -43,10 +52,25 @@ fn parts_of(line: Str) -> List<Text> {
   parts
 }
 
-fn with_subject(sentence: Str) -> Text {
+fn with_subject(sentence: Str, lexicon: Lexicon) -> Text {
   if not opens_with_her_deed(sentence) { return sentence }
   size = sentence.bytes.find_where(c => not is_in_word(c)) else sentence.size
-  "I {sentence[..size].lower_ascii()}{sentence[size..]}"
+  own = "I {sentence[..size].lower_ascii()}{sentence[size..]}"
+
+  // A line is offered for what it says in the résumé, and an "I" can change how the rest is read.
+  if keeps_findings(said_in(sentence, lexicon), said_in(own, lexicon)) { own } else { sentence }
 }
 
 fn is_in_word(c: u8) -> Bool { c is 'a'..='z' | 'A'..='Z' | '-' }
+
+fn keeps_findings(before: [Finding], after: [Finding]) -> Bool {
+  (before + after).all(
+    found => may_become(standing_of(found.skill_id, before), standing_of(found.skill_id, after))
+  )
+}
+
+// Any "I" makes a claim of a skill that was only named. And without its capitals, the 3 of "Co-Led
+// 3" is a result, and no longer a version.
+fn may_become(was: Standing, now: Standing) -> Bool {
+  now == was or (was, now) is (:named, :claimed) | (:claimed, :evidenced)
+}

@@ -1,9 +1,16 @@
-expect reworded("Tuned 9 SQL jobs") == "I tuned 9 SQL jobs"
-expect reworded("Co-Led 3 SQL migrations") == "I co-led 3 SQL migrations"
-expect reworded("Successfully moved to Kafka") == "I successfully moved to Kafka"
-expect reworded("Built\u{a0}Kafka pipelines") == "I built\u{a0}Kafka pipelines"
-expect reworded("Awarded 3 prizes") == "Awarded 3 prizes"
-expect reworded("") == ""
+import ./helpers { lexicon_of }
+
+const skills = lexicon_of(["SQL", "Kafka", "Python"])
+
+fn inserted(line: Str) -> Text { reworded(line, skills) }
+fn has_caution(line: Str) -> Bool { needs_reading_over(inserted(line)) }
+
+expect inserted("Tuned 9 SQL jobs") == "I tuned 9 SQL jobs"
+expect inserted("Co-Led 3 SQL migrations") == "I co-led 3 SQL migrations"
+expect inserted("Successfully moved to Kafka") == "I successfully moved to Kafka"
+expect inserted("Built\u{a0}Kafka pipelines") == "I built\u{a0}Kafka pipelines"
+expect inserted("Awarded 3 prizes") == "Awarded 3 prizes"
+expect inserted("") == ""
 
 test "each of a line's sentences is treated alone, and what's between them stays" {
   cases = [
@@ -14,31 +21,44 @@ test "each of a line's sentences is treated alone, and what's between them stays
   ]
   (first, second) = (cases[each(0..4)], cases[each(0..4)])
   gap = each(" ", "\n  ", "\u{a0}")
-  expect reworded("{first.0}{gap}{second.0}") == "{first.1}{gap}{second.1}"
+  expect inserted("{first.0}{gap}{second.0}") == "{first.1}{gap}{second.1}"
 }
 
 test "no I goes after an abbreviation" {
-  expect reworded("Led 3 govt. funded projects") == "I led 3 govt. funded projects"
-  expect reworded("Led 3 U.S. Armed Forces units") == "I led 3 U.S. Armed Forces units"
+  expect inserted("Led 3 govt. funded projects") == "I led 3 govt. funded projects"
+  expect inserted("Led 3 U.S. Armed Forces units") == "I led 3 U.S. Armed Forces units"
 }
 
 test "a sentence that starts with a number isn't taken for part of the one before" {
-  expect reworded("Built 3 apps. 40 staff were trained and certified.")
+  expect inserted("Built 3 apps. 40 staff were trained and certified.")
     == "I built 3 apps. 40 staff were trained and certified."
 }
 
 test "a line needn't be read over if each sentence is made hers, or starts with I, My or We" {
   line = each("Tuned 9 jobs", "I cut 30%", "I’ve cut 30%", "My team cut 40%", "We’re 3 strong")
-  expect not needs_reading_over("{line}{each("", ". Led 3.", " at Acme Inc. We grew.")}")
+  expect not has_caution("{line}{each("", ". Led 3.", " at Acme Inc. We grew.")}")
 }
 
 test "any other sentence has to be read over, wherever it stands" {
   other = each("Awarded 3 prizes", "Our team won", "MySQL cut 40%", "I/O fell 40%", "dbt cut 40%")
-  expect needs_reading_over(each("X", "Led 3. X", "X. Led 3.", "I led 3. X.").replace("X", other))
+  expect has_caution(each("X", "Led 3. X", "X. Led 3.", "I led 3. X.").replace("X", other))
 }
 
 test "so has a sentence that an abbreviation hides" {
   line = "Built 3 apps at Acme Inc. Moved 40 services."
-  expect reworded(line) == "I built 3 apps at Acme Inc. Moved 40 services."
-  expect needs_reading_over(line) and not needs_reading_over("Built 3 apps for the U.S. Army")
+  expect inserted(line) == "I built 3 apps at Acme Inc. Moved 40 services."
+  expect has_caution(line) and not has_caution("Built 3 apps for the U.S. Army")
+}
+
+test "a sentence that would be misread with an I stays as it's written, with a caution" {
+  line = each(
+    "Built tools in Python and Tableau used by 300 managers for SQL reports",
+    "Founded in 2010, Acme cut costs by 30% with SQL",
+    "Work with Kafka never came up",
+  )
+  expect opens_with_her_deed(line) and inserted(line) == line and has_caution(line)
+}
+
+test "but an I may claim a skill that was only named" {
+  expect inserted("Built 3 apps. Implement Kafka.") == "I built 3 apps. I implement Kafka."
 }

@@ -1,6 +1,7 @@
 import test_tabs { css, role }
 import ../page_helpers { open_with }
 import ../rules/first_person { needs_reading_over, reworded }
+import ../rules/helpers { lexicon_of }
 import ../rules/typing { read_need }
 
 test "the guide's examples earn what it says that they do" with test_tabs {
@@ -27,7 +28,8 @@ test "the guide's lines are inserted as it says that they are" with test_tabs {
   tab = open_with("SQL", "")
   tab.click("How it’s scored")
   (deed, other) = ("Tuned 9 SQL jobs", "Awarded 3 prizes")
-  expect tab.has_text(role(:dialog), "“{deed}” becomes “{reworded(deed)}.”")
-  expect tab.has_text(role(:dialog), "“{reworded(other)}”, goes in as it’s written")
+  skills = lexicon_of(["SQL"])
+  expect tab.has_text(role(:dialog), "“{deed}” becomes “{reworded(deed, skills)}.”")
+  expect tab.has_text(role(:dialog), "“{reworded(other, skills)}”, goes in as it’s written")
   expect needs_reading_over(other)
 }

@@ -16,10 +16,14 @@ pub const accept_keys = "mod+enter"
 var chosen_quote = ""
 live position = analysis.offers.find_where(offer => offer.quote == @chosen_quote) else 0
 
+// The line that's shown, as it would go in. A keystroke that leaves it there doesn't reword it.
+live shown_quote: Text? = analysis.offers.get(@position)?.quote
+live own_words = @shown_quote.map(line => analysis.reworded(line))
+
 pub fn accept() {
-  quote = copy (analysis.offers.get(@position)?.quote else return)
+  words = copy (@own_words else return)
   @chosen_quote = ""
-  cursor.insert(quote)
+  cursor.insert(words)
 }
 
 fn show_next() {
@@ -28,12 +32,17 @@ fn show_next() {
 
 pub view SuggestionCard() {
   <section class="note suggestion" aria-label="Suggestion">
-    if analysis.offers.get(@position) is some(offer) { <Offer offer={offer}/> } else { <NextStep/> }
+    if analysis.offers.get(@position) is some(offer) and @own_words is some(words) {
+      <Offer offer={offer} words={words}/>
+    } else {
+      <NextStep/>
+    }
   </section>
 }
 
-view Offer(offer: Suggestion) {
-  live promised = analysis.score_with(cursor.fitted(offer.quote))
+view Offer(offer: Suggestion, words: Text) {
+  live promised = analysis.score_with(cursor.fitted(words))
+  live has_caution = needs_reading_over(words)
 
   <h2>
     <Icon name={icons.quote}/> if has_made_up_lines(desk.resume) {
@@ -43,7 +52,7 @@ view Offer(offer: Suggestion) {
     }
   </h2>
   <blockquote>{offer.quote}</blockquote>
-  if needs_reading_over(offer.quote) {
+  if @has_caution {
     <p class="caution"><Icon name={icons.eye}/>"Read it over once it’s in"</p>
   }
   <p class="skills">

@@ -194,3 +194,8 @@ test "she types on after the full stop, and Undo leaves what she had just typed"
   tab.press("x")
   expect tab.value("Your letter") == "Hello. I tuned 9 SQL jobs.x"
 }
+
+test "the promised score counts what the I itself adds" {
+  tab = open_offering("Built 3 apps in SQL. Implement Kafka.")
+  expect_insertion(tab, "Hello. I built 3 apps in SQL. I implement Kafka.", 66)
+}
