@@ -6,12 +6,12 @@ import ./evidence
 
 // These take an "I" too. They aren't among the actions of evidence, which decide the score.
 const other_verbs = word_set("""
-  became bought broke caught cross-trained fed fine-tuned fought got hit laid load-tested
-  open-sourced redrew reran shot shrank sought spent split spun stood stress-tested undertook upheld
-  achieve administer advise analyse assist collaborate conduct configure contribute create cut debug
-  define deploy drive edit ensure evaluate facilitate generate grow help hold implement improve
-  increase integrate keep make migrate monitor negotiate optimise optimize organise organize perform
-  prepare produce provide reconcile recruit reduce resolve save translate troubleshoot tune work
+  achieve administer advise analyse assist became bought broke caught collaborate conduct configure
+  contribute create cross-trained cut debug define deploy drive edit ensure evaluate facilitate fed
+  fine-tuned fought generate got grow hit hold implement improve integrate keep laid load-tested
+  make migrate monitor negotiate open-sourced optimise optimize organise organize perform prepare
+  produce provide reconcile recruit redrew reduce reran resolve save shot shrank sought spent split
+  spun stood stress-tested translate troubleshoot tune undertook upheld work
   """)
 
 // These are actions in evidence, but need a "have" after an "I".
@@ -30,8 +30,8 @@ const not_her_deeds = word_set("""
 
 // These go either way, as in "Lead 12 analysts" and "Lead analyst", so they need a plain object.
 const doubtful_verbs = word_set("""
-  applied audit care coach design distributed embedded forecast hired lead mentor plan process
-  recruited research review schedule support test track use
+  applied audit care coach design distributed embedded forecast help hired increase lead mentor plan
+  process query recruited research review schedule support test track use
   """)
 
 const determiners = word_set("a all an our the")
@@ -39,9 +39,10 @@ const determiners = word_set("a all an our the")
 // "Kelly" and "Family" end in "ly" too, so a longer ending has to fit.
 const adverb_endings = word_set("antly ately ently fully ically ively lessly onally ously")
 const adverbs = word_set("""
-  also always continually correctly directly formerly greatly jointly later manually now often once
-  promptly quickly rapidly regularly reliably remotely repeatedly routinely safely single-handedly
-  singlehandedly steadily substantially swiftly then twice
+  also always closely completely continually correctly directly eventually formerly greatly
+  initially jointly later manually now often once primarily promptly proudly quickly rapidly
+  regularly reliably remotely repeatedly routinely safely securely single-handedly singlehandedly
+  smoothly steadily substantially swiftly then thoroughly twice voluntarily
   """)
 
 pub fn opens_with_her_deed(sentence: Str) -> Bool {
@@ -62,7 +63,7 @@ pub fn opens_with_her_deed(sentence: Str) -> Bool {
     return words.get(object) is some(word) and (word.kind == :number or determiners.has(word.text))
   }
 
-  text_at(words, object) is not ("by" | ":")
+  text_at(words, object) is not ("by" | "of" | ":")
 }
 
 // Where the verb is, if only words like "Successfully" come before it.

@@ -53,6 +53,7 @@ test "nor is a title, a name or a label" {
       "Kelly managed 3 SQL jobs",
       "Fred's team ran 3 SQL jobs",
       "LED lighting saved 30%",
+      "Cut of 30% in SQL costs",
       "Published: 3 SQL books",
       "“Built to Last” won 2 awards",
     )
@@ -65,6 +66,8 @@ test "a word that goes either way is a deed only before a number or a word like 
     ("Support a team of 12", "Support tickets fell by 30%"),
     ("Design and build Kafka pipelines", "Coach and mentor to 3 analysts"),
     ("Hired and trained analysts", "Hired as 1 of 3 analysts"),
+    ("Help 300 SQL users", "Help desk analyst for 300 SQL users"),
+    ("Increase the uptime by 3%", "Increase in uptime of 3%"),
     ("Distributed 300 laptops", "Distributed systems engineer"),
   )
   expect opens_with_her_deed(deed) and not opens_with_her_deed(other)
