@@ -62,3 +62,30 @@ test "a sentence that would be misread with an I stays as it's written, with a c
 test "but an I may claim a skill that was only named" {
   expect inserted("Built 3 apps. Implement Kafka.") == "I built 3 apps. I implement Kafka."
 }
+
+test "any line gains an I just before its deeds, and a caution just for its other sentences" (
+  picks: List<u8>,
+) {
+  cases = [
+    ("Tuned 9 SQL jobs", "I tuned 9 SQL jobs"),
+    ("Successfully moved to Kafka", "I successfully moved to Kafka"),
+    ("Lead 3 café\n  teams", "I lead 3 café\n  teams"),
+    ("I cut 30%", "I cut 30%"),
+    ("We won", "We won"),
+    ("Awarded 3 prizes", "Awarded 3 prizes"),
+    ("Mentored by 3 experts", "Mentored by 3 experts"),
+    ("40 staff use Python", "40 staff use Python"),
+    ("Éclairs sold out", "Éclairs sold out"),
+  ]
+  chosen = [cases[0]] + picks.first_items(6).map(n => cases[Int(n) % cases.size])
+  line = chosen.map(pair => pair.0).join(". ")
+  expect inserted(line) == chosen.map(pair => pair.1).join(". ")
+  expect has_caution(line) == chosen.any(pair => pair.1.cut(' ').0 is not ("I" | "We"))
+}
+
+test "whatever a line holds, only an I and capitals are changed" (text: Text) {
+  line = "Built{each("", " ", "-")}{text}"
+  plain = [line, inserted(line)].map(version => " {version}".lower_ascii().replace("i ", ""))
+  expect plain[0] == plain[1]
+  _ = has_caution(line)
+}
