@@ -114,3 +114,116 @@ README.md names these gaps. I tried each, and each could hurt her.
   "as opposed SQL to" it scores 33.
 - **Saved letters that can't be read look lost.** With the saved text cut short, the page opens on the
   example and says nothing. The browser keeps the old text, but the page offers no way to it.
+
+## 2027-01-08, second review, at d9722f5
+
+The code is the same as above, and none of those bugs is repeated here. I ran some 450 more postings,
+letters and résumés through the rules: other headings and list markers, degrees and licenses, plurals,
+ways to write an amount, and pasted Markdown and odd spaces. In Chromium I tried inserting with text
+selected, undoing and redoing two insertions, deleting two letters in a row, deleting a letter from a
+second tab, storage that fills and then frees, and a phone's width. Those held, and nothing panicked.
+The work on a single sentence grew in step with its length, up to about 1,200 words.
+
+Each bug below was seen on the page in Chromium. ⏎ is a line break. Unless a posting is given, it's
+`- SQL⏎- Kafka`. "The SQL letter" is "I cut costs by 30% with SQL."
+
+### Bugs, worst first
+
+1. **"At least one year" turns a list of requirements into a choice.** The posting is
+   `Requirements⏎At least one year of experience in all of the following:⏎- SQL⏎- Kafka`. Both are needed,
+   so the SQL letter scores 50. The page lists "SQL or Kafka", and says 100 and "All covered". So it does
+   under "At least one year of experience with:", though not with "two years", and under "Join one of
+   our teams if you have:".
+2. **The whole required section goes missing.** The posting is
+   `Responsibilities⏎- Build pipelines⏎⏎Position Requirements⏎- SQL⏎- Kafka⏎⏎Nice to have⏎- Go`, and the
+   letter is "I cut costs by 30% with Go." It should score 20, as it does under plain "Requirements".
+   README.md says that an unknown heading begins the needs if nothing would otherwise be required. The
+   page requires nothing, and says 100 and "All covered". So it does with "Your background" as that
+   heading, and for `What you offer⏎- SQL⏎- Kafka⏎Nice to have⏎- Go`.
+3. **Saying that she lacks a degree or a license is evidence of having it.** SPEC.md says that a denial
+   never counts. Each of these should earn nothing, and scores 100 and "All covered".
+   - For `- Bachelor's degree`: "I started a bachelor's degree, but I did not graduate." and "I dropped
+     out of my bachelor's degree."
+   - For `- CPA license`: "I failed the exam for my CPA license." and "I started studying for my CPA
+     license." The note gives "failed" as the action, and "license" as the result.
+4. **A line is inserted into the middle of her sentence.** The letter is "I used SQL at J.P. Morgan for
+   years.", and the résumé is "• Moved 40 services to Kafka". Reload, and press Insert. README.md says
+   that a line never splits her sentences, so it should follow "years." She gets "I used SQL at J.P. I
+   moved 40 services to Kafka. Morgan for years.", with no caution. "Dr. Jane Q. Smith" and "Yahoo!"
+   split her sentence too.
+5. **Required skills vanish for what they're about, or how they're numbered.** The SQL letter should
+   score 50 or less on each of these. The page lists only SQL, and says 100 and "All covered".
+   - `Requirements⏎- SQL⏎You must have experience with these compensation tools:⏎- ADP⏎- Workday`. With
+     "payroll tools" all three are listed.
+   - After `Requirements⏎- SQL`, any of the bullets "Knowledge of equal opportunity law and Excel",
+     "Experience with visa sponsorship and immigration law" and "Our ideal candidate knows Kafka".
+   - `Requirements⏎i. SQL⏎ii. Kafka⏎iii. Go`.
+6. **More denials count as having the skill.** Each should earn nothing for Kafka.
+   - "I have completed 0 projects in Kafka." is Evidenced, with "0" as its result. With "zero" it earns
+     nothing. "I have used SQL for 3 projects and Kafka for 0." scores 100.
+   - "Had I used Kafka, I would have cut costs by 30%." is Evidenced.
+   - "I have never used SQL; Kafka; or Go.", "I don't think, at this point, I know Kafka." and
+     `I have never:⏎- used SQL⏎- built a Kafka app` are Claimed.
+7. **A need loses the word that says what it is.** Each of these is one bullet under "Requirements", and
+   its letter should score 0. Each scores 100.
+   - "Class A CDL" is listed as "Class and CDL", and met by "I earned my Class B CDL license."
+   - "Asset management" is listed as "management", and met by "I managed 3 interns."
+   - "Operating room experience" is listed as "room", and met by "I cleaned 30 rooms."
+   - "Visual Basic" is listed as "Visual", and met by "I designed 30 visuals."
+8. **A résumé bullet swallows the line below it.** The résumé is
+   `• Cut costs by 30% on a system that the teams depend on⏎Kafka Developer, Acme`. The second line is the
+   next job's title, so there's no evidence of Kafka to offer. The page inserts "I cut costs by 30% on a
+   system that the teams depend on Kafka Developer, Acme.", with no caution, and scores 50. A heading
+   goes the same way: "I built 9 SQL jobs that the whole team now depends on Skills."
+9. **Plain evidence is only a claim.** Each has an action and a result, so it should score 50. Each
+   scores 16.
+   - The note says "give a number" of "I saved USD 40,000 with SQL.", "I saved Acme 40,000 dollars with
+     SQL." and "I trained 2000 people in SQL." With 1900 people it's evidence.
+   - It says "say what you did" of "I was able to cut costs by 30% with SQL.", "I use SQL to cut costs by
+     30%.", "I first built 3 SQL apps." and "I hit 120% of quota with SQL." The page itself writes that
+     last one, when it inserts "• Hit 120% of quota with SQL" as her deed.
+10. **A preferred skill takes the required ones with it.** `Requirements⏎- SQL and Kafka, with Go a plus`
+    requires SQL and Kafka and prefers Go, so "I built 3 apps in SQL and Kafka." scores 66. The page has
+    one preferred need, "SQL and Kafka and Go", and scores 0. "Kafka (preferred) and SQL" is one preferred
+    need too.
+11. **A letter that meets the posting scores 0.** Each is under "Requirements", and should score 100.
+    - "Either SQL or both Kafka and Go" is listed as "(SQL or Kafka) and Go", so the SQL letter fails it.
+    - "At least two of SQL, Kafka and Go" asks for all three, so "I built 3 apps in SQL and Go." fails it.
+    - "SQL | Kafka | Go" is one skill, which a sentence of evidence for each doesn't meet.
+    - "SQL, but not Oracle" is listed as "SQL and Oracle", so the SQL letter fails it.
+12. **What the posting doesn't ask for is required.** Kafka is required in
+    `Requirements⏎- SQL⏎You do not need:⏎- Kafka` and by the bullet "Kafka is not mandatory", so the SQL
+    letter scores 50 and not 100. `Requirements⏎A. SQL⏎B. Kafka⏎C. Go` has five needs, with "B" and "C".
+13. **The quote isn't word for word, or goes in garbled.**
+    - "• -15% churn, delivered with SQL" is quoted and inserted as "15% churn, …", which turns a fall
+      into a level. "• #1 of 40 SQL analysts, won 3 awards" becomes "1 of 40 SQL analysts, …".
+    - With no caution, `• **Built** 9 SQL jobs` goes in as `I built** 9 SQL jobs.`, and "• Built 9 SQL
+      jobs;" as "I built 9 SQL jobs;." With a no-break space after its full stop, the line ends in
+      "jobs. ." Each should be a clean sentence, or have the caution.
+14. **A skill isn't found in its plural, or in lower case before "to".** Each should be Evidenced, and is
+    Left out: `- GPU` by "I tuned 300 GPUs.", `- SKU management` by "I managed 300 SKUs.", and
+    `- Menu planning` by "I planned 30 menus." So is `- Excel` by "I used excel to cut costs by 30%.",
+    though "…with excel." is evidence.
+15. **A date or a length of service is a result,** which README.md rules out. "I used Kafka for half a
+    year.", "…for two semesters." and "…from 03/19 to 05/22." are claims, for 16. Each is Evidenced, for 50.
+16. **The synonym "IT" is saved and does nothing.** With `- Information technology` and "I cut IT costs by
+    30%.", open the skill and add "IT" under "Also counts". It should become Evidenced. The box shows
+    "IT", and the skill stays Left out. So it is with "OR" for an operating room.
+17. **A new letter inherits a skill that was set aside.** With `- SQL and Kafka` and no letter yet, set
+    Kafka aside, clear the posting, and press New letter. Paste `- Kafka⏎- Go`, and write "I built 3 Go
+    apps." A new letter starts clean, so it should score 50. Kafka is still under "Set aside", and the
+    page says 100 and "All covered".
+
+### For the owner to decide
+
+README.md names these gaps, and each could hurt her.
+
+- **A word in the wrong sense earns full marks.** A master's degree is evidenced by "I mastered SQL in 3
+  weeks." and "I led 3 teams as Scrum Master." So is C by "I raised $20M in a Series C.", and time
+  management by "I managed 3 part-time staff."
+- **The starter synonyms add to that.** "I prepared 500 ml samples." is evidence of machine learning, "I
+  scaled Kafka to 40 nodes." of Node.js, and "I worked as a BA on 3 projects." of a bachelor's degree.
+- **A skill that's also a heading hides the rest.** `Requirements⏎SQL⏎Compensation and benefits⏎Payroll⏎Excel`
+  asks only for SQL, so she reaches 100 without the other three.
+- **An "I" breaks a sentence, with no caution.** She gets "I optimized SQL queries reduced load time by
+  40%." and "I built 9 SQL jobs and maintains them."
