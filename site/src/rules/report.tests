@@ -404,3 +404,24 @@ test "a need that's asked for again in another order counts once, at the higher 
     "I cut costs by 30% with SQL.",
   ) == "Python or SQL: Left out, Evidenced. Excel: Left out. Score: 50"
 }
+
+const go_letter = "I cut costs by 30% with Go."
+const duties = "Responsibilities\n- Build pipelines"
+
+test "the required section isn't lost for having an unknown heading after the duties" {
+  heading = each("Position Requirements", "Your background", "Key Competencies")
+  start = "{duties}\n\n{heading}\n- SQL\n- Kafka"
+  for text in either_way("{start}\n\nNice to have\n- Go") {
+    expect shown(text, go_letter) == "SQL: Left out. Kafka: Left out. Go?: Evidenced. Score: 20"
+  }
+
+  expect shown(start, sql_letter) == "SQL: Evidenced. Kafka: Left out. Score: 50"
+}
+
+test "the duties and the benefits still aren't needs" {
+  wish = "Nice to have\n- Go"
+  expect shown("{duties}\n\nWhat we offer\n- Dental insurance\n\n{wish}", go_letter)
+    == "Go?: Evidenced. Score: 100"
+  expect shown("{duties}\n\nDay to day\n- Run standups\n\nRequirements\n- SQL\n\n{wish}", go_letter)
+    == "SQL: Left out. Go?: Evidenced. Score: 33"
+}
