@@ -485,3 +485,42 @@ test "years are asked of her only if they're hers" {
 }
 
 expect asked("We have 40 years of history, and you must know SQL.") == ["SQL"]
+
+// Parts that may come before the needs, and that ask nothing.
+const openings: List<Text> = [
+  "Responsibilities\n- Build pipelines",
+  "What you'll do:\n- Answer phones\n\n- File reports",
+  "Duties\n- Answer phones\n\nDay to day\n- Run standups",
+  "Job Summary\nThis is a new post.\n\nYou will:\n- Answer phones",
+  "Duties\n- Answer phones\n\nTeam perks\n- Lunch",
+  "What we offer\n- Dental insurance",
+  "About Acme\nWe sell tea.",
+]
+
+const grouped_benefits = "Benefits\n- Dental\n\n- Lunch\n\nTime away\n- Sabbaticals"
+
+test "whatever comes before them, needs under an unknown heading read as under a known one" (
+  picks: List<u8>,
+  has_bullets: Bool,
+  has_cue: Bool,
+  has_wish: Bool,
+  has_benefits: Bool,
+) {
+  heading = each("Position Requirements", "Your background", "## Key Competencies", "Your toolkit:")
+  var parts = picks.first_items(3).map(n => openings[Int(n) % openings.size])
+  parts.extend([
+    each(openings),
+    "{heading}\n- {if has_cue { "3 years of " } else { "" }}SQL\n- Kafka",
+  ])
+  if has_wish { parts.push("Nice to have\n- Go") }
+  if has_benefits { parts.push(grouped_benefits) }
+  text = copied(parts.join("\n\n"), has_bullets)
+  needs = if has_wish { "SQL, Kafka, Go?" } else { "SQL, Kafka" }
+  expect (text, asked(text).join(", ")) == (text, needs)
+}
+
+test "with no heading for them, nothing in those parts is taken for the required needs" {
+  (first, second) = (each(openings), each(openings + [grouped_benefits]))
+  text = copied("{first}\n\n{second}\n\nNice to have\n- Go", each(true, false))
+  expect (text, asked(text).join(", ")) == (text, "Go?")
+}
