@@ -1,6 +1,8 @@
 // Tells which section of a posting a heading begins.
 import ../text/tokens { Token, has_phrase, phrase_at, text_at }
 import ../text/word_lists { phrase_list, word_set }
+import ./categories { is_category }
+import ./evidence
 import ./needs { Priority }
 import ./posting_words
 
@@ -31,6 +33,9 @@ const required = phrase_list("""
 const duties = phrase_list(
   "responsibilities, duties, you will do, you will be doing, role, job, overview, summary"
 )
+
+// These are too loose to make a heading, but an unknown heading that has one isn't for the needs.
+const daily_work = phrase_list("day to day, day-to-day, daily, typical day, tasks, you will")
 
 const essential_duties =
   phrase_list("essential duties, essential functions, essential responsibilities, essential job")
@@ -147,6 +152,16 @@ fn has_asking_word(words: [Token]) -> Bool { words.any(word => asking_words.has(
 // Whether the words could head a group of needs, as "Data tools" does.
 pub fn may_name_group(words: [Token]) -> Bool {
   words.size <= 3 and group_names.has(text_at(words, words.size - 1))
+}
+
+// Whether an unknown heading could be for the required needs, and not for more of the section that
+// it's in. `has_lines` says whether that section has had any yet.
+pub fn may_begin_needs(words: [Token], above: Section, has_lines: Bool) -> Bool {
+  if section_hinted(words) is some(section) { return section == :wants(:required) }
+  is_duty = has_phrase(words, daily_work) or evidence.present_deeds.has(text_at(words, 0))
+
+  // Benefits often come in groups, with headings such as "Time away".
+  has_lines and not is_duty and (above != :aside or is_category(words))
 }
 
 // For words that are known to introduce a list, such as "It'd be great if you also know:".

@@ -24,22 +24,46 @@ pub data Ask {
 pub data Place { skill_id: Text, span: Span }
 
 // Where to look for needs that have no heading of their own.
-type Guess = in_prose_and_bullets | after(Section) | on_every_line
+type Guess =
+  | in_prose_and_bullets
+  | after(Section)
+  // An unknown heading in the section `above` is taken to begin another.
+  | unknown_heading(above: Section, begins: Section)
+  | on_every_line
 
 // A heading with a bullet holds until the next line with that bullet, where this section goes on.
 data Outer { bullet: Text, heading: Section? }
 
 pub fn read_posting(text: Str) -> List<Ask> {
   var asks = read_as(text, :in_prose_and_bullets)
-  if requires_nothing(asks) { asks = read_as(text, :after(:company)) }
+  if requires_nothing(asks) {
+    asks = read_as(text, :after(:company))
+    asks = or_under_unknown_heading(asks, text, :prose)
+  } else if requires_nothing(read_as(text, :unknown_heading(:prose, :aside))) {
+    // All that's required is under that heading, where "3 years of SQL" mustn't hide "Kafka".
+    asks = read_as(text, :unknown_heading(:prose, :wants(:required)))
+  }
 
   // If nothing reads as required and no heading is for needs, it's just the list that was pasted.
   if requires_nothing(asks) and not text.lines().any(heads_needs) {
     asks = read_as(text, :on_every_line)
   }
 
-  if asks.is_empty() { asks = read_as(text, :after(:aside)) }
+  // Any group after the benefits is a looser guess, so it only stands if it finds an earlier need.
+  loose = if asks.is_empty() { read_as(text, :after(:aside)) } else { List<Ask>() }
+  for above in [Section.company, :aside] { asks = or_under_unknown_heading(asks, text, above) }
+  if loose is [first, ..] and asks.all(ask => first.sentence.start < ask.sentence.start) {
+    asks = loose
+  }
+
   without_repeats(alternatives.joined(text, asks))
+}
+
+// If `asks` require nothing, an unknown heading in the section `above` may begin the needs.
+fn or_under_unknown_heading(asks: [Ask], text: Str, above: Section) -> List<Ask> {
+  if not requires_nothing(asks) { return asks }
+  guessed = read_as(text, :unknown_heading(above, :wants(:required)))
+  if requires_nothing(guessed) { asks } else { guessed }
 }
 
 fn requires_nothing(asks: [Ask]) -> Bool { asks.all(ask => ask.requirement.priority == :preferred) }
@@ -63,12 +87,21 @@ fn read_as(text: Str, guess: Guess) -> List<Ask> {
     options = passages[at + 1..].first_items(option_count(text, passages[at..]))
     opens_group = has_lines and follows_gap(text, passage)
     is_set_off = is_set_off_as_heading(text, passages[at..], opens_group)
+    leads_bullets = passages.get(at + 1) is some(next) and has_bullet(text, next)
     at += 1 + options.size
     (words, is_item) = (tokenize(passage.text_in(text)), has_bullet(text, passage))
 
     // On this guess an empty line ends the opening, and an unknown heading there is for the needs.
+    // Unless it's plainly a title, that heading could be a need, so it's read as one too.
+    var is_title = false
     if guess is :after(opening) and heading == opening and opens_group {
       (heading, has_items) = (if is_set_off { some(Section.wants(:required)) } else { none }, false)
+      is_title = is_set_off and is_category(words)
+    } else if guess is :unknown_heading(above, begins)
+        and heading == above
+        and is_set_off
+        and headings.may_begin_needs(words, above, has_lines) {
+      (heading, has_items, is_title) = (some(begins), false, leads_bullets or is_category(words))
     }
 
     // A list with no heading above it is taken as required.
@@ -88,7 +121,7 @@ fn read_as(text: Str, guess: Guess) -> List<Ask> {
     } else if not (is_set_off and opens_group and headings.may_name_group(words)) {
       // Once a section has had bullets, a line without one is just a remark.
       listed = heading else first_section
-      section = if has_items { listed.as_remark() } else { listed }
+      section = if has_items or is_title { listed.as_remark() } else { listed }
       asks.append(read_passage(text, passage, section, opens_group))
     }
   }

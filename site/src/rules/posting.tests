@@ -524,3 +524,23 @@ test "with no heading for them, nothing in those parts is taken for the required
   text = copied("{first}\n\n{second}\n\nNice to have\n- Go", each(true, false))
   expect (text, asked(text).join(", ")) == (text, "Go?")
 }
+
+test "benefits on both sides of the needs are left out, and the needs between them aren't" {
+  for needs in ["Position Requirements\n- SQL\n- Kafka", "- SQL\n\nData tools\n- Kafka"] {
+    expect asked("Team perks\n- Lunch\n\n{needs}") == ["SQL", "Kafka"]
+  }
+
+  expect asked("Team perks\n- Lunch\n\nYour background\n- SQL\n\n{grouped_benefits}") == ["SQL"]
+}
+
+test "an unknown heading needs no empty line if bullets follow it" {
+  above = each("Duties\n- Answer phones", "Benefits\n- Dental", "About Acme\nWe sell tea.")
+  expect asked("{above}\nYour background\n- SQL\n- Kafka\nNice to have\n- Go")
+    == ["SQL", "Kafka", "Go?"]
+}
+
+expect asked("Duties\n- Answer phones\n\nWhat makes you tick\n- SQL") == ["SQL"]
+expect asked("Duties\nAnswer phones\n\nRun standups\nFile reports\n\nPreferred\nGo") == ["Go?"]
+expect asked("Duties\nData entry\n- Answer phones\n\nPreferred\n- Go") == ["Go?"]
+expect asked("You must know SQL.\n\nDuties\n- Answer phones\n\nRituals\n- Standups") == ["SQL"]
+expect asked("Duties\n- Answer phones\n\nYou must know SQL\n- Kafka") == ["SQL", "Kafka"]
