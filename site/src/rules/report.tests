@@ -425,3 +425,26 @@ test "the duties and the benefits still aren't needs" {
   expect shown("{duties}\n\nDay to day\n- Run standups\n\nRequirements\n- SQL\n\n{wish}", go_letter)
     == "SQL: Left out. Go?: Evidenced. Score: 33"
 }
+
+test "a one that counts years or teams offers no choice" {
+  lead = each(
+    "At least one year of experience with:",
+    "One or more years of experience with:",
+    "At least one year of experience in all of the following:",
+    "Join one of our teams if you have:",
+  )
+  expect shown("Requirements\n{lead}\n{sql_and_kafka}", sql_letter)
+    == "SQL: Evidenced. Kafka: Left out. Score: 50"
+}
+
+test "a real choice stays one" {
+  lead = each(
+    "At least one of the following:",
+    "One or more of the following:",
+    "At least one year of experience in one of the following:",
+    "Experience with one of these tools:",
+    "Experience with at least one database:",
+  )
+  expect shown("Requirements\n{lead}\n{sql_and_kafka}", sql_letter)
+    == "SQL or Kafka: Evidenced, Left out. Score: 100"
+}
