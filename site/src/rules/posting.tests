@@ -544,3 +544,51 @@ expect asked("Duties\nAnswer phones\n\nRun standups\nFile reports\n\nPreferred\n
 expect asked("Duties\nData entry\n- Answer phones\n\nPreferred\n- Go") == ["Go?"]
 expect asked("You must know SQL.\n\nDuties\n- Answer phones\n\nRituals\n- Standups") == ["SQL"]
 expect asked("Duties\n- Answer phones\n\nYou must know SQL\n- Kafka") == ["SQL", "Kafka"]
+
+// Lengths of time, each with a "one" in it.
+fn lengths() -> List<Text> {
+  counts = ["At least one", "One or more", "At least one (1)", "At least one or two"]
+  units = ["year", "years", "full year", "yr", "months"]
+  counts.flat_map(count => units.map(unit => "{count} {unit}").list())
+}
+
+test "how long she needs a list's skills for never changes what it asks" {
+  (lead, needs) = each(
+    ("LENGTH of experience with:", "SQL, Kafka"),
+    ("LENGTH of experience:", "SQL, Kafka"),
+    ("LENGTH in each of these:", "SQL, Kafka"),
+    ("LENGTH of experience in one of the following:", "SQL or Kafka"),
+    ("LENGTH with at least one database:", "SQL or Kafka"),
+    ("LENGTH of either:", "SQL or Kafka"),
+  )
+  layout = each("Requirements\nX\n- SQL\n- Kafka", "- X\n  - SQL\n  - Kafka")
+  for length in lengths() {
+    text = layout.replace("X", lead.replace("LENGTH", length))
+    expect (text, asked(text).join(", ")) == (text, needs)
+  }
+}
+
+test "nor does it within a line, or among the preferred needs" {
+  length = each(lengths())
+  expect asked("- {length} of SQL and Kafka") == ["SQL and Kafka"]
+  expect asked("- Go\nNice to have\n{length} of experience with:\n- SQL\n- Kafka")
+    == ["Go", "SQL?", "Kafka?"]
+}
+
+test "a lead offers a choice just when the list is what it counts" {
+  (lead, needs) = each(
+    ("Join COUNT of our teams if you have:", "SQL, Kafka"),
+    ("Skills that you need for COUNT of our offices:", "SQL, Kafka"),
+    ("Join COUNT of the three squads if you have these skills:", "SQL, Kafka"),
+    ("You have shipped COUNT of the big apps using:", "SQL, Kafka"),
+    ("You need COUNT of the usual degrees, and all of the following:", "SQL, Kafka"),
+    ("You need COUNT of:", "SQL or Kafka"),
+    ("You need COUNT of our core tools:", "SQL or Kafka"),
+    ("You need COUNT of the major brands in production:", "SQL or Kafka"),
+    ("You need COUNT of the following tools, which you have worked with:", "SQL or Kafka"),
+    ("Join one of our teams if you have COUNT of these:", "SQL or Kafka"),
+  )
+  count = each("one", "at least one", "one or more", "any", "either")
+  text = "Requirements\n{lead.replace("COUNT", count)}\n- SQL\n- Kafka"
+  expect (text, asked(text).join(", ")) == (text, needs)
+}
