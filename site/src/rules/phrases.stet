@@ -2,6 +2,7 @@
 import ../text/spans { Span }
 import ../text/tokens { Token, find_phrase, has_phrase, phrase_at, text_at }
 import ./categories { is_category }
+import ./choices
 import ./needs { Skill }
 import ./posting_words
 
@@ -63,7 +64,7 @@ pub fn find_phrases(words: [Token], text: Str) -> List<Phrase> {
       skill: Skill { id: skill_id(words[start..end]), label: span.text_in(text) },
       span,
       joint: if follows_skill and has_one_colon and is_colon(gap) { :colon } else { joint_of(gap) },
-      opens: opening_of(gap),
+      opens: opening_of(gap + words[start..end]),
       ends_options: text_at(rest, 0) == ")" or open_end_size(rest) > 0,
       details,
     })
@@ -201,9 +202,9 @@ fn measure_size(gap: [Token], at: Int) -> Int? {
 
 fn is_time(word: Token) -> Bool { word.text is "months" | "year" | "years" | "yrs" }
 
-fn opening_of(gap: [Token]) -> Opening {
-  if has_phrase(gap, posting_words.choice_cues) { return :choice }
-  if has_phrase(gap, posting_words.example_cues) { :examples } else { :nothing }
+fn opening_of(words: [Token]) -> Opening {
+  if choices.opens_choice(words) { return :choice }
+  if has_phrase(words, posting_words.example_cues) { :examples } else { :nothing }
 }
 
 fn joint_of(gap: [Token]) -> Joint {

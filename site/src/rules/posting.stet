@@ -4,12 +4,12 @@ import ../text/spans { Span }
 import ../text/tokens { Token, tokenize }
 import ./alternatives
 import ./categories { is_category }
+import ./choices
 import ./headings { Section }
 import ./lists
 import ./needs { Requirement }
 import ./notices
 import ./phrases
-import ./posting_words
 import ./priorities { Wish }
 
 // A requirement, and where the posting states it and names each of its skills. It's hers if she
@@ -108,7 +108,7 @@ fn read_as(text: Str, guess: Guess) -> List<Ask> {
     list_section = heading else :wants(:required)
     has_lines = true
     if not options.is_empty() {
-      asks.append(read_choice(text, passage, options, list_section))
+      asks.append(read_options(text, passage, options, list_section))
       has_items = true
     } else if subsection is not none {
       outer = Outer { bullet: bullet_of(text, passage), heading }
@@ -187,23 +187,21 @@ fn bulleted_heading(text: Str, passages: [Span], at: Int) -> Section? {
   headings.section_named(words, false)
 }
 
-// If the first passage says "one of the following:", how many of the rest are its options.
+// If the first passage is a lead like "one of the following:", how many of the rest are under it.
 fn option_count(text: Str, passages: [Span]) -> Int {
   [lead, first, ..] = passages else return 0
   words = tokenize(lead.text_in(text))
-  offers_choice =
-    tokens.has_phrase(words, posting_words.choice_cues) or words.any(word => word.text == "either")
-  if words.last()?.text != ":" or not offers_choice { return 0 }
+  if words.last()?.text != ":" or not choices.has_count(words) { return 0 }
   if bullet_of(text, first) == bullet_of(text, lead) { return 0 }
   passages[1..].find_where(next => bullet_of(text, next) != bullet_of(text, first))
     else (passages.size - 1)
 }
 
-fn read_choice(text: Str, lead: Span, options: [Span], section: Section) -> List<Ask> {
+fn read_options(text: Str, lead: Span, options: [Span], section: Section) -> List<Ask> {
   lead_words = tokenize(lead.text_in(text))
   priority = priorities.wishes(lead_words, section).first()?.priority else return []
   asks = options.flat_map(option => read_passage(text, option, :wants(priority)))
-  if asks.is_empty() { return [] }
+  if asks.is_empty() or not choices.offers_choice(lead_words) { return asks }
   [alternatives.any_of(asks, Span { start: lead.start, end: options[options.size - 1].end })]
 }
 
