@@ -1,0 +1,123 @@
+import ./coverage { Standing, standing_of }
+import ./helpers { lexicon_of }
+import ./lexicon { term_id }
+import ./reading { said_in }
+
+// The standings of a skill and of SQL.
+fn standings(sentence: Str, skill: Str) -> (Standing, Standing) {
+  findings = said_in(sentence, lexicon_of([skill, "SQL"]))
+  (standing_of(term_id(skill), findings), standing_of("sql", findings))
+}
+
+// How she names a qualification, and the skill that a posting would ask for.
+const named: List<(Text, Text)> = [
+  ("bachelor's degree", "Bachelor's"),
+  ("B.S. in physics", "Bachelor's"),
+  ("master's degree", "Master's"),
+  ("PhD", "PhD"),
+  ("MBA program", "MBA"),
+  ("computer science degree", "computer science"),
+  ("degree in computer science", "computer science"),
+  ("CPA license", "CPA license"),
+  ("CPA", "CPA"),
+  ("AWS certification", "AWS"),
+  ("high school diploma", "high school diploma"),
+]
+
+const lacking = """
+  I dropped out of my NAME
+  I withdrew from my NAME
+  I left my NAME after a year
+  I abandoned my NAME
+  I failed my NAME
+  I failed the final exam for my NAME twice
+  I took the exam for my NAME but failed
+  I sat the exam for my NAME, but I did not pass
+  I started my NAME
+  I began my NAME in 2016 but never finished it
+  I started my NAME in 2016 and completed 60 credits
+  I started my NAME in 2016 and will graduate in 2028
+  I started my NAME after I graduated
+  I paid for my NAME, but I did not graduate
+  I paid for my NAME but dropped out of college
+  I paid for my NAME but left without graduating
+  I started studying for my NAME
+  I am working towards my NAME
+  I am currently pursuing my NAME
+  I enrolled in a four-year NAME
+  I completed 60 credits toward my NAME
+  I completed two years of my NAME
+  I passed 2 of 4 exams for my NAME
+  I have nearly finished my NAME
+  I am halfway through my NAME
+  I am 3 credits short of my NAME
+  I expect to complete my NAME in 2028
+  I have an unfinished NAME
+  my NAME is still in progress
+  my NAME is incomplete
+  I am working toward an associate's degree and my NAME
+  I dropped out of my NAME but earned a teaching certificate
+  I earned a teaching certificate but dropped out of my NAME
+  """
+
+const having = """
+  I earned my NAME
+  I completed my NAME in 2020
+  I passed the exam for my NAME
+  I passed all four parts of the exam for my NAME
+  I not only finished my NAME but loved it
+  I started my NAME in 2016 and graduated in 2020
+  I started my NAME in 2016 and graduated from Leeds in 2020
+  I began my NAME in 2016 and finally finished it
+  I failed the exam for my NAME once, but then passed
+  I dropped out at 19, but later earned my NAME
+  I earned my NAME after I dropped out
+  I started studying for my NAME in 2019 and earned my NAME in 2020
+  I earned my NAME and started a company that failed
+  I earned my NAME, and I dropped out of a teaching certificate
+  I started my career with my NAME
+  I left Acme after my NAME
+  I used my NAME to fix 30 failed jobs
+  I wrote 3 papers as part of my NAME
+  """
+
+const frames: List<Text> = [
+  "I cut costs by 30% with SQL, but CLAUSE.",
+  "I cut costs by 30% with SQL and CLAUSE.",
+  "CLAUSE, but I cut costs by 30% with SQL.",
+]
+
+test "however she falls short of a qualification, it's denied, and her other evidence stands" {
+  ((name, skill), clause) = (each(named), each(lacking.lines()))
+  said = clause.replace("NAME", name)
+  expect (said, standings("{said}.", skill).0) == (said, Standing.denied)
+  for sentence in frames.map(frame => frame.replace("CLAUSE", said)) {
+    expect (sentence, standings(sentence, skill))
+      == (sentence, (Standing.denied, Standing.evidenced))
+  }
+}
+
+test "one that she went on to gain, or that those words aren't about, isn't denied" {
+  (name, skill) = each(named)
+  sentence = each(frames).replace("CLAUSE", each(having.lines())).replace("NAME", name)
+  expect (sentence, standings(sentence, skill))
+    == (sentence, (Standing.evidenced, Standing.evidenced))
+}
+
+test "an unfinished qualification takes nothing from a skill that she used on the way" {
+  sentence = each(
+    "I built 3 SQL apps while working toward my bachelor's degree.",
+    "I dropped out of my bachelor's degree and cut costs by 30% with SQL.",
+    "I started a bachelor's degree in physics using SQL on 3 projects.",
+    "I cut costs by 30% with SQL and started a bachelor's degree, but I never finished it.",
+  )
+  expect standings(sentence, "Bachelor's") == (Standing.denied, Standing.evidenced)
+}
+
+test "a jumble of qualifications can be read" (picks: List<u8>) {
+  odd = [
+    "SQL", ",", "I", "my", "degree", "exam", "for", "in", "and", "not", "failed", "started", "it",
+    "graduated", "from", "in progress", "dropped out", "passed", "2", "of", "toward", "CPA",
+  ]
+  _ = standings(picks.map(n => "{odd[Int(n) % odd.size]}").join(" "), "CPA")
+}
