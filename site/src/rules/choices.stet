@@ -22,7 +22,8 @@ pub fn has_count(lead: [Token]) -> Bool { not counts_in(lead).is_empty() }
 
 // Whether the lines under a lead such as "One of the following:" are its options.
 pub fn offers_choice(lead: [Token]) -> Bool {
-  counts_in(lead).any(count => not count.is_of_time_or_teams() and not count.is_followed_by_demand())
+  counts_in(lead)
+    .any(count => not count.is_of_time_or_teams() and not count.is_followed_by_demand())
 }
 
 // Whether the words that lead up to a skill in a line, along with its name, open a choice. There an

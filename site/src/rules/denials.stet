@@ -7,17 +7,21 @@ import ./denial_words
 import ./evidence { has_action, is_action }
 import ./lexicon { Hit }
 import ./posting_words
+import ./qualifications
 
 pub data Clause { start: Int, end: Int }
 
 // For each of a sentence's words, whether it's denied.
 pub fn denied_words(words: [Token], hits: [Hit]) -> List<Bool> {
   var denied = List.filled(words.size, false)
+  lacks = qualifications.lacks_in(words)
+  for lack in lacks { denied[lack.name.start..lack.name.end].fill(true) }
+
   all_clauses = clauses(words).flat_map(clause => sides_of(clause, words, hits))
   for clause in all_clauses {
     for cue in cues_in(words, clause, hits) {
       denied[cue.start..reach(words, clause, cue)].fill(true)
-      if cue.kind == :exception { continue }
+      if cue.kind == :exception or qualifications.is_said_again(lacks, cue.start) { continue }
       if earlier_part(words, clause, cue) is some(start) { denied[start..cue.start].fill(true) }
       if has_skill(clause, hits) { continue }
       if referent(all_clauses, clause, hits) is some(other)

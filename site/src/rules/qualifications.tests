@@ -29,6 +29,10 @@ const lacking = """
   I withdrew from my NAME
   I left my NAME after a year
   I abandoned my NAME
+  I flunked out of my NAME
+  I dropped out of college before finishing my NAME
+  I began work on my NAME
+  I completed some of the requirements for my NAME
   I failed my NAME
   I failed the final exam for my NAME twice
   I took the exam for my NAME but failed
@@ -68,6 +72,7 @@ const having = """
   I not only finished my NAME but loved it
   I started my NAME in 2016 and graduated in 2020
   I started my NAME in 2016 and graduated from Leeds in 2020
+  I began my NAME in 2016 and have since graduated
   I began my NAME in 2016 and finally finished it
   I failed the exam for my NAME once, but then passed
   I dropped out at 19, but later earned my NAME
@@ -112,6 +117,20 @@ test "an unfinished qualification takes nothing from a skill that she used on th
     "I cut costs by 30% with SQL and started a bachelor's degree, but I never finished it.",
   )
   expect standings(sentence, "Bachelor's") == (Standing.denied, Standing.evidenced)
+}
+
+expect standings("I started a SQL course for my PhD but never finished it.", "PhD").1 == :denied
+
+test "no repeat of its name takes the denial back" {
+  (name, skill, repeat) = each(
+    ("bachelor's degree", "Bachelor's", "bachelor's"),
+    ("CPA license", "CPA license", "license"),
+  )
+  words = each(lacking.lines()).replace("NAME", name).words().list().map(word => "{word}")
+  for at in 0..=words.size {
+    sentence = (words[..at] + [repeat] + words[at..]).join(" ")
+    expect (sentence, standings(sentence, skill).0) == (sentence, Standing.denied)
+  }
 }
 
 test "a jumble of qualifications can be read" (picks: List<u8>) {

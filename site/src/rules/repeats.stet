@@ -8,6 +8,7 @@ import ./denial_words { helping_verbs }
 import ./denials { denied_words }
 import ./evidence { is_action, is_result }
 import ./lexicon { Hit, Lexicon }
+import ./qualifications
 import ./speakers { is_about_employer }
 
 // Each choice has to be read, and their number doubles with each skill that's named twice.
@@ -106,7 +107,11 @@ fn one_of_each(groups: [List<Places>]) -> List<Places>? {
 // For each word, whether it's in every version. A keyword is if it says what no other copy of it
 // could, and so isn't a mere repeat.
 fn staying_words(words: [Token], hits: [Hit], keywords: Set<Text>) -> List<Bool> {
-  denied = denied_words(words, hits)
+  var denied = denied_words(words, hits)
+
+  // The "license" of "I dropped license out of my CPA license" is no less a repeat for being
+  // denied.
+  for lack in qualifications.lacks_in(words) { denied[lack.name.start..lack.name.end].fill(false) }
   of_company = said_of_company(words, hits)
   theirs = hits.filter(hit => is_about_employer(words, of_company, hit.first))
   List.filled_by(words.size, at => {
@@ -139,6 +144,7 @@ fn is_own_deed(at: Int, words: [Token], next_mention: Int?) -> Bool {
 // As in "Of SQL and Kafka, I know SQL, not Kafka". A denial with an "it" already has its object.
 fn says_what_is_denied(at: Int, words: [Token], denied: [Bool]) -> Bool {
   if not denied[at] or text_at(words, at - 1) == words[at].text { return false }
+  if qualifications.interrupts_shortfall(words, at) { return false }
   for other, word in words {
     if denied[other] and denial_words.pronouns.has(word.text) { return false }
   }
