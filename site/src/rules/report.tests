@@ -483,3 +483,21 @@ test "her evidence for another skill in that sentence still counts" {
   expect shown(sql_and_kafka, each(letter, "I fixed 30 failed SQL jobs."))
     == "SQL: Evidenced. Kafka: Left out. Score: 50"
 }
+
+test "initials and short forms don't cut her evidence or her denial in two" {
+  evidence =
+    each("I used SQL at J.P. Morgan to cut costs by 30%.", "I saved 40 hrs. per week with SQL.")
+  expect shown(sql_and_kafka, evidence) == "SQL: Evidenced. Kafka: Left out. Score: 50"
+  denial = each(
+    "I have never worked with J.P. Morgan's Kafka platform, but I learn fast.",
+    "I don't have 5 yrs. of Kafka, but I learn fast.",
+  )
+  expect shown(sql_and_kafka, denial) == "SQL: Left out. Kafka: Denied. Score: 0"
+}
+
+test "a sentence still ends in initials before an I, and in a one-letter skill" {
+  expect shown(sql_and_kafka, "I cut costs by 30% with SQL in L.A. I have never used Kafka.")
+    == "SQL: Evidenced. Kafka: Denied. Score: 50"
+  expect shown("- R\n- Kafka", "I cut costs by 30% with R. Kafka is not my strength.")
+    == "R: Evidenced. Kafka: Denied. Score: 50"
+}

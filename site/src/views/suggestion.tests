@@ -199,3 +199,24 @@ test "the promised score counts what the I itself adds" {
   tab = open_offering("Built 3 apps in SQL. Implement Kafka.")
   expect_insertion(tab, "Hello. I built 3 apps in SQL. I implement Kafka.", 66)
 }
+
+test "after a reload, a line follows the whole of a sentence that has initials or a short form" {
+  set_time_limit(120s)
+  letter = each(
+    "I used SQL at J.P. Morgan for years.",
+    "I used SQL with Dr. Jane Q. Smith for years.",
+    "I used SQL for 5 yrs. at Acme.",
+  )
+  tab = open_offering("Moved 40 services to Kafka", letter: letter)
+  tab.reload()
+  tab.click("Insert this line")
+  expect tab.value("Your letter") == "{letter} I moved 40 services to Kafka."
+  expect score(tab) == "66"
+}
+
+test "initials in a line don't gain an I after them" {
+  tab = open_offering("Built 9 SQL jobs for L.A. Unified School District")
+  tab.click("Insert this line")
+  expect tab.value("Your letter") == "Hello. I built 9 SQL jobs for L.A. Unified School District."
+  expect score(tab) == "50"
+}
