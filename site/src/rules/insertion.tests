@@ -77,3 +77,11 @@ test "however a line was wrapped, it's inserted as if it never had been" (picks:
   for pick in picks { wrapped.add("{gaps[Int(pick) % gaps.size]}3é") }
   expect inserted("One. |", quote: wrapped) == "One. Led{" 3é".repeat(picks.size)}."
 }
+
+test "a line that ends in a short form, or follows one, is still a sentence of its own" {
+  quote = each("I led 3 teams and then built all of their reports in L.A.", "Led 3 for 5 yrs.")
+  (before, after) = (each("One.", "I was in L.A.", "I did 5 yrs."), each("Two.", "dbt is next."))
+  longer = inserted("{before}|{each(" ", "\n")}{after}", quote: quote)
+  expect split(longer).has(quote)
+    and split(longer).size == split(longer.replace(quote, "")).size + 1
+}

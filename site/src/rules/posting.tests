@@ -596,3 +596,8 @@ test "a lead offers a choice just when the list is what it counts" {
   text = "Requirements\n{lead.replace("COUNT", count)}\n- SQL\n- Kafka"
   expect (text, asked(text).join(", ")) == (text, needs)
 }
+
+test "initials don't join two of a posting's needs" {
+  expect asked("- Must be an R.N. Spanish is a plus.") == ["R.N", "Spanish?"]
+  expect asked("- SQL for 3 yrs. Kafka is a plus.") == ["SQL", "Kafka?"]
+}
