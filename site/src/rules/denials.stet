@@ -1,6 +1,8 @@
 // Finds the words of a sentence that its writer disowns. Where English leaves that unclear, this
 // errs toward denying, since she can reword a sentence but can't unsend a false claim.
 import ../text/patterns { is_qualifier, pattern_at }
+import ../text/sentences
+import ../text/short_forms
 import ../text/tokens { Token, phrase_at, text_at }
 import ./concessions
 import ./denial_words
@@ -17,7 +19,10 @@ pub fn denied_words(words: [Token], hits: [Hit]) -> List<Bool> {
   lacks = qualifications.lacks_in(words)
   for lack in lacks { denied[lack.name.start..lack.name.end].fill(true) }
 
-  all_clauses = clauses(words).flat_map(clause => sides_of(clause, words, hits))
+  hidden_starts = hits.filter_map(hit => start_after_initials(words, hit))
+  all_clauses = clauses(words)
+    .flat_map(clause => parted_at(hidden_starts, clause, words, hits))
+    .flat_map(clause => sides_of(clause, words, hits))
   for clause in all_clauses {
     for cue in cues_in(words, clause, hits) {
       denied[cue.start..reach(words, clause, cue)].fill(true)
@@ -44,6 +49,34 @@ fn clauses(words: [Token]) -> List<Clause> {
   }
 
   found
+}
+
+// Initials can hide a sentence's end, as in "I used SQL in L.A. Kafka never came up".
+fn parted_at(starts: [Int], clause: Clause, words: [Token], hits: [Hit]) -> List<Clause> {
+  at = starts.first_where(start => clause.start < start < clause.end) else return [clause]
+  first = Clause { ..clause, end: at }
+  is_whole = is_statement(words[first.start..at]) and cues_in(words, first, hits).is_empty()
+  if is_whole { [first, Clause { ..clause, start: at }] } else { [clause] }
+}
+
+// Where a skill's name starts, with a word or two like "Apache", if that's just after initials.
+fn start_after_initials(words: [Token], hit: Hit) -> Int? {
+  for at in reverse max(1, hit.first - 2)..hit.first + 1 {
+    if not words[at].is_capitalized or words[at].is_possessive { return none }
+    if follows_initials(words, at) { return at }
+  }
+
+  none
+}
+
+// "U.S." doesn't count, since it's more often part of a name such as "U.S. GAAP".
+fn follows_initials(words: [Token], at: Int) -> Bool {
+  before = words[at - 1]
+  has_stop = words[at].span.start - before.span.end > 1
+  if not has_stop or not before.is_capitalized { return false }
+  written = "{before.text.upper_ascii()}."
+  (short_forms.is_initials(written) or short_forms.is_letter(written))
+    and sentences.is_closed(written)
 }
 
 fn sides_of(clause: Clause, words: [Token], hits: [Hit]) -> List<Clause> {

@@ -86,7 +86,7 @@ fn with_subjects(parts: [Text], lexicon: Lexicon) -> List<Text> {
   claim is_faithful(result, parts, lexicon)
 
   List.filled_by(parts.size, at => {
-    // The full stop before it may be an abbreviation's, as in "3 govt. funded projects".
+    // The full stop before it may be an abbreviation's, as in "3 fed. funded projects".
     may_run_on = at > 0 and parts[at].get(0) is some('a'..='z')
     if may_run_on { parts[at] } else { with_subject(parts[at], lexicon) }
   })

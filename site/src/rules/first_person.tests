@@ -26,6 +26,7 @@ test "each of a line's sentences is treated alone, and what's between them stays
 
 test "no I goes after an abbreviation" {
   expect inserted("Led 3 govt. funded projects") == "I led 3 govt. funded projects"
+  expect inserted("Led 3 fed. funded projects") == "I led 3 fed. funded projects"
   expect inserted("Led 3 U.S. Armed Forces units") == "I led 3 U.S. Armed Forces units"
 }
 

@@ -56,6 +56,9 @@ fn gap_before(earlier: Str) -> Str {
 }
 
 fn gap_after(quote: Str, later: Str) -> Str {
+  // One line break doesn't end a sentence at "L.A.", since it may have been wrapped there.
+  breaks = later[..later.size - later.trim_start().size].bytes.count(byte => byte == '\n')
+  if breaks == 1 and not later.is_blank() and sentences.ends_in_short_form(quote) { return "\n\n" }
   if later.is_empty() or later.starts_with("\n") { return "" }
   if not is_closed(quote) { return "\n\n" }
   if later.starts_with(" ") { "" } else { " " }

@@ -220,7 +220,9 @@ fn read_passage(
 ) -> List<Ask> {
   var asks = List<Ask>(), section = outer_section
   is_apart = opens_group or notices.is_notice(tokenize(passage.text_in(text)))
-  for sentence in sentences.sentences_in(text, passage) {
+
+  // A posting's initials are more often a license than a name, as in "R.N. Spanish is a plus".
+  for sentence in sentences.sentences_in(text, passage, has_names: false) {
     words = tokenize(sentence.text_in(text))
     if notices.is_notice(words) {
       section = section.as_remark()

@@ -504,7 +504,14 @@ test "a sentence still ends in initials before an I, and in a one-letter skill" 
 
 test "whether or not initials ended the sentence before it, a denial holds" {
   start = each("I cut costs by 30% with SQL", "I used SQL when I was", "My team cut 30% with SQL")
-  denial = each("Kafka is not my strength", "Kafka never came up", "Kafka did not come up")
+  denial = each(
+    "Kafka is not my strength",
+    "Kafka never came up",
+    "Kafka did not come up",
+    "Apache Kafka never came up",
+    "Sadly, Kafka never came up",
+    "Working with Kafka never came up",
+  )
   expect shown(sql_and_kafka, "{start} {each("in L.A.", "at I.B.M.", "with Jane Q.")} {denial}.")
     == shown(sql_and_kafka, "{start} in Leeds. {denial}.")
 }

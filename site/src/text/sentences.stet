@@ -1,4 +1,5 @@
 // Finds the passages of a text, and the sentences in them.
+import ./short_forms
 import ./spans { Span }
 import ./word_lists { word_set }
 
@@ -21,8 +22,8 @@ const unfinished_in_prose = word_set("about except have lack learn like than tou
 
 const sentence_openers = word_set("i I I'm I’m I've I’ve My We")
 const abbreviations = word_set("""
-  approx b.a b.s b.sc cf co corp dept dr e.g eg esp etc excl i.e inc incl jr ltd m.a m.b.a m.s m.sc
-  mr mrs ms mx ph.d prof sr st u.k u.s univ vs
+  approx asst b.a b.s b.sc capt cf co corp dept dr e.g eg esp etc excl i.e inc incl jr lt ltd m.a
+  m.b.a m.s m.sc mr mrs ms mt mx ph.d prof sgt sr st u.k u.s univ vs
   """)
 const closers: List<Text> = ["\"", "'", ")", "”", "’"]
 
@@ -92,7 +93,8 @@ fn bullet_size(line: Str) -> Int {
 }
 
 fn runs_on(line: Str, next: Str, layout: Layout) -> Bool {
-  if line.is_empty() or next.is_empty() or is_finished(line) { return false }
+  if line.is_empty() or next.is_empty() { return false }
+  if is_finished(line) and not ends_in_short_form(line) { return false }
   if sentence_openers.has(next.cut(' ').0) { return false }
 
   // A posting's headings often end like this, as "What we're looking for" does.
@@ -118,6 +120,8 @@ pub fn is_finished(text: Str) -> Bool {
   rest.bytes.last() is some('.' | '!' | '?')
 }
 
+pub fn ends_in_short_form(text: Str) -> Bool { short_forms.may_go_on(last_word(text)) }
+
 pub fn sentences(text: Str, layout: Layout) -> List<Span> {
   passages(text, layout).flat_map(passage => sentences_in(text, passage))
 }
@@ -126,11 +130,13 @@ pub fn sentence_texts(prose: Str) -> List<Text> {
   sentences(prose, :prose).map(span => "{span.text_in(prose)}")
 }
 
-pub fn sentences_in(text: Str, passage: Span) -> List<Span> {
+// `has_names` says whether a word with a capital is likely to go with the initials before it.
+pub fn sentences_in(text: Str, passage: Span, has_names: Bool = true) -> List<Span> {
   words = word_spans(text, passage)
+  written = words.map(word => word.text_in(text))
   var found = List<Span>(), first = 0
   for i, word in words {
-    if i == words.size - 1 or ends_sentence(word.text_in(text), words[i + 1].text_in(text)) {
+    if i == words.size - 1 or ends_sentence(written[first..], i - first, has_names) {
       found.push(Span { start: words[first].start, end: word.end })
       first = i + 1
     }
@@ -153,11 +159,12 @@ fn word_spans(text: Str, within: Span) -> List<Span> {
   words
 }
 
-fn ends_sentence(word: Str, next: Str) -> Bool {
-  is_closed(word) or (is_finished(word) and sentence_openers.has(next))
+fn ends_sentence(words: [Str], at: Int, has_names: Bool) -> Bool {
+  if is_finished(words[at]) and sentence_openers.has(words[at + 1]) { return true }
+  is_closed(words[at]) and not short_forms.goes_on(words, at, has_names)
 }
 
-// Whether a sentence ends here whatever follows, which it doesn't at an abbreviation or dots.
+// Whether a sentence can end here with no "I" to follow, which it can't at an abbreviation or dots.
 pub fn is_closed(text: Str) -> Bool {
   is_finished(text)
     and not text.ends_with("...")
