@@ -125,3 +125,49 @@ test "two tabs can correct one letter at once, and a rewording stays with its ow
       == ["Flink", "Forecasting or machine learning", "Git"]
   }
 }
+
+fn open_letter(tab: BrowserTab, title: Str) {
+  tab.click("Your letters")
+  tab.click(title)
+}
+
+fn shown_resume(tab: BrowserTab) -> Text {
+  tab.click("Résumé")
+  tab.value("Your résumé")
+}
+
+// Letter A is left open. Its résumé was corrected after letter B had copied it.
+fn with_corrected_resume() -> BrowserTab {
+  tab = open_tab("/")
+  tab.click("Start your own")
+  tab.type("Job posting", "Job A\n- SQL")
+  tab.click("Résumé")
+  tab.type("Your résumé", "• Built 90 SQL jobs")
+  tab.click("New letter")
+  tab.type("Job posting", "Job B\n- SQL")
+  open_letter(tab, "Job A")
+  tab.click("Résumé")
+  tab.type("Your résumé", "• Built 9 SQL jobs")
+  tab
+}
+
+test "a new letter starts with the résumé that she edited last, even after a reload" {
+  set_time_limit(120s)
+  tab = with_corrected_resume()
+  open_letter(tab, "Job B")
+  tab.reload()
+  tab.click("New letter")
+  expect shown_resume(tab) == "• Built 9 SQL jobs"
+  open_letter(tab, "Job B")
+  expect shown_resume(tab) == "• Built 90 SQL jobs"
+}
+
+test "that résumé goes with its letter, and comes back with it" {
+  set_time_limit(120s)
+  (tab, undoes) = (with_corrected_resume(), each(false, true))
+  tab.click("Your letters")
+  tab.click("Delete this letter")
+  if undoes { tab.click("Undo") }
+  tab.click("New letter")
+  expect shown_resume(tab) == if undoes { "• Built 9 SQL jobs" } else { "• Built 90 SQL jobs" }
+}
