@@ -45,3 +45,50 @@ test "a letter that has only a need of hers isn't handed out as a new one" {
   expect folder.find(second).corrections.is_empty()
   expect not folder.find(first).corrections.is_empty()
 }
+
+type Act =
+  | start
+  | edit_resume(u8)
+  | clear_resume(u8)
+  | paste_example(u8)
+  | write(u8)
+  | delete(u8)
+  | undo(u8)
+  | reload
+
+test "a new letter has the résumé that she edited last, of those that she still has" (
+  acts: List<Act>,
+) {
+  var folder = Folder.with_example(), deleted = List<Application>(), typed = List<Text>()
+  for n, act in acts + [Act.start] {
+    before = copy folder.applications
+    match act {
+      :start => {
+        latest = typed.last_where(resume => before.any(it => it.resume == resume)) else ""
+        expect folder.find(folder.start()).resume == latest
+        expect before.all(it => folder.find(it.id).resume == it.resume)
+      }
+      :edit_resume(pick) => {
+        typed.push("Built {n} jobs")
+        write_in(edit folder, pick, :resume, "Built {n} jobs")
+      }
+      :clear_resume(pick) => write_in(edit folder, pick, :resume, " ")
+      :paste_example(pick) => write_in(edit folder, pick, :resume, example.resume)
+      :write(pick) =>
+        write_in(edit folder, pick, if n % 2 == 0 { :letter } else { :posting }, "{n}")
+      :delete(pick) => {
+        deleted.push(before[Int(pick) % before.size])
+        folder.remove(before[Int(pick) % before.size].id)
+      }
+      :undo(pick) => if not deleted.is_empty() {
+        folder.restore(deleted.remove(Int(pick) % deleted.size))
+      }
+      :reload => folder = json.decode<Folder>(json.encode(folder))
+    }
+  }
+}
+
+fn write_in(edit folder: Folder, pick: u8, document: Document, text: Str) {
+  id = folder.applications[Int(pick) % folder.applications.size].id
+  folder.change(id, application => application.write(document, text))
+}
