@@ -27,7 +27,7 @@ fn pinned_id() -> Int {
 
 pub fn write(document: Document, text: Str) {
   open_id = pinned_id()
-  @saved.change(it => it.change(open_id, application => application.write(document, text)))
+  @saved.change(it => it.write(open_id, document, text))
 }
 
 pub fn set_aside(label: Str) {

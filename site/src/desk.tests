@@ -171,3 +171,14 @@ test "that résumé goes with its letter, and comes back with it" {
   tab.click("New letter")
   expect shown_resume(tab) == if undoes { "• Built 9 SQL jobs" } else { "• Built 90 SQL jobs" }
 }
+
+test "of two tabs' edits to their résumés, a new letter gets the later" {
+  set_time_limit(120s)
+  (first, second) = (with_corrected_resume(), open_tab("/"))
+  expect shown_resume(second) == "• Built 90 SQL jobs"
+  second.type("Your résumé", "• Built 19 SQL jobs")
+  first.type("Your résumé", "• Built 10 SQL jobs")
+  second.type("Your letter", "Hello.")
+  second.click("New letter")
+  expect shown_resume(second) == "• Built 10 SQL jobs"
+}

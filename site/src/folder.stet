@@ -10,24 +10,21 @@ pub data Application {
   letter: Text = "",
   skills_set_aside: List<Text> = [],
   corrections: Corrections = Corrections {},
+  // Which of her edits to a résumé made this one. A copy has its original's, and 0 is before any.
+  resume_edit: Int = 0,
 }
 
 pub Application is Json
 
-pub data Folder { applications: List<Application>, next_id: Int } where applications.size > 0
+// The latest edit is kept here too, since a letter that's deleted may be brought back.
+pub data Folder { applications: List<Application>, next_id: Int, latest_resume_edit: Int = 0 }
+  where applications.size > 0
+
 pub Folder is Json
 
 pub type Document = posting | resume | letter
 
 const longest_title = 48
-
-pub fn Application.write(edit self, document: Document, text: Str) {
-  match document {
-    :posting => @posting = text
-    :resume => @resume = text
-    :letter => @letter = text
-  }
-}
 
 pub fn Application.title(self) -> Text {
   line = @posting.lines().first_where(line => not line.is_blank()) else return "Untitled letter"
@@ -64,9 +61,55 @@ pub fn Folder.change(edit self, id: Int, make_change: fn(edit Application)) {
   }
 }
 
+pub fn Folder.write(edit self, id: Int, document: Document, text: Str) {
+  claim @applications.size == old @applications.size
+  claim every at, before in old @applications {
+    @applications[at]
+      == if before.id != id {
+        before
+      } else {
+        match document {
+          :posting => Application { ..before, posting: text }
+          :resume => Application { ..before, resume: text, resume_edit: @latest_resume_edit }
+          :letter => Application { ..before, letter: text }
+        }
+      }
+  }
+
+  // An edit to a résumé is later than every one before it.
+  claim @latest_resume_edit >= old @latest_resume_edit
+  claim if document == :resume {
+    @latest_resume_edit > old @latest_resume_edit
+      and every before in old @applications { @latest_resume_edit > before.resume_edit }
+  }
+
+  // A tab with an older version of the page drops the count, though Undo can bring back an edit.
+  if document == :resume {
+    @latest_resume_edit = 1 + max(@latest_resume_edit, latest_edit_in(@applications))
+  }
+
+  for edit application in @applications {
+    if application.id != id { continue }
+    match document {
+      :posting => application.posting = text
+      :resume => (application.resume, application.resume_edit) = (text, @latest_resume_edit)
+      :letter => application.letter = text
+    }
+  }
+}
+
+fn latest_edit_in(applications: [Application]) -> Int {
+  applications.map(application => application.resume_edit).max() else 0
+}
+
 // Returns the id of a blank application, which is a new one unless there's one already.
 pub fn Folder.start(edit self) -> Int {
-  claim every hers in old @applications { @applications.has(hers) }
+  claim every hers in old @applications {
+    @applications.has(hers) or any kept in @applications {
+      kept.id == result and kept == Application { ..hers, resume_edit: kept.resume_edit }
+    }
+  }
+
   claim any blank in @applications {
     blank.id == result
       and blank.posting.is_blank()
@@ -80,18 +123,33 @@ pub fn Folder.start(edit self) -> Int {
     any blank in @applications { blank.id == result and blank.has_her_resume() }
   }
 
-  latest: read Application? = @applications.last_where(it => it.has_her_resume())
-  resume: Text = latest?.resume else ""
-  if @applications.first_where(
+  // It's a copy of one that she still has, and none of those was edited later.
+  claim every hers in old @applications {
+    if hers.has_her_resume() {
+      any blank in @applications {
+        blank.id == result
+          and blank.resume_edit >= hers.resume_edit
+          and any source in old @applications {
+            source.resume == blank.resume and source.resume_edit == blank.resume_edit
+          }
+      }
+    }
+  }
+
+  with_resumes = @applications.filter(it => it.has_her_resume())
+  resume_edit = latest_edit_in(with_resumes)
+  resume: Text = with_resumes.last_where(it => it.resume_edit == resume_edit)?.resume else ""
+  if @applications.find_where(
     it => it.posting.is_blank()
       and it.letter.is_blank()
       and it.corrections.is_empty()
       and it.resume == resume
-  ) is some(blank) {
-    return blank.id
+  ) is some(at) {
+    @applications[at].resume_edit = resume_edit
+    return @applications[at].id
   }
 
-  @applications.push(Application { id: @next_id, resume })
+  @applications.push(Application { id: @next_id, resume, resume_edit })
   @next_id += 1
   @next_id - 1
 }

@@ -13,7 +13,7 @@ test "each letter keeps its own id and text, however they're started, deleted an
       :start => expect not written.has(folder.start())
       :write(pick) => {
         id = ids[Int(pick) % ids.size]
-        folder.change(id, application => application.write(:letter, "Draft {n}"))
+        folder.write(id, :letter, "Draft {n}")
         written[id] = "Draft {n}"
       }
       :delete(pick) => {
@@ -90,5 +90,29 @@ test "a new letter has the résumé that she edited last, of those that she stil
 
 fn write_in(edit folder: Folder, pick: u8, document: Document, text: Str) {
   id = folder.applications[Int(pick) % folder.applications.size].id
-  folder.change(id, application => application.write(document, text))
+  folder.write(id, document, text)
+}
+
+test "of résumés that were saved before edits were counted, the newest letter's is copied" {
+  var folder = json.decode<Folder>(
+    `{"applications":[{"id":1,"resume":"One","letter":"A"},{"id":2,"resume":"Two","letter":"B"},`
+      + `{"id":3,"letter":"C"}],"next_id":4}`
+  )
+  folder.write(1, :letter, "A again")
+  expect folder.find(folder.start()).resume == "Two"
+  folder.write(1, :resume, "One again")
+  expect folder.find(folder.start()).resume == "One again"
+}
+
+test "a blank letter that's handed out again holds the latest résumé, as a new one would" {
+  var folder = Folder.with_example()
+  (first, blank) = (0, folder.start())
+  folder.write(blank, :resume, "Built 9 jobs")
+  folder.write(first, :resume, "Built 90 jobs")
+  other = folder.start()
+  folder.write(other, :letter, "Hello.")
+  folder.write(first, :resume, "Built 9 jobs")
+  expect folder.start() == blank
+  folder.remove(first)
+  expect folder.find(folder.start()).resume == "Built 9 jobs"
 }
