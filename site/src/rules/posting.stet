@@ -39,7 +39,9 @@ pub fn read_posting(text: Str) -> List<Ask> {
   if requires_nothing(asks) {
     asks = read_as(text, :after(:company))
     asks = or_under_unknown_heading(asks, text, :prose)
-  } else if requires_nothing(read_as(text, :unknown_heading(:prose, :aside))) {
+  } else if requires_nothing(
+    read_as(text, :unknown_heading(:prose, :aside), stops_if_required: true)
+  ) {
     // All that's required is under that heading, where "3 years of SQL" mustn't hide "Kafka".
     asks = read_as(text, :unknown_heading(:prose, :wants(:required)))
   }
@@ -73,12 +75,12 @@ fn heads_needs(line: Str) -> Bool {
   heading_of(tokenize(line), false, :aside) is some(section) and not section.asks_nothing()
 }
 
-fn read_as(text: Str, guess: Guess) -> List<Ask> {
+fn read_as(text: Str, guess: Guess, stops_if_required: Bool = false) -> List<Ask> {
   passages = sentences.passages(text, :list)
   first_section = if guess == :on_every_line { Section.wants(:required) } else { :prose }
   var asks = List<Ask>(), heading: Section? = none, has_items = false, has_lines = false, at = 0
   var outer: Outer? = none
-  while passages.get(at) is some(passage) {
+  while passages.get(at) is some(passage) and (not stops_if_required or requires_nothing(asks)) {
     if outer is some(list) and list.bullet == bullet_of(text, passage) {
       (heading, outer) = (list.heading, none)
     }

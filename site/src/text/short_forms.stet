@@ -71,4 +71,6 @@ fn is_lone_initial(words: [Str], at: Int) -> Bool {
 
 fn has_capital(word: Str) -> Bool { word[0] is 'A'..='Z' }
 
-fn is_experience(word: Str) -> Bool { word.starts_with("experience") or word.starts_with("expertise") }
+fn is_experience(word: Str) -> Bool {
+  word.starts_with("experience") or word.starts_with("expertise")
+}
