@@ -2,11 +2,15 @@
 // it offers none, since she'll notice a need that's wrong sooner than one that's missing.
 import ../text/tokens { Token, phrase_at }
 import ../text/word_lists { word_set }
-import ./categories { is_category }
 import ./posting_words { choice_cues }
 
 const times = word_set("""
   decade month months quarter season seasons semester semesters week weeks year years yr yrs
+  """)
+
+const teams = word_set("""
+  branches clients companies crews customers departments divisions groups locations offices partners
+  sites squads studios teams units
   """)
 
 const pointers = word_set("below following these those")
@@ -59,10 +63,10 @@ fn ends_name(word: Token) -> Bool {
 
 fn is_little(word: Token) -> Bool { posting_words.little.has(word.text) }
 
-// "One of 3 years in SQL or a degree" counts no years, and "one of our tools" is a real choice.
+// "One of 3 years in SQL or a degree" counts no years, and "Microsoft Teams" is a skill.
 fn Count.is_of_time_or_teams(self) -> Bool {
   if @cue.any(word => word.text == "of") {
-    @cue.last()?.text == "our" and not is_category(@name)
+    @name is [.., last] and teams.has(last.text) and not last.is_capitalized
   } else {
     @name.any(word => times.has(word.text))
   }

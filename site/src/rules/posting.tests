@@ -588,6 +588,8 @@ test "a lead offers a choice just when the list is what it counts" {
     ("You need COUNT of the usual degrees, and all of the following:", "SQL, Kafka"),
     ("You need COUNT of:", "SQL or Kafka"),
     ("You need COUNT of our core tools:", "SQL or Kafka"),
+    ("You need COUNT of our main stacks:", "SQL or Kafka"),
+    ("To join COUNT of Acme's data teams:", "SQL, Kafka"),
     ("You need COUNT of the major brands in production:", "SQL or Kafka"),
     ("You need COUNT of the following tools, which you have worked with:", "SQL or Kafka"),
     ("Join one of our teams if you have COUNT of these:", "SQL or Kafka"),
@@ -601,3 +603,5 @@ test "initials don't join two of a posting's needs" {
   expect asked("- Must be an R.N. Spanish is a plus.") == ["R.N", "Spanish?"]
   expect asked("- SQL for 3 yrs. Kafka is a plus.") == ["SQL", "Kafka?"]
 }
+
+expect asked("- One of Microsoft Teams, Slack and Zoom") == ["Microsoft Teams or Slack or Zoom"]
