@@ -1,6 +1,6 @@
 import test_tabs { BrowserTab, css, open_tab, role }
 import ./example
-import ./page_helpers { add_need, pick_for, score }
+import ./page_helpers { add_need, open_with, pick_for, score }
 
 with test_tabs
 
@@ -181,4 +181,22 @@ test "of two tabs' edits to their résumés, a new letter gets the later" {
   second.type("Your letter", "Hello.")
   second.click("New letter")
   expect shown_resume(second) == "• Built 10 SQL jobs"
+}
+
+test "a synonym serves all of her letters, and outlasts the one that it was added in" {
+  set_time_limit(120s)
+  tab = open_with("Clinic\n- Phlebotomy", "I do blood draws.")
+  expect score(tab) == "0"
+  tab.click("New letter")
+  tab.type("Job posting", "Hospital\n- Phlebotomy")
+  tab.click("Coverage")
+  tab.click("Phlebotomy: Left out")
+  tab.type("Also counts", "blood draw")
+  tab.press("enter")
+  tab.press("escape")
+  tab.click("Your letters")
+  tab.click("Delete this letter")
+  tab.reload()
+  expect titles(tab) == ["Clinic"] and tab.value("Your letter") == "I do blood draws."
+  expect score(tab) == "33"
 }

@@ -605,3 +605,13 @@ test "initials don't join two of a posting's needs" {
 }
 
 expect asked("- One of Microsoft Teams, Slack and Zoom") == ["Microsoft Teams or Slack or Zoom"]
+
+test "a requirement elsewhere keeps the lines under an unknown heading from being needs" {
+  start = "Duties\nAnswer phones\n\nYour background\n3 years of SQL\nKafka"
+  expect asked(start) == ["SQL", "Kafka"]
+  expect asked("You must know Git.\n\n{start}") == ["Git", "SQL"]
+
+  // A line's own "Required:" counts as elsewhere, and a heading that could be a perk doesn't.
+  expect asked("{start}\nRequired: Git") == ["SQL", "Git"]
+  expect asked("{start}\nEducation\nPhD") == ["SQL", "Kafka", "PhD"]
+}

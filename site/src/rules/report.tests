@@ -515,3 +515,53 @@ test "whether or not initials ended the sentence before it, a denial holds" {
   expect shown(sql_and_kafka, "{start} {each("in L.A.", "at I.B.M.", "with Jane Q.")} {denial}.")
     == shown(sql_and_kafka, "{start} in Leeds. {denial}.")
 }
+
+test "a posting with a section of every kind yields just its needs" {
+  text = """
+    About Acme
+    We sell tea.
+
+    Responsibilities
+    - Build pipelines
+
+    Your background
+    - SQL
+    - One of the following:
+      - Kafka
+      - Flink
+
+    Nice to have
+    - Go
+    - sql
+
+    Benefits
+    - Dental
+
+    Time away
+    - Sabbaticals
+    """
+  expect shown(text, sql_letter)
+    == "SQL: Evidenced. Kafka or Flink: Left out, Left out. Go?: Left out. Score: 40"
+}
+
+test "a name follows an abbreviation in its sentence, and starts a new one after a short form" {
+  expect shown(sql_and_kafka, "I used SQL under Sgt. Smith to cut costs by 30%.")
+    == "SQL: Evidenced. Kafka: Left out. Score: 50"
+  expect shown(sql_and_kafka, "I cut costs by 30% in 6 mos. Kafka is popular.")
+    == "SQL: Left out. Kafka: Only named. Score: 0"
+}
+
+test "We starts a sentence after an abbreviation, and Unfortunately after initials" {
+  letter = each(
+    "I cut costs by 30% with SQL at Acme Inc. We never used Kafka.",
+    "I cut costs by 30% with SQL in D.C. Unfortunately, I have never used Kafka.",
+  )
+  expect shown(sql_and_kafka, letter) == "SQL: Evidenced. Kafka: Denied. Score: 50"
+}
+
+test "only evidence in a later sentence outweighs an unfinished degree" {
+  left = "I dropped out of my bachelor's degree."
+  expect shown(degree, "{left} I hold a bachelor's degree.") == "Bachelor's: Denied. Score: 0"
+  expect shown(degree, "{left} I earned my bachelor's degree in 2020.")
+    == "Bachelor's: Evidenced. Score: 100"
+}

@@ -73,3 +73,13 @@ test "a need of her own is never put down to the posting" {
   tab.click("Posting")
   expect tab.texts(css(".hint b")) == ["1 required", "0 preferred"]
 }
+
+test "a license that she adds is denied by a failed exam, until she passes it" {
+  set_time_limit(120s)
+  failed = "I failed the exam for my CPA license."
+  tab = open_with("", failed)
+  add_need(tab, "required", "CPA license")
+  expect tab.is_visible("CPA license: Denied") and score(tab) == "0"
+  tab.type("Your letter", "{failed} I passed the exam for my CPA license in 2021.")
+  expect tab.is_visible("CPA license: Evidenced") and score(tab) == "100"
+}

@@ -220,3 +220,13 @@ test "initials in a line don't gain an I after them" {
   expect tab.value("Your letter") == "Hello. I built 9 SQL jobs for L.A. Unified School District."
   expect score(tab) == "50"
 }
+
+test "a degree that she earned is offered, and credits toward one aren't" {
+  tab = open_with("- Bachelor's degree", "Hello.")
+  tab.click("Résumé")
+  tab.type(
+    "Your résumé",
+    "• Completed 60 credits toward a bachelor's degree\n• Earned a bachelor's degree in 2020",
+  )
+  expect quote(tab) == "Earned a bachelor's degree in 2020" and tab.count(css(".pager")) == 0
+}
