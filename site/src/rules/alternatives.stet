@@ -1,8 +1,8 @@
 // Joins the needs that a posting offers as alternatives across a semicolon, a sentence or a line.
 import ../text/spans { Span }
 import ../text/tokens { text_at, tokenize }
+import ./checklist { Ask }
 import ./needs { Requirement }
-import ./posting { Ask }
 
 // A `series` is a bare comma or semicolon, which means "or" only if a later break does.
 type Break = word_or | series | full_stop

@@ -2,8 +2,8 @@
 // it each time that it's read.
 import json { Json }
 import ../text/spans { Span }
+import ./checklist { Ask, is_listed, without_skills }
 import ./needs { Need, Priority, Requirement, Skill, skills_of }
-import ./posting { Ask, is_listed, without_skills }
 import ./typing { written }
 
 // What she did to one of the posting's needs. Where a field is none, the posting decides. Needs are

@@ -1,6 +1,7 @@
 import ./coverage { Level, level_of }
 import ./draft { Draft }
 import ./lexicon { Lexicon }
+import ./posting
 import ./synonyms
 
 // One letter, which is corrected as the page would do it.

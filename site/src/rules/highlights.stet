@@ -1,7 +1,7 @@
 // Cuts a text into the pieces that a field colors.
 import ../text/spans { Span }
+import ./checklist { Ask }
 import ./coverage { Standing }
-import ./posting { Ask }
 import ./reading { Sentence }
 
 // `support` is for the action and the result that make a sentence evidence.

@@ -1,8 +1,8 @@
 // What the page shows of a letter's coverage.
+import ./checklist { Ask }
 import ./corrections { Amendment, Change, Corrections }
 import ./coverage { Finding, Level, level_of }
 import ./needs { Need, Priority, Requirement }
-import ./posting { Ask }
 import ./typing { written }
 
 // `source` is the posting's sentence, which is empty for a need that she added.

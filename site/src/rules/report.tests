@@ -1,4 +1,5 @@
 import ./lexicon { Lexicon }
+import ./posting
 import ./reading
 import ./synonyms
 
