@@ -102,6 +102,13 @@ const heading_words = word_set("""
   table takes technical things ways yourself
   """)
 
+// The section that a line with no bullet begins, if it's a heading that the page knows.
+pub fn heading_of(words: [Token], is_set_off: Bool, above: Section) -> Section? {
+  if above == :aside and not is_set_off and may_be_perk(words) { return none }
+  if section_named(words, is_set_off) is some(section) { return section }
+  if words.last()?.text == ":" { section_hinted(words) } else { none }
+}
+
 // It's none unless the words could only be a heading, so "SQL preferred" isn't one.
 pub fn section_named(words: [Token], is_set_off: Bool) -> Section? {
   if words.all(is_aside_word) {

@@ -11,6 +11,7 @@ import ./lists
 import ./needs { Requirement }
 import ./notices
 import ./phrases
+import ./posting_lines { Line }
 import ./priorities { Wish }
 
 // Where to look for needs that have no heading of their own.
@@ -25,25 +26,29 @@ type Guess =
 data Outer { bullet: Text, heading: Section? }
 
 pub fn read_posting(text: Str) -> List<Ask> {
-  var asks = read_as(text, :in_prose_and_bullets)
+  lines = posting_lines.lines_of(text)
+  var asks = read_as(text, lines, :in_prose_and_bullets)
   if requires_nothing(asks) {
-    asks = read_as(text, :after(:company))
-    asks = or_under_unknown_heading(asks, text, :prose)
+    asks = read_as(text, lines, :after(:company))
+    asks = or_under_unknown_heading(asks, text, lines, :prose)
   } else if requires_nothing(
-    read_as(text, :unknown_heading(:prose, :aside), stops_if_required: true)
+    read_as(text, lines, :unknown_heading(:prose, :aside), stops_if_required: true)
   ) {
     // All that's required is under that heading, where "3 years of SQL" mustn't hide "Kafka".
-    asks = read_as(text, :unknown_heading(:prose, :wants(:required)))
+    asks = read_as(text, lines, :unknown_heading(:prose, :wants(:required)))
   }
 
   // If nothing reads as required and no heading is for needs, it's just the list that was pasted.
   if requires_nothing(asks) and not text.lines().any(heads_needs) {
-    asks = read_as(text, :on_every_line)
+    asks = read_as(text, lines, :on_every_line)
   }
 
   // Any group after the benefits is a looser guess, so it only stands if it finds an earlier need.
-  loose = if asks.is_empty() { read_as(text, :after(:aside)) } else { List<Ask>() }
-  for above in [Section.company, :aside] { asks = or_under_unknown_heading(asks, text, above) }
+  loose = if asks.is_empty() { read_as(text, lines, :after(:aside)) } else { List<Ask>() }
+  for above in [Section.company, :aside] {
+    asks = or_under_unknown_heading(asks, text, lines, above)
+  }
+
   if loose is [first, ..] and asks.all(ask => first.sentence.start < ask.sentence.start) {
     asks = loose
   }
@@ -52,9 +57,9 @@ pub fn read_posting(text: Str) -> List<Ask> {
 }
 
 // If `asks` require nothing, an unknown heading in the section `above` may begin the needs.
-fn or_under_unknown_heading(asks: [Ask], text: Str, above: Section) -> List<Ask> {
+fn or_under_unknown_heading(asks: [Ask], text: Str, lines: [Line], above: Section) -> List<Ask> {
   if not requires_nothing(asks) { return asks }
-  guessed = read_as(text, :unknown_heading(above, :wants(:required)))
+  guessed = read_as(text, lines, :unknown_heading(above, :wants(:required)))
   if requires_nothing(guessed) { asks } else { guessed }
 }
 
@@ -62,26 +67,22 @@ fn requires_nothing(asks: [Ask]) -> Bool { asks.all(ask => ask.requirement.prior
 
 // Whether a line is a heading for needs, even among the benefits.
 fn heads_needs(line: Str) -> Bool {
-  heading_of(tokenize(line), false, :aside) is some(section) and not section.asks_nothing()
+  headings.heading_of(tokenize(line), false, :aside) is some(section) and not section.asks_nothing()
 }
 
-fn read_as(text: Str, guess: Guess, stops_if_required: Bool = false) -> List<Ask> {
-  passages = sentences.passages(text, :list)
+fn read_as(text: Str, lines: [Line], guess: Guess, stops_if_required: Bool = false) -> List<Ask> {
   first_section = if guess == :on_every_line { Section.wants(:required) } else { :prose }
-  var asks = List<Ask>(), heading: Section? = none, has_items = false, has_lines = false, at = 0
+  var asks = List<Ask>(), heading: Section? = none, has_items = false, has_lines = false
   var outer: Outer? = none
-  while passages.get(at) is some(passage) and (not stops_if_required or requires_nothing(asks)) {
-    if outer is some(list) and list.bullet == bullet_of(text, passage) {
+  for line in lines {
+    if stops_if_required and not requires_nothing(asks) { break }
+    if outer is some(list) and list.bullet == line.bullet {
       (heading, outer) = (list.heading, none)
     }
 
-    subsection = bulleted_heading(text, passages, at)
-    options = passages[at + 1..].first_items(option_count(text, passages[at..]))
-    opens_group = has_lines and follows_gap(text, passage)
-    is_set_off = is_set_off_as_heading(text, passages[at..], opens_group)
-    leads_bullets = passages.get(at + 1) is some(next) and has_bullet(text, next)
-    at += 1 + options.size
-    (words, is_item) = (tokenize(passage.text_in(text)), has_bullet(text, passage))
+    (passage, words) = (line.span, line.words[..])
+    opens_group = has_lines and line.follows_gap
+    is_set_off = line.look == :heading or (line.look == :heading_if_it_opens_group and opens_group)
 
     // On this guess an empty line ends the opening, and an unknown heading there is for the needs.
     // Unless it's plainly a title, that heading could be a need, so it's read as one too.
@@ -93,22 +94,23 @@ fn read_as(text: Str, guess: Guess, stops_if_required: Bool = false) -> List<Ask
         and heading == above
         and is_set_off
         and headings.may_begin_needs(words, above, has_lines) {
-      (heading, has_items, is_title) = (some(begins), false, leads_bullets or is_category(words))
+      (heading, has_items, is_title) =
+        (some(begins), false, line.leads_bullets or is_category(words))
     }
 
     // A list with no heading above it is taken as required.
     list_section = heading else :wants(:required)
     has_lines = true
-    if not options.is_empty() {
-      asks.append(read_options(text, passage, options, list_section))
+    if not line.options.is_empty() {
+      asks.append(read_options(text, passage, line.options, list_section))
       has_items = true
-    } else if subsection is not none {
-      outer = Outer { bullet: bullet_of(text, passage), heading }
-      (heading, has_items, has_lines) = (subsection, false, false)
-    } else if is_item {
+    } else if line.subsection is not none {
+      outer = Outer { bullet: line.bullet, heading }
+      (heading, has_items, has_lines) = (line.subsection, false, false)
+    } else if line.is_item {
       asks.append(read_passage(text, passage, list_section))
       has_items = true
-    } else if heading_of(words, is_set_off, list_section) is some(next) {
+    } else if headings.heading_of(words, is_set_off, list_section) is some(next) {
       (heading, outer, has_items, has_lines) = (some(next), none, false, false)
     } else if not (is_set_off and opens_group and headings.may_name_group(words)) {
       // Once a section has had bullets, a line without one is just a remark.
@@ -121,86 +123,12 @@ fn read_as(text: Str, guess: Guess, stops_if_required: Bool = false) -> List<Ask
   asks
 }
 
-// Whether an empty line comes before it.
-fn follows_gap(text: Str, passage: Span) -> Bool {
-  before = text[..passage.start - margin(text, passage).size]
-  before[before.trim_end().size..].bytes.count(byte => byte == '\n') > 1
-}
-
-// Whether the first passage is laid out as a heading: by a mark, by the bullets that follow it, or
-// by being the first line of a later group.
-fn is_set_off_as_heading(text: Str, passages: [Span], opens_group: Bool) -> Bool {
-  [passage, next, ..] = passages else return false
-  line = passage.text_in(text)
-  if sentences.is_finished(line) or has_bullet(text, passage) { return false }
-  is_marked = line.ends_with(":") or not margin(text, passage).is_blank()
-  has_body = not follows_gap(text, next) or sentences.is_finished(next.text_in(text))
-  is_marked or has_bullet(text, next) or (opens_group and has_body)
-}
-
-// What comes before a passage on its line.
-fn margin(text: Str, passage: Span) -> Str {
-  (first_line, later_line) = text[..passage.start].cut_last('\n')
-  later_line else first_line
-}
-
-const numbering = ascii_set("0123456789.) ")
-
-// The marks before "## Perks" or "**1. Perks**" are a heading's.
-fn has_bullet(text: Str, passage: Span) -> Bool {
-  bullet = margin(text, passage).trim()
-  not (bullet.is_empty() or bullet.starts_with("#") or bullet.trim_chars(numbering) == "**")
-}
-
-// What the items of one list share, which is their margin without its number or letter.
-fn bullet_of(text: Str, passage: Span) -> Text {
-  var bullet = ""
-  for c in margin(text, passage).chars {
-    if c is not ('0'..='9' | 'a'..='z') { bullet.push_char(c) }
-  }
-
-  bullet
-}
-
-// As "2. Benefits" is, if the lines around it aren't items of the same list.
-fn bulleted_heading(text: Str, passages: [Span], at: Int) -> Section? {
-  [passage, next, ..] = passages[at..] else return none
-  if not has_bullet(text, passage) or bullet_of(text, next) == bullet_of(text, passage) {
-    return none
-  }
-
-  words = tokenize(passage.text_in(text))
-  is_last_item = (at > 0 and bullet_of(text, passages[at - 1]) == bullet_of(text, passage))
-    or (bullet_of(text, passage).trim() is "-" | "•" and not has_bullet(text, next))
-  if not headings.has_section_title(words) or (is_last_item and words.last()?.text != ":") {
-    return none
-  }
-
-  headings.section_named(words, false)
-}
-
-// If the first passage is a lead like "one of the following:", how many of the rest are under it.
-fn option_count(text: Str, passages: [Span]) -> Int {
-  [lead, first, ..] = passages else return 0
-  words = tokenize(lead.text_in(text))
-  if words.last()?.text != ":" or not choices.has_count(words) { return 0 }
-  if bullet_of(text, first) == bullet_of(text, lead) { return 0 }
-  passages[1..].find_where(next => bullet_of(text, next) != bullet_of(text, first))
-    else (passages.size - 1)
-}
-
 fn read_options(text: Str, lead: Span, options: [Span], section: Section) -> List<Ask> {
   lead_words = tokenize(lead.text_in(text))
   priority = priorities.wishes(lead_words, section).first()?.priority else return []
   asks = options.flat_map(option => read_passage(text, option, :wants(priority)))
   if asks.is_empty() or not choices.offers_choice(lead_words) { return asks }
   [alternatives.any_of(asks, Span { start: lead.start, end: options[options.size - 1].end })]
-}
-
-fn heading_of(words: [Token], is_set_off: Bool, above: Section) -> Section? {
-  if above == :aside and not is_set_off and headings.may_be_perk(words) { return none }
-  if headings.section_named(words, is_set_off) is some(section) { return section }
-  if words.last()?.text == ":" { headings.section_hinted(words) } else { none }
 }
 
 // A passage opens a group if an empty line parts it from the earlier lines of its section.
