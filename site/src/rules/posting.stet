@@ -1,4 +1,5 @@
-// Reads a job posting for its requirements.
+// Reads a job posting for its requirements. rules/posting_lines has its layout, and rules/outline
+// says which section each line is in.
 import ../text/sentences
 import ../text/spans { Span }
 import ../text/tokens { Token, tokenize }
@@ -10,136 +11,98 @@ import ./headings { Section }
 import ./lists
 import ./needs { Requirement }
 import ./notices
+import ./outline { Guess, Outline, Setting }
 import ./phrases
 import ./posting_lines { Line }
 import ./priorities { Wish }
 
-// Where to look for needs that have no heading of their own.
-type Guess =
-  | in_prose_and_bullets
-  | after(Section)
-  // An unknown heading in the section `above` is taken to begin another.
-  | unknown_heading(above: Section, begins: Section)
-  | on_every_line
-
-// A heading with a bullet holds until the next line with that bullet, where this section goes on.
-data Outer { bullet: Text, heading: Section? }
+data Posting { text: Str, lines: List<Line> }
 
 pub fn read_posting(text: Str) -> List<Ask> {
-  lines = posting_lines.lines_of(text)
-  var asks = read_as(text, lines, :in_prose_and_bullets)
-  if requires_nothing(asks) {
-    asks = read_as(text, lines, :after(:company))
-    asks = or_under_unknown_heading(asks, text, lines, :prose)
-  } else if requires_nothing(
-    read_as(text, lines, :unknown_heading(:prose, :aside), stops_if_required: true)
-  ) {
-    // All that's required is under that heading, where "3 years of SQL" mustn't hide "Kafka".
-    asks = read_as(text, lines, :unknown_heading(:prose, :wants(:required)))
-  }
-
-  // If nothing reads as required and no heading is for needs, it's just the list that was pasted.
-  if requires_nothing(asks) and not text.lines().any(heads_needs) {
-    asks = read_as(text, lines, :on_every_line)
-  }
-
-  // Any group after the benefits is a looser guess, so it only stands if it finds an earlier need.
-  loose = if asks.is_empty() { read_as(text, lines, :after(:aside)) } else { List<Ask>() }
-  for above in [Section.company, :aside] {
-    asks = or_under_unknown_heading(asks, text, lines, above)
-  }
-
-  if loose is [first, ..] and asks.all(ask => first.sentence.start < ask.sentence.start) {
-    asks = loose
-  }
-
-  without_duplicates(alternatives.joined(text, asks))
+  posting = Posting { text, lines: posting_lines.lines_of(text) }
+  without_duplicates(alternatives.joined(text, posting.best_reading()))
 }
 
-// If `asks` require nothing, an unknown heading in the section `above` may begin the needs.
-fn or_under_unknown_heading(asks: [Ask], text: Str, lines: [Line], above: Section) -> List<Ask> {
-  if not requires_nothing(asks) { return asks }
-  guessed = read_as(text, lines, :unknown_heading(above, :wants(:required)))
-  if requires_nothing(guessed) { asks } else { guessed }
+// A guess can take duties or benefits for needs. So the readings go from the surest to the loosest,
+// and the first that finds a required need wins.
+fn Posting.best_reading(self) -> List<Ask> {
+  // 1. As it's written. What's required under an unknown heading isn't enough, since there "3 years
+  // of SQL" would be found and would hide a bare "Kafka".
+  written = @read_as(:as_written)
+  if has_required(written) and @requires_outside_unknown_headings() { return written }
+
+  // 2. With the needs after an empty line in the company's part, or else under an unknown heading
+  // among the duties. If 1 found a requirement, it was under that heading.
+  early = if has_required(written) {
+    @read_as(:needs_after(:prose, :unknown_heading))
+  } else {
+    @or_under_unknown_heading(@read_as(:needs_after(:company, :empty_line)), :prose)
+  }
+
+  if has_required(early) { return early }
+
+  // 3. As just the list that was pasted, unless it has a heading for needs. This stands, with only
+  // its preferred needs, if nothing below finds more.
+  plain = if @text.lines().any(heads_needs) { early } else { @read_as(:bare_list) }
+
+  // 4. With the needs under an unknown heading after the company, or else after the benefits.
+  late = @or_under_unknown_heading(@or_under_unknown_heading(plain, :company), :aside)
+  if not plain.is_empty() { return late }
+
+  // 5. With the needs after any empty line in the benefits. That's so loose that it's only tried if
+  // 3 found no need at all, and only beats 4 by finding an earlier one.
+  loose = @read_as(:needs_after(:aside, :empty_line))
+  is_earlier = loose is [first, ..] and late.all(ask => first.sentence.start < ask.sentence.start)
+  if is_earlier { loose } else { late }
 }
 
-fn requires_nothing(asks: [Ask]) -> Bool { asks.all(ask => ask.requirement.priority == :preferred) }
+// If `asks` have nothing required, an unknown heading in the section `above` may begin the needs.
+fn Posting.or_under_unknown_heading(self, take asks: List<Ask>, above: Section) -> List<Ask> {
+  if has_required(asks) { return asks }
+  guessed = @read_as(:needs_after(above, :unknown_heading))
+  if has_required(guessed) { guessed } else { asks }
+}
+
+fn has_required(asks: [Ask]) -> Bool { asks.any(ask => ask.requirement.priority == :required) }
 
 // Whether a line is a heading for needs, even among the benefits.
 fn heads_needs(line: Str) -> Bool {
   headings.heading_of(tokenize(line), false, :aside) is some(section) and not section.asks_nothing()
 }
 
-fn read_as(text: Str, lines: [Line], guess: Guess, stops_if_required: Bool = false) -> List<Ask> {
-  first_section = if guess == :on_every_line { Section.wants(:required) } else { :prose }
-  var asks = List<Ask>(), heading: Section? = none, has_items = false, has_lines = false
-  var outer: Outer? = none
-  for line in lines {
-    if stops_if_required and not requires_nothing(asks) { break }
-    if outer is some(list) and list.bullet == line.bullet {
-      (heading, outer) = (list.heading, none)
-    }
+fn Posting.requires_outside_unknown_headings(self) -> Bool {
+  var walk = Outline(:without_unknown_headings)
+  for line in @lines {
+    setting = walk.advance(line) else continue
+    if has_required(read_line(@text, line, setting)) { return true }
+  }
 
-    (passage, words) = (line.span, line.words[..])
-    opens_group = has_lines and line.follows_gap
-    is_set_off = line.look == :heading or (line.look == :heading_if_it_opens_group and opens_group)
+  false
+}
 
-    // On this guess an empty line ends the opening, and an unknown heading there is for the needs.
-    // Unless it's plainly a title, that heading could be a need, so it's read as one too.
-    var is_title = false
-    if guess is :after(opening) and heading == opening and opens_group {
-      (heading, has_items) = (if is_set_off { some(Section.wants(:required)) } else { none }, false)
-      is_title = is_set_off and is_category(words)
-    } else if guess is :unknown_heading(above, begins)
-        and heading == above
-        and is_set_off
-        and headings.may_begin_needs(words, above, has_lines) {
-      (heading, has_items, is_title) =
-        (some(begins), false, line.leads_bullets or is_category(words))
-    }
-
-    // A list with no heading above it is taken as required.
-    list_section = heading else :wants(:required)
-    has_lines = true
-    if not line.options.is_empty() {
-      asks.append(read_options(text, passage, line.options, list_section))
-      has_items = true
-    } else if line.subsection is not none {
-      outer = Outer { bullet: line.bullet, heading }
-      (heading, has_items, has_lines) = (line.subsection, false, false)
-    } else if line.is_item {
-      asks.append(read_passage(text, passage, list_section))
-      has_items = true
-    } else if headings.heading_of(words, is_set_off, list_section) is some(next) {
-      (heading, outer, has_items, has_lines) = (some(next), none, false, false)
-    } else if not (is_set_off and opens_group and headings.may_name_group(words)) {
-      // Once a section has had bullets, a line without one is just a remark.
-      listed = heading else first_section
-      section = if has_items or is_title { listed.as_remark() } else { listed }
-      asks.append(read_passage(text, passage, section, opens_group))
-    }
+fn Posting.read_as(self, guess: Guess) -> List<Ask> {
+  var asks = List<Ask>(), walk = Outline(guess)
+  for line in @lines {
+    setting = walk.advance(line) else continue
+    asks.append(read_line(@text, line, setting))
   }
 
   asks
 }
 
-fn read_options(text: Str, lead: Span, options: [Span], section: Section) -> List<Ask> {
-  lead_words = tokenize(lead.text_in(text))
-  priority = priorities.wishes(lead_words, section).first()?.priority else return []
-  asks = options.flat_map(option => read_passage(text, option, :wants(priority)))
-  if asks.is_empty() or not choices.offers_choice(lead_words) { return asks }
-  [alternatives.any_of(asks, Span { start: lead.start, end: options[options.size - 1].end })]
+fn read_line(text: Str, line: Line, setting: Setting) -> List<Ask> {
+  if line.options.is_empty() { return read_passage(text, line.span, setting) }
+  priority = priorities.wishes(line.words, setting.section).first()?.priority else return []
+  wanted = Setting { section: :wants(priority) }
+  asks = line.options.flat_map(option => read_passage(text, option, wanted))
+  if asks.is_empty() or not choices.offers_choice(line.words) { return asks }
+  end = line.options[line.options.size - 1].end
+  [alternatives.any_of(asks, Span { start: line.span.start, end })]
 }
 
-// A passage opens a group if an empty line parts it from the earlier lines of its section.
-fn read_passage(
-  text: Str,
-  passage: Span,
-  outer_section: Section,
-  opens_group: Bool = false,
-) -> List<Ask> {
-  var asks = List<Ask>(), section = outer_section
-  is_apart = opens_group or notices.is_notice(tokenize(passage.text_in(text)))
+fn read_passage(text: Str, passage: Span, setting: Setting) -> List<Ask> {
+  var asks = List<Ask>(), section = setting.section
+  is_apart = setting.opens_group or notices.is_notice(tokenize(passage.text_in(text)))
 
   // A posting's initials are more often a license than a name, as in "R.N. Spanish is a plus".
   for sentence in sentences.sentences_in(text, passage, has_names: false) {
@@ -151,7 +114,7 @@ fn read_passage(
 
     // A heading on the same line, as in "Preferred: SQL", holds for just this passage.
     label = words[..label_size(words)]
-    if section != :aside or opens_group or not headings.may_be_perk(label) {
+    if section != :aside or setting.opens_group or not headings.may_be_perk(label) {
       section = headings.section_named(label, false) else section
     }
 

@@ -24,6 +24,10 @@ pub data Line {
   options: List<Span>,
 }
 
+pub fn Line.is_set_off(self, opens_group: Bool) -> Bool {
+  @look == :heading or (@look == :heading_if_it_opens_group and opens_group)
+}
+
 pub fn lines_of(text: Str) -> List<Line> {
   passages = sentences.passages(text, :list)
   var lines = List<Line>(), at = 0
