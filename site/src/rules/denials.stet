@@ -1,8 +1,7 @@
 // Finds the words of a sentence that its writer disowns. Where English leaves that unclear, this
 // errs toward denying, since she can reword a sentence but can't unsend a false claim.
 import ../text/patterns { is_qualifier, pattern_at }
-import ../text/sentences
-import ../text/short_forms
+import ../text/stops
 import ../text/tokens { Token, phrase_at, text_at }
 import ./concessions
 import ./denial_words
@@ -63,20 +62,10 @@ fn parted_at(starts: [Int], clause: Clause, words: [Token], hits: [Hit]) -> List
 fn start_after_initials(words: [Token], hit: Hit) -> Int? {
   for at in reverse max(1, hit.first - 2)..hit.first + 1 {
     if not words[at].is_capitalized or words[at].is_possessive { return none }
-    if follows_initials(words, at) { return at }
+    if stops.may_start_after_initials(words[at], words[at - 1]) { return at }
   }
 
   none
-}
-
-// "U.S." doesn't count, since it's more often part of a name such as "U.S. GAAP".
-fn follows_initials(words: [Token], at: Int) -> Bool {
-  before = words[at - 1]
-  has_stop = words[at].span.start - before.span.end > 1
-  if not has_stop or not before.is_capitalized { return false }
-  written = "{before.text.upper_ascii()}."
-  (short_forms.is_initials(written) or short_forms.is_letter(written))
-    and sentences.is_closed(written)
 }
 
 fn sides_of(clause: Clause, words: [Token], hits: [Hit]) -> List<Clause> {

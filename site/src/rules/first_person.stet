@@ -1,6 +1,7 @@
 // Gives a résumé's line the subject that it lacks, so that it goes into a letter as her own words.
 import ../text/sentences
 import ../text/spans { Span }
+import ../text/stops
 import ../text/tokens { text_at, tokenize }
 import ./coverage { Finding, Standing, standing_of }
 import ./deeds { opening_verb, opens_with_her_deed }
@@ -54,11 +55,10 @@ pub fn needs_reading_over(own: Str) -> Bool {
 fn is_in_first_person(sentence: Str) -> Bool {
   words = tokenize(sentence)
 
-  // An abbreviation can hide the start of another sentence, as in "at Acme Inc. Moved 40 services".
-  // An "I" there would part the two, and they'd no longer cover what the suggestion said.
+  // A hidden sentence gets no "I", since that would part the two, and they'd no longer cover what
+  // the suggestion said.
   for at, word in words {
-    follows_stop = sentences.is_finished(sentence[..word.span.start].trim_end())
-    if follows_stop and word.is_capitalized and opening_verb(words[at..]) is not none {
+    if stops.may_start_sentence(word, sentence) and opening_verb(words[at..]) is not none {
       return false
     }
   }

@@ -1,6 +1,7 @@
 // Fits a quote into a letter, so that it and its neighbors each stay a sentence of their own.
 // Otherwise her "I have never" could swallow the quote, or its result could back a claim of hers.
-import ../text/sentences { is_closed, is_finished, sentence_texts }
+import ../text/sentences { sentence_texts }
+import ../text/stops
 
 pub data Insertion { at: Size, before: Text, words: Text, after: Text }
 
@@ -37,7 +38,7 @@ pub fn fit(letter: Str, cursor: Size, quote: Str) -> Insertion {
 
 fn placed(letter: Str, at: Size, before: Str, quote: Str) -> Insertion {
   words = quote.words().list().join(" ")
-  stop = if is_finished(words) { "" } else { "." }
+  stop = if stops.has_stop(words) { "" } else { "." }
   Insertion { at, before, words, after: stop + gap_after(words + stop, letter[at..]) }
 }
 
@@ -48,7 +49,7 @@ fn Insertion.keeps_sentences_of(self, letter: Str) -> Bool {
 
 fn gap_before(earlier: Str) -> Str {
   if earlier.is_empty() or earlier.ends_with("\n\n") { return "" }
-  if not is_closed(earlier.trim_end()) {
+  if not stops.can_end_at_space(earlier.trim_end()) {
     return if earlier.ends_with("\n") { "\n" } else { "\n\n" }
   }
 
@@ -56,10 +57,6 @@ fn gap_before(earlier: Str) -> Str {
 }
 
 fn gap_after(quote: Str, later: Str) -> Str {
-  // One line break doesn't end a sentence at "L.A.", since it may have been wrapped there.
-  breaks = later[..later.size - later.trim_start().size].bytes.count(byte => byte == '\n')
-  if breaks == 1 and not later.is_blank() and sentences.ends_in_short_form(quote) { return "\n\n" }
-  if later.is_empty() or later.starts_with("\n") { return "" }
-  if not is_closed(quote) { return "\n\n" }
-  if later.starts_with(" ") { "" } else { " " }
+  if stops.could_run_into(quote, later) { return "\n\n" }
+  if later.is_empty() or later.starts_with(" ") or later.starts_with("\n") { "" } else { " " }
 }

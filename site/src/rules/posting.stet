@@ -103,9 +103,7 @@ fn read_line(text: Str, line: Line, setting: Setting) -> List<Ask> {
 fn read_passage(text: Str, passage: Span, setting: Setting) -> List<Ask> {
   var asks = List<Ask>(), section = setting.section
   is_apart = setting.opens_group or notices.is_notice(tokenize(passage.text_in(text)))
-
-  // A posting's initials are more often a license than a name, as in "R.N. Spanish is a plus".
-  for sentence in sentences.sentences_in(text, passage, has_names: false) {
+  for sentence in sentences.sentences_in(text, passage, source: :posting) {
     words = tokenize(sentence.text_in(text))
     if notices.is_notice(words) {
       section = section.as_remark()

@@ -2,6 +2,7 @@
 // it's done once, however many ways the posting is then read.
 import ../text/sentences
 import ../text/spans { Span }
+import ../text/stops { has_stop }
 import ../text/tokens { Token, tokenize }
 import ./choices
 import ./headings { Section }
@@ -58,10 +59,10 @@ pub fn lines_of(text: Str) -> List<Line> {
 fn look_of(text: Str, passages: [Span]) -> Look {
   [passage, next, ..] = passages else return :plain
   line = passage.text_in(text)
-  if sentences.is_finished(line) or has_bullet(text, passage) { return :plain }
+  if has_stop(line) or has_bullet(text, passage) { return :plain }
   is_marked = line.ends_with(":") or not margin(text, passage).is_blank()
   if is_marked or has_bullet(text, next) { return :heading }
-  has_body = not follows_gap(text, next) or sentences.is_finished(next.text_in(text))
+  has_body = not follows_gap(text, next) or has_stop(next.text_in(text))
   if has_body { :heading_if_it_opens_group } else { :plain }
 }
 

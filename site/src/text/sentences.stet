@@ -1,6 +1,6 @@
-// Finds the passages of a text, and the sentences in them.
-import ./short_forms
+// Finds the passages of a text, and the sentences in them. text/stops decides where those end.
 import ./spans { Span }
+import ./stops { Source, last_word }
 import ./word_lists { word_set }
 
 // In prose, a long line runs on into the next. In a list, a capital letter starts a new item.
@@ -19,13 +19,6 @@ const unfinished_words = word_set(
 
 // A heading may end in these, as "Nice to have" does, so they only leave prose unfinished.
 const unfinished_in_prose = word_set("about except have lack learn like than touched tried use")
-
-const sentence_openers = word_set("i I I'm I’m I've I’ve My We")
-const abbreviations = word_set("""
-  approx asst b.a b.s b.sc capt cf co corp dept dr e.g eg esp etc excl i.e inc incl jr lt ltd m.a
-  m.b.a m.s m.sc mr mrs ms mt mx ph.d prof sgt sr st u.k u.s univ vs
-  """)
-const closers: List<Text> = ["\"", "'", ")", "”", "’"]
 
 // Each paragraph or list item, without its bullet. Lines that were wrapped are one passage.
 pub fn passages(text: Str, layout: Layout) -> List<Span> {
@@ -94,8 +87,7 @@ fn bullet_size(line: Str) -> Int {
 
 fn runs_on(line: Str, next: Str, layout: Layout) -> Bool {
   if line.is_empty() or next.is_empty() { return false }
-  if is_finished(line) and not ends_in_short_form(line) { return false }
-  if sentence_openers.has(next.cut(' ').0) { return false }
+  if stops.ends_at_line_break(line) or stops.is_sure_opener(next.cut(' ').0) { return false }
 
   // A posting's headings often end like this, as "What we're looking for" does.
   ends_as_heading = last_word(line) is "for" | "know" | "on" or line.ends_with("look forward to")
@@ -109,19 +101,6 @@ fn runs_on(line: Str, next: Str, layout: Layout) -> Bool {
   line.size >= wrapped_width and (layout == :prose or line.ends_with(",") or next[0] is 'a'..='z')
 }
 
-fn last_word(text: Str) -> Str {
-  text[1 + (text.bytes.find_last_where(c => c.is_space()) else -1)..]
-}
-
-// Whether it ends as a sentence does.
-pub fn is_finished(text: Str) -> Bool {
-  var rest = text
-  for closer in closers { rest = rest.trim_suffix(closer) }
-  rest.bytes.last() is some('.' | '!' | '?')
-}
-
-pub fn ends_in_short_form(text: Str) -> Bool { short_forms.may_go_on(last_word(text)) }
-
 pub fn sentences(text: Str, layout: Layout) -> List<Span> {
   passages(text, layout).flat_map(passage => sentences_in(text, passage))
 }
@@ -130,13 +109,12 @@ pub fn sentence_texts(prose: Str) -> List<Text> {
   sentences(prose, :prose).map(span => "{span.text_in(prose)}")
 }
 
-// `has_names` says whether a word with a capital is likely to go with the initials before it.
-pub fn sentences_in(text: Str, passage: Span, has_names: Bool = true) -> List<Span> {
+pub fn sentences_in(text: Str, passage: Span, source: Source = :her_writing) -> List<Span> {
   words = word_spans(text, passage)
   written = words.map(word => word.text_in(text))
   var found = List<Span>(), first = 0
   for i, word in words {
-    if i == words.size - 1 or ends_sentence(written[first..], i - first, has_names) {
+    if i == words.size - 1 or stops.ends_sentence(written[first..], i - first, source) {
       found.push(Span { start: words[first].start, end: word.end })
       first = i + 1
     }
@@ -157,16 +135,4 @@ fn word_spans(text: Str, within: Span) -> List<Span> {
   }
 
   words
-}
-
-fn ends_sentence(words: [Str], at: Int, has_names: Bool) -> Bool {
-  if is_finished(words[at]) and sentence_openers.has(words[at + 1]) { return true }
-  is_closed(words[at]) and not short_forms.goes_on(words, at, has_names)
-}
-
-// Whether a sentence can end here with no "I" to follow, which it can't at an abbreviation or dots.
-pub fn is_closed(text: Str) -> Bool {
-  is_finished(text)
-    and not text.ends_with("...")
-    and not abbreviations.has(last_word(text).trim_prefix("(").trim_suffix(".").lower_ascii())
 }
