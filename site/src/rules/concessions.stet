@@ -3,8 +3,8 @@
 // both.
 import ../text/tokens { Token, phrase_at, text_at }
 import ../text/word_lists { phrase_list, word_set }
+import ./clauses { Clause, has_skill, is_statement }
 import ./denial_words { helping_verbs }
-import ./denials { Clause, has_skill, is_statement }
 import ./evidence { has_action, is_action }
 import ./lexicon { Hit }
 

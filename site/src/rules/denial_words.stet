@@ -38,7 +38,7 @@ pub const admissions = pattern_list("""
   """)
 
 // These do too, if they're said of her know-how, and not of downtime.
-pub const shortfalls = pattern_list("""
+pub const low_ratings = pattern_list("""
   is/are/been/remains minimal/limited/thin/slight/scant/sparse/shallow/superficial/rudimentary,
   is/are/been/remains basic/light/modest/negligible/nil/nonexistent/non-existent/theoretical
   """)
