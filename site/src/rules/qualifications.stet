@@ -10,13 +10,28 @@ import ./qualification_words { exams, gains, kinds, lead_ins, titles }
 // The words that name a qualification. In "nursing degree in pediatrics", "degree" is the head.
 pub data Name { start: Int, head: Int, end: Int }
 
+pub data Unfinished {
+  names: List<Name>,
+  // Where she says again that she fell short of one of those. So the "never finished it" of "I
+  // started a degree but never finished it" has its object, and can't be about a skill.
+  restatements: List<Int>,
+}
+
 // `cue` is where she says that she fell short of it.
-pub data Lack { cue: Int, name: Name }
+data Lack { cue: Int, name: Name }
 
 // On either side of the head.
 const most_words_in_name = 4
 
-pub fn lacks_in(words: [Token]) -> List<Lack> {
+pub fn unfinished_in(words: [Token]) -> Unfinished {
+  lacks = lacks_in(words)
+  restated = lacks.filter(
+    again => lacks.any(lack => lack.cue < again.cue and overlaps(lack.name, again.name))
+  )
+  Unfinished { names: lacks.map(lack => lack.name), restatements: restated.map(lack => lack.cue) }
+}
+
+fn lacks_in(words: [Token]) -> List<Lack> {
   names = names_in(words)
   var lacks = List<Lack>(), gained = List<Name>(), at = 0
   while at < words.size and not names.is_empty() {
@@ -41,15 +56,10 @@ pub fn lacks_in(words: [Token]) -> List<Lack> {
   lacks
 }
 
-// Whether the cue is about one that she has already fallen short of. So the "it" of "I started a
-// degree but never finished it" can't be a skill, as that of "I started a Kafka course" could.
-pub fn is_said_again(lacks: [Lack], cue: Int) -> Bool {
-  again = lacks.first_where(lack => lack.cue == cue) else return false
-  lacks.any(lack => lack.cue < cue and overlaps(lack.name, again.name))
-}
-
-// As the repeated "CPA" does in "I did not CPA graduate".
-pub fn interrupts_shortfall(words: [Token], at: Int) -> Bool {
+// Whether the word at `at` is wedged into a phrase for falling short, which would be found without
+// it. In "I paid for my CPA license, but I did not license graduate", the repeat looks like what
+// "not" is about. If it were kept for that, "not graduate" would go unread, and the denial with it.
+pub fn hides_shortfall(words: [Token], at: Int) -> Bool {
   before = words[..at].last_items(3)
   closed_up = before + words[at + 1..].first_items(3)
   for start in 0..before.size {

@@ -5,10 +5,9 @@ import ../text/tokens { Token, text_at }
 import ../text/word_lists { word_set }
 import ./companies { said_of_company }
 import ./denial_words { helping_verbs }
-import ./denials { denied_words }
+import ./denials { denials_in, is_object_of_negation }
 import ./evidence { is_action, is_result }
 import ./lexicon { Hit, Lexicon }
-import ./qualifications
 import ./speakers { is_about_employer }
 
 // Each choice has to be read, and their number doubles with each skill that's named twice.
@@ -107,12 +106,7 @@ fn one_of_each(groups: [List<Places>]) -> List<Places>? {
 // For each word, whether it's in every version. A keyword is if it says what no other copy of it
 // could, and so isn't a mere repeat.
 fn staying_words(words: [Token], hits: [Hit], keywords: Set<Text>) -> List<Bool> {
-  var denied = denied_words(words, hits)
-
-  // The "license" of "I dropped license out of my CPA license" is no less a repeat for being
-  // denied.
-  for lack in qualifications.lacks_in(words) { denied[lack.name.start..lack.name.end].fill(false) }
-  of_company = said_of_company(words, hits)
+  (denied, of_company) = (denials_in(words, hits), said_of_company(words, hits))
   theirs = hits.filter(hit => is_about_employer(words, of_company, hit.first))
   List.filled_by(words.size, at => {
     if not keywords.has(words[at].stem) { return true }
@@ -120,7 +114,7 @@ fn staying_words(words: [Token], hits: [Hit], keywords: Set<Text>) -> List<Bool>
     next = hits.first_where(hit => hit.first > at and skill_ids.has(hit.skill_id))?.first
     asked = theirs.first_where(hit => skill_ids.has(hit.skill_id))?.first
     is_own_deed(at, words, next)
-      or says_what_is_denied(at, words, denied)
+      or is_object_of_negation(at, words, denied)
       or (asked is some(place) and answers_employer(at, words, of_company, place))
       or is_counted(at, words)
       or is_described(at, words, keywords)
@@ -139,17 +133,6 @@ fn is_own_deed(at: Int, words: [Token], next_mention: Int?) -> Bool {
   }
 
   false
-}
-
-// As in "Of SQL and Kafka, I know SQL, not Kafka". A denial with an "it" already has its object.
-fn says_what_is_denied(at: Int, words: [Token], denied: [Bool]) -> Bool {
-  if not denied[at] or text_at(words, at - 1) == words[at].text { return false }
-  if qualifications.interrupts_shortfall(words, at) { return false }
-  for other, word in words {
-    if denied[other] and denial_words.pronouns.has(word.text) { return false }
-  }
-
-  true
 }
 
 // As in "You ask for SQL, and I know SQL", or in "I'd bring my SQL skills to your SQL team".

@@ -95,8 +95,9 @@ pub fn may_start_sentence(word: Token, sentence: Str) -> Bool {
   word.is_capitalized and has_stop(sentence[..word.span.start].trim_end())
 }
 
-// The same for initials alone, as in "in L.A. Kafka". An abbreviation doesn't count, since it's more
-// often part of a name such as "U.S. GAAP". A token has no stop, so a wide gap is taken for one.
+// The same for initials alone, as in "in L.A. Kafka". An abbreviation doesn't count, since it's
+// more often part of a name such as "U.S. GAAP". A token has no stop, so a wide gap is taken for
+// one.
 pub fn may_start_after_initials(word: Token, before: Token) -> Bool {
   word.span.start - before.span.end > 1
     and before.is_capitalized
