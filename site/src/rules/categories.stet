@@ -1,5 +1,6 @@
 // Tells a category or a label from a skill, before a colon or a bracket. In doubt it's a skill,
 // since she'll notice a need that's wrong sooner than one that's missing.
+import ../text/little_words { is_little_or_mark }
 import ../text/tokens { Token }
 import ../text/word_lists { word_set }
 import ./posting_words
@@ -37,8 +38,7 @@ pub fn is_category(words: [Token]) -> Bool {
 }
 
 fn is_filler(word: Token) -> Bool {
-  word.kind == :mark
+  is_little_or_mark(word)
     or word.text.trim_suffix("+").to_int() is not none
-    or posting_words.little.has(word.text)
     or posting_words.padding.has(word.text)
 }

@@ -1,5 +1,6 @@
 // Tells a "one" that counts the things in a list, and so offers a choice, from any other. In doubt
 // it offers none, since she'll notice a need that's wrong sooner than one that's missing.
+import ../text/little_words { is_little, is_little_or_mark }
 import ../text/tokens { Token, phrase_at }
 import ../text/word_lists { word_set }
 import ./posting_words { choice_cues }
@@ -58,10 +59,8 @@ fn is_in_cue(word: Token) -> Bool {
 }
 
 fn ends_name(word: Token) -> Bool {
-  word.kind == :mark or is_little(word) or asking_words.has(word.text)
+  is_little_or_mark(word) or asking_words.has(word.text)
 }
-
-fn is_little(word: Token) -> Bool { posting_words.little.has(word.text) }
 
 // "One of 3 years in SQL or a degree" counts no years, and "Microsoft Teams" is a skill.
 fn Count.is_of_time_or_teams(self) -> Bool {

@@ -1,5 +1,6 @@
 // Finds what a sentence says of a company by its name. A company is a name with capitals that isn't
 // a skill. It's spoken of where she praises it, or where it does a thing that she has no hand in.
+import ../text/little_words { is_little }
 import ../text/patterns { pattern_at, pattern_list }
 import ../text/tokens { Token, text_at }
 import ../text/word_lists { word_set }
@@ -110,7 +111,7 @@ fn name_end(words: [Token], start: Int) -> Int {
 
 fn is_in_name(words: [Token], at: Int) -> Bool {
   word = words.get(at) else return false
-  if not word.is_capitalized or posting_words.little.has(word.text) { return false }
+  if not word.is_capitalized or is_little(word) { return false }
 
   // A sentence's first word has a capital anyway.
   if at > 0 or text_at(words, 1) == "has" { return true }

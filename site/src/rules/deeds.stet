@@ -2,7 +2,7 @@
 // doubt it doesn't, since she can mend a fragment, and "I awarded 3 prizes" would be untrue.
 import ../text/tokens { Token, text_at, tokenize }
 import ../text/word_lists { word_set }
-import ./evidence
+import ./evidence { bare_verb }
 
 // These take an "I" too. They aren't among the actions of evidence, which decide the score.
 const other_verbs = word_set("""
@@ -78,7 +78,7 @@ fn is_adverb(word: Str) -> Bool {
 }
 
 fn is_verb(word: Token) -> Bool {
-  verb = word.text.trim_prefix("co-").trim_prefix("re-")
+  verb = bare_verb(word.text)
   is_listed = evidence.present_deeds.has(verb) or other_verbs.has(verb) or doubtful_verbs.has(verb)
   (is_listed or evidence.is_past_deed(verb))
     and not participles.has(verb)
@@ -88,7 +88,7 @@ fn is_verb(word: Token) -> Bool {
 // The "I" would be the subject of a later verb too, as in "Built 3 apps and awarded 2 prizes".
 fn tells_what_was_done_to_her(words: [Token], verb: Int) -> Bool {
   for at in verb..words.size {
-    is_listed = not_her_deeds.has(words[at].text.trim_prefix("co-").trim_prefix("re-"))
+    is_listed = not_her_deeds.has(bare_verb(words[at].text))
     if is_listed and (at == verb or is_joining(words[at - 1].text)) { return true }
   }
 

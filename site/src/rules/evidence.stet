@@ -64,8 +64,11 @@ pub fn is_action(words: [Token], at: Int) -> Bool {
   follows_subject and is_past_deed(word)
 }
 
+// "Co-led" and "re-elected" go by the lists that have "led" and "elected".
+pub fn bare_verb(word: Str) -> Str { word.trim_prefix("co-").trim_prefix("re-") }
+
 pub fn is_past_deed(word: Str) -> Bool {
-  verb = word.trim_prefix("co-").trim_prefix("re-")
+  verb = bare_verb(word)
   is_past = irregular_pasts.has(verb)
     or (verb.size > 3 and verb.ends_with("ed") and not verb.ends_with("eed") and not verb.has('-'))
   is_past and not states.has(verb)
@@ -104,9 +107,8 @@ fn is_amount(word: Token) -> Bool {
     or (amounts.has(first) and (second is not some(units) or units == "one" or amounts.has(units)))
 }
 
-fn is_year(word: Str) -> Bool {
-  word.cut('-').0.trim_suffix("s").to_int() is some(1950..=2099)
-}
+// As "2019", "2019-21" and "2010s" do.
+fn starts_with_year(word: Str) -> Bool { tokens.is_year(word.cut('-').0.trim_suffix("s")) }
 
 fn is_date(words: [Token], at: Int) -> Bool {
   (before, after) = (text_at(words, at - 1), text_at(words, at + 1))
@@ -114,14 +116,15 @@ fn is_date(words: [Token], at: Int) -> Bool {
   is_day = months.has(if after == "of" { text_at(words, at + 2) } else { after })
 
   // As in "5/6/2019" and "2019–21".
-  starts_date = after == "/" and words[at + 1..].first_items(4).any(word => is_year(word.text))
-  ends_date = before is "/" | "–" and is_year(text_at(words, at - 2)) and not is_count
+  starts_date =
+    after == "/" and words[at + 1..].first_items(4).any(word => starts_with_year(word.text))
+  ends_date = before is "/" | "–" and starts_with_year(text_at(words, at - 2)) and not is_count
   before is "since" | "version"
     or months.has(before)
     or is_day
     or starts_date
     or ends_date
-    or (is_year(words[at].text) and not is_count)
+    or (starts_with_year(words[at].text) and not is_count)
 }
 
 // As in "Python 3". A sentence's first word has a capital anyway, as in "Built 3".

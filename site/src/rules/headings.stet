@@ -1,4 +1,5 @@
 // Tells which section of a posting a heading begins.
+import ../text/little_words { is_little_or_mark }
 import ../text/tokens { Token, has_phrase, phrase_at, text_at }
 import ../text/word_lists { phrase_list, word_set }
 import ./categories { is_category }
@@ -181,14 +182,9 @@ pub fn section_hinted(words: [Token]) -> Section? {
 }
 
 fn is_heading_word(word: Token) -> Bool {
-  word.kind == :mark
-    or heading_words.has(word.text)
-    or posting_words.little.has(word.text)
-    or posting_words.padding.has(word.text)
+  is_little_or_mark(word) or heading_words.has(word.text) or posting_words.padding.has(word.text)
 }
 
 fn is_aside_word(word: Token) -> Bool {
-  word.kind == :mark
-    or aside_words.has(word.text)
-    or (posting_words.little.has(word.text) and word.text != "must")
+  aside_words.has(word.text) or (is_little_or_mark(word) and word.text != "must")
 }

@@ -1,4 +1,5 @@
 // Finds where a sentence names a posting's skills, by their stems and their synonyms.
+import ../text/little_words { is_little_or_mark }
 import ../text/tokens { Token, tokenize }
 import ./needs { Skill }
 import ./phrases
@@ -26,7 +27,7 @@ pub fn Lexicon.new(skills: [Skill], groups: [Group]) -> Lexicon {
   )
   var by_stem = Map<Text, List<Wording>>()
   for skill_id, namesakes in by_id {
-    left_out = namesakes.map(skill => tokenize(skill.label).filter(phrases.is_left_out_of_id))
+    left_out = namesakes.map(skill => tokenize(skill.label).filter(is_little_or_mark))
     fillers = left_out.flatten().map(word => word.text)
     room = max(most_words_between, left_out.map(words => words.size).max() else 0)
     for id in rewordings(skill_id, synonym_ids) {
@@ -47,7 +48,7 @@ pub fn term_id(term: Str) -> Text {
   tokenize(term.upper_ascii()).filter(word => word.kind != :mark).map(word => word.stem).join(" ")
 }
 
-fn has_real_word(term: Str) -> Bool { not tokenize(term).all(phrases.is_left_out_of_id) }
+fn has_real_word(term: Str) -> Bool { not tokenize(term).all(is_little_or_mark) }
 
 // A synonym can replace all of a skill or a part of it, so "client" gives "client research".
 fn rewordings(skill_id: Str, synonym_ids: [List<Text>]) -> Set<Text> {

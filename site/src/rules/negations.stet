@@ -1,4 +1,5 @@
 // Works out which words each of a sentence's cues is about.
+import ../text/little_words { is_little_or_mark }
 import ../text/patterns { is_qualifier }
 import ../text/tokens { Token, text_at }
 import ./clause_breaks { clauses_of }
@@ -7,7 +8,6 @@ import ./cues { Cue, cues_in, is_know_how }
 import ./denial_words
 import ./evidence { has_action }
 import ./lexicon { Hit }
-import ./posting_words
 
 // The stretches of a sentence that its cues deny. `settled` is where any cues start whose object is
 // already known, so that none is sought for them elsewhere.
@@ -78,8 +78,7 @@ fn is_topic(clause: [Token]) -> Bool {
 fn has_own_subject(before: [Token]) -> Bool {
   start = before.find_last_where(word => word.text is "it" | "my") else 0
   for at in start..before.size {
-    is_little = before[at].kind == :mark or posting_words.little.has(before[at].text)
-    if not is_little and not is_vague(before, at) { return true }
+    if not is_little_or_mark(before[at]) and not is_vague(before, at) { return true }
   }
 
   false

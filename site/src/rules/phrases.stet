@@ -1,4 +1,5 @@
 // Picks the skills out of one requirement's words, and notes what joins each to the one before.
+import ../text/little_words { is_little, is_little_or_mark }
 import ../text/spans { Span }
 import ../text/tokens { Token, find_phrase, has_phrase, phrase_at, text_at }
 import ./categories { is_category }
@@ -77,8 +78,7 @@ pub fn find_phrases(words: [Token], text: Str) -> List<Phrase> {
 
 // How many of the words after a skill belong with it, as the "tool" of "a BI tool" does.
 fn noun_count(filler: [Token]) -> Int {
-  filler.find_where(word => word.kind != :word or posting_words.little.has(word.text))
-    else filler.size
+  filler.find_where(word => word.kind != :word or is_little(word)) else filler.size
 }
 
 // The details among the words that follow a skill, and how many words it takes to reach their end.
@@ -125,11 +125,7 @@ pub fn is_conjunction(word: Token) -> Bool { word.text is "and" | "and/or" | "or
 
 // Little words are left out, so that "attention to detail" is found in "attention to every detail".
 pub fn skill_id(words: [Token]) -> Text {
-  words.filter(word => not is_left_out_of_id(word)).map(word => word.stem).join(" ")
-}
-
-pub fn is_left_out_of_id(word: Token) -> Bool {
-  word.kind == :mark or posting_words.little.has(word.text)
+  words.filter(word => not is_little_or_mark(word)).map(word => word.stem).join(" ")
 }
 
 pub fn names_a_skill(words: [Token]) -> Bool { mark_content(words).has(true) }
@@ -157,7 +153,7 @@ fn is_content(words: [Token], at: Int) -> Bool {
     :mark => false
     :number =>
       word.text is "2d" | "3d" | "5g" | "5s" or posting_words.numbered.has(text_at(words, at - 1))
-    :word => not posting_words.little.has(word.text) and not posting_words.padding.has(word.text)
+    :word => not is_little(word) and not posting_words.padding.has(word.text)
   }
 }
 

@@ -1,14 +1,6 @@
 // The English of job postings.
 import ../text/word_lists { phrase_list, word_set }
 
-pub const little = word_set("""
-  a about across all also although am among an and and/or another any are around as at be been being
-  between both but by can could do does each either for from had has have how i if in into is it its
-  may more most must my no not of on one or other others our out over per should so some than that
-  the their them then these they this those though through to two under up us via we well what when
-  where which while who will with within without would you your
-  """)
-
 // Words that surround a skill without naming one.
 pub const padding = word_set("""
   ability able active advanced advantage advantageous applicant applicants appreciated area areas

@@ -1,10 +1,10 @@
 // Finds the degrees, licenses and exams that a sentence says she has fallen short of. What it says
 // last of each one stands, so "I started my degree in 2016 and graduated" lacks nothing.
+import ../text/little_words { is_little_or_mark }
 import ../text/patterns { is_qualifier, pattern_at }
 import ../text/tokens { Token, phrase_at, text_at }
 import ./denial_words { helping_verbs }
 import ./evidence { is_action }
-import ./posting_words
 import ./qualification_words { exams, gains, kinds, lead_ins, titles }
 
 // The words that name a qualification. In "nursing degree in pediatrics", "degree" is the head.
@@ -99,9 +99,8 @@ fn is_head(words: [Token], at: Int) -> Bool {
 
 fn is_plain(words: [Token], at: Int) -> Bool {
   word = words.get(at) else return false
-  word.kind != :mark
+  not is_little_or_mark(word)
     and word.text.to_int() is none
-    and not posting_words.little.has(word.text)
     and not qualification_words.breaks.has(word.text)
     and not gains.has(word.text)
     and not is_action(words, at)

@@ -1,4 +1,5 @@
 // Reads a letter or a résumé, a sentence at a time, for what it says of a posting's skills.
+import ../text/little_words { is_little, is_little_or_mark }
 import ../text/sentences { Layout }
 import ../text/spans { Span }
 import ../text/tokens { Token, tokenize }
@@ -9,7 +10,6 @@ import ./denials { denied_words }
 import ./evidence { is_action, is_result }
 import ./lexicon { Hit, Lexicon }
 import ./needs { Skill }
-import ./posting_words
 import ./repeats { repeats_in }
 import ./speakers { has_word_for_herself, is_about_employer, is_employers_feat }
 
@@ -239,7 +239,7 @@ fn is_version_of(hit: Hit, at: Int, words: [Token]) -> Bool {
   (name, version) = (words[hit.last].text, words[hit.last + 1..at + 1])
   counts_something = words.get(at + 1) is some(next)
     and next.kind == :word
-    and not posting_words.little.has(next.text)
+    and not is_little(next)
   not counts_something
     and not (name.ends_with("ing") or name.ends_with("ed") or is_action(words, hit.last))
     and version[0].kind != :word
@@ -256,11 +256,7 @@ fn mention_at(hit: Hit, words: [Token], standing: Standing) -> Mention {
 
 fn is_only_keywords(words: [Token], lexicon: Lexicon) -> Bool {
   not speakers.speaks_of_herself(words)
-    and words.all(
-      word => word.kind == :mark
-        or posting_words.little.has(word.text)
-        or lexicon.has_stem(word.stem)
-    )
+    and words.all(word => is_little_or_mark(word) or lexicon.has_stem(word.stem))
 }
 
 // It's none if the sentence names no skill.

@@ -204,9 +204,7 @@ fn is_ambiguous_name(tokens: [Token], at: Int, text: Str) -> Bool {
   if not ambiguous_names.has(word.span.text_in(text).lower_ascii()) { return false }
   if word.text.has('-') { return word.is_capitalized and not word.text.contains("-to") }
   (before, after) = (text_at(tokens, at - 1), text_at(tokens, at + 1))
-  if word.text == "spring" and (before == "last" or after.to_int() is some(1950..=2099)) {
-    return false
-  }
+  if word.text == "spring" and (before == "last" or is_year(after)) { return false }
 
   if word.is_capitalized and at > 0 { return true }
   if before_plain_words.has(before) or after_plain_words.has(after) { return false }
@@ -214,6 +212,8 @@ fn is_ambiguous_name(tokens: [Token], at: Int, text: Str) -> Bool {
   not tokens[..at].last_items(3).any(earlier => enablers.has(earlier.text))
     and not (word.text == "excel" and after is "as" | "at" | "in")
 }
+
+pub fn is_year(word: Str) -> Bool { word.to_int() is some(1950..=2099) }
 
 fn is_acronym(word: Token, text: Str) -> Bool {
   word.is_capitalized and not word.text.has('-') and acronyms.has(word.span.text_in(text))
