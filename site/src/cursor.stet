@@ -36,11 +36,11 @@ pub fn follow() {
   @placed = String.slice(field.value, 0, field.selection_end).size
 }
 
-pub fn fitted(quote: Str) -> Insertion { insertion.fit(desk.letter, @text_before.size, quote) }
+pub fn fitted(line: Str) -> Insertion { insertion.fit(desk.letter, @text_before.size, line) }
 
-pub fn insert(quote: Str) {
+pub fn insert(line: Str) {
   field = letter_field() else return
-  addition = fitted(quote)
+  addition = fitted(line)
   longer = addition.applied_to(desk.letter)
   units = desk.letter.first_bytes(addition.at).utf16_size()
 

@@ -55,12 +55,16 @@ pub fn Folder.find(self, id: Int) -> Application {
     else @applications[@applications.size - 1]
 }
 
+// Use this for a new kind of edit, as setting a skill aside and correcting the checklist do. Don't
+// set a résumé with it, since the edit wouldn't be numbered, and a new letter could miss it.
 pub fn Folder.change(edit self, id: Int, make_change: fn(edit Application)) {
   for edit application in @applications {
     if application.id == id { make_change(edit application) }
   }
 }
 
+// Use this for any edit to the posting, the résumé or the letter. It numbers each edit to a résumé,
+// by which `start` knows the latest.
 pub fn Folder.write(edit self, id: Int, document: Document, text: Str) {
   claim @applications.size == old @applications.size
   claim every at, before in old @applications {
@@ -83,7 +87,9 @@ pub fn Folder.write(edit self, id: Int, document: Document, text: Str) {
       and every before in old @applications { @latest_resume_edit > before.resume_edit }
   }
 
-  // A tab with an older version of the page drops the count, though Undo can bring back an edit.
+  // The count alone can be too low. A tab that's still running the page from before edits were
+  // numbered saves the folder without any numbers, so they all read back as 0. Undo in this tab can
+  // then bring back a deleted letter that still has its own.
   if document == :resume {
     @latest_resume_edit = 1 + max(@latest_resume_edit, latest_edit_in(@applications))
   }

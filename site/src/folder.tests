@@ -116,3 +116,10 @@ test "a blank letter that's handed out again holds the latest résumé, as a new
   folder.remove(first)
   expect folder.find(folder.start()).resume == "Built 9 jobs"
 }
+
+test "a résumé's edit outranks a restored letter's, even if an older page has lost the count" {
+  var folder = json.decode<Folder>(`{"applications":[{"id":1,"letter":"A"}],"next_id":3}`)
+  folder.restore(Application { id: 2, resume: "Restored", letter: "B", resume_edit: 5 })
+  folder.write(1, :resume, "Edited since")
+  expect folder.find(folder.start()).resume == "Edited since"
+}

@@ -7,7 +7,7 @@ import ../text/word_lists { word_set }
 import ./evidence { is_action }
 import ./lexicon { Hit }
 import ./posting_words
-import ./speakers { speaks_of_herself }
+import ./speakers { makes_her_the_topic }
 
 const praise = pattern_list("""
   i admire/admired/applaud/respect, and admire, have/long/always admired,
@@ -81,7 +81,7 @@ pub fn said_of_company(words: [Token], hits: [Hit]) -> List<Bool> {
     if praise_start is not none
         and (word.kind == :mark
           or word.text is "and" | "but"
-          or speaks_of_herself(words[at..at + 1])) {
+          or makes_her_the_topic(words[at..at + 1])) {
       praise_start = none
     }
 
@@ -172,7 +172,7 @@ fn is_open_list(before: [Token]) -> Bool {
 fn is_opening(before: [Token]) -> Bool {
   before.last()?.text == ","
     and before.find_where(word => word.text == ",") == before.size - 1
-    and not speaks_of_herself(before)
+    and not makes_her_the_topic(before)
     and (not is_action(before, 0) or text_at(before, 1) is "by" | "in")
 }
 
@@ -192,7 +192,7 @@ fn credits_her(words: [Token], start: Int) -> Bool {
       return evidence.has_action(deed) and not deed.any(word => looking_on.has(word.text))
     }
 
-    if words[at - 1].text is "," | ";" or speaks_of_herself(words[at..at + 1]) { return false }
+    if words[at - 1].text is "," | ";" or makes_her_the_topic(words[at..at + 1]) { return false }
   }
 
   false
@@ -202,7 +202,7 @@ fn credits_her(words: [Token], start: Int) -> Bool {
 fn turn_to_her(words: [Token], start: Int, hits: [Hit]) -> Int {
   for at in start..words.size {
     if pattern_at(words, at, her_verbs) is not none { return at }
-    if speaks_of_herself(words[at..at + 1]) and not feelings.has(words[at - 1].text) { return at }
+    if makes_her_the_topic(words[at..at + 1]) and not feelings.has(words[at - 1].text) { return at }
     if hits.first_where(hit => hit.first == at) is some(hit)
         and pattern_at(words, hit.last + 1, her_claims) is not none {
       return at

@@ -237,9 +237,7 @@ fn is_in_name(at: Int, words: [Token], hits: [Hit]) -> Bool {
 fn is_version_of(hit: Hit, at: Int, words: [Token]) -> Bool {
   if at <= hit.last { return false }
   (name, version) = (words[hit.last].text, words[hit.last + 1..at + 1])
-  counts_something = words.get(at + 1) is some(next)
-    and next.kind == :word
-    and not is_little(next)
+  counts_something = words.get(at + 1) is some(next) and next.kind == :word and not is_little(next)
   not counts_something
     and not (name.ends_with("ing") or name.ends_with("ed") or is_action(words, hit.last))
     and version[0].kind != :word
@@ -255,7 +253,7 @@ fn mention_at(hit: Hit, words: [Token], standing: Standing) -> Mention {
 }
 
 fn is_only_keywords(words: [Token], lexicon: Lexicon) -> Bool {
-  not speakers.speaks_of_herself(words)
+  not speakers.makes_her_the_topic(words)
     and words.all(word => is_little_or_mark(word) or lexicon.has_stem(word.stem))
 }
 

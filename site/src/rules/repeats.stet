@@ -138,7 +138,7 @@ fn is_own_deed(at: Int, words: [Token], next_mention: Int?) -> Bool {
 // As in "You ask for SQL, and I know SQL", or in "I'd bring my SQL skills to your SQL team".
 fn answers_employer(at: Int, words: [Token], of_company: [Bool], their_mention: Int) -> Bool {
   if is_about_employer(words, of_company, at) { return false }
-  has_spoken = speakers.speaks_of_herself(words[..at])
+  has_spoken = speakers.makes_her_the_topic(words[..at])
   pause = words[at..].find_where(
     word => joining_words.has(word.text) or (word.text == "i" and has_spoken)
   )

@@ -6,7 +6,7 @@ import ./evidence { is_action }
 const words_for_herself = word_set("i me mine my myself our ours us we")
 
 // These turn a sentence to her, as the "us" of "you gave us" doesn't.
-const herself = phrase_list("i, me, my, we, our, having")
+const her_as_topic = phrase_list("i, me, my, we, our, having")
 
 const employer = phrase_list("""
   you, your, applying for, apply for, application for, interest in, interested in, curious about,
@@ -17,14 +17,15 @@ const employer = phrase_list("""
 const in_passing =
   phrase_list("assure you, bring you, give you, offer you, show you, tell you, on the job")
 
-// With capitals, "US" is a country.
+// Whether a sentence mentions her at all. With capitals, "US" is a country.
 pub fn has_word_for_herself(words: [Token]) -> Bool {
   words.any(
     word => words_for_herself.has(word.text) and not (word.text == "us" and word.is_capitalized)
   )
 }
 
-pub fn speaks_of_herself(words: [Token]) -> Bool { tokens.has_phrase(words, herself) }
+// Whether the words turn from anyone else to her. "Having" does, and "mine" and "us" don't.
+pub fn makes_her_the_topic(words: [Token]) -> Bool { tokens.has_phrase(words, her_as_topic) }
 
 // "Your Kafka platform" claims nothing. It goes by whoever was spoken of last before `place`.
 // `of_company` marks the words that are said of a company by its name.
@@ -34,7 +35,7 @@ pub fn is_about_employer(words: [Token], of_company: [Bool], place: Int) -> Bool
 
 fn turn_to_employer(words: [Token], place: Int) -> Int? {
   for at in reverse 0..place {
-    if phrase_at(words, at, herself) is not none { return none }
+    if phrase_at(words, at, her_as_topic) is not none { return none }
     if phrase_at(words, at, employer) is not none and phrase_at(words, at - 1, in_passing) is none {
       return at
     }
