@@ -1,39 +1,91 @@
 import ./rules/typing { read_need }
 
-type Step = start | write(u8) | delete(u8) | undo(u8)
+// Each u8 picks one of the letters.
+type Step =
+  | start
+  | edit_resume(u8)
+  | clear_resume(u8)
+  | paste_example(u8)
+  | write(u8)
+  | delete(u8)
+  | undo(u8)
+  | reload
+
+data Run { folder: Folder = Folder.with_example(), deleted: List<Application> = [] }
+
+// Takes the `n`th step. Returns the letter that it started, edited, deleted or brought back.
+fn Run.apply(edit self, step: Step, n: Int) -> Application? {
+  match step {
+    :start => @folder.find(@folder.start())
+    :edit_resume(pick) => @write(pick, :resume, "Built {n} jobs")
+    :clear_resume(pick) => @write(pick, :resume, " ")
+    :paste_example(pick) => @write(pick, :resume, example.resume)
+    :write(pick) => @write(pick, if n % 2 == 0 { :letter } else { :posting }, "Draft {n}")
+    :delete(pick) => {
+      removed = copy @picked(pick)
+      @deleted.push(removed)
+      @folder.remove(removed.id)
+      removed
+    }
+    :undo(pick) => {
+      if @deleted.is_empty() { return none }
+      back = @deleted.remove(Int(pick) % @deleted.size)
+
+      // A second Undo of the same letter adds nothing.
+      for _ in 0..2 { @folder.restore(back) }
+      back
+    }
+    :reload => {
+      @folder = json.decode<Folder>(json.encode(@folder))
+      none
+    }
+  }
+}
+
+fn Run.picked(self, pick: u8) -> Application {
+  @folder.applications[Int(pick) % @folder.applications.size]
+}
+
+fn Run.write(edit self, pick: u8, document: Document, text: Str) -> Application {
+  before = @picked(pick)
+  @folder.write(before.id, document, text)
+  before
+}
 
 test "each letter keeps its own id and text, however they're started, deleted and brought back" (
-  steps: List<Step>,
+  steps: [Step; 60],
 ) {
-  var folder = Folder.with_example(), deleted = List<Application>(), written = Map<Int, Text>()
+  var run = Run {}, written = Map<Int, Text>()
   written[0] = example.letter
   for n, step in steps {
-    ids = folder.applications.map(application => application.id)
-    match step {
-      :start => expect not written.has(folder.start())
-      :write(pick) => {
-        id = ids[Int(pick) % ids.size]
-        folder.write(id, :letter, "Draft {n}")
-        written[id] = "Draft {n}"
-      }
-      :delete(pick) => {
-        id = ids[Int(pick) % ids.size]
-        deleted.push(folder.find(id))
-        folder.remove(id)
-        _ = written.swap_remove(id)
-      }
-      :undo(pick) => if not deleted.is_empty() {
-        back = deleted.remove(Int(pick) % deleted.size)
-
-        // A second Undo of the same letter adds nothing.
-        for _ in 0..2 { folder.restore(back) }
-        if back.letter != "" { written[back.id] = back.letter }
+    if run.apply(step, n) is some(letter) {
+      match step {
+        :start => expect not written.has(letter.id)
+        :write(_) if n % 2 == 0 => written[letter.id] = "Draft {n}"
+        :delete(_) => _ = written.swap_remove(letter.id)
+        :undo(_) if letter.letter != "" => written[letter.id] = letter.letter
+        else => {}
       }
     }
 
-    kept = folder.applications
+    kept = run.folder.applications
     expect Set.of(kept.map(application => application.id)).size == kept.size
     expect Map.of(kept.filter(one => one.letter != ""), one => (one.id, one.letter)) == written
+  }
+}
+
+test "a new letter has the résumé that she edited last, of those that she still has" (
+  steps: List<Step>,
+) {
+  var run = Run {}, typed = List<Text>()
+  for n, step in steps + [Step.start] {
+    before = copy run.folder.applications
+    letter = run.apply(step, n)
+    if step is :edit_resume(_) { typed.push("Built {n} jobs") }
+    if step != :start { continue }
+    latest = typed.last_where(resume => before.any(it => it.resume == resume)) else ""
+    expect letter?.resume == latest
+    expect before.all(it => run.folder.find(it.id).resume == it.resume)
   }
 }
 
@@ -44,53 +96,6 @@ test "a letter that has only a need of hers isn't handed out as a new one" {
   second = folder.start()
   expect folder.find(second).corrections.is_empty()
   expect not folder.find(first).corrections.is_empty()
-}
-
-type Act =
-  | start
-  | edit_resume(u8)
-  | clear_resume(u8)
-  | paste_example(u8)
-  | write(u8)
-  | delete(u8)
-  | undo(u8)
-  | reload
-
-test "a new letter has the résumé that she edited last, of those that she still has" (
-  acts: List<Act>,
-) {
-  var folder = Folder.with_example(), deleted = List<Application>(), typed = List<Text>()
-  for n, act in acts + [Act.start] {
-    before = copy folder.applications
-    match act {
-      :start => {
-        latest = typed.last_where(resume => before.any(it => it.resume == resume)) else ""
-        expect folder.find(folder.start()).resume == latest
-        expect before.all(it => folder.find(it.id).resume == it.resume)
-      }
-      :edit_resume(pick) => {
-        typed.push("Built {n} jobs")
-        write_in(edit folder, pick, :resume, "Built {n} jobs")
-      }
-      :clear_resume(pick) => write_in(edit folder, pick, :resume, " ")
-      :paste_example(pick) => write_in(edit folder, pick, :resume, example.resume)
-      :write(pick) =>
-        write_in(edit folder, pick, if n % 2 == 0 { :letter } else { :posting }, "{n}")
-      :delete(pick) => {
-        deleted.push(before[Int(pick) % before.size])
-        folder.remove(before[Int(pick) % before.size].id)
-      }
-      :undo(pick) => if not deleted.is_empty() {
-        folder.restore(deleted.remove(Int(pick) % deleted.size))
-      }
-      :reload => folder = json.decode<Folder>(json.encode(folder))
-    }
-  }
-}
-
-fn write_in(edit folder: Folder, pick: u8, document: Document, text: Str) {
-  id = folder.applications[Int(pick) % folder.applications.size].id
-  folder.write(id, document, text)
 }
 
 test "of résumés that were saved before edits were counted, the newest letter's is copied" {

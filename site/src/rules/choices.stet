@@ -58,9 +58,7 @@ fn is_in_cue(word: Token) -> Bool {
   is_little(word) or word.kind == :number or word.text is "(" | ")" | "least"
 }
 
-fn ends_name(word: Token) -> Bool {
-  is_little_or_mark(word) or asking_words.has(word.text)
-}
+fn ends_name(word: Token) -> Bool { is_little_or_mark(word) or asking_words.has(word.text) }
 
 // "One of 3 years in SQL or a degree" counts no years, and "Microsoft Teams" is a skill.
 fn Count.is_of_time_or_teams(self) -> Bool {

@@ -1,3 +1,4 @@
+import ../text/text_helpers { jumble }
 import ./coverage { Level, level_of }
 import ./draft { Draft }
 import ./lexicon { Lexicon }
@@ -89,8 +90,7 @@ test "repeating a name of hers leaves no mark or little word behind to break up 
 const scraps = ` | | and | or |,|(|)|"|”|SQL|it|no|I|3|$|-|/|'s|n't|é|ß|Ａ|🙂|.|+`
 
 test "whatever she types is refused, or else is listed as it was read" (picks: List<u8>) {
-  choices = scraps.split('|').list()
-  typed = picks.first_items(8).map(pick => choices[Int(pick) % choices.size]).join("")
+  typed = jumble(scraps.split('|').list(), picks.first_items(8))
   need = typing.read_need(typed) catch _ { return }
   var sheet = Sheet { letter: "I ran 40 {typed} jobs in {typed}. I lack {typed}" }
   sheet.add(typed, :required)

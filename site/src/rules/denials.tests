@@ -1,3 +1,4 @@
+import ../text/text_helpers { jumble }
 import ./helpers { lexicon_of }
 
 // The skills that a sentence names, with a minus sign before each that it denies.
@@ -303,10 +304,10 @@ test "no concession cuts a skill off from its denial" {
 }
 
 test "a jumble of denials can be read" (picks: List<u8>) {
-  odd = [
+  pieces = [
     "Kafka", ",", "I", "my", "a", "wish", "however", "and", "but", "is", "less familiar", "than",
     "eager to build", "experience", "gap", "no", "regarding", "minimal", "training", "either",
     "although", "SQL", "saved 30%",
   ]
-  _ = verdicts(picks.map(n => "{odd[Int(n) % odd.size]}").join(" "))
+  _ = verdicts(jumble(pieces, picks, between: " "))
 }

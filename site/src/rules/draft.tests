@@ -1,3 +1,4 @@
+import ../text/text_helpers { jumble }
 import ./first_person { reworded }
 import ./helpers { lexicon_of }
 import ./posting { read_posting }
@@ -26,8 +27,6 @@ const pieces: List<Text> = [
   " for the finance team of a large retailer",
 ]
 
-fn text_from(picks: [u8]) -> Text { picks.map(n => pieces[Int(n) % pieces.size]).join("") }
-
 fn covered(draft: Draft) -> Int {
   wanted.count(one => coverage.level_of(one.need, draft.findings()) == :evidenced)
 }
@@ -50,7 +49,11 @@ test "any line that's offered does what it promised, wherever it's inserted" (
   cursor: u8,
 ) {
   set_time_limit(120s)
-  expect_promises_kept("Wrote 9 Python tools{text_from(resume)}", text_from(letter), cursor)
+  expect_promises_kept(
+    "Wrote 9 Python tools{jumble(pieces, resume)}",
+    jumble(pieces, letter),
+    cursor,
+  )
 }
 
 test "a line with a bullet and a number does what it promised" {

@@ -1,3 +1,5 @@
+import ../text/text_helpers { jumble, split }
+
 // The cursor is at the bar.
 fn inserted(marked: Str, line: Str = "Led 3") -> Text {
   letter = marked.replace("|", "")
@@ -13,8 +15,8 @@ expect inserted("I have never|") == "I have never\n\nLed 3."
 expect inserted("|Two.", line: "Led 3 at\nAcme Inc.") == "Led 3 at Acme Inc.\n\nTwo."
 
 test "an inserted line is always a sentence of its own" (picks: List<u8>, place: u8) {
-  odd = ["never", "One.", "Inc.", ",", " ", " ", "\n", "é", "- "]
-  letter = picks.map(n => "{odd[Int(n) % odd.size]}").join("")
+  pieces = ["never", "One.", "Inc.", ",", " ", " ", "\n", "é", "- "]
+  letter = jumble(pieces, picks)
   longer = fit(letter, letter.first_bytes(place).size, "Led 3").applied_to(letter)
   expect sentences.sentences(longer, :prose).any(span => span.text_in(longer) == "Led 3.")
 }
@@ -35,12 +37,8 @@ test "where a line would regroup her words, it starts a new paragraph below them
   expect inserted("|2) Used Kafka") == "2) Used Kafka\n\nLed 3."
 }
 
-fn split(text: Str) -> List<Text> {
-  sentences.sentences(text, :prose).map(span => "{span.text_in(text)}")
-}
-
 test "her own sentences stay just as they were" (picks: List<u8>, place: u8) {
-  odd = [
+  pieces = [
     "never",
     "One.",
     "Inc.",
@@ -59,7 +57,7 @@ test "her own sentences stay just as they were" (picks: List<u8>, place: u8) {
     "\t",
     "a line that is all but long enough to run over",
   ]
-  letter = picks.map(n => "{odd[Int(n) % odd.size]}").join("")
+  letter = jumble(pieces, picks)
   line = each("Led 3.", "Led 3 at Acme Inc.", "I led 3 teams. They wrote 12 reports for the board.")
   longer = fit(letter, letter.first_bytes(place).size, line).applied_to(letter)
   expect split(longer).filter(sentence => not split(line).has(sentence)) == split(letter)

@@ -1,3 +1,5 @@
+import ../text/text_helpers { jumble }
+
 // A preferred need is written with a question mark.
 fn asked(text: Str) -> List<Text> {
   read_posting(text).map(
@@ -285,13 +287,13 @@ expect asked("**1. Requirements**\n- 1. SQL\n**2. Benefits**\n- Lunch") == ["SQL
 expect asked("").is_empty()
 
 test "every skill is in the posting's own words" (picks: List<u8>) {
-  odd = [
+  pieces = [
     "SQL", "é", ",", "or", "and", "(", ")", "such as", "one of", "\n-", "preferred", ":", "/",
     "similar", "we need", "building", ";", "candidate has", "years of", "with", "ideally",
     "background check", "license", "\n\n", "benefits", "what", "\n1.", "\n  a)", "\nOR\n", "40",
     "—", "but", "no", "must", "+", ".", "x'd",
   ]
-  text = picks.map(n => "{odd[Int(n) % odd.size]}").join(" ")
+  text = jumble(pieces, picks, between: " ")
   for ask in read_posting(text) {
     for skill in ask.requirement.need.skills() {
       expect ask.places.any(place => place.span.text_in(text) == skill.label)

@@ -1,3 +1,4 @@
+import ../text/text_helpers { jumble }
 import ./coverage { Standing, standing_of }
 import ./helpers { lexicon_of }
 import ./lexicon { term_id }
@@ -134,9 +135,9 @@ test "no repeat of its name takes the denial back" {
 }
 
 test "a jumble of qualifications can be read" (picks: List<u8>) {
-  odd = [
+  pieces = [
     "SQL", ",", "I", "my", "degree", "exam", "for", "in", "and", "not", "failed", "started", "it",
     "graduated", "from", "in progress", "dropped out", "passed", "2", "of", "toward", "CPA",
   ]
-  _ = standings(picks.map(n => "{odd[Int(n) % odd.size]}").join(" "), "CPA")
+  _ = standings(jumble(pieces, picks, between: " "), "CPA")
 }

@@ -1,3 +1,4 @@
+import ../text/text_helpers { jumble }
 import ./helpers { lexicon_of }
 import ./posting { read_posting }
 
@@ -304,37 +305,10 @@ test "no way of repeating a keyword changes the score" (lines: List<(Form, Skill
 test "any text can be read" (letter: Text) { _ = standings("{letter} SQL {letter}") }
 
 test "a jumble of numbers, speakers and asides can be read" (picks: List<u8>) {
-  odd = [
-    "sql",
-    "3",
-    "to",
-    "twenty-five",
-    "years",
-    "2019",
-    "/",
-    "–",
-    "(",
-    ")",
-    "and",
-    "a",
-    "half",
-    "you",
-    "Acme",
-    "Acme's",
-    "&",
-    "admire",
-    "with my",
-    "I",
-    ",",
-    "sadly",
-    "not",
-    "cut",
-    "in this role",
-    ";",
-    "minus",
-    "non-SQL",
-    "C++",
-    "é\u{2011}\u{fb01}",
+  pieces = [
+    "sql", "3", "to", "twenty-five", "years", "2019", "/", "–", "(", ")", "and", "a", "half", "you",
+    "Acme", "Acme's", "&", "admire", "with my", "I", ",", "sadly", "not", "cut", "in this role",
+    ";", "minus", "non-SQL", "C++", "é\u{2011}\u{fb01}",
   ]
-  _ = standings(picks.map(n => "{odd[Int(n) % odd.size]}").join(each(" ", "")))
+  _ = standings(jumble(pieces, picks, between: each(" ", "")))
 }

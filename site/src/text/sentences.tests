@@ -1,6 +1,4 @@
-fn split(text: Str, layout: Layout = :prose) -> List<Text> {
-  sentences(text, layout).map(span => "{span.text_in(text)}")
-}
+import ./text_helpers { jumble, split }
 
 expect split(" \n\n").is_empty()
 
@@ -38,9 +36,9 @@ test "a wrapped line stays in its sentence, so a denial keeps its object" {
   expect split("I know SQL\nI don't know R").size == 2
 }
 
-test "sentences are pieces of the text, in order" (pieces: List<u8>, layout: Layout) {
-  odd = ["a", "and", ".", " ", "\n", "\r\n", "•", "1.", "é", "I", "-", "\t", "\u{a0}"]
-  text = pieces.map(n => "{odd[Int(n) % odd.size]}").join("")
+test "sentences are pieces of the text, in order" (picks: List<u8>, layout: Layout) {
+  pieces = ["a", "and", ".", " ", "\n", "\r\n", "•", "1.", "é", "I", "-", "\t", "\u{a0}"]
+  text = jumble(pieces, picks)
   var end = 0
   for span in sentences(text, layout) {
     expect span.start >= end and not span.text_in(text).is_blank()

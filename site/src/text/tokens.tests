@@ -1,3 +1,4 @@
+import ./text_helpers { jumble }
 import ./word_lists { phrase_list }
 
 fn texts(text: Str) -> Text { tokenize(text).map(word => word.text).join(" ") }
@@ -27,9 +28,9 @@ test "a tool's name isn't confused with the plain word" {
 expect find_phrase(tokenize("It's nice to have"), phrase_list("a plus, nice to have")) == 1
 expect not has_phrase(tokenize("It's nice to"), phrase_list("nice to have"))
 
-test "every token is a piece of the text" (pieces: List<u8>, other: Text) {
-  odd = ["a", "n't", "'s", "’", "-", ".", "$", "5", " ", "é", "/", "+", "net", "—", ","]
-  text = pieces.map(n => "{odd[Int(n) % odd.size]}").join("") + other
+test "every token is a piece of the text" (picks: List<u8>, other: Text) {
+  pieces = ["a", "n't", "'s", "’", "-", ".", "$", "5", " ", "é", "/", "+", "net", "—", ","]
+  text = jumble(pieces, picks) + other
   for word in tokenize(text) { expect not word.span.text_in(text).is_empty() }
 }
 
