@@ -1,51 +1,14 @@
 import ../text/text_helpers { jumble }
 import ./coverage { Level, level_of }
-import ./draft { Draft }
-import ./lexicon { Lexicon }
-import ./posting
-import ./synonyms
+import ./helpers { Sheet, mark_of }
 
-// One letter, which is corrected as the page would do it.
-data Sheet {
-  posting: Text = "",
-  letter: Text = "I cut costs by 30% with SQL.",
-  set_aside: List<Text> = [],
-  hers: Corrections = Corrections {},
+// Each row as she would type it. One of hers has a star.
+fn listed(sheet: Sheet) -> List<Text> {
+  sheet.asks().map(ask => {
+    star = if ask.is_hers { "*" } else { "" }
+    "{written(ask.requirement.need)}{mark_of(ask.requirement.priority)}{star}"
+  })
 }
-
-fn Sheet.posted(self) -> List<Ask> { posting.read_posting(@posting) }
-fn Sheet.asks(self) -> List<Ask> { @hers.checklist(@posted(), @set_aside) }
-
-fn Sheet.draft(self) -> Draft {
-  Draft(@letter, Lexicon(@hers.skills_to_read(@posted()), synonyms.starter_groups()))
-}
-
-fn Sheet.score(self) -> Int { @draft().score(@asks().map(ask => ask.requirement)) }
-
-// A preferred need has a question mark, and one of hers has a star.
-fn Sheet.rows(self) -> List<Text> {
-  @asks().map(
-    ask => written(ask.requirement.need)
-      + (if ask.requirement.priority == :preferred { "?" } else { "" })
-      + (if ask.is_hers { "*" } else { "" })
-  )
-}
-
-fn Sheet.row(self, at: Int) -> Target {
-  Target { shown: @asks()[at].requirement.need, posted: @posted(), set_aside: @set_aside }
-}
-
-fn Sheet.add(edit self, typed: Str, priority: Priority) {
-  @hers.add(typing.checked(typed, none, @set_aside), priority)
-}
-
-fn Sheet.reword(edit self, at: Int, typed: Str) {
-  row = @row(at)
-  @hers.reword(row, typing.checked(typed, row.shown, @set_aside))
-}
-
-fn Sheet.move(edit self, at: Int, priority: Priority) { @hers.move(@row(at), priority) }
-fn Sheet.drop(edit self, at: Int) { @hers.drop(@row(at)) }
 
 fn score_of(typed: Str, letter: Str) -> Int {
   var sheet = Sheet { letter }
@@ -138,11 +101,11 @@ test "a correction holds just while the posting yields its need" {
   sheet.reword(0, "SQL or Kafka")
   expect sheet.score() == 50
   sheet.posting = "- Tableau\n- Excel\n- Strong knowledge of SQL and Kafka"
-  expect sheet.rows() == ["Tableau", "Excel", "SQL or Kafka*"] and sheet.score() == 33
+  expect listed(sheet) == ["Tableau", "Excel", "SQL or Kafka*"] and sheet.score() == 33
   sheet.posting = sheet.posting.replace("Kafka", "Flink")
-  expect sheet.rows() == ["Tableau", "Excel", "SQL and Flink"] and sheet.score() == 0
+  expect listed(sheet) == ["Tableau", "Excel", "SQL and Flink"] and sheet.score() == 0
   sheet.posting = "- Excel\nNice to have\n- kafka and sql"
-  expect sheet.rows() == ["Excel", "SQL or Kafka?*"]
+  expect listed(sheet) == ["Excel", "SQL or Kafka?*"]
 }
 
 test "a correction whose need has gone doesn't change how the letter is read" {
@@ -158,40 +121,40 @@ test "a correction never passes to a need that only comes to look like its own" 
   sheet.drop(1)
   sheet.reword(1, "Excel")
   sheet.move(0, :preferred)
-  expect sheet.rows() == ["Excel*", "SQL?*"]
+  expect listed(sheet) == ["Excel*", "SQL?*"]
   sheet.set_aside = []
-  expect sheet.rows() == ["Excel*", "SQL and Grit?*"]
+  expect listed(sheet) == ["Excel*", "SQL and Grit?*"]
   sheet.posting = "- SQL"
-  expect sheet.rows() == ["SQL"]
+  expect listed(sheet) == ["SQL"]
 }
 
 test "the same need twice is one row, which moves as one" {
   var sheet = Sheet { posting: "- Python or SQL\n- Excel\nNice to have\n- SQL or Python" }
   sheet.add("sql or python", :preferred)
-  expect sheet.rows() == ["Python or SQL*", "Excel"] and sheet.score() == 50
+  expect listed(sheet) == ["Python or SQL*", "Excel"] and sheet.score() == 50
   sheet.move(0, :preferred)
-  expect sheet.rows() == ["Excel", "Python or SQL?*"] and sheet.score() == 33
+  expect listed(sheet) == ["Excel", "Python or SQL?*"] and sheet.score() == 33
   sheet.set_aside = ["SQL"]
-  expect sheet.rows() == ["Excel", "Python?*"] and sheet.score() == 0
+  expect listed(sheet) == ["Excel", "Python?*"] and sheet.score() == 0
 }
 
 test "rewording, moving or dropping a row acts on all of its needs" {
   var start = Sheet { posting: "- SQL\n- Grit and SQL\n- Git", set_aside: ["Grit"] }
   start.reword(1, "Sql")
   start.add("sql", :required)
-  expect start.rows() == ["SQL*"]
+  expect listed(start) == ["SQL*"]
   var reworded = copy start, moved = copy start, dropped = copy start
   reworded.reword(0, "R")
   moved.move(0, :preferred)
   dropped.drop(0)
-  expect reworded.rows() == ["R*"] and moved.rows() == ["SQL?*"] and dropped.rows() == []
+  expect listed(reworded) == ["R*"] and listed(moved) == ["SQL?*"] and listed(dropped) == []
   expect [start, reworded, moved, dropped].map(sheet => sheet.hers.changes().size) == [2, 4, 4, 3]
 }
 
 test "her firmer copy of a need still leads back to the posting" {
   var sheet = Sheet { posting: "- Git\n- SQL is a plus" }
   sheet.add("sql", :required)
-  expect sheet.rows() == ["Git", "sql*"]
+  expect listed(sheet) == ["Git", "sql*"]
   expect sheet.asks()[1].sentence.text_in(sheet.posting) == "SQL is a plus"
 }
 
@@ -200,7 +163,7 @@ test "a need that she puts back by hand is no longer corrected" {
   sheet.reword(0, "R")
   sheet.move(0, :preferred)
   sheet.reword(0, "SQL")
-  expect sheet.rows() == ["SQL?*"]
+  expect listed(sheet) == ["SQL?*"]
   sheet.move(0, :required)
   expect sheet.hers.is_empty()
 }
@@ -212,7 +175,7 @@ test "Undo takes back one correction, and leaves the rest" {
   for _ in 0..2 { sheet.add("R", :required) }
   changes = sheet.hers.changes()
   for at in [0, 2] { sheet.hers.undo(changes[at]) }
-  expect sheet.rows() == ["SQL", "R*", "Git?*"]
+  expect listed(sheet) == ["SQL", "R*", "Git?*"]
 }
 
 // A plain model, from the ticket's words. Each of its needs has just one joining word.
@@ -281,9 +244,9 @@ fn row_name(ask: Ask) -> Text {
   plain_of(ask.requirement.need.wording(), :required).sameness()
 }
 
-fn Sheet.levels(self) -> Map<Text, Level> {
-  findings = @draft().findings()
-  Map.of(@asks(), ask => (row_name(ask), level_of(ask.requirement.need, findings)))
+fn levels_in(sheet: Sheet) -> Map<Text, Level> {
+  findings = sheet.findings()
+  Map.of(sheet.asks(), ask => (row_name(ask), level_of(ask.requirement.need, findings)))
 }
 
 type Act = reword(u8) | move(Priority) | drop
@@ -292,7 +255,7 @@ type Step = post(u8, Priority) | unpost | add(u8, Priority) | act(u8, Act) | set
 fn act_on(edit sheet: Sheet, edit model: Model, at: Int, act: Act) {
   shown = copy sheet.asks()[at]
   row = row_name(shown)
-  (lines, levels) = (model.lines_in(row), sheet.levels())
+  (lines, levels) = (model.lines_in(row), levels_in(sheet))
   is_in_row = model.added.map(need => model.row_of(need) == row)
   match act {
     :reword(pick) => {
@@ -341,7 +304,7 @@ fn act_on(edit sheet: Sheet, edit model: Model, at: Int, act: Act) {
 
   // Dropping or moving one of the posting's needs leaves every other as well covered as it was.
   if not lines.is_empty() {
-    expect sheet.levels().all((name, level) => levels.get(name) == level)
+    expect levels_in(sheet).all((name, level) => levels.get(name) == level)
   }
 }
 

@@ -1,12 +1,5 @@
 import ../text/text_helpers { jumble }
-
-// A preferred need is written with a question mark.
-fn asked(text: Str) -> List<Text> {
-  read_posting(text).map(
-    ask => ask.requirement.need.wording()
-      + if ask.requirement.priority == :preferred { "?" } else { "" }
-  )
-}
+import ./helpers { asked, copied }
 
 test "headings separate what's required from what's preferred, and from the rest" {
   posting = """
@@ -330,10 +323,6 @@ const extras: List<Text> = [
   "Qualified applicants are considered regardless of race or age, as required by law.",
   "Northwind is an equal-opportunity employer.\nIf you need an accommodation, you must call us.",
 ]
-
-fn copied(text: Str, has_bullets: Bool) -> Text {
-  text.lines().map(line => if has_bullets { line } else { line.trim_prefix("- ") }).join("\n")
-}
 
 test "no part that asks nothing changes the checklist" {
   (core, extra, has_bullets) = (each(Core.all), each(extras), each(true, false))

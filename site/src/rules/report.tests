@@ -1,26 +1,4 @@
-import ./lexicon { Lexicon }
-import ./posting
-import ./reading
-import ./synonyms
-
-// The checklist and the score, for a posting and a letter. A preferred need has a question mark.
-fn shown(posting_text: Str, letter: Str) -> Text {
-  asks = posting.read_posting(posting_text)
-  requirements = asks.map(ask => ask.requirement)
-  skills = requirements.flat_map(wanted => wanted.need.skills())
-  findings = reading.findings_in(
-    reading.read_text(letter, :prose, Lexicon(skills, synonyms.starter_groups()))
-  )
-  lines = rows(posting_text, asks, findings).map(row => {
-    mark = if row.priority == :preferred { "?" } else { "" }
-    standings = row.need.skills().map(skill => coverage.standing_of(skill.id, findings).label)
-    "{row.need.wording()}{mark}: {standings.join(", ")}"
-  })
-
-  "{lines.join(". ")}. Score: {coverage.score(requirements, findings)}"
-}
-
-const sql_and_kafka = "- SQL\n- Kafka"
+import ./helpers { copied, shown, sql_and_kafka, sql_letter }
 
 test "evidence for one skill doesn't spread to another that's denied" {
   letter = each(
@@ -78,13 +56,6 @@ test "a repeat doesn't undo a denial" {
   ) == "SQL: Denied. data modeling: Denied. Score: 0"
 }
 
-const sql_letter = "I cut costs by 30% with SQL."
-
-// A posting that's copied from a web page often loses its bullets.
-fn either_way(posting_text: Str) -> List<Text> {
-  [posting_text, posting_text.replace("\n- ", "\n")]
-}
-
 test "the benefits aren't requirements" {
   heading = each(
     "What You'll Get",
@@ -95,30 +66,26 @@ test "the benefits aren't requirements" {
     "Company Overview",
   )
   benefits = "- Health and dental insurance\n- Paid parental leave"
-  for text in either_way("Requirements\n- SQL\n\n{heading}\n{benefits}") {
-    expect shown(text, sql_letter) == "SQL: Evidenced. Score: 100"
-  }
+  text = copied("Requirements\n- SQL\n\n{heading}\n{benefits}", each(true, false))
+  expect shown(text, sql_letter) == "SQL: Evidenced. Score: 100"
 }
 
 test "an equal opportunity notice isn't a requirement" {
   notice = "Northwind is committed to diversity. All qualified applicants will receive "
     + "consideration without regard to race, color, religion, sex, or national origin."
-  for text in either_way("Requirements\n- SQL\n\n{notice}") {
-    expect shown(text, sql_letter) == "SQL: Evidenced. Score: 100"
-  }
+  text = copied("Requirements\n- SQL\n\n{notice}", each(true, false))
+  expect shown(text, sql_letter) == "SQL: Evidenced. Score: 100"
 }
 
 test "what would set her apart is preferred" {
   heading = each("What will set you apart", "Ways to stand out", "You might also have")
-  for text in either_way("Requirements\n- SQL\n\n{heading}\n- Kafka") {
-    expect shown(text, sql_letter) == "SQL: Evidenced. Kafka?: Left out. Score: 66"
-  }
+  text = copied("Requirements\n- SQL\n\n{heading}\n- Kafka", each(true, false))
+  expect shown(text, sql_letter) == "SQL: Evidenced. Kafka?: Left out. Score: 66"
 }
 
 test "an unknown heading carries on the section above it" {
-  for text in either_way("Requirements\n- SQL\n\nData tools\n- Kafka") {
-    expect shown(text, sql_letter) == "SQL: Evidenced. Kafka: Left out. Score: 50"
-  }
+  text = copied("Requirements\n- SQL\n\nData tools\n- Kafka", each(true, false))
+  expect shown(text, sql_letter) == "SQL: Evidenced. Kafka: Left out. Score: 50"
 }
 
 test "a letter with evidence for all that a whole posting needs scores 100" {
@@ -147,11 +114,10 @@ test "a letter with evidence for all that a whole posting needs scores 100" {
     Northwind is committed to diversity. We hire without regard to race, color or religion.
     """
   letter = "As a CPA, I cut costs by 30% with GAAP, Excel, NetSuite, payroll and budgeting."
-  for text in either_way(whole) {
-    expect shown(text, letter)
-      == "CPA: Evidenced. GAAP: Evidenced. Excel or Sheets: Evidenced, Left out. "
-        + "Payroll and budgeting: Evidenced, Evidenced. NetSuite?: Evidenced. Score: 100"
-  }
+  text = copied(whole, each(true, false))
+  expect shown(text, letter)
+    == "CPA: Evidenced. GAAP: Evidenced. Excel or Sheets: Evidenced, Left out. "
+      + "Payroll and budgeting: Evidenced, Evidenced. NetSuite?: Evidenced. Score: 100"
 }
 
 test "a posting in paragraphs keeps both halves of an and" {
@@ -412,9 +378,8 @@ const duties = "Responsibilities\n- Build pipelines"
 test "the required section isn't lost for having an unknown heading after the duties" {
   heading = each("Position Requirements", "Your background", "Key Competencies")
   start = "{duties}\n\n{heading}\n- SQL\n- Kafka"
-  for text in either_way("{start}\n\nNice to have\n- Go") {
-    expect shown(text, go_letter) == "SQL: Left out. Kafka: Left out. Go?: Evidenced. Score: 20"
-  }
+  text = copied("{start}\n\nNice to have\n- Go", each(true, false))
+  expect shown(text, go_letter) == "SQL: Left out. Kafka: Left out. Go?: Evidenced. Score: 20"
 
   expect shown(start, sql_letter) == "SQL: Evidenced. Kafka: Left out. Score: 50"
 }

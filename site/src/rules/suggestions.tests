@@ -1,4 +1,4 @@
-import ./posting { read_posting }
+import ./helpers { Sheet }
 
 const sample_resume = """
   Analyst, Acme, 2019-2024
@@ -10,10 +10,7 @@ const sample_resume = """
   """
 
 fn offers_for(posting_text: Str, letter: Str) -> List<Suggestion> {
-  requirements = read_posting(posting_text).map(ask => ask.requirement)
-  lexicon = Lexicon(requirements.flat_map(wanted => wanted.need.skills()), [])
-  said = reading.findings_in(reading.read_text(letter, :prose, lexicon))
-  suggest(sample_resume, quotable_lines(sample_resume, lexicon), requirements, said)
+  Sheet { posting: posting_text, resume: sample_resume, letter }.offers()
 }
 
 fn quotes(posting_text: Str, letter: Str) -> List<Text> {
