@@ -1,5 +1,6 @@
 import ../text/tokens { tokenize }
 import ./coverage { Finding }
+import ./helpers { asked, shown, sql_letter }
 
 fn grouped(text: Str) -> Text {
   group(phrases.find_phrases(tokenize(text), text))?.wording() else ""
@@ -23,6 +24,31 @@ test "mixed lists are grouped as a recruiter means them" {
   expect grouped("HTML and CSS, or Figma") == "(HTML and CSS) or Figma"
   expect grouped("Python and Django or Ruby and Rails") == "(Python and Django) or (Ruby and Rails)"
   expect grouped("Building dashboards in Tableau or Looker") == "dashboards and (Tableau or Looker)"
+}
+
+test "a posting's own brackets group its list" {
+  expect shown("- SQL or (Kafka and Flink)", sql_letter)
+    == "SQL or (Kafka and Flink): Evidenced, Left out, Left out. Score: 100"
+  expect shown("- (Kafka and Flink) or SQL", sql_letter)
+    == "(Kafka and Flink) or SQL: Left out, Left out, Evidenced. Score: 100"
+}
+
+test "a need that's written with brackets reads back as itself, however its words are spelled" (
+  first: u8,
+  second: u8,
+  rest: List<u8>,
+) {
+  set_time_limit(120s)
+  (outer, inner) = each((" or ", " and "), (" and ", " or "))
+  var groups = List<Text>()
+  for n, pick in [first, second] + rest {
+    names = List.filled_by(1 + Int(pick) % 3, k => "Tool{n}x{k}")
+    groups.push(if names is [only] { only } else { "({names.join(inner)})" })
+  }
+
+  wording = groups.join(outer)
+  (word_and, word_or) = each((" and ", " or "), (" & ", " and/or "), (" + ", " and / or "))
+  expect asked("- {wording.replace(" and ", word_and).replace(" or ", word_or)}") == [wording]
 }
 
 test "examples are options, unless they're joined by and" {
@@ -83,6 +109,15 @@ test "any one option meets a choice, however it's worded" {
   )
   has = [each(false, true), each(false, true), each(false, true)]
   expect is_met(text, has) == has.has(true)
+}
+
+test "an and still needs both when the posting says how much of a skill it wants" {
+  text = each(
+    "- SQL (3 years) and Kafka",
+    "- SQL (advanced), Kafka (basic)",
+    "- At least one year of SQL and Kafka",
+  )
+  expect shown(text, sql_letter) == "SQL and Kafka: Evidenced, Left out. Score: 0"
 }
 
 // Ways to say how much of the skill X is wanted.

@@ -1,4 +1,5 @@
 import ../text/tokens { tokenize }
+import ./helpers { shown }
 import ./synonyms
 
 fn phrases_in(text: Str) -> List<Phrase> { find_phrases(tokenize(text), text) }
@@ -32,4 +33,9 @@ test "every skill that the page knows by name is read whole from a posting" {
       != [skill_id(tokenize(term))]
   )
   expect cut == []
+}
+
+test "deep learning isn't just learning, nor user experience just users" {
+  expect shown("- deep learning\n- user experience", "I learned why 300 users left.")
+    == "deep learning: Left out. user experience: Left out. Score: 0"
 }

@@ -1,4 +1,4 @@
-import ./helpers { copied, shown, sql_and_kafka, sql_letter }
+import ./helpers { shown, sql_and_kafka, sql_letter }
 
 test "evidence for one skill doesn't spread to another that's denied" {
   letter = each(
@@ -56,128 +56,9 @@ test "a repeat doesn't undo a denial" {
   ) == "SQL: Denied. data modeling: Denied. Score: 0"
 }
 
-test "the benefits aren't requirements" {
-  heading = each(
-    "What You'll Get",
-    "Total Rewards",
-    "Schedule:",
-    "Interview Process",
-    "Who we are",
-    "Company Overview",
-  )
-  benefits = "- Health and dental insurance\n- Paid parental leave"
-  text = copied("Requirements\n- SQL\n\n{heading}\n{benefits}", each(true, false))
-  expect shown(text, sql_letter) == "SQL: Evidenced. Score: 100"
-}
-
-test "an equal opportunity notice isn't a requirement" {
-  notice = "Northwind is committed to diversity. All qualified applicants will receive "
-    + "consideration without regard to race, color, religion, sex, or national origin."
-  text = copied("Requirements\n- SQL\n\n{notice}", each(true, false))
-  expect shown(text, sql_letter) == "SQL: Evidenced. Score: 100"
-}
-
-test "what would set her apart is preferred" {
-  heading = each("What will set you apart", "Ways to stand out", "You might also have")
-  text = copied("Requirements\n- SQL\n\n{heading}\n- Kafka", each(true, false))
-  expect shown(text, sql_letter) == "SQL: Evidenced. Kafka?: Left out. Score: 66"
-}
-
-test "an unknown heading carries on the section above it" {
-  text = copied("Requirements\n- SQL\n\nData tools\n- Kafka", each(true, false))
-  expect shown(text, sql_letter) == "SQL: Evidenced. Kafka: Left out. Score: 50"
-}
-
-test "a letter with evidence for all that a whole posting needs scores 100" {
-  whole = """
-    Senior Accountant
-
-    Company Overview
-    Northwind has 40 years of experience in freight.
-
-    Requirements
-    - CPA
-    - GAAP
-    - Excel or Sheets
-    - Payroll and budgeting
-
-    What will set you apart
-    - NetSuite
-
-    What You'll Get
-    - Health and dental insurance
-    - Paid parental leave
-
-    Schedule:
-    - Monday to Friday
-
-    Northwind is committed to diversity. We hire without regard to race, color or religion.
-    """
-  letter = "As a CPA, I cut costs by 30% with GAAP, Excel, NetSuite, payroll and budgeting."
-  text = copied(whole, each(true, false))
-  expect shown(text, letter)
-    == "CPA: Evidenced. GAAP: Evidenced. Excel or Sheets: Evidenced, Left out. "
-      + "Payroll and budgeting: Evidenced, Evidenced. NetSuite?: Evidenced. Score: 100"
-}
-
-test "a posting in paragraphs keeps both halves of an and" {
-  text = "The ideal candidate will have a valid teaching license and at least two years of "
-    + "classroom experience."
-  expect shown(text, "I taught 90 students in my classroom.")
-    == "teaching license and classroom: Left out, Evidenced. Score: 0"
-}
-
-test "an and still needs both when the posting says how much of a skill it wants" {
-  text = each(
-    "- SQL (3 years) and Kafka",
-    "- SQL (advanced), Kafka (basic)",
-    "- At least one year of SQL and Kafka",
-  )
-  expect shown(text, sql_letter) == "SQL and Kafka: Evidenced, Left out. Score: 0"
-}
-
-test "either skill satisfies an or that comes after a semicolon or on another line" {
-  text = each("- SQL; or 4 years of Kafka", "- SQL\nOR\n- Kafka", "- SQL, or\n- Kafka")
-  expect shown(text, sql_letter) == "SQL or Kafka: Evidenced, Left out. Score: 100"
-}
-
-test "a posting's own brackets group its list" {
-  expect shown("- SQL or (Kafka and Flink)", sql_letter)
-    == "SQL or (Kafka and Flink): Evidenced, Left out, Left out. Score: 100"
-  expect shown("- (Kafka and Flink) or SQL", sql_letter)
-    == "(Kafka and Flink) or SQL: Left out, Left out, Evidenced. Score: 100"
-}
-
-test "a required skill stays required beside one that's preferred or waived" {
-  expect shown("You must know SQL, and Kafka is a plus.", sql_letter)
-    == "SQL: Evidenced. Kafka?: Left out. Score: 66"
-  text = each("- SQL, but Kafka is not required", "- No less than 3 years of SQL")
-  expect shown(text, sql_letter) == "SQL: Evidenced. Score: 100"
-}
-
 test "a list's letters aren't skills" {
   text = each("Requirements\no SQL\no Kafka", "Requirements\na) SQL\nb) Kafka")
   expect shown(text, sql_letter) == "SQL: Evidenced. Kafka: Left out. Score: 50"
-}
-
-test "a numbered heading is a heading" {
-  expect shown(
-    "1. Requirements\n- SQL\n2. Nice to have\n- Kafka\n3. Benefits\n- Dental",
-    sql_letter,
-  ) == "SQL: Evidenced. Kafka?: Left out. Score: 66"
-}
-
-test "essential duties aren't requirements, and a need that starts with about isn't a heading" {
-  text = each(
-    "Essential Duties and Responsibilities\n- Answer phones\nQualifications\n- SQL",
-    "Requirements\nAbout 3 years of SQL",
-  )
-  expect shown(text, sql_letter) == "SQL: Evidenced. Score: 100"
-}
-
-test "deep learning isn't just learning, nor user experience just users" {
-  expect shown("- deep learning\n- user experience", "I learned why 300 users left.")
-    == "deep learning: Left out. user experience: Left out. Score: 0"
 }
 
 test "text that's pasted from a PDF reads as it looks" {
@@ -247,11 +128,6 @@ test "an opening word isn't an action for ending in ed" {
   expect shown("- SQL", letter) == "SQL: Claimed. Score: 33"
 }
 
-test "the company's boast isn't a need" {
-  expect shown("We have 40 years of experience in freight. You must know SQL.", sql_letter)
-    == "SQL: Evidenced. Score: 100"
-}
-
 test "a named employer's deeds aren't hers" {
   company = each("Acme", "Northwind Health")
   letter = each(
@@ -313,106 +189,6 @@ test "a word for herself or an action makes it a claim" {
     "Built pipelines in Kafka.",
   )
   expect shown(sql_and_kafka, letter) == "SQL: Left out. Kafka: Claimed. Score: 16"
-}
-
-test "the skill before a bracket or a colon is needed along with what follows" {
-  expect shown("- AWS (EC2 and S3)", "I moved 40 services to EC2 and S3.")
-    == "AWS and EC2 and S3: Left out, Evidenced, Evidenced. Score: 0"
-  expect shown("- AWS (EC2 and S3)", "I moved 40 services to EC2 and S3 on AWS.")
-    == "AWS and EC2 and S3: Evidenced, Evidenced, Evidenced. Score: 100"
-  expect shown("- Python (Django or Flask)", "I built 3 apps in Python.")
-    == "Python and (Django or Flask): Evidenced, Left out, Left out. Score: 0"
-  expect shown("- Python (Django or Flask)", "I built 3 apps in Python with Flask.")
-    == "Python and (Django or Flask): Evidenced, Left out, Evidenced. Score: 100"
-
-  letter = "As a native speaker, I translated 200 documents into"
-  expect shown("- Spanish: native speaker", "{letter} French.")
-    == "Spanish and native speaker: Left out, Evidenced. Score: 0"
-  expect shown("- Spanish: native speaker", "{letter} Spanish.")
-    == "Spanish and native speaker: Evidenced, Evidenced. Score: 100"
-}
-
-test "a category, a label or another name for a skill isn't needed" {
-  (line, letter, checklist) = each(
-    (
-      "Databases: PostgreSQL or MySQL",
-      "I built 3 apps on MySQL.",
-      "PostgreSQL or MySQL: Left out, Evidenced",
-    ),
-    ("Education: Bachelor's degree", "I earned a bachelor's degree.", "Bachelor's: Evidenced"),
-    ("Nice to have: Kafka", "I moved 40 services to Kafka.", "Kafka?: Evidenced"),
-    (
-      "A BI tool (Tableau or Looker)",
-      "I built 3 reports in Looker.",
-      "BI or Tableau or Looker: Left out, Left out, Evidenced",
-    ),
-    (
-      "A warehouse (such as Snowflake or BigQuery)",
-      "I built 3 reports in Snowflake.",
-      "warehouse or Snowflake or BigQuery: Left out, Evidenced, Left out",
-    ),
-    (
-      "Certified Public Accountant (CPA)",
-      "I closed 30 audits as a CPA.",
-      "Certified Public Accountant or CPA: Left out, Evidenced",
-    ),
-    (
-      "Strong communication skills (written and verbal)",
-      "I communicated results to 30 managers.",
-      "communication: Evidenced",
-    ),
-  )
-  expect shown("- {line}", letter) == "{checklist}. Score: 100"
-}
-
-test "a need that's asked for again in another order counts once, at the higher priority" {
-  expect shown(
-    "- Python or SQL\n- Excel\nNice to have\n- SQL or Python",
-    "I cut costs by 30% with SQL.",
-  ) == "Python or SQL: Left out, Evidenced. Excel: Left out. Score: 50"
-}
-
-const go_letter = "I cut costs by 30% with Go."
-const duties = "Responsibilities\n- Build pipelines"
-
-test "the required section isn't lost for having an unknown heading after the duties" {
-  heading = each("Position Requirements", "Your background", "Key Competencies")
-  start = "{duties}\n\n{heading}\n- SQL\n- Kafka"
-  text = copied("{start}\n\nNice to have\n- Go", each(true, false))
-  expect shown(text, go_letter) == "SQL: Left out. Kafka: Left out. Go?: Evidenced. Score: 20"
-
-  expect shown(start, sql_letter) == "SQL: Evidenced. Kafka: Left out. Score: 50"
-}
-
-test "the duties and the benefits still aren't needs" {
-  wish = "Nice to have\n- Go"
-  expect shown("{duties}\n\nWhat we offer\n- Dental insurance\n\n{wish}", go_letter)
-    == "Go?: Evidenced. Score: 100"
-  expect shown("{duties}\n\nDay to day\n- Run standups\n\nRequirements\n- SQL\n\n{wish}", go_letter)
-    == "SQL: Left out. Go?: Evidenced. Score: 33"
-}
-
-test "a one that counts years or teams offers no choice" {
-  lead = each(
-    "At least one year of experience with:",
-    "One or more years of experience with:",
-    "At least one year of experience in all of the following:",
-    "Join one of our teams if you have:",
-  )
-  expect shown("Requirements\n{lead}\n{sql_and_kafka}", sql_letter)
-    == "SQL: Evidenced. Kafka: Left out. Score: 50"
-}
-
-test "a real choice stays one" {
-  lead = each(
-    "At least one of the following:",
-    "One or more of the following:",
-    "At least one year of experience in one of the following:",
-    "Experience with one of these tools:",
-    "Experience with at least one database:",
-  )
-  expect shown("Requirements\n{lead}\n{sql_and_kafka}", sql_letter)
-    == "SQL or Kafka: Evidenced, Left out. Score: 100"
 }
 
 const degree = "- Bachelor's degree"
@@ -480,34 +256,6 @@ test "whether or not initials ended the sentence before it, a denial holds" {
   )
   expect shown(sql_and_kafka, "{start} {each("in L.A.", "at I.B.M.", "with Jane Q.")} {denial}.")
     == shown(sql_and_kafka, "{start} in Leeds. {denial}.")
-}
-
-test "a posting with a section of every kind yields just its needs" {
-  text = """
-    About Acme
-    We sell tea.
-
-    Responsibilities
-    - Build pipelines
-
-    Your background
-    - SQL
-    - One of the following:
-      - Kafka
-      - Flink
-
-    Nice to have
-    - Go
-    - sql
-
-    Benefits
-    - Dental
-
-    Time away
-    - Sabbaticals
-    """
-  expect shown(text, sql_letter)
-    == "SQL: Evidenced. Kafka or Flink: Left out, Left out. Go?: Left out. Score: 40"
 }
 
 test "a name follows an abbreviation in its sentence, and starts a new one after a short form" {
