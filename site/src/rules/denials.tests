@@ -1,5 +1,5 @@
 import ../text/text_helpers { jumble }
-import ./helpers { lexicon_of }
+import ./helpers { lexicon_of, shown, sql_and_kafka }
 
 // The skills that a sentence names, with a minus sign before each that it denies.
 fn verdicts(sentence: Str) -> Text {
@@ -109,6 +109,9 @@ test "a contraction denies with or without its apostrophe" {
   expect verdicts("I {verb}n{each("'", "")}t claim Kafka.") == "-kafka"
 }
 
+expect shown("- problem solving", "I have no problem solving experience.")
+  == "problem solving: Denied. Score: 0"
+
 test "no harmless phrase hides the denial of a skill that starts with its last word" {
   phrase = each(denial_words.harmless.filter(listed => listed is ["no", _]))
   words = tokens.tokenize("I have {phrase.join(" ")} handling experience.")
@@ -121,6 +124,47 @@ test "repeating a skill doesn't carry it out of a denial's reach" {
 }
 
 expect verdicts("I designed zero trust networks") == "zero trust"
+
+test "evidence for one skill doesn't spread to another that's denied" {
+  letter = each(
+    "I cut costs by 30% with SQL, but when it comes to Kafka, I have no direct experience.",
+    "I cut costs by 30% with SQL, but I am a complete beginner at Kafka.",
+    "I cut costs by 30% with SQL as opposed to Kafka.",
+  )
+  expect shown(sql_and_kafka, letter) == "SQL: Evidenced. Kafka: Denied. Score: 50"
+}
+
+test "owning up to a gap earns nothing" {
+  letter = each(
+    "Regarding Kafka, I do not have commercial experience.",
+    "When it comes to Kafka, I have no formal training.",
+    "I know Kafka is important to you, but I have no direct experience.",
+    "Kafka is new territory for me.",
+    "Kafka will be a new tool for me.",
+    "I am less familiar with Kafka.",
+    "My experience with Kafka is minimal.",
+    "Kafka is missing from my background.",
+    "I would need training in Kafka.",
+    "I am eager to build experience with Kafka.",
+  )
+  expect shown(sql_and_kafka, letter) == "SQL: Left out. Kafka: Denied. Score: 0"
+}
+
+test "these plain admissions earn nothing, even beside a result" {
+  letter = each(
+    "I cut costs by 30% with SQL and have 0 experience with Kafka.",
+    "I cut costs by 30% with SQL w/o Kafka.",
+    "I cut costs by 30% with SQL, but Kafka and I are strangers.",
+  )
+  expect shown(sql_and_kafka, letter) == "SQL: Evidenced. Kafka: Denied. Score: 50"
+}
+
+test "a denial of something else costs nothing" {
+  expect shown(sql_and_kafka, "I know Kafka, but I have no management experience.")
+    == "SQL: Left out. Kafka: Claimed. Score: 16"
+  expect shown(sql_and_kafka, "I moved 40 services to Kafka with no downtime.")
+    == "SQL: Left out. Kafka: Evidenced. Score: 50"
+}
 
 // In these, ADJ and ADV mark where an adjective or an adverb can go. A lack has no skill in it.
 const lacks = """
@@ -231,6 +275,24 @@ test "however it's emphasized, the lack of something else leaves her skill alone
     "I believe in ADJ learning and in Kafka.",
   )
   for emphasis in emphases[1..] { expect verdicts(emphasized(sentence, emphasis)) == "kafka" }
+}
+
+test "owning up to one gap keeps what she said of another skill" {
+  word = each("Although", "While", "Though", "Even though")
+  expect shown(sql_and_kafka, "{word} I cut costs by 30% with SQL, Kafka is new to me.")
+    == "SQL: Evidenced. Kafka: Denied. Score: 50"
+  expect shown(
+    sql_and_kafka,
+    "{word} I have deep experience with SQL, Kafka is not something I have used.",
+  ) == "SQL: Claimed. Kafka: Denied. Score: 16"
+}
+
+test "a denial after although still covers all that it's about" {
+  letter =
+    each("Although I have read about Kafka, I have never used it.", "No experience with Kafka.")
+  expect shown(sql_and_kafka, letter) == "SQL: Left out. Kafka: Denied. Score: 0"
+  expect shown(sql_and_kafka, "Although SQL, Kafka and Flink are new to me, I learn fast.")
+    == "SQL: Denied. Kafka: Denied. Score: 0"
 }
 
 const althoughs: List<Text> = ["although", "while", "though", "even though", "whereas"]

@@ -1,3 +1,5 @@
+import ./helpers { shown }
+
 fn picked(sentence: Str, is_wanted: fn([Token], Int) -> Bool) -> List<Text> {
   words = tokens.tokenize(sentence)
   var found = List<Text>()
@@ -23,6 +25,18 @@ expect picked("Served 2000 guests in 2019", is_result) == ["2000"]
 expect picked("I cut the wait by 3 months", is_result) == ["3"]
 expect picked("I used Python 3 for 5+ years, and SQL for six years", is_result).is_empty()
 expect picked("I worked there 2019-2022, until June 5", is_result).is_empty()
+
+test "a date, a version or a length of service isn't a result" {
+  letter = each(
+    "I used python 3.",
+    "I used Python 2 and 3.",
+    "I used Python for 3 to 5 years.",
+    "I used Python from 06/2019 to 08/2021.",
+  )
+  expect shown("- Python", letter) == "Python: Claimed. Score: 33"
+}
+
+expect shown("- SQL", "I trained twenty-five analysts in SQL.") == "SQL: Evidenced. Score: 100"
 
 fn spelled(n: Int) -> Text {
   small = "zero one two three four five six seven eight nine ten eleven twelve thirteen fourteen "
@@ -59,6 +73,11 @@ test "however a date is written, it isn't a result, and hides none" {
   )
   expect picked("I used it {date}", is_result) == []
   expect picked("I used it {date} — 40 teams did too", is_result) == ["40"]
+}
+
+test "an opening word isn't an action for ending in ed" {
+  letter = each("Indeed, I know 3 dialects of SQL.", "Based in Leeds, I know 3 dialects of SQL.")
+  expect shown("- SQL", letter) == "SQL: Claimed. Score: 33"
 }
 
 test "wherever a verb could stand, only a deed is an action" {

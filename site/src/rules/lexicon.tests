@@ -1,3 +1,5 @@
+import ./helpers { shown }
+
 // The words of `sentence` that name `skill`.
 fn found(skill: Str, sentence: Str, groups: List<Group> = synonyms.starter_groups()) -> List<Text> {
   words = tokenize(sentence)
@@ -21,6 +23,16 @@ test "part of a word or of a phrase isn't the skill" {
   expect found("Excel", "I excel at this, and excelled at that").is_empty()
   expect found("data modeling", "I like data, and models").is_empty()
   expect found("data modeling", "My data was never any model").is_empty()
+}
+
+test "a word that only looks like a skill earns nothing" {
+  (skill, letter) = each(
+    ("Excel", "I helped 30 students excel in math."),
+    ("C", "I presented to 12 C-suite executives."),
+    ("SQL", "I built 3 non-SQL stores."),
+    ("Spring", "I taught 30 students in Spring 2021."),
+  )
+  expect shown("- {skill}", letter) == "{skill}: Left out. Score: 0"
 }
 
 test "a name that's also a verb counts just where it's used as a name" {

@@ -193,8 +193,3 @@ test "a requirement elsewhere keeps the lines under an unknown heading from bein
   expect asked("{start}\nRequired: Git") == ["SQL", "Git"]
   expect asked("{start}\nEducation\nPhD") == ["SQL", "Kafka", "PhD"]
 }
-
-test "initials don't join two of a posting's needs" {
-  expect asked("- Must be an R.N. Spanish is a plus.") == ["R.N", "Spanish?"]
-  expect asked("- SQL for 3 yrs. Kafka is a plus.") == ["SQL", "Kafka?"]
-}

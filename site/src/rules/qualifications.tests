@@ -1,8 +1,50 @@
 import ../text/text_helpers { jumble }
 import ./coverage { Standing, standing_of }
-import ./helpers { lexicon_of }
+import ./helpers { lexicon_of, shown, sql_and_kafka }
 import ./lexicon { term_id }
 import ./reading { said_in }
+
+const degree = "- Bachelor's degree"
+const license = "- CPA license"
+
+test "a degree that's unfinished is denied" {
+  letter = each(
+    "I started a bachelor's degree, but I did not graduate.",
+    "I dropped out of my bachelor's degree.",
+    "I completed 60 credits toward a bachelor's degree.",
+  )
+  expect shown(degree, letter) == "Bachelor's: Denied. Score: 0"
+}
+
+test "so is a license that she failed or is studying for" {
+  letter = each("I failed the exam for my CPA license.", "I started studying for my CPA license.")
+  expect shown(license, letter) == "CPA license: Denied. Score: 0"
+}
+
+test "a qualification that she has still counts" {
+  letter = each(
+    "I earned a bachelor's degree.",
+    "I started a bachelor's degree in 2016 and graduated in 2020.",
+  )
+  expect shown(degree, letter) == "Bachelor's: Evidenced. Score: 100"
+  expect shown(license, "I passed the exam for my CPA license.")
+    == "CPA license: Evidenced. Score: 100"
+  expect shown(license, "I hold a CPA license.") == "CPA license: Claimed. Score: 33"
+}
+
+test "her evidence for another skill in that sentence still counts" {
+  letter = "I cut costs by 30% with SQL, but I dropped out of my bachelor's degree."
+  expect shown("- SQL\n{degree}", letter) == "SQL: Evidenced. Bachelor's: Denied. Score: 50"
+  expect shown(sql_and_kafka, each(letter, "I fixed 30 failed SQL jobs."))
+    == "SQL: Evidenced. Kafka: Left out. Score: 50"
+}
+
+test "only evidence in a later sentence outweighs an unfinished degree" {
+  left = "I dropped out of my bachelor's degree."
+  expect shown(degree, "{left} I hold a bachelor's degree.") == "Bachelor's: Denied. Score: 0"
+  expect shown(degree, "{left} I earned my bachelor's degree in 2020.")
+    == "Bachelor's: Evidenced. Score: 100"
+}
 
 // The standings of a skill and of SQL.
 fn standings(sentence: Str, skill: Str) -> (Standing, Standing) {

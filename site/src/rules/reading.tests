@@ -1,5 +1,5 @@
 import ../text/text_helpers { jumble }
-import ./helpers { lexicon_of }
+import ./helpers { lexicon_of, shown, sql_and_kafka }
 import ./posting { read_posting }
 
 fn standings(letter: Str) -> List<Standing> {
@@ -32,6 +32,17 @@ test "a result that's denied is no evidence" {
 test "a denial holds against evidence in the same sentence" {
   expect standings("I cut costs by 30% with SQL, not Kafka.") == [:evidenced, :denied]
   expect standings("I ran 3 Kafka demos, but I don't know Kafka.") == [:denied, :denied]
+}
+
+test "a denial holds across an aside, an abbreviation or a line break" {
+  letter = each(
+    "Kafka, I admit, is not my strength.",
+    "Kafka, however, never came up in my jobs.",
+    "I have no experience with streaming tools, incl. Kafka and Flink.",
+    "I have not worked with streaming tools; for example, Kafka.",
+    "I haven't\nused Kafka.",
+  )
+  expect shown("- Kafka", letter) == "Kafka: Denied. Score: 0"
 }
 
 test "wherever a denial is interrupted, it's still a denial" {
@@ -82,6 +93,27 @@ test "to name a skill isn't to claim it" {
   expect standings("I admire your Kafka platform, and I know SQL.") == [:named, :claimed]
 }
 
+test "a remark about a skill only names it" {
+  letter = each(
+    "Kafka is a popular tool.",
+    "Kafka is a great tool. I have never used it.",
+    "I have never used these:\n- Kafka streams",
+    "Skills: Kafka.",
+    "Kafka, Flink",
+  )
+  expect shown(sql_and_kafka, letter) == "SQL: Left out. Kafka: Only named. Score: 0"
+}
+
+test "a word for herself or an action makes it a claim" {
+  letter = each(
+    "Kafka is my strength.",
+    "Kafka is a strength of mine.",
+    "I'm good at Kafka.",
+    "Built pipelines in Kafka.",
+  )
+  expect shown(sql_and_kafka, letter) == "SQL: Left out. Kafka: Claimed. Score: 16"
+}
+
 test "a remark is a claim only once it has an action, a result or a word for herself" {
   remark = each(
     "Kafka is a popular tool",
@@ -103,6 +135,15 @@ test "a remark is a claim only once it has an action, a result or a word for her
   for word in "I me my mine myself we us our ours I'm I’ve I'd we're".words() {
     expect standings("{remark}, as {word} said.") == [:claimed]
   }
+}
+
+test "the employer's results aren't her evidence, and her skills aren't the employer's" {
+  letter = each(
+    "You grew by 40% last year, and I know SQL.",
+    "I was impressed that you raised $20M, and I would bring my SQL skills.",
+    "I can offer you strong SQL skills.",
+  )
+  expect shown("- SQL", letter) == "SQL: Claimed. Score: 33"
 }
 
 test "whatever she says of the employer, her own clause earns what it does alone" {
@@ -127,6 +168,30 @@ test "whatever she says of the employer, her own clause earns what it does alone
   joint = each(", and ", "; ", ", while ")
   letter = each("{praise}{joint}{own}.", "{own}{joint}{praise}.")
   expect (letter, standings(letter)) == (letter, [standing])
+}
+
+test "a named employer's deeds aren't hers" {
+  company = each("Acme", "Northwind Health")
+  letter = each(
+    "I admire how {company} cut latency by 40% with Kafka.",
+    "{company} has cut latency by 40% with Kafka.",
+    "I was impressed that {company} won 3 awards for its Kafka platform.",
+  )
+  expect shown(sql_and_kafka, letter) == "SQL: Left out. Kafka: Only named. Score: 0"
+  expect shown(sql_and_kafka, "{company} raised $20M, and I know SQL.")
+    == "SQL: Claimed. Kafka: Left out. Score: 16"
+}
+
+test "what she did at a company or for one is hers, and so is a résumé's line" {
+  letter = each(
+    "At Acme, I cut latency by 40% with Kafka.",
+    "I helped Acme cut latency by 40% with Kafka.",
+    "I rebuilt the Kafka pipeline, and Acme saved $40,000.",
+    "My team cut latency by 40% with Kafka.",
+    "The Kafka pipeline cut latency by 40%.",
+    "Cut latency by 40% with Kafka.",
+  )
+  expect shown(sql_and_kafka, letter) == "SQL: Left out. Kafka: Evidenced. Score: 50"
 }
 
 const company_names: List<Text> = [

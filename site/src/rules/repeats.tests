@@ -1,5 +1,5 @@
 import ./coverage { Standing, standing_of }
-import ./helpers { lexicon_of }
+import ./helpers { lexicon_of, shown, sql_and_kafka }
 import ./reading
 
 const labels: List<Text> = [
@@ -13,6 +13,30 @@ const ids = labels.map(label => lexicon.term_id(label))
 fn standings(letter: Str) -> List<Standing> {
   said = reading.findings_in(reading.read_text(letter, :prose, skills))
   ids.map(id => standing_of(id, said))
+}
+
+test "a repeat doesn't supply a result or an action" {
+  (skill, letter, repeated) = each(
+    ("Python", "I used Python 3.", "I used Python python 3."),
+    ("ISO 9001", "I used ISO 9001.", "I used ISO 9001 9001."),
+    (
+      "mentoring",
+      "I have mentoring skills in 3 areas.",
+      "I have mentoring skills in 3 areas, mentored.",
+    ),
+  )
+  expect shown("- {skill}", each(letter, repeated)) == "{skill}: Claimed. Score: 33"
+}
+
+test "a repeat doesn't undo a denial" {
+  expect shown(sql_and_kafka, "I cut costs by 30% with SQL as opposed SQL to Kafka.")
+    == "SQL: Evidenced. Kafka: Denied. Score: 50"
+  expect shown(sql_and_kafka, "I would need Kafka training in Kafka.")
+    == "SQL: Left out. Kafka: Denied. Score: 0"
+  expect shown(
+    "- SQL\n- data modeling",
+    "I like data modeling. I lack data SQL SQL SQL modeling for it.",
+  ) == "SQL: Denied. data modeling: Denied. Score: 0"
 }
 
 // Each of these falls short of evidence for some skill, and each for a different reason.

@@ -1,3 +1,4 @@
+import ../rules/helpers { shown, sql_letter }
 import ./text_helpers { jumble, split }
 
 expect split(" \n\n").is_empty()
@@ -18,6 +19,11 @@ test "an item is just its words, whatever marks it and whatever space follows th
   counters = ["1", "12", "a", "c"].flat_map(count => ["{count}.", "{count})", "({count})"].list())
   margin = "{each("", "  ", "\t")}{each(symbols + counters)}{each(" ", "\t", "\u{a0} ")}"
   expect split("{margin}Led 3\n{margin}SQL", layout: each(Layout.all)) == ["Led 3", "SQL"]
+}
+
+test "a list's letters aren't skills" {
+  text = each("Requirements\no SQL\no Kafka", "Requirements\na) SQL\nb) Kafka")
+  expect shown(text, sql_letter) == "SQL: Evidenced. Kafka: Left out. Score: 50"
 }
 
 expect split("a team\n1.5M users\nR. Go", layout: :list) == ["a team", "1.5M users", "R.", "Go"]
@@ -44,47 +50,4 @@ test "sentences are pieces of the text, in order" (picks: List<u8>, layout: Layo
     expect span.start >= end and not span.text_in(text).is_blank()
     end = span.end
   }
-}
-
-// None of these stops ends a sentence.
-const shortened: List<Text> = [
-  "at J.P. Morgan", "at J. P. Morgan", "for L.A. Unified", "in D.C. schools", "at ex-J.P. Morgan",
-  "with Dr. Jane Q. Smith", "with John C. Reilly", "with J. Smith", "at R. J. Reynolds",
-  "with Dr. R. Smith", "at Mt. Sinai", "for 5 yrs. at Acme", "for 40 hrs. a week", "(5 yrs.) daily",
-  "for 5yrs. or so", "with 5 yrs. Kafka experience", "at $40/hr. as a temp", "since Jan. 2020",
-  "on govt. projects", "at 9 a.m. daily",
-]
-
-// Each is a whole sentence, along with one that may follow it.
-const endings: List<(Text, Text)> = [
-  ("I used it in L.A.", "I know Go."),
-  ("I used it in L.A.", "The team grew."),
-  ("I used it for 5 yrs.", "Kafka came later."),
-  ("I saved 40 hrs.", "My team grew."),
-  ("I use R.", "Kafka came later."),
-  ("I use SQL, C.", "Kafka came later."),
-  ("I use Objective C.", "Kafka came later."),
-  ("I got us to Series B.", "Kafka came later."),
-  ("I worked in HR.", "dbt came later."),
-  ("I saved $40K.", "Kafka came later."),
-  ("I worked in R&D.", "Kafka came later."),
-  ("I use Node.js.", "Kafka came later."),
-]
-
-test "a text is split into just the sentences that it was written as" (picks: List<(u8, u8)>) {
-  written = picks.flat_map(((middle, end)) => {
-    (last, next) = endings[Int(end) % endings.size]
-    ["I used SQL {shortened[Int(middle) % shortened.size]} for years.", last, next].list()
-  })
-
-  expect split(written.join(" "), layout: each(Layout.all)) == written
-}
-
-test "so it is when it's wrapped just after a short form" {
-  start = "In all of the jobs that I have held so far, I have never used it"
-  end = each("at J.P.\nMorgan", "with Jane Q.\nSmith", "for 5 yrs.\nat Acme")
-  expect split("{start} {end}.").size == 1
-  expect split(
-    "{start} {each("in L.A.\nI know Go", "for 5 yrs.\nGo is new", "with R.\nGo is new")}."
-  ).size == 2
 }

@@ -1,3 +1,4 @@
+import ../rules/helpers { shown }
 import ./text_helpers { jumble }
 import ./word_lists { phrase_list }
 
@@ -44,6 +45,12 @@ test "however apostrophes and hyphens fall, no token is empty" {
   expect tokenize(text).all(word => not word.text.is_empty())
 }
 
+test "text that's pasted from a PDF reads as it looks" {
+  expect shown("- Airflow", "I built 30 Air\u{fb02}ow jobs.") == "Airflow: Evidenced. Score: 100"
+  expect shown("- Kafka", each("I have ne\u{ad}ver used Kafka.", "I haven\u{2032}t used Kafka."))
+    == "Kafka: Denied. Score: 0"
+}
+
 test "however a text is typeset, it has the same words and stems" (picks: List<u8>) {
   plain = "I haven't had hands-on staff offices, workflow, waffle, finance or café work, never"
   swaps = [
@@ -64,3 +71,5 @@ test "a name that ends in a sign is whole, whatever follows it" {
   (name, rest) = (each("c++", "c#", "security+"), each("17", ".Then", "-based", "/R", " 9"))
   expect tokenize("{name}{rest}")[0].stem == name
 }
+
+expect shown("- C++17", "I wrote 30 services in C++.") == "C++: Evidenced. Score: 100"
