@@ -84,7 +84,7 @@ test "with no posting, the page says what to do" {
   expect score(tab) == "0" and tab.has_text(css(".empty"), "Paste a job posting")
 }
 
-test "it fits a phone, where the notes can be folded away" {
+test "the page fits a phone, where the notes can be folded away" {
   tab = open_tab("/")
   tab.resize(360, 740)
   for name in ["Posting", "Résumé", "Synonyms", "Coverage"] {

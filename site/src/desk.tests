@@ -162,7 +162,7 @@ test "a new letter starts with the résumé that she edited last, even after a r
   expect shown_resume(tab) == "• Built 90 SQL jobs"
 }
 
-test "that résumé goes with its letter, and comes back with it" {
+test "the latest résumé goes when its letter is deleted, and comes back with it" {
   set_time_limit(120s)
   (tab, undoes) = (with_corrected_resume(), each(false, true))
   tab.click("Your letters")

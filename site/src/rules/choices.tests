@@ -17,7 +17,7 @@ test "the options under a lead are one choice, however it's worded and they're m
     == ["CPA or CMA or CFA", "Git"]
 }
 
-test "a real choice stays one" {
+test "a one that counts the list's skills offers a choice" {
   lead = each(
     "At least one of the following:",
     "One or more of the following:",
@@ -63,7 +63,7 @@ test "how long she needs a list's skills for never changes what it asks" {
   }
 }
 
-test "nor does it within a line, or among the preferred needs" {
+test "a length of time offers no choice within a line, or among the preferred needs" {
   length = each(lengths())
 
   // Within a line, "full" and "yr" are taken for skills whatever the count.

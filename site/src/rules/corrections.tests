@@ -84,7 +84,7 @@ test "a denial doesn't fall on its neighbor when its own need is corrected" {
   expect [start, dropped, moved, reworded].map(sheet => sheet.score()) == [50, 100, 66, 50]
 }
 
-test "nor does it when the denied skill was hers, and goes with one of the posting's needs" {
+test "a denial of her own skill doesn't fall on its neighbor when its row is dropped" {
   var reworded = Sheet { posting: "- SQL\n- Excel", letter: owning_up }
   var shared = copy reworded
   reworded.reword(1, "healthcare")

@@ -42,7 +42,7 @@ test "something that was done to her isn't her deed" {
   )
 }
 
-test "nor is a title, a name or a label" {
+test "a title, a name or a label isn't her deed" {
   expect not opens_with_her_deed(
     each(
       "Certified Kafka Developer with 2 awards",

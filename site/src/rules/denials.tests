@@ -150,7 +150,7 @@ test "owning up to a gap earns nothing" {
   expect shown(sql_and_kafka, letter) == "SQL: Left out. Kafka: Denied. Score: 0"
 }
 
-test "these plain admissions earn nothing, even beside a result" {
+test "a plain admission earns nothing, even beside a result" {
   letter = each(
     "I cut costs by 30% with SQL and have 0 experience with Kafka.",
     "I cut costs by 30% with SQL w/o Kafka.",

@@ -40,12 +40,12 @@ test "a line needn't be read over if each sentence is made hers, or starts with 
   expect not has_caution("{line}{each("", ". Led 3.", " at Acme Inc. We grew.")}")
 }
 
-test "any other sentence has to be read over, wherever it stands" {
+test "a sentence that isn't in the first person has to be read over, wherever it stands" {
   other = each("Awarded 3 prizes", "Our team won", "MySQL cut 40%", "I/O fell 40%", "dbt cut 40%")
   expect has_caution(each("X", "Led 3. X", "X. Led 3.", "I led 3. X.").replace("X", other))
 }
 
-test "so has a sentence that an abbreviation hides" {
+test "a sentence that an abbreviation hides has to be read over" {
   line = "Built 3 apps at Acme Inc. Moved 40 services."
   expect inserted(line) == "I built 3 apps at Acme Inc. Moved 40 services."
   expect has_caution(line) and not has_caution("Built 3 apps for the U.S. Army")
@@ -60,7 +60,7 @@ test "a sentence that would be misread with an I stays as it's written, with a c
   expect opens_with_her_deed(line) and inserted(line) == line and has_caution(line)
 }
 
-test "but an I may claim a skill that was only named" {
+test "an added I may claim a skill that was only named" {
   expect inserted("Built 3 apps. Implement Kafka.") == "I built 3 apps. I implement Kafka."
 }
 

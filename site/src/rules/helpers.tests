@@ -67,7 +67,8 @@ pub fn mark_of(priority: Priority) -> Str {
 
 // What a posting asks for.
 pub fn asked(posting: Str) -> List<Text> {
-  read_posting(posting).map(ask => ask.requirement.need.wording() + mark_of(ask.requirement.priority))
+  read_posting(posting)
+    .map(ask => ask.requirement.need.wording() + mark_of(ask.requirement.priority))
 }
 
 // The checklist and the score, for a posting and a letter.

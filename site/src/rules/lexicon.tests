@@ -85,7 +85,7 @@ test "a name that only she could give is found where she writes it" {
   expect found(name, "I ran 40 {name} reviews") == [name]
 }
 
-test "such a name is no easier to find than that" {
+test "a name with a mark or only little words isn't found without its mark or its capitals" {
   expect found("UI/UX", "I like UI, UX").is_empty() and found("UI UX", "I like UI/UX").is_empty()
   expect found("IT", "It grew, and I cut it by 30%").is_empty()
   expect found("it", "I cut it by 30% in IT") == ["IT"]

@@ -24,7 +24,7 @@ test "needs are the same whatever their capitals, or the order within an and or 
   expect skill("Lean “Six\n  Sigma").key() == skill("Lean Six Sigma").key()
 }
 
-test "needs that differ in any other way aren't the same" {
+test "needs that differ in more than capitals and order aren't the same" {
   (a, b, c) = (skill("health"), skill("safety"), skill("Go"))
   different: List<Need> = [
     a, skill("healths"), skill("health and safety"), skill("health safety"), :both(a, a),

@@ -117,7 +117,7 @@ test "the required section isn't lost for having an unknown heading after the du
   expect shown(start, sql_letter) == "SQL: Evidenced. Kafka: Left out. Score: 50"
 }
 
-test "the duties and the benefits still aren't needs" {
+test "more duties or benefits after the duties aren't taken for needs" {
   wish = "Nice to have\n- Go"
   expect shown("{duties}\n\nWhat we offer\n- Dental insurance\n\n{wish}", go_letter)
     == "Go?: Evidenced. Score: 100"
@@ -158,7 +158,7 @@ test "whatever comes before them, needs under an unknown heading read as under a
   expect (text, asked(text).join(", ")) == (text, needs)
 }
 
-test "with no heading for them, nothing in those parts is taken for the required needs" {
+test "with no heading for the needs, no duty or benefit is taken for a required one" {
   (first, second) = (each(openings), each(openings + [grouped_benefits]))
   text = copied("{first}\n\n{second}\n\nNice to have\n- Go", each(true, false))
   expect (text, asked(text).join(", ")) == (text, "Go?")
@@ -172,7 +172,7 @@ test "benefits on both sides of the needs are left out, and the needs between th
   expect asked("Team perks\n- Lunch\n\nYour background\n- SQL\n\n{grouped_benefits}") == ["SQL"]
 }
 
-test "an unknown heading needs no empty line if bullets follow it" {
+test "an unknown heading begins the needs with no empty line, if bullets follow it" {
   above = each("Duties\n- Answer phones", "Benefits\n- Dental", "About Acme\nWe sell tea.")
   expect asked("{above}\nYour background\n- SQL\n- Kafka\nNice to have\n- Go")
     == ["SQL", "Kafka", "Go?"]

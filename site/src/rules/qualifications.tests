@@ -16,12 +16,12 @@ test "a degree that's unfinished is denied" {
   expect shown(degree, letter) == "Bachelor's: Denied. Score: 0"
 }
 
-test "so is a license that she failed or is studying for" {
+test "a license that she failed or is studying for is denied" {
   letter = each("I failed the exam for my CPA license.", "I started studying for my CPA license.")
   expect shown(license, letter) == "CPA license: Denied. Score: 0"
 }
 
-test "a qualification that she has still counts" {
+test "a qualification that she has earned or holds counts" {
   letter = each(
     "I earned a bachelor's degree.",
     "I started a bachelor's degree in 2016 and graduated in 2020.",
@@ -32,7 +32,7 @@ test "a qualification that she has still counts" {
   expect shown(license, "I hold a CPA license.") == "CPA license: Claimed. Score: 33"
 }
 
-test "her evidence for another skill in that sentence still counts" {
+test "an unfinished degree leaves her evidence for another skill in its sentence" {
   letter = "I cut costs by 30% with SQL, but I dropped out of my bachelor's degree."
   expect shown("- SQL\n{degree}", letter) == "SQL: Evidenced. Bachelor's: Denied. Score: 50"
   expect shown(sql_and_kafka, each(letter, "I fixed 30 failed SQL jobs."))
@@ -145,7 +145,7 @@ test "however she falls short of a qualification, it's denied, and her other evi
   }
 }
 
-test "one that she went on to gain, or that those words aren't about, isn't denied" {
+test "a qualification isn't denied if she went on to gain it, or fell short of something else" {
   (name, skill) = each(named)
   sentence = each(frames).replace("CLAUSE", each(having.lines())).replace("NAME", name)
   expect (sentence, standings(sentence, skill))
@@ -164,7 +164,7 @@ test "an unfinished qualification takes nothing from a skill that she used on th
 
 expect standings("I started a SQL course for my PhD but never finished it.", "PhD").1 == :denied
 
-test "no repeat of its name takes the denial back" {
+test "no repeat of an unfinished qualification's name takes its denial back" {
   (name, skill, repeat) = each(
     ("bachelor's degree", "Bachelor's", "bachelor's"),
     ("CPA license", "CPA license", "license"),

@@ -104,7 +104,7 @@ test "a remark about a skill only names it" {
   expect shown(sql_and_kafka, letter) == "SQL: Left out. Kafka: Only named. Score: 0"
 }
 
-test "a word for herself or an action makes it a claim" {
+test "a word for herself or an action makes a claim of a skill" {
   letter = each(
     "Kafka is my strength.",
     "Kafka is a strength of mine.",
@@ -307,7 +307,7 @@ test "not every word with a capital is a company" {
   expect (letter, standings(letter)) == (letter, [Standing.evidenced])
 }
 
-test "these are evidence, though each has a word that could take it away" {
+test "evidence stands beside a word that only looks like a denial or talk of the employer" {
   letter = each(
     "I trained 30 people who need to master SQL.",
     "I computed revenue minus costs in SQL for 30 stores.",

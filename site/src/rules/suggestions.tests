@@ -34,7 +34,7 @@ test "half of an and is worth offering, but the other half of an or isn't" {
   expect quotes("- Python or R", "I wrote 40 Python scripts.").is_empty()
 }
 
-test "a claim can still use evidence" {
+test "a line is offered for a skill that she has only claimed" {
   expect quotes("- SQL", "I know SQL.") == ["Wrote SQL that saved $5k"]
 }
 

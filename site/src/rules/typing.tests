@@ -22,7 +22,7 @@ test read_as {
   `"OR" and "SQL"`                          => `"OR" and SQL`
 }
 
-test "every other word is part of a name" {
+test "every word that she types, but for and and or, is part of a name" {
   name = each(
     "strong SQL skills",
     "3 years of Go",

@@ -36,7 +36,7 @@ test "a text is split into just the sentences that it was written as" (picks: Li
   expect split(written.join(" "), layout: each(Layout.all)) == written
 }
 
-test "so it is when it's wrapped just after a short form" {
+test "a line that's wrapped just after a short form stays in its sentence" {
   start = "In all of the jobs that I have held so far, I have never used it"
   end = each("at J.P.\nMorgan", "with Jane Q.\nSmith", "for 5 yrs.\nat Acme")
   expect split("{start} {end}.").size == 1
@@ -56,7 +56,7 @@ test "initials and short forms don't cut her evidence or her denial in two" {
   expect shown(sql_and_kafka, denial) == "SQL: Left out. Kafka: Denied. Score: 0"
 }
 
-test "a sentence still ends in initials before an I, and in a one-letter skill" {
+test "a sentence ends in initials before an I, and in a one-letter skill" {
   expect shown(sql_and_kafka, "I cut costs by 30% with SQL in L.A. I have never used Kafka.")
     == "SQL: Evidenced. Kafka: Denied. Score: 50"
   expect shown("- R\n- Kafka", "I cut costs by 30% with R. Kafka is not my strength.")

@@ -143,7 +143,7 @@ test "a deed of hers goes in as her own sentence" {
   expect_insertion(tab, "Hello. {own}", 50)
 }
 
-test "so does each of a line's sentences" {
+test "each of a line's deeds goes in as her own sentence" {
   tab = open_offering("Built 3 apps in SQL. Moved 40 services to Kafka.")
   expect_insertion(tab, "Hello. I built 3 apps in SQL. I moved 40 services to Kafka.", 100)
 }
@@ -164,7 +164,7 @@ test "a line that can't be made hers goes in as it's written, and she's told to 
   expect_insertion(open_offering(line), "Hello. {line}.", 50, has_caution: true)
 }
 
-test "she's told so too if only some of a line can be made hers" {
+test "she's told to read a line over if only some of it can be made hers" {
   tab = open_offering("Built 3 apps in SQL. The Kafka pipeline cut latency by 40%.")
   longer = "Hello. I built 3 apps in SQL. The Kafka pipeline cut latency by 40%."
   expect_insertion(tab, longer, 100, has_caution: true)
