@@ -25,6 +25,28 @@ test "the example is read as a person would read it" {
   expect score(tab) == "25"
 }
 
+test "the README's example scores as it says" {
+  set_time_limit(120s)
+  letter = "I cut costs by 30% with SQL. I am good at Python. I have never used Kafka."
+  tab = open_tab("/")
+  tab.click("Start your own")
+  tab.type(
+    "Job posting",
+    "Data Analyst, Acme\n\nRequirements\n- SQL\n- Python or R\n- Tableau\n\nNice to have\n- Kafka",
+  )
+  tab.click("Résumé")
+  tab.type("Your résumé", "• Mentored 3 interns\n• Built 12 Tableau dashboards in Python")
+  tab.type("Your letter", letter)
+  tab.click("Coverage")
+  expect tab.texts(css(".required .wording")) == ["SQL", "Python or R", "Tableau"]
+  expect tab.texts(css(".preferred .wording")) == ["Kafka"] and tab.is_visible("Kafka: Denied")
+  expect levels(tab) == ["Evidenced", "Claimed", "Left out", "Left out"] and score(tab) == "38"
+  expect tab.texts(css(".gain")) == ["Covers 2 more needs · 38 → 85"]
+  tab.click("Insert this line")
+  expect tab.value("Your letter") == "{letter} I built 12 Tableau dashboards in Python."
+  expect score(tab) == "85"
+}
+
 test "either skill satisfies an or, and an and needs both" {
   tab = open_with("- SQL and Git\n- R or Go", "I know SQL and Go.")
   expect levels(tab) == ["Left out", "Claimed"] and score(tab) == "16"
