@@ -9,9 +9,10 @@ import ./lexicon { Hit }
 
 pub fn clauses_of(words: [Token], hits: [Hit]) -> List<Clause> {
   hidden_starts = hits.filter_map(hit => start_after_initials(words, hit))
+  concession = words.find_where(concessions.is_concession) else words.size
   plain_clauses(words)
     .flat_map(clause => parted_at(hidden_starts, clause, words, hits))
-    .flat_map(clause => sides_of(clause, words, hits))
+    .flat_map(clause => sides_of(clause, concession, words, hits))
 }
 
 fn plain_clauses(words: [Token]) -> List<Clause> {
@@ -44,8 +45,9 @@ fn start_after_initials(words: [Token], hit: Hit) -> Int? {
   none
 }
 
-fn sides_of(clause: Clause, words: [Token], hits: [Hit]) -> List<Clause> {
-  if not words[..clause.end].any(concessions.is_concession) { return [clause] }
+// `concession` is where the sentence first has a word like "although", or else its end.
+fn sides_of(clause: Clause, concession: Int, words: [Token], hits: [Hit]) -> List<Clause> {
+  if clause.end <= concession { return [clause] }
   denial = cues_in(words, clause, hits).first()?.start else clause.end
   at = concessions.second_side(words, clause, denial, hits) else return [clause]
   [Clause { ..clause, end: at }, Clause { ..clause, start: at }]

@@ -96,8 +96,7 @@ pub fn may_start_sentence(word: Token, sentence: Str) -> Bool {
 }
 
 // The same for initials alone, as in "in L.A. Kafka". An abbreviation doesn't count, since it's
-// more often part of a name such as "U.S. GAAP". A token has no stop, so a wide gap is taken for
-// one.
+// more often part of a name like "U.S. GAAP". Tokens have no stops, so a wide gap stands for one.
 pub fn may_start_after_initials(word: Token, before: Token) -> Bool {
   word.span.start - before.span.end > 1
     and before.is_capitalized
